@@ -1,0 +1,118 @@
+// One job folder's record: where it is, how far it has been retired, and its idle clock.
+import bytes { Bytes }
+
+// The inode number of a job's top folder, which stays the same when the folder is moved.
+pub type JobId = Int
+
+pub type Stage = active | marked | held
+
+pub type Place = scratch | holding | trash
+pub data Location { place: Place, name: Text }
+
+// Why a clock was last restarted.
+pub table Activity | description: Str {
+  found            | "first seen"
+  opened           | "a file was opened"
+  written          | "a file was written"
+  moved_in         | "something was moved in"
+  altered          | "something was added, removed or changed"
+  moved            | "the folder was moved"
+  left_traces      | "its files show use that wasn't reported"
+  events_lost      | "the kernel dropped events"
+}
+
+// Whether activity anywhere in the folder would be noticed.
+pub type Sight =
+  | watched
+  | awaiting_survey  // It may have subfolders that have no watch yet.
+  | blind(Text)      // The last survey failed, for this reason.
+
+// What a walk of the whole folder found, having put a watch on every folder in it.
+pub data Survey {
+  bytes: Int,        // the space that deleting it would free
+  fingerprint: u64,  // differs from the last one if the files were used in between
+  is_pinned: Bool,
+} where bytes >= 0
+
+pub type Job {
+  pub readonly id: JobId,
+  pub readonly name: Text,  // its name in the scratch area, which it gets back if it's revived
+  pub readonly location: Location,
+  pub readonly stage: Stage = :active,
+  pub readonly sight: Sight = :awaiting_survey,
+  pub readonly idle: Duration = 0s,      // watched time since the last activity
+  pub readonly in_stage: Duration = 0s,  // the part of that time spent in this stage
+  pub readonly last_activity: Activity = :found,
+  pub readonly last_active_at: Moment,  // only for people to read, since the date can jump
+  pub readonly survey: Survey? = none,  // none if there has been activity since the last one
+}
+  claim 0s <= @in_stage <= @idle
+  claim if @sight is :watched { @survey is not none }
+  claim if @survey is some(survey) and survey.is_pinned { @stage is :active }
+
+pub Job is Bytes
+
+// A folder starts with no idle time, however old its files look.
+pub fn Job.new(id: JobId, take location: Location, now: Moment) -> Job {
+  claim result.is_fresh() and result.sight is not :watched
+
+  Job { id, name: location.name, location, last_active_at: now }
+}
+
+pub spec fn Job.is_fresh(self) -> Bool { @stage is :active and @idle == 0s }
+
+pub fn Job.is_pinned(self) -> Bool { @survey is some(survey) and survey.is_pinned }
+
+// Restarts the clock. The activity may have made new subfolders, so the clock stays stopped until
+// the next survey.
+pub fn Job.stir(edit self, activity: Activity, now: Moment) {
+  claim @is_fresh() and @sight is not :watched
+  claim @last_activity == activity and @last_active_at == now
+
+  (@stage, @idle, @in_stage) = (:active, 0s, 0s)
+  (@sight, @survey) = (:awaiting_survey, none)
+  (@last_activity, @last_active_at) = (activity, now)
+}
+
+// Counts a span of time that the janitor spent listening for activity.
+pub fn Job.elapse(edit self, span: Duration) {
+  require span >= 0s
+  claim if @sight is :watched {
+    @idle == old @idle + span and @in_stage == old @in_stage + span
+  } else {
+    self == old self
+  }
+
+  if @sight is :watched {
+    @idle += span
+    @in_stage += span
+  }
+}
+
+// Whether a survey shows use that no event reported, as when the janitor wasn't running.
+pub fn Job.is_contradicted_by(self, survey: Survey) -> Bool {
+  @survey is some(earlier) and earlier.fingerprint != survey.fingerprint
+}
+
+// File dates enter only here, where they can restart the clock but never advance it.
+pub fn Job.record_survey(edit self, survey: Survey, now: Moment) {
+  claim @sight is :watched and @survey == survey
+  claim @is_fresh() or (@idle == old @idle and @stage == old @stage)
+  claim if old @survey is some(earlier) and earlier.fingerprint != survey.fingerprint {
+    @is_fresh()
+  }
+
+  if @is_contradicted_by(survey) or (survey.is_pinned and @stage is not :active) {
+    @stir(:left_traces, now)
+  }
+
+  (@sight, @survey) = (:watched, survey)
+}
+
+// Stops the clock until the next survey, which is compared with the last one.
+pub fn Job.lose_sight(edit self, take sight: Sight) {
+  require sight is not :watched
+  claim @sight is not :watched and @idle == old @idle and @survey == old @survey
+
+  @sight = sight
+}
