@@ -116,3 +116,24 @@ pub fn Job.lose_sight(edit self, take sight: Sight) {
 
   @sight = sight
 }
+
+// Only a folder that's known to be idle and unpinned may go on to its next stage.
+pub fn Job.may_retire(self) -> Bool {
+  claim result == (@sight is :watched and @survey is some(survey) and not survey.is_pinned)
+
+  @sight is :watched and not @is_pinned()
+}
+
+pub fn Job.mark(edit self) {
+  require @stage is :active and @may_retire()
+  claim @stage is :marked and @in_stage == 0s and @idle == old @idle
+
+  (@stage, @in_stage) = (:marked, 0s)
+}
+
+pub fn Job.hold(edit self) {
+  require @stage is :marked and @may_retire()
+  claim @stage is :held and @in_stage == 0s and @idle == old @idle
+
+  (@stage, @in_stage) = (:held, 0s)
+}

@@ -1,0 +1,59 @@
+// When a job may go on to its next stage.
+import ./jobs { Job, Stage }
+
+pub type Wait = Duration where it > 0s, "has to be longer than zero"
+
+pub data Policy {
+  mark_after: Wait,
+  hold_after: Wait,
+  delete_after: Wait,
+  min_idle: Wait,  // When space is short, this stands in for mark_after,
+  min_stay: Wait,  // and this for the other two.
+}
+
+// How long a job stays in a stage when there's enough space.
+pub fn Policy.usual_stay(self, stage: Stage) -> Duration {
+  match stage {
+    :active => @mark_after
+    :marked => @hold_after
+    :held => @delete_after
+  }
+}
+
+pub fn Policy.is_due(self, job: Job) -> Bool {
+  claim result
+    == (job.may_retire() and match job.stage {
+      :active => job.in_stage >= @mark_after
+      :marked => job.in_stage >= @hold_after
+      :held => job.in_stage >= @delete_after
+    })
+
+  job.may_retire() and job.in_stage >= @usual_stay(job.stage)
+}
+
+// Whether a shortage of space may choose this job.
+pub fn Policy.is_eligible(self, job: Job) -> Bool { job.may_retire() and job.idle >= @min_idle }
+
+// Whether a job that a shortage has chosen may take its next step now.
+pub fn Policy.may_hurry(self, job: Job) -> Bool {
+  @is_eligible(job) and (job.stage is :active or job.in_stage >= @min_stay)
+}
+
+pub type Reason = age | shortage
+
+pub fn Policy.allows(self, job: Job, reason: Reason) -> Bool {
+  // Whatever the reason, nothing happens to a folder that's pinned, out of sight or just used.
+  claim if result {
+    not job.is_pinned() and job.sight is :watched and job.idle > 0s
+  }
+
+  // Its owner has always had time to react to the last step.
+  claim if result and job.stage is :active { job.idle >= min(@mark_after, @min_idle) }
+  claim if result and job.stage is :marked { job.in_stage >= min(@hold_after, @min_stay) }
+  claim if result and job.stage is :held { job.in_stage >= min(@delete_after, @min_stay) }
+
+  match reason {
+    :age => @is_due(job)
+    :shortage => @may_hurry(job)
+  }
+}
