@@ -1,0 +1,45 @@
+// A stand-in for the kernel's inotify. The scripts in test/ try the real one.
+import file_details
+import glue
+import ./inotify { Inotify, Report, WatchId }
+
+pub table Event | mask: u32 {
+  written       | 0x2
+  opened        | 0x20
+  moved_in      | 0x80
+  created       | 0x100
+}
+
+// A watch's id is its folder's inode number.
+pub shared type FakeInotify {
+  pub watched: Set<WatchId> = Set(),
+  pub queue: List<Report> = [],
+  pub max_watches: Int = 1000,
+}
+
+pub FakeInotify is Inotify {
+  fn start(self, _top: [u8]) fails glue.LibraryError {}
+
+  fn add(edit self, _path: [u8], _device: Int, inode: Int) -> WatchId fails glue.LibraryError {
+    if not @watched.has(inode) and @watched.size >= @max_watches {
+      fail glue.LibraryError { message: "out of watches" }
+    }
+
+    @watched.add(inode)
+    inode
+  }
+
+  fn remove(edit self, watch: WatchId) { _ = @watched.swap_remove(watch) }
+  fn collect(edit self) -> List<Report> { replace(edit @queue, []) }
+}
+
+// Reports an event in the folder with this inode number, if it's watched.
+pub fn FakeInotify.emit(edit self, inode: Int, event: Event) {
+  if @watched.has(inode) { @queue.push(Report { watch: inode, mask: event.mask }) }
+}
+
+pub fn FakeInotify.overflow(edit self) { @queue.push(Report { watch: -1, mask: 0x4000 }) }
+
+pub fn inode_of(path: Path) -> Int {
+  (file_details.metadata(path, false) else panic("it exists")).inode
+}

@@ -1,0 +1,49 @@
+import file_details
+import io
+import system { FakeDisk }
+import ./fakes { FakeInotify, inode_of }
+
+with Inotify = FakeInotify {}, Fs, Disk, FileInfo, FileControl = FakeDisk.new()
+
+fn watch(edit watches: Watches, job: JobId, name: Str) {
+  io.make_folders("./{name}")
+  watches.add(job, name, file_details.metadata("./{name}", false) else panic("it was just made"))
+}
+
+test activity_of {
+  0x20   => :opened
+  0x1    => :opened
+  0x12a  => :written
+  0x80   => :moved_in
+  0x200  => :altered
+  0x8000 => :altered
+}
+
+test "an event in any of a job's folders stirs that job alone" {
+  var watches = Watches()
+  for (job, name) in [(1, "a"), (1, "b"), (2, "c")] { watch(edit watches, job, name) }
+  Inotify.emit(inode_of("b"), :opened)
+  expect watches.collect() == News { stirred: Map.of_pairs([(1, Activity.opened)]) }
+  expect watches.collect() == News {}
+  Inotify.overflow()
+  expect watches.collect().were_events_lost
+}
+
+test "a released watch reports its last events, and ends unless it was added again" {
+  var watches = Watches()
+  for name in ["kept", "gone"] { watch(edit watches, 1, name) }
+  Inotify.emit(inode_of("gone"), :written)
+  watches.release(1)
+  watch(edit watches, 1, "kept")
+  expect watches.collect().stirred.has(1)
+  expect Inotify.watched.keys() == [inode_of("kept")]
+}
+
+test "a folder that has moved to another job stays watched when its old job goes" {
+  var watches = Watches()
+  for job in [1, 2] { watch(edit watches, job, "moved") }
+  watches.release(1)
+  _ = watches.collect()
+  Inotify.emit(inode_of("moved"), :opened)
+  expect watches.collect().stirred.keys() == [2]
+}
