@@ -1,0 +1,87 @@
+// Walks a job folder, to watch it, size it and look for a pin.
+import file_details
+import file_trees { WalkEntry }
+import fnv
+import io
+import system
+import tasks
+import unix { FileInfo, Metadata }
+import ./jobs { Survey }
+
+// Anything with this name, at any depth, pins the whole job.
+pub const pin_name = ".janitor-pin"
+
+pub data HasMount { path: Text }
+
+HasMount is Shown {
+  fn text(self) -> LogLine { "something is mounted at {@path}" }
+}
+
+// The id tells two mounts of one disk apart, as with a bind mount. Linux gives it from 5.8 on.
+data Mount { device: Int, id: Int? }
+
+fn mount_of(folder: system.OpenFile, name: Str) -> Mount {
+  id: Int? = match FileInfo.id_of(folder) {
+    :ok(identity) => identity.mount
+    :unsupported => none
+    :failed(reason) => fail io.Error { path: name, reason }
+  }
+
+  Mount { device: file_details.metadata_of(folder).device, id }
+}
+
+// Visits the job folder `name` and everything in it, each folder before its names are read. `visit`
+// gets the path from `parent`. It follows no link, and fails at a folder that it can't see into or
+// that's on another mount than `parent`.
+pub fn walk_job<E>(parent: io.Folder, name: Str, visit: fn(Str, Metadata) fails E | io.Error) {
+  mount = mount_of(parent.handle, parent.name)
+  top = parent.subfolder(name)
+  if mount_of(top.handle, name) != mount { fail HasMount { path: name } }
+  visit(name, file_details.metadata_of(top))
+  file_trees.walk_in(top, entry => {
+    if entry.event is :failed(reason) { fail file_trees.error_at(entry, reason) }
+    if entry.event is not :found(_) { return :enter }
+
+    path = "{name}/{system.decode_file_name(entry.relative_path)}"
+    metadata = file_trees.metadata_of(entry) else return :skip
+    if metadata.kind is :folder {
+      if not tasks.yield_now() { fail file_trees.error_at(entry, :canceled) }
+      folder = file_trees.open_entry(entry) else return :skip
+      if mount_of(folder.handle, path) != mount { fail HasMount { path } }
+    }
+
+    visit(path, metadata)
+    :enter
+  })
+}
+
+pub fn is_pin(path: Str) -> Bool { path.ends_with("/{pin_name}") }
+
+// Surveys the job folder `name`, calling `watch` on each of its folders before looking inside. It
+// opens no file, so it doesn't count as activity itself.
+pub fn survey<E>(parent: io.Folder, name: Str, watch: fn(Str, Metadata) fails E) -> Survey {
+  var bytes = 0, fingerprint: u64 = 0, is_pinned = false, links_seen = Map<Int, Int>()
+  walk_job(parent, name, (path, metadata) => {
+    if metadata.kind is :folder { watch(path, metadata) }
+    if is_pin(path) { is_pinned = true }
+    fingerprint = add_to_fingerprint(fingerprint, path[name.size..], metadata)
+
+    // A file's space only comes back when its last name goes.
+    if metadata.kind is not :folder and metadata.links > 1 {
+      links_seen.increment(metadata.inode)
+      if links_seen[metadata.inode] != metadata.links { return }
+    }
+
+    bytes += metadata.blocks * 512
+  })
+
+  Survey { bytes, fingerprint, is_pinned }
+}
+
+// This leaves out what the janitor changes itself: a folder's access time, by listing it, and the
+// change time, by moving a job or by deleting another job's hard link to a file.
+fn add_to_fingerprint(earlier: u64, path: Str, metadata: Metadata) -> u64 {
+  var facts = "{path}/{metadata.inode} {metadata.modified}"
+  if metadata.kind is :file { facts.add(" {metadata.size} {metadata.accessed}") }
+  fnv.hash_64("{facts}\n", earlier)
+}

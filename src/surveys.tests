@@ -1,0 +1,76 @@
+import system { FakeDisk, FileTime }
+
+fn disk_with_job() -> FakeDisk {
+  var disk = FakeDisk.new()
+  disk.files["scratch/job/src/deep/main.c"] = List.filled(8192, 'x')
+  disk.files["outside/large"] = List.filled(1 << 16, 'x')
+  disk
+}
+
+with Fs, Disk, FileInfo, FileControl = disk_with_job()
+
+fn survey_of(name: Str = "job") -> Survey {
+  survey(io.Folder.open_to_read("scratch"), name, (_, _) => {})
+}
+
+test "every folder is watched, and no link is followed" {
+  file_details.make_symlink("../../outside", "scratch/job/link")
+  var watched = List<Text>()
+  found = survey(io.Folder.open_to_read("scratch"), "job", (path, _) => watched.push(path))
+  expect watched == ["job", "job/src", "job/src/deep"]
+  expect 8192 <= found.bytes < 1 << 16 and not found.is_pinned
+}
+
+test "a file counts once, and only if all its names are in the job" {
+  alone = survey_of().bytes
+  file_details.make_hard_link("scratch/job/src/deep/main.c", "scratch/job/twin")
+  file_details.make_hard_link("outside/large", "scratch/job/shared")
+  expect survey_of().bytes == alone
+}
+
+test "a pin counts at any depth, but only by its whole name" {
+  io.save("scratch/job/not.janitor-pin", "")
+  expect not survey_of().is_pinned
+  io.save(each<Path>("scratch/job/.janitor-pin", "scratch/job/src/deep/.janitor-pin"), "")
+  expect survey_of().is_pinned
+}
+
+test "the fingerprint survives a move" {
+  before = survey_of()
+  io.rename("scratch/job", "scratch/renamed")
+  expect survey_of("renamed") == before
+}
+
+test "the fingerprint shows a write, a read, a rename or a new file" {
+  file: Path = "scratch/job/src/deep/main.c"
+  (early, late) = (FileTime.from_seconds(1), FileTime.from_seconds(2))
+  file_details.set_times(file, early, early)
+  before = survey_of()
+  match each(0..4) {
+    0 => file_details.set_times(file, late, early)
+    1 => file_details.set_times(file, early, late)
+    2 => io.rename(file, "scratch/job/src/deep/other.c")
+    else => io.save("scratch/job/new", "")
+  }
+
+  expect survey_of().fingerprint != before.fingerprint
+}
+
+test "a folder that can't be read fails the survey" {
+  file_details.chmod("scratch/job/src", 0)
+  expect survey_of() fails io.Error { reason: :denied, .. }
+}
+
+test "a mount in the job, or at its top, fails the survey" {
+  path = each("job", "job/src")
+  Fs.mount("scratch/{path}")
+  expect survey_of() fails HasMount { path }
+}
+
+test "so does a bind mount of the same disk" {
+  for mount in [1, 1, 2] {
+    FileInfo.id_of.answer_next(:ok(unix.FileIdentity { mount, created: none }))
+  }
+
+  expect survey_of() fails HasMount { path: "job/src" }
+}
