@@ -1,0 +1,118 @@
+// The scratch area on disk. The janitor's own folders are inside it, so every move is a rename:
+//
+//     SCRATCH/JOB
+//     SCRATCH/.janitor/holding/JOB
+//     SCRATCH/.janitor/trash/JOB      while it's being deleted
+//
+// Other people write here, so everything goes through open folders, which follow no link.
+import file_details
+import io
+import unix { Process }
+import ./jobs { JobId, Location, Place }
+
+pub const home_name = ".janitor"
+
+pub type AreaError = in_use | untrusted(Text) | home_lost
+
+pub AreaError is Shown {
+  fn text(self) -> LogLine {
+    match self {
+      :in_use => "another janitor is running there"
+      :untrusted(path) => "{path} has to belong to this user, and be writable by nobody else"
+      :home_lost => "its .janitor folder was moved or removed"
+    }
+  }
+}
+
+// The folder that holds a place's jobs, as a path from the top that's empty or ends in a slash.
+pub table prefix_of(place: Place) -> Str {
+  :scratch => ""
+  :holding => ".janitor/holding/"
+  :trash   => ".janitor/trash/"
+}
+
+pub type Area {
+  pub readonly home: io.Folder,
+  scratch: io.Folder,
+  holding: io.Folder,
+  trash: io.Folder,
+  _lock: io.Lock,
+}
+
+pub fn Area.open(path: Path) -> Area {
+  scratch = io.Folder.open_to_edit(path)
+  home = own_folder(scratch, home_name, 0o755)
+  holding = own_folder(home, "holding", 0o755)
+  trash = own_folder(home, "trash", 0o700)
+
+  // The lock is on the one folder that other users can't open, so that they can't take it.
+  lock = trash.lock(0s) catch io.Error { reason: :busy, .. } { fail AreaError.in_use }
+  Area { home, scratch, holding, trash, _lock: lock }
+}
+
+// Whoever can write in the janitor's folders can choose what it deletes.
+fn own_folder(parent: io.Folder, name: Str, mode: Int) -> io.Folder {
+  parent.make_folders(name, mode)
+  folder = parent.subfolder(name)
+  metadata = file_details.metadata_of(folder)
+  if metadata.user != Process.user() or (metadata.mode & 0o022) != 0 {
+    fail AreaError.untrusted(folder.name)
+  }
+
+  folder
+}
+
+pub fn Area.folder(self, place: Place) -> read io.Folder {
+  match place {
+    :scratch => @scratch
+    :holding => @holding
+    :trash => @trash
+  }
+}
+
+// An open folder goes on working after it's moved, which could be out of the scratch area.
+pub fn Area.is_intact(self) -> Bool {
+  for place in [Place.holding, :trash] {
+    named = @scratch.stat(prefix_of(place).trim_suffix("/")) else return false
+    opened = @folder(place).stat() else return false
+    if not named.is_same_file(opened) { return false }
+  }
+
+  true
+}
+
+// Hidden folders belong to the janitor or the file system, as .snapshot does.
+fn is_job_name(name: Str) -> Bool { not name.starts_with(".") and name != "lost+found" }
+
+// Finds every job folder, wherever it is. Files, links and other disks aren't jobs.
+pub fn Area.list(self) -> Map<JobId, Location> {
+  device = file_details.metadata_of(@scratch).device
+  var found = Map<JobId, Location>()
+  for place in Place.all {
+    for entry in @folder(place).list() {
+      if entry.stat.kind is :folder and entry.stat.device == device and is_job_name(entry.name) {
+        found[entry.stat.inode] = Location { place, name: entry.name }
+      }
+    }
+  }
+
+  found
+}
+
+// Moves a job's folder to `name` in another place, or to NAME~ID if that's taken.
+pub fn Area.move(self, id: JobId, from: Location, place: Place, name: Str) -> Location {
+  claim io.Folder.rename never called
+  claim if succeeds { result.place == place }
+
+  source = @folder(from.place)
+  if source.stat(from.name)?.inode != id { fail source.error(from.name, :changed) }
+
+  source.rename_new(from.name, name, into: @folder(place)) catch io.Error { reason: :exists, .. } {
+    // A name has at most 255 bytes, and an id takes up to 20.
+    spare = "{name.first_bytes(230)}~{id}"
+    source.rename_new(from.name, spare, into: @folder(place))
+    return Location { place, name: spare }
+  }
+
+  Location { place, name }
+}

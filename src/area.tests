@@ -1,0 +1,76 @@
+import system { FakeDisk }
+import unix { FakeProcess }
+import ./fakes { inode_of }
+
+fn disk_with_job() -> FakeDisk {
+  var disk = FakeDisk.new()
+  disk.files["scratch/job/out"] = copy "first".bytes
+  disk.files["outside/precious"] = []
+  disk
+}
+
+with Fs, Disk, FileInfo, FileControl = disk_with_job(), Process = FakeProcess.new()
+
+const at_home = Location { place: :scratch, name: "job" }
+
+test "only visible folders on this disk are jobs" {
+  for name in [".snapshot", "lost+found", "mounted"] { io.make_folders("scratch/{name}") }
+  Fs.mount("scratch/mounted")
+  io.save("scratch/loose", "")
+  file_details.make_symlink("../outside", "scratch/link")
+  expect Area.open("scratch").list().values() == [at_home]
+}
+
+test "a job keeps its id when it's moved" {
+  area = Area.open("scratch")
+  id = inode_of("scratch/job")
+  held = area.move(id, at_home, :holding, "job")
+  expect area.list() == Map.of_pairs([(id, held)])
+  expect io.read_text("scratch/.janitor/holding/job/out") == "first"
+}
+
+test "a move never replaces a folder, even an empty one" {
+  area = Area.open("scratch")
+  id = inode_of("scratch/job")
+  held = area.move(id, at_home, :holding, "job")
+  io.make_folders("scratch/job")
+  expect area.move(id, held, :scratch, "job").name == "job~{id}"
+  expect io.list_names("scratch/job") == [] and io.read_text("scratch/job~{id}/out") == "first"
+}
+
+test "a folder that has taken a job's name isn't moved for it" {
+  area = Area.open("scratch")
+  id = inode_of("scratch/job")
+  io.rename("scratch/job", "scratch/old")
+  io.make_folders("scratch/job")
+  expect area.move(id, at_home, :holding, "job") fails io.Error { reason: :changed, .. }
+}
+
+test "a second janitor is refused" {
+  _first = Area.open("scratch")
+  expect Area.open("scratch") fails AreaError.in_use
+}
+
+test "a planted .janitor is refused" {
+  match each(0..3) {
+    0 => file_details.make_symlink("../outside", "scratch/.janitor")
+    1 => {
+      io.make_folders("scratch/.janitor")
+      file_details.chown("scratch/.janitor", 1000, none)
+    }
+    else => {
+      io.make_folders("scratch/.janitor")
+      file_details.chmod("scratch/.janitor", 0o777)
+    }
+  }
+
+  expect Area.open("scratch") fails _
+  expect io.list_names("outside") == ["precious"]
+}
+
+test "the area isn't intact once the janitor's folders have left it" {
+  area = Area.open("scratch")
+  expect area.is_intact()
+  io.rename(each<Path>("scratch/.janitor", "scratch/.janitor/holding"), "outside/moved")
+  expect not area.is_intact()
+}
