@@ -43,3 +43,6 @@ pub fn FakeInotify.overflow(edit self) { @queue.push(Report { watch: -1, mask: 0
 pub fn inode_of(path: Path) -> Int {
   (file_details.metadata(path, false) else panic("it exists")).inode
 }
+
+// A process's watches end with it.
+pub fn FakeInotify.reset(edit self) { (@watched, @queue) = (Set(), []) }

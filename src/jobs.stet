@@ -10,7 +10,7 @@ pub type Place = scratch | holding | trash
 pub data Location { place: Place, name: Text }
 
 // Why a clock was last restarted.
-pub table Activity | description: Str {
+pub table Activity | description: LogLine {
   found            | "first seen"
   opened           | "a file was opened"
   written          | "a file was written"
@@ -136,4 +136,10 @@ pub fn Job.hold(edit self) {
   claim @stage is :held and @in_stage == 0s and @idle == old @idle
 
   (@stage, @in_stage) = (:held, 0s)
+}
+
+// Records where the folder is now. In the scratch area, the name that it has there is its name.
+pub fn Job.relocate(edit self, take location: Location) {
+  if location.place is :scratch { @name = location.name }
+  @location = location
 }

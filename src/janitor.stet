@@ -1,0 +1,173 @@
+// The loop that watches the jobs, and acts on them once in each round.
+import file_details
+import io
+import system
+import tasks
+import ./area { Area, AreaError }
+import ./inotify { Inotify }
+import ./jobs { Activity, Job, JobId }
+import ./ledger { Ledger }
+import ./policy { Policy }
+import ./report { Complaints, announce }
+import ./surveys
+import ./watches { Watches }
+
+// How often events are read between rounds.
+const beat = 1s
+
+pub type Janitor {
+  area: Area,
+  policy: Policy,
+  jobs: Map<JobId, Job>,
+  watches: Watches,
+  complaints: Complaints,
+  busy: Set<JobId> = Set(),        // the jobs that have had events since the last round's surveys
+  is_ledger_unsafe: Bool = false,  // The saved one gives idle time to a job that has stirred.
+}
+
+pub fn Janitor.start(scratch: Path, policy: Policy) -> Janitor {
+  opened = Area.open(scratch)
+  Inotify.start(system.raw_name_bytes(io.real_path(scratch)))
+  var complaints = Complaints(), known = Map<JobId, Job>()
+  saved = ledger.load(opened.home) catch ledger.Damaged(e) {
+    complaints.add("{e}, so every clock starts again")
+    none
+  }
+
+  for job in saved?.jobs else [] {
+    edit resumed = known.get_or_insert(job.id, job)
+    resumed.lose_sight(:awaiting_survey)
+  }
+
+  announce("watching {scratch.display()}")
+  Janitor { area: opened, policy, jobs: known, watches: Watches(), complaints }
+}
+
+// Runs until it's canceled.
+pub fn Janitor.run(edit self, interval: Duration) {
+  loop {
+    if not @area.is_intact() { fail AreaError.home_lost }
+    @complaints.start_round()
+    @do_round() catch e { @complain("a round was cut short: {e}") }
+    @save()
+    if not @listen(interval) { break }
+  }
+
+  @notice()
+  as_cleanup(() => @save())
+}
+
+// Idle time comes only from these sleeps, and never from reading a clock. So a change of date, a
+// suspended machine or a stopped process adds none. Returns false if it's canceled.
+fn Janitor.listen(edit self, interval: Duration) -> Bool {
+  var left = interval
+  while left > 0s {
+    span = min(left, beat)
+    if tasks.sleep(span) is not :woke { return false }
+    left -= span
+    for _, edit job in @jobs { job.elapse(span) }
+    @notice()
+    if @is_ledger_unsafe { @save() }
+  }
+
+  true
+}
+
+fn Janitor.do_round(edit self) {
+  @find_jobs()
+
+  // A job that's still busy would only spoil its survey, and its clock is at zero anyway.
+  busy = replace(edit @busy, Set())
+  for id in @jobs.keys() {
+    if @jobs[id].sight is not :watched and not busy.has(id) { @survey(id) }
+  }
+}
+
+// Brings the records into line with the folders that exist.
+fn Janitor.find_jobs(edit self) {
+  found = @area.list()
+  for id in @jobs.keys() {
+    if not found.has(id) { @forget(id) }
+  }
+
+  for id, location in found {
+    edit job = @jobs.get_or_insert(id, Job(id, location, Clock.now()))
+    if job.location != location {
+      job.relocate(location)
+      @stir(id, :moved)
+    }
+  }
+}
+
+fn Janitor.forget(edit self, id: JobId) {
+  _ = @jobs.swap_remove(id)
+  @watches.release(id)
+}
+
+// Applies all the events so far.
+fn Janitor.notice(edit self) {
+  news = @watches.collect()
+  if news.were_events_lost {
+    @complain("the kernel dropped events, so every clock starts again")
+    for id in @jobs.keys() { @stir(id, :events_lost) }
+  }
+
+  for id, activity in news.stirred {
+    if not @jobs.has(id) { continue }
+    @stir(id, activity)
+    @busy.add(id)
+  }
+}
+
+fn Janitor.stir(edit self, id: JobId, activity: Activity) {
+  edit job = @jobs[id]
+  if job.survey is not none { @is_ledger_unsafe = true }
+  if job.stage is not :active { announce("revived {job.name}: {activity.description}") }
+  job.stir(activity, Clock.now())
+}
+
+// Puts a watch on every folder of the job, and then applies the events that came meanwhile.
+fn Janitor.survey(edit self, id: JobId) {
+  if tasks.is_canceled() { return }
+  location = @jobs[id].location
+  prefix = area.prefix_of(location.place)
+  @watches.release(id)
+  {
+    parent = @area.folder(location.place)
+    if parent.stat(location.name)?.inode != id { fail parent.error(location.name, :changed) }
+    survey = surveys.survey(parent, location.name, (path, folder) => {
+      @watches.add(id, "{prefix}{path}", folder)
+    })
+
+    if @jobs[id].is_contradicted_by(survey) { @stir(id, :left_traces) }
+    @jobs[id].record_survey(survey, Clock.now())
+  } catch e {
+    // Half a job's watches prove nothing, and other jobs may need them.
+    @watches.release(id)
+    @jobs[id].lose_sight(if tasks.is_canceled() { :awaiting_survey } else { :blind("{e}") })
+  }
+
+  @notice()
+  if @jobs[id].sight is :blind(reason) {
+    @complain("can't watch {@jobs[id].name}, so it won't age: {reason}")
+  }
+}
+
+// A failure doesn't stop the janitor, which is needed most when the disk is full.
+fn Janitor.save(edit self) {
+  records = Ledger { saved_at: Clock.now(), policy: @policy, jobs: @jobs.values() }
+  ledger.save(@area.home, records) catch e {
+    if tasks.is_canceled() { return }
+    @complain("can't save the ledger: {e}")
+    if @is_ledger_unsafe {
+      ledger.discard(@area.home) catch other { return @complain("can't remove it either: {other}") }
+    }
+  }
+
+  @is_ledger_unsafe = false
+}
+
+// Work that's canceled fails, and that's no news to whoever stopped the janitor.
+fn Janitor.complain(edit self, problem: Str) {
+  if not tasks.is_canceled() { @complaints.add(problem) }
+}

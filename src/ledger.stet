@@ -1,0 +1,27 @@
+// The janitor's records as they're saved, for its next run and for `status`.
+import bytes { Bytes }
+import io
+import ./jobs { Job }
+import ./policy { Policy }
+
+const file_name = "ledger"
+
+pub data Ledger { saved_at: Moment, policy: Policy, jobs: List<Job> }
+
+pub Ledger is Bytes { is_saved = true }
+
+pub data Damaged {}
+
+Damaged is Shown {
+  fn text(self) -> LogLine { "the ledger is damaged, or is from a newer version" }
+}
+
+pub fn load(home: io.Folder) -> Ledger? {
+  saved = home.read(file_name) catch io.Error { reason: :missing, .. } { return none }
+  bytes.try_decode<Ledger>(saved) else fail Damaged {}
+}
+
+pub fn save(home: io.Folder, ledger: Ledger) { home.save(file_name, bytes.encode(ledger)) }
+
+// This works on a full disk, and is always safe, since every clock then starts from zero.
+pub fn discard(home: io.Folder) { home.remove(file_name) }
