@@ -1,11 +1,16 @@
 import cli
 import io
 import sockets
+import ./area
 import ./janitor { Janitor }
+import ./ledger
 import ./policy { Policy, Wait }
+import ./status
 
 // Retires the idle job folders of a scratch area.
-type Command = run(scratch: cli.File, Run)  // watch the area and clean it, until stopped
+type Command =
+  | run(scratch: cli.File, Run)  // watch the area and clean it, until stopped
+  | status(scratch: cli.File)    // list the jobs, and what will happen to each
 
 data Run {
   mark_after: Wait = 72h,    // mark a folder that has been idle this long
@@ -35,9 +40,17 @@ fn run(scratch: Path, options: Run) -> u8 {
   exit_code
 }
 
+fn print_status(scratch: Path) -> u8 {
+  records = ledger.load(io.Folder.open_to_read(scratch).subfolder(area.home_name))
+    else return io.report(1, "janitor: there are no records for {scratch.display()} yet")
+  io.write_stdout(status.describe(records))
+  0
+}
+
 fn main() -> u8 {
   command = cli.read<Command>("janitor") catch e { return cli.report(e) }
   match command {
     :run(scratch, options) => run(scratch.path(), options)
+    :status(scratch) => print_status(scratch.path()) catch e { io.report(1, "janitor: {e}") }
   }
 }

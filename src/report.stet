@@ -1,8 +1,33 @@
 // What the janitor tells its operator. Decisions go to standard output, and problems to the log.
+import printf
 import system
 import time
+import ./jobs { Stage }
 
-pub fn timestamp(moment: Moment) -> Text { time.format(Moment.from_seconds(moment.seconds())) }
+pub fn size(bytes: Int) -> Text { printf.format_size(bytes, :binary) }
+
+// Gives a length of time in its two largest units, rounded down.
+pub fn span(length: Duration) -> Text {
+  if length >= 24h { return "{length / 24h}d{length / 1h % 24}h" }
+  if length >= 1h { return "{length / 1h}h{length / 1m % 60}m" }
+  if length >= 1m { "{length / 1m}m{length / 1s % 60}s" } else { "{length}" }
+}
+
+test span {
+  0s        => "0s"
+  1.5s      => "1.5s"
+  119s      => "1m59s"
+  1h        => "1h0m"
+  77h + 59m => "3d5h"
+}
+
+pub table next_step(stage: Stage) -> Str {
+  :active => "marked"
+  :marked => "held"
+  :held   => "deleted"
+}
+
+pub fn timestamp(moment: Moment) -> Text { time.Timestamp.of(moment).format_fixed(0) }
 
 pub fn announce(message: LogLine) {
   Console.line("{system.unquoted_line(timestamp(Clock.now()))} {message}")

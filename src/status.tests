@@ -1,0 +1,32 @@
+import ./jobs { Location, Survey }
+
+const noon = Moment.from_seconds(1_799_236_800)
+
+fn job_named(name: Str, is_pinned: Bool = false) -> Job {
+  var job = Job(1, Location { place: :scratch, name }, noon)
+  job.record_survey(Survey { bytes: 3 << 29, fingerprint: 1, is_pinned }, noon)
+  job.elapse(75h)
+  job
+}
+
+test "each job has a row that says what comes next" {
+  var held = job_named("held"), busy = job_named("busy\n"), blind = job_named("blind")
+  held.mark()
+  held.hold()
+  held.relocate(Location { place: :holding, name: "held" })
+  held.elapse(2h)
+  busy.stir(:opened, noon)
+  blind.lose_sight(:blind("denied"))
+  jobs = [held, busy, blind, job_named("pinned", is_pinned: true), job_named("due")]
+  rules = Policy { mark_after: 72h, hold_after: 48h, delete_after: 48h, min_idle: 6h, min_stay: 1m }
+  expect describe(Ledger { saved_at: noon + 77h, policy: rules, jobs }) == """
+    As of 2027-01-09T17:00:00Z:
+    JOB                    STAGE      SIZE  IDLE  LAST ACTIVITY                           NEXT
+    blind                  active  1.5 GiB  3d3h  2027-01-06T12:00:00Z first seen         can't be watched: denied
+    busy�                  active        -    0s  2027-01-06T12:00:00Z a file was opened  in use
+    due                    active  1.5 GiB  3d3h  2027-01-06T12:00:00Z first seen         due to be marked
+    .janitor/holding/held  held    1.5 GiB  3d5h  2027-01-06T12:00:00Z first seen         deleted in 1d22h
+    pinned                 active  1.5 GiB  3d3h  2027-01-06T12:00:00Z first seen         pinned
+
+    """
+}

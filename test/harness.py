@@ -1,0 +1,61 @@
+"""Shared by the scripts here, which run the built janitor against the real kernel."""
+import os
+import signal
+import subprocess
+import time
+from pathlib import Path
+
+PROGRAM = os.environ["PROGRAM"]
+
+
+def make_job(path, size=1):
+    """Makes a job folder with one file some way down, and returns that file."""
+    file = Path(path, "src", "deep", "file")
+    file.parent.mkdir(parents=True)
+    file.write_bytes(b"x" * size)
+    return file
+
+
+def wait_until(condition, what, seconds=60):
+    deadline = time.monotonic() + seconds
+    while not condition():
+        assert time.monotonic() < deadline, f"timed out waiting until {what}"
+        time.sleep(0.02)
+
+
+class Janitor:
+    """Runs a janitor for the length of a `with` block. Keywords become options."""
+
+    def __init__(self, scratch, **options):
+        self.scratch = scratch
+        self.output = Path(f"{scratch}.out")
+        words = [f"--{name.replace('_', '-')}={value}" for name, value in options.items()]
+        with self.output.open("w") as output:
+            self.process = subprocess.Popen(
+                [PROGRAM, "run", scratch, "--interval=100ms", *words], stdout=output, stderr=output
+            )
+
+    def __enter__(self):
+        return self
+
+    def __exit__(self, failure, *_):
+        if failure:
+            self.process.kill()
+            print(self.log()[-4000:])
+        elif self.process.poll() is None:
+            self.process.send_signal(signal.SIGTERM)
+            assert self.process.wait(30) == 0, self.log()
+
+    def log(self):
+        return self.output.read_text()
+
+    def wait_for(self, text, times=1):
+        wait_until(lambda: self.log().count(text) >= times, f"the log says {text!r}")
+
+    def row(self, job):
+        """Returns a job's line in the status, or "" if it has none."""
+        status = subprocess.run([PROGRAM, "status", self.scratch], capture_output=True, text=True)
+        return next((row for row in status.stdout.splitlines() if row.startswith(f"{job} ")), "")
+
+    def wait_for_row(self, job, *texts):
+        wait_until(lambda: all(text in self.row(job) for text in texts), f"{job} shows {texts}")
