@@ -8,6 +8,7 @@ pub table Event | mask: u32 {
   opened        | 0x20
   moved_in      | 0x80
   created       | 0x100
+  removed       | 0x200
 }
 
 // A watch's id is its folder's inode number.

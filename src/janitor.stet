@@ -5,9 +5,9 @@ import system
 import tasks
 import ./area { Area, AreaError }
 import ./inotify { Inotify }
-import ./jobs { Activity, Job, JobId }
+import ./jobs { Activity, Job, JobId, Place }
 import ./ledger { Ledger }
-import ./policy { Policy }
+import ./policy { Policy, Reason }
 import ./report { Complaints, announce }
 import ./surveys
 import ./watches { Watches }
@@ -67,6 +67,7 @@ fn Janitor.listen(edit self, interval: Duration) -> Bool {
     left -= span
     for _, edit job in @jobs { job.elapse(span) }
     @notice()
+    @bring_back_revived()
     if @is_ledger_unsafe { @save() }
   }
 
@@ -75,11 +76,60 @@ fn Janitor.listen(edit self, interval: Duration) -> Bool {
 
 fn Janitor.do_round(edit self) {
   @find_jobs()
+  @bring_back_revived()
 
   // A job that's still busy would only spoil its survey, and its clock is at zero anyway.
   busy = replace(edit @busy, Set())
   for id in @jobs.keys() {
     if @jobs[id].sight is not :watched and not busy.has(id) { @survey(id) }
+  }
+
+  for id in @jobs.keys() {
+    if @policy.allows(@jobs[id], :age) { @advance(id, :age) }
+  }
+
+  @bring_back_revived()
+}
+
+// Takes a job to its next stage, if a last look at it doesn't show any use.
+fn Janitor.advance(edit self, id: JobId, reason: Reason) {
+  @survey(id)
+  job = copy @jobs[id]
+  if tasks.is_canceled() or not @policy.allows(job, reason) { return }
+
+  step = report.next_step(job.stage)
+  match job.stage {
+    :active => @jobs[id].mark()
+    :marked => {
+      @move(id, :holding) catch e { return @complain("{job.name} can't be {step}: {e}") }
+      @jobs[id].hold()
+    }
+    :held => return
+  }
+
+  announce("{step} {job.name}: {report.summary(job)}")
+}
+
+fn Janitor.move(edit self, id: JobId, place: Place) {
+  edit job = @jobs[id]
+  if job.location.place != place { job.relocate(@area.move(id, job.location, place, job.name)) }
+}
+
+// Only a held job belongs outside the scratch area.
+fn Janitor.bring_back_revived(edit self) {
+  for id in @jobs.keys() {
+    if @jobs[id].stage is :held or @jobs[id].location.place is :scratch { continue }
+    name = copy @jobs[id].name
+    @move(id, :scratch) catch e {
+      @complain("can't move {name} back: {e}")
+      continue
+    }
+
+    if @jobs[id].name == name {
+      announce("moved {name} back")
+    } else {
+      announce("moved {name} back as {@jobs[id].name}, because its name was taken")
+    }
   }
 }
 

@@ -133,3 +133,87 @@ test "activity that can't be saved takes the outdated ledger with it" {
   run_for(5s)
   expect saved("a").idle == 5s
 }
+
+fn in_scratch() -> Text {
+  io.list_names("scratch").filter(name => name != ".janitor").join(" ")
+}
+
+fn in_holding() -> Text { io.list_names("scratch/.janitor/holding").join(" ") }
+
+// What the janitor has announced about a job, without the timestamps.
+fn said_of(name: Str) -> List<Text> {
+  lines =
+    Console.line.calls.map(call => Text("{call.args.l}".cut(' ').1 else panic("it has a time")))
+  lines.filter(line => line.words().get(1)?.trim_suffix(":") == name)
+}
+
+test "an idle job is marked, and later held" {
+  while_running(() => {
+    wait(99s)
+    expect saved("a").stage == :active
+    wait(1s)
+    expect saved("a").stage == :marked
+    wait(49s)
+    expect in_scratch() == "a b"
+    wait(1s)
+    expect in_scratch() == "" and in_holding() == "a b"
+  })
+
+  expect said_of("a") == ["marked a: 16.0 KiB, idle for 1m40s", "held a: 16.0 KiB, idle for 2m30s"]
+}
+
+test "a marked or held job that stirs is active and in place within a beat" {
+  folder = inode_of("scratch/a/src")
+  while_running(() => {
+    wait(each(112s, 162s))
+    Inotify.emit(folder, :opened)
+    wait(1s)
+    expect saved("a").stage == :active and saved("a").idle == 0s and io.exists("scratch/a/src/file")
+    expect saved("b").stage != :active
+  })
+
+  expect said_of("a").has("revived a: a file was opened")
+}
+
+test "a revived job leaves a newer one of its name alone" {
+  (top, folder) = (inode_of("scratch/a"), inode_of("scratch/a/src"))
+  while_running(() => {
+    wait(152s)
+    io.make_folders("scratch/a")
+    Inotify.emit(folder, :opened)
+    wait(1s)
+    expect in_scratch() == "a a~{top}" and io.list_names("scratch/a") == []
+  })
+}
+
+test "a write that no event reported is found before the next step" {
+  while_running(() => {
+    wait(145s)
+    io.save("scratch/a/src/file", "as through a memory map")
+    wait(10s)
+    expect in_scratch() == "a" and saved("a").last_activity == :left_traces
+  })
+}
+
+test "a pinned job stays, and starts from zero when it's unpinned" {
+  io.save("scratch/a/.janitor-pin", "")
+  while_running(() => {
+    wait(500s)
+    expect in_scratch() == "a" and said_of("a") == []
+    io.remove("scratch/a/.janitor-pin")
+    Inotify.emit(inode_of("scratch/a"), :removed)
+    wait(90s)
+    expect saved("a").stage == :active
+    wait(200s)
+    expect in_scratch() == ""
+  })
+}
+
+test "held jobs stay held over a restart, and come back if the ledger is lost" {
+  run_for(160s)
+  run_for(5s)
+  expect in_holding() == "a b"
+  io.remove("scratch/.janitor/ledger")
+  run_for(5s)
+  expect in_scratch() == "a b" and saved("a").stage == :active
+}

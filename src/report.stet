@@ -2,7 +2,7 @@
 import printf
 import system
 import time
-import ./jobs { Stage }
+import ./jobs { Job, Stage }
 
 pub fn size(bytes: Int) -> Text { printf.format_size(bytes, :binary) }
 
@@ -21,10 +21,15 @@ test span {
   77h + 59m => "3d5h"
 }
 
-pub table next_step(stage: Stage) -> Str {
+pub table next_step(stage: Stage) -> LogLine {
   :active => "marked"
   :marked => "held"
   :held   => "deleted"
+}
+
+pub fn summary(job: Job) -> LogLine {
+  survey = job.survey else panic("a job is surveyed before each step")
+  system.unquoted_line("{size(survey.bytes)}, idle for {span(job.idle)}")
 }
 
 pub fn timestamp(moment: Moment) -> Text { time.Timestamp.of(moment).format_fixed(0) }
