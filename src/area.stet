@@ -2,15 +2,21 @@
 //
 //     SCRATCH/JOB
 //     SCRATCH/.janitor/holding/JOB
-//     SCRATCH/.janitor/trash/JOB      while it's being deleted
+//     SCRATCH/.janitor/trash/JOB      out of reach, for a last look at its events
+//     SCRATCH/.janitor/trash/.JOB     condemned, so it's no longer a job
 //
 // Other people write here, so everything goes through open folders, which follow no link.
 import file_details
 import io
+import tasks
 import unix { Process }
 import ./jobs { JobId, Location, Place }
+import ./surveys
 
 pub const home_name = ".janitor"
+
+// A name has at most 255 bytes, and this leaves room for a dot and an id.
+const max_stem_bytes = 230
 
 pub type AreaError = in_use | untrusted(Text) | home_lost
 
@@ -108,11 +114,52 @@ pub fn Area.move(self, id: JobId, from: Location, place: Place, name: Str) -> Lo
   if source.stat(from.name)?.inode != id { fail source.error(from.name, :changed) }
 
   source.rename_new(from.name, name, into: @folder(place)) catch io.Error { reason: :exists, .. } {
-    // A name has at most 255 bytes, and an id takes up to 20.
-    spare = "{name.first_bytes(230)}~{id}"
+    spare = "{name.first_bytes(max_stem_bytes)}~{id}"
     source.rename_new(from.name, spare, into: @folder(place))
     return Location { place, name: spare }
   }
 
   Location { place, name }
+}
+
+// Commits to deleting a job. After a crash, a folder with a dot in front is erased, and any other
+// is still a job and still whole.
+pub fn Area.condemn(self, id: JobId, from: Location) {
+  _ = @move(id, from, :trash, ".{from.name.first_bytes(max_stem_bytes)}")
+}
+
+pub fn Area.list_condemned(self) -> List<Text> {
+  @trash.list_names().filter(name => name.starts_with("."))
+}
+
+// Deletes a condemned folder. A process that was already inside may have pinned it at the last
+// moment, and then it's made a job again.
+pub fn Area.erase(self, name: Str) {
+  require name.starts_with(".")
+
+  var folders = List<(Text, Int)>(), is_pinned = false
+  surveys.walk_job(@trash, name, (path, metadata) => {
+    if surveys.is_pin(path) { is_pinned = true }
+    if metadata.kind is :folder { folders.push((path, metadata.mode)) }
+  })
+
+  if is_pinned {
+    id = file_details.metadata_of(@trash.subfolder(name)).inode
+    _ = @move(id, Location { place: :trash, name }, :trash, name.trim_prefix("."))
+    return
+  }
+
+  // Some tools, such as Go's, leave read-only folders, which only root could empty as they are.
+  for (path, mode) in folders {
+    if (mode & 0o200) == 0 { file_details.set_metadata(@trash, path, mode: 0o700) }
+  }
+
+  // Going a folder at a time, from the bottom, lets a signal stop a long deletion.
+  for (path, _) in reverse folders {
+    if not tasks.yield_now() { fail @trash.error(path, :canceled) }
+    @trash.remove_tree(path, durable: false)
+  }
+
+  // Some file systems only count the space as free once that's on the disk.
+  @trash.sync()
 }

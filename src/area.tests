@@ -74,3 +74,35 @@ test "the area isn't intact once the janitor's folders have left it" {
   io.rename(each<Path>("scratch/.janitor", "scratch/.janitor/holding"), "outside/moved")
   expect not area.is_intact()
 }
+
+fn erase_job(area: Area) {
+  area.condemn(inode_of("scratch/job"), at_home)
+  expect area.list().is_empty() and area.list_condemned() == [".job"]
+  area.erase(".job")
+}
+
+test "erasing removes links and read-only folders, and nothing that a link leads to" {
+  io.make_folders("scratch/job/module/cache")
+  file_details.make_symlink("/here/outside", "scratch/job/module/link")
+  file_details.make_hard_link("outside/precious", "scratch/job/module/twin")
+  file_details.chmod("scratch/job/module", 0o555)
+  erase_job(Area.open("scratch"))
+  expect io.list_names("scratch/.janitor/trash") == [] and io.exists("outside/precious")
+}
+
+test "a condemned folder that turns out to be pinned is a job again" {
+  io.save("scratch/job/.janitor-pin", "")
+  area = Area.open("scratch")
+  erase_job(area)
+  expect area.list().values() == [Location { place: :trash, name: "job" }]
+  expect io.read_text("scratch/.janitor/trash/job/out") == "first"
+}
+
+test "nothing is erased from a folder that has a mount in it" {
+  area = Area.open("scratch")
+  io.make_folders("scratch/.janitor/trash/.job/mounted")
+  Fs.mount("scratch/.janitor/trash/.job/mounted")
+  io.save("scratch/.janitor/trash/.job/mounted/precious", "")
+  expect area.erase(".job") fails surveys.HasMount { .. }
+  expect io.exists("scratch/.janitor/trash/.job/mounted/precious")
+}

@@ -75,6 +75,7 @@ fn Janitor.listen(edit self, interval: Duration) -> Bool {
 }
 
 fn Janitor.do_round(edit self) {
+  @empty_trash()
   @find_jobs()
   @bring_back_revived()
 
@@ -98,16 +99,43 @@ fn Janitor.advance(edit self, id: JobId, reason: Reason) {
   if tasks.is_canceled() or not @policy.allows(job, reason) { return }
 
   step = report.next_step(job.stage)
-  match job.stage {
-    :active => @jobs[id].mark()
-    :marked => {
-      @move(id, :holding) catch e { return @complain("{job.name} can't be {step}: {e}") }
-      @jobs[id].hold()
+  {
+    match job.stage {
+      :active => @jobs[id].mark()
+      :marked => {
+        @move(id, :holding)
+        @jobs[id].hold()
+      }
+      :held => if not @condemn(id, reason) { return }
     }
-    :held => return
+  } catch e {
+    return @complain("{job.name} can't be {step}: {e}")
   }
 
   announce("{step} {job.name}: {report.summary(job)}")
+  if job.stage is :held { @empty_trash() }
+}
+
+// Nobody else can reach into the trash by a path. So once the folder is there, the events so far
+// tell of everyone who got in. Returns false if someone did.
+fn Janitor.condemn(edit self, id: JobId, reason: Reason) -> Bool {
+  @move(id, :trash)
+  @notice()
+  job = copy @jobs[id]
+  if job.stage is not :held or not @policy.allows(job, reason) { return false }
+
+  @area.condemn(job.id, job.location)
+  @forget(id)
+  @notice()  // This ends its watches, or the deletion would flood the queue.
+  true
+}
+
+// What can't be erased stays in the trash, and is tried again in each round.
+fn Janitor.empty_trash(edit self) {
+  names = @area.list_condemned() catch e { return @complain("can't read the trash: {e}") }
+  for name in names {
+    @area.erase(name) catch e { @complain("can't empty the trash: {e}") }
+  }
 }
 
 fn Janitor.move(edit self, id: JobId, place: Place) {

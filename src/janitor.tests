@@ -217,3 +217,49 @@ test "held jobs stay held over a restart, and come back if the ledger is lost" {
   run_for(5s)
   expect in_scratch() == "a b" and saved("a").stage == :active
 }
+
+fn in_trash() -> Text { io.list_names("scratch/.janitor/trash").join(" ") }
+
+test "a held job is deleted when its time is up" {
+  while_running(() => {
+    wait(199s)
+    expect in_holding() == "a b"
+    wait(1s)
+    expect in_scratch() == "" and in_holding() == "" and in_trash() == ""
+  })
+
+  expect said_of("a").last() == "deleted a: 16.0 KiB, idle for 3m20s"
+  expect Inotify.watched.is_empty() and Log.lines == []
+}
+
+test "an open just as a job goes into the trash saves it" {
+  folder = inode_of("scratch/a/src")
+  while_running(() => {
+    wait(199s)
+
+    // One read of the events ends the beat, one follows the survey, and one follows the move.
+    for _ in 0..2 { Inotify.collect.answer_next([]) }
+    Inotify.emit(folder, :opened)
+    wait(1s)
+    expect in_scratch() == "a" and in_holding() == "" and in_trash() == ""
+  })
+
+  expect FileControl.rename_new_in.calls.count(call => call.args.from == "a".bytes) == 3
+}
+
+test "whenever the power fails, a job is either whole or deleted, and no trash is left" {
+  run_for(145s)
+  Disk.power_loss_after = each(0..70)
+  run_for(65s) catch _ {}
+  Disk.restart(each(0..3))
+  run_for(1s)
+  expect in_trash() == ""
+  for name in ["a", "b"] {
+    tops: List<Path> = ["scratch/{name}", "scratch/.janitor/holding/{name}"]
+    if tops.first_where(top => io.exists(top)) is some(top) {
+      expect io.read("{top}/src/file").size == 8192
+    } else {
+      expect FileControl.rename_new_in.calls.any(call => call.args.to == ".{name}".bytes)
+    }
+  }
+}
