@@ -9,8 +9,9 @@
 import file_details
 import io
 import tasks
-import unix { Process }
+import unix { FileInfo, Process }
 import ./jobs { JobId, Location, Place }
+import ./space { Space }
 import ./surveys
 
 pub const home_name = ".janitor"
@@ -25,7 +26,7 @@ pub AreaError is Shown {
     match self {
       :in_use => "another janitor is running there"
       :untrusted(path) => "{path} has to belong to this user, and be writable by nobody else"
-      :home_lost => "its .janitor folder was moved or removed"
+      :home_lost => "it or its .janitor folder was moved or removed"
     }
   }
 }
@@ -39,6 +40,7 @@ pub table prefix_of(place: Place) -> Str {
 
 pub type Area {
   pub readonly home: io.Folder,
+  path: Path,
   scratch: io.Folder,
   holding: io.Folder,
   trash: io.Folder,
@@ -53,7 +55,7 @@ pub fn Area.open(path: Path) -> Area {
 
   // The lock is on the one folder that other users can't open, so that they can't take it.
   lock = trash.lock(0s) catch io.Error { reason: :busy, .. } { fail AreaError.in_use }
-  Area { home, scratch, holding, trash, _lock: lock }
+  Area { home, path, scratch, holding, trash, _lock: lock }
 }
 
 // Whoever can write in the janitor's folders can choose what it deletes.
@@ -76,15 +78,27 @@ pub fn Area.folder(self, place: Place) -> read io.Folder {
   }
 }
 
-// An open folder goes on working after it's moved, which could be out of the scratch area.
+// An open folder goes on working after it's moved, which could be out of the scratch area. And
+// free space is found by the path, which could come to lead to another disk.
 pub fn Area.is_intact(self) -> Bool {
+  if not is_same_folder(io.stat(@path), @scratch) { return false }
   for place in [Place.holding, :trash] {
-    named = @scratch.stat(prefix_of(place).trim_suffix("/")) else return false
-    opened = @folder(place).stat() else return false
-    if not named.is_same_file(opened) { return false }
+    named = @scratch.stat(prefix_of(place).trim_suffix("/"))
+    if not is_same_folder(named, @folder(place)) { return false }
   }
 
   true
+}
+
+fn is_same_folder(named: io.Stat?, folder: io.Folder) -> Bool {
+  named is some(found) and folder.stat() is some(opened) and found.is_same_file(opened)
+}
+
+pub fn Area.space(self) -> Space {
+  match FileInfo.disk_space(@path) {
+    :ok(disk) => Space { total: disk.total, available: disk.available }
+    :failed(reason) => fail io.error(@path, reason)
+  }
 }
 
 // Hidden folders belong to the janitor or the file system, as .snapshot does.

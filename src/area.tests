@@ -68,10 +68,10 @@ test "a planted .janitor is refused" {
   expect io.list_names("outside") == ["precious"]
 }
 
-test "the area isn't intact once the janitor's folders have left it" {
+test "the area isn't intact once it or the janitor's folders have moved" {
   area = Area.open("scratch")
   expect area.is_intact()
-  io.rename(each<Path>("scratch/.janitor", "scratch/.janitor/holding"), "outside/moved")
+  io.rename(each<Path>("scratch", "scratch/.janitor", "scratch/.janitor/holding"), "outside/moved")
   expect not area.is_intact()
 }
 

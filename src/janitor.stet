@@ -9,6 +9,8 @@ import ./jobs { Activity, Job, JobId, Place }
 import ./ledger { Ledger }
 import ./policy { Policy, Reason }
 import ./report { Complaints, announce }
+import ./shortage
+import ./space { MinFree }
 import ./surveys
 import ./watches { Watches }
 
@@ -18,14 +20,17 @@ const beat = 1s
 pub type Janitor {
   area: Area,
   policy: Policy,
+  min_free: MinFree,
   jobs: Map<JobId, Job>,
   watches: Watches,
   complaints: Complaints,
-  busy: Set<JobId> = Set(),        // the jobs that have had events since the last round's surveys
+  busy: Set<JobId> = Set(),   // the jobs that have had events since the last round's surveys
+  stuck: Set<JobId> = Set(),  // the jobs whose last step failed
+  is_short: Bool = false,
   is_ledger_unsafe: Bool = false,  // The saved one gives idle time to a job that has stirred.
 }
 
-pub fn Janitor.start(scratch: Path, policy: Policy) -> Janitor {
+pub fn Janitor.start(scratch: Path, policy: Policy, min_free: MinFree) -> Janitor {
   opened = Area.open(scratch)
   Inotify.start(system.raw_name_bytes(io.real_path(scratch)))
   var complaints = Complaints(), known = Map<JobId, Job>()
@@ -40,7 +45,7 @@ pub fn Janitor.start(scratch: Path, policy: Policy) -> Janitor {
   }
 
   announce("watching {scratch.display()}")
-  Janitor { area: opened, policy, jobs: known, watches: Watches(), complaints }
+  Janitor { area: opened, policy, min_free, jobs: known, watches: Watches(), complaints }
 }
 
 // Runs until it's canceled.
@@ -86,19 +91,47 @@ fn Janitor.do_round(edit self) {
   }
 
   for id in @jobs.keys() {
-    if @policy.allows(@jobs[id], :age) { @advance(id, :age) }
+    if @policy.allows(@jobs[id], :age) { @advance(id, :age, "") }
   }
 
+  @relieve_shortage()
   @bring_back_revived()
 }
 
+fn Janitor.relieve_shortage(edit self) {
+  shortfall = @measure_shortfall()
+  if shortfall == 0 { return }
+
+  plan = shortage.plan(shortage.candidates(@jobs.values(), @policy, @stuck), shortfall)
+  if plan.uncovered > 0 {
+    @complain("space is short by more than the eligible folders hold")
+  }
+
+  for rank, candidate in plan.ranked[..plan.chosen] {
+    if not @policy.allows(@jobs[candidate.id], :shortage) { continue }
+
+    // Sizes are estimates, and a deletion takes time, in which others may free space too.
+    if @measure_shortfall() == 0 { return }
+    @advance(candidate.id, :shortage, report.explain_choice(plan, rank, shortfall))
+  }
+}
+
+fn Janitor.measure_shortfall(edit self) -> Int {
+  disk = @area.space()
+  shortfall = @min_free.shortfall(disk)
+  if @is_short != (shortfall > 0) { announce(report.space_news(disk.available, shortfall)) }
+  @is_short = shortfall > 0
+  shortfall
+}
+
 // Takes a job to its next stage, if a last look at it doesn't show any use.
-fn Janitor.advance(edit self, id: JobId, reason: Reason) {
+fn Janitor.advance(edit self, id: JobId, reason: Reason, explanation: LogLine) {
   @survey(id)
   job = copy @jobs[id]
   if tasks.is_canceled() or not @policy.allows(job, reason) { return }
 
   step = report.next_step(job.stage)
+  _ = @stuck.swap_remove(id)
   {
     match job.stage {
       :active => @jobs[id].mark()
@@ -109,10 +142,11 @@ fn Janitor.advance(edit self, id: JobId, reason: Reason) {
       :held => if not @condemn(id, reason) { return }
     }
   } catch e {
+    @stuck.add(id)
     return @complain("{job.name} can't be {step}: {e}")
   }
 
-  announce("{step} {job.name}: {report.summary(job)}")
+  announce("{step} {job.name}: {report.summary(job)}{explanation}")
   if job.stage is :held { @empty_trash() }
 }
 
@@ -179,6 +213,7 @@ fn Janitor.find_jobs(edit self) {
 
 fn Janitor.forget(edit self, id: JobId) {
   _ = @jobs.swap_remove(id)
+  _ = @stuck.swap_remove(id)
   @watches.release(id)
 }
 

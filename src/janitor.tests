@@ -17,6 +17,8 @@ with Fs, Disk, FileInfo, FileControl = disk_with_jobs(),
   Process = FakeProcess.new(),
   Log = FakeLog.new()
 
+const min_free = 1 << 20
+
 const usual = Policy {
   mark_after: 100s,
   hold_after: 50s,
@@ -33,7 +35,7 @@ fn while_running<E>(scene: fn() fails E) {
   Inotify.reset()
   tasks.cancel_when(
     () => {
-      var running = Janitor.start("scratch", usual)
+      var running = Janitor.start("scratch", usual, :bytes(min_free))
       running.run(10s)
     },
     () => {
@@ -262,4 +264,59 @@ test "whenever the power fails, a job is either whole or deleted, and no trash i
       expect FileControl.rename_new_in.calls.any(call => call.args.to == ".{name}".bytes)
     }
   }
+}
+
+fn enlarge_b() { io.save("scratch/b/large", List.filled(1 << 16, 'x')) }
+
+test "a shortage hurries the heaviest job through every stage, says why, and spares the rest" {
+  enlarge_b()
+  Fs.free_bytes = min_free - 30_000
+  run_for(95s)
+  why = "space is short by 29.5 KiB, and it ranks 1 of 2 eligible by size times idleness"
+  expect said_of("b") == [
+    "marked b: 80.0 KiB, idle for 30s; {why}",
+    "held b: 80.0 KiB, idle for 50s; {why}",
+    "deleted b: 80.0 KiB, idle for 1m10s; {why}",
+  ]
+  expect in_scratch() == "a" and said_of("a") == [] and said_of("is").size == 2
+}
+
+test "a shortage that nothing can cover still spares pinned and busy jobs" {
+  io.save("scratch/b/.janitor-pin", "")
+  Fs.free_bytes = 100_000
+  while_running(
+    () => for _ in 0..20 {
+      Inotify.emit(inode_of("scratch/a/src"), :opened)
+      wait(25s)
+    }
+  )
+  expect in_scratch() == "a b" and said_of("a") == [] and said_of("b") == []
+  expect Log.lines == ["janitor: space is short by more than the eligible folders hold"]
+}
+
+test "a disk with no room even for the ledger is still cleaned" {
+  while_running(() => {
+    Fs.free_bytes = 0
+    wait(70s)
+  })
+
+  expect in_scratch() == "" and in_holding() == "" and in_trash() == ""
+}
+
+test "a job that can't be moved doesn't keep a shortage from being relieved" {
+  enlarge_b()
+  Fs.free_bytes = min_free - 4000
+  while_running(() => {
+    wait(45s)
+    for _ in 0..2 { FileControl.rename_new_in.answer_next(:failed(:denied)) }
+    wait(20s)
+  })
+
+  expect saved("a").stage == :marked
+  expect Log.lines == [
+    "janitor: space is short by more than the eligible folders hold",  // None is eligible at first.
+    `janitor: b can't be held: "scratch/b": access is denied`,
+  ]
+  expect said_of("a")[0]
+    .ends_with("ranks 2 of 2 eligible by size times idleness, and those above it free only 0 B")
 }

@@ -5,6 +5,7 @@ import ./area
 import ./janitor { Janitor }
 import ./ledger
 import ./policy { Policy, Wait }
+import ./space { MinFree }
 import ./status
 
 // Retires the idle job folders of a scratch area.
@@ -13,22 +14,23 @@ type Command =
   | status(scratch: cli.File)    // list the jobs, and what will happen to each
 
 data Run {
-  mark_after: Wait = 72h,    // mark a folder that has been idle this long
-  hold_after: Wait = 48h,    // move it to the holding area this long after that
+  mark_after: Wait = 72h,  // mark a folder that has been idle this long
+  hold_after: Wait = 48h,  // move it to the holding area this long after that
   delete_after: Wait = 48h,  // delete it this long after that
-  min_idle: Wait = 6h,       // when space is short, spare folders that are less idle than this
-  min_stay: Wait = 15m,      // when space is short, the least time spent marked, and then held
-  interval: Wait = 1m,       // the time between rounds of decisions
+  min_free: MinFree = :percent(10),  // space is short below this, as in 50G or 10%
+  min_idle: Wait = 6h,  // when space is short, spare folders that are less idle than this
+  min_stay: Wait = 15m,  // when space is short, the least time spent marked, and then held
+  interval: Wait = 1m,  // the time between rounds of decisions
 }
 
 Command is cli.Cli
 
 fn run(scratch: Path, options: Run) -> u8 {
-  Run { mark_after, hold_after, delete_after, min_idle, min_stay, interval } = options
+  Run { mark_after, hold_after, delete_after, min_free, min_idle, min_stay, interval } = options
   rules = Policy { mark_after, hold_after, delete_after, min_idle, min_stay }
   (exit_code, _) = sockets.until_signal([:int, :term, :hup], 10s, () => {
     {
-      var running = Janitor.start(scratch, rules)
+      var running = Janitor.start(scratch, rules, min_free)
       running.run(interval)
     } catch e {
       return io.report(1, "janitor: can't look after {scratch.display()}: {e}")

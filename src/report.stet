@@ -3,6 +3,7 @@ import printf
 import system
 import time
 import ./jobs { Job, Stage }
+import ./shortage { Plan }
 
 pub fn size(bytes: Int) -> Text { printf.format_size(bytes, :binary) }
 
@@ -30,6 +31,23 @@ pub table next_step(stage: Stage) -> LogLine {
 pub fn summary(job: Job) -> LogLine {
   survey = job.survey else panic("a job is surveyed before each step")
   system.unquoted_line("{size(survey.bytes)}, idle for {span(job.idle)}")
+}
+
+// This goes after the job's summary. `rank` counts from zero.
+pub fn explain_choice(plan: Plan, rank: Size, shortfall: Int) -> LogLine {
+  var words = "; space is short by {size(shortfall)}, and it ranks {rank + 1} of "
+    + "{plan.ranked.size} eligible by size times idleness"
+  if rank > 0 {
+    covered = plan.ranked[..rank].sum(candidate => candidate.expected_bytes())
+    words.add(", and those above it free only {size(covered)}")
+  }
+
+  system.unquoted_line(words)
+}
+
+pub fn space_news(available: Int, shortfall: Int) -> LogLine {
+  state = if shortfall > 0 { "short by {size(shortfall)}" } else { "no longer short" }
+  system.unquoted_line("space is {state}: {size(available)} is free")
 }
 
 pub fn timestamp(moment: Moment) -> Text { time.Timestamp.of(moment).format_fixed(0) }
