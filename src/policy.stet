@@ -1,5 +1,5 @@
 // When a job may go on to its next stage.
-import ./jobs { Job, Stage }
+import ./jobs { Job }
 
 pub type Wait = Duration where it > 0s, "has to be longer than zero"
 
@@ -11,24 +11,28 @@ pub data Policy {
   min_stay: Wait,  // and this for the other two.
 }
 
-// How long a job stays in a stage when there's enough space.
-pub fn Policy.usual_stay(self, stage: Stage) -> Duration {
-  match stage {
-    :active => @mark_after
-    :marked => @hold_after
-    :held => @delete_after
+// How much longer a job stays in its stage when there's enough space. It owes both the stage's own
+// time and the total up to there, so a shortage that has passed doesn't shorten its life.
+pub fn Policy.time_left(self, job: Job) -> Duration {
+  (stay, total) = match job.stage {
+    :active => (@mark_after, @mark_after)
+    :marked => (@hold_after, @mark_after + @hold_after)
+    :held => (@delete_after, @mark_after + @hold_after + @delete_after)
   }
+
+  max(stay - job.in_stage, total - job.idle)
 }
 
 pub fn Policy.is_due(self, job: Job) -> Bool {
   claim result
     == (job.may_retire() and match job.stage {
       :active => job.in_stage >= @mark_after
-      :marked => job.in_stage >= @hold_after
-      :held => job.in_stage >= @delete_after
+      :marked => job.in_stage >= @hold_after and job.idle >= @mark_after + @hold_after
+      :held =>
+        job.in_stage >= @delete_after and job.idle >= @mark_after + @hold_after + @delete_after
     })
 
-  job.may_retire() and job.in_stage >= @usual_stay(job.stage)
+  job.may_retire() and @time_left(job) <= 0s
 }
 
 // Whether a shortage of space may choose this job.

@@ -59,3 +59,12 @@ test "a held job that turns out to be pinned is active again" {
   job.record_survey(Survey { bytes: 4096, fingerprint: 1, is_pinned: true }, Moment.epoch())
   expect job.stage == :active
 }
+
+test "a job that a passing shortage hurried still lives its whole time" {
+  var job = watched_job()
+  job.elapse(6h)
+  job.mark()
+  job.elapse(10m)
+  job.hold()
+  expect_wait(edit job, :age, 72h + 48h + 24h - job.idle)
+}

@@ -29,7 +29,7 @@ fn outlook(job: Job, rules: Policy) -> Text {
     :blind(reason) => "can't be watched: {reason}"
     :awaiting_survey => "in use"
     :watched => {
-      left = rules.usual_stay(job.stage) - job.in_stage
+      left = rules.time_left(job)
       step = report.next_step(job.stage)
       if left > 0s { "{step} in {report.span(left)}" } else { "due to be {step}" }
     }

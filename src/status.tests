@@ -25,7 +25,7 @@ test "each job has a row that says what comes next" {
     blind                  active  1.5 GiB  3d3h  2027-01-06T12:00:00Z first seen         can't be watched: denied
     busy�                  active        -    0s  2027-01-06T12:00:00Z a file was opened  in use
     due                    active  1.5 GiB  3d3h  2027-01-06T12:00:00Z first seen         due to be marked
-    .janitor/holding/held  held    1.5 GiB  3d5h  2027-01-06T12:00:00Z first seen         deleted in 1d22h
+    .janitor/holding/held  held    1.5 GiB  3d5h  2027-01-06T12:00:00Z first seen         deleted in 3d19h
     pinned                 active  1.5 GiB  3d3h  2027-01-06T12:00:00Z first seen         pinned
 
     """
