@@ -1,12 +1,40 @@
 import cli
 import io
 import sockets
-import ./area
+import ./area { Area }
+import ./inotify { Inotify }
 import ./janitor { Janitor }
+import ./jobs { Job }
 import ./ledger
 import ./policy { Policy, Wait }
 import ./space { MinFree }
 import ./status
+
+// A job is only marked, held or condemned just after the policy has allowed that very step.
+claim before Job.mark(job) {
+  last Policy.allows(_, judged, _) returned true and judged == job
+}
+
+claim before Job.hold(job) {
+  last Policy.allows(_, judged, _) returned true and judged.id == job.id and judged.stage is :marked
+}
+
+claim before Area.condemn(_, id, _) {
+  last Policy.allows(_, judged, _) returned true and judged.id == id and judged.stage is :held
+}
+
+// Only what was found condemned is erased, and nothing else deletes a tree.
+claim before Area.erase(_, name) { last Area.list_condemned returned names and names.has(name) }
+
+claim never uses files except [
+  files.read,
+  Inotify,
+  Area.open,
+  Area.move,
+  Area.erase,
+  ledger.save,
+  ledger.discard,
+]
 
 // Retires the idle job folders of a scratch area.
 type Command =
