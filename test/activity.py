@@ -14,7 +14,7 @@ bystander = make_job("scratch/bystander")
 Path("outside").write_text("x")
 Path("scratch/bystander/link").symlink_to("../job")
 
-with Janitor("scratch") as janitor:
+with Janitor("scratch", min_free=0) as janitor:
     janitor.wait_for_row("job", "first seen", AGING)
     subprocess.run(["du", "-s", "scratch"], check=True, capture_output=True)
 
@@ -41,7 +41,7 @@ with Janitor("scratch") as janitor:
     assert "first seen" in janitor.row("bystander"), janitor.row("bystander")
 
 file.write_text("changed while nobody was watching")
-with Janitor("scratch") as janitor:
+with Janitor("scratch", min_free=0) as janitor:
     janitor.wait_for_row("job", "its files show use", AGING)
     assert "first seen" in janitor.row("bystander"), janitor.row("bystander")
 

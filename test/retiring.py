@@ -1,0 +1,109 @@
+#!/usr/bin/env python3
+"""Marking, holding, reviving and deleting, and what must survive them."""
+import os
+import re
+import subprocess
+from pathlib import Path
+
+from harness import PROGRAM, Janitor, make_job, wait_until
+
+AT_ONCE = {"mark_after": "200ms", "hold_after": "200ms", "min_free": 0}
+
+
+def jobs_in(folder):
+    return sorted(name for name in os.listdir(folder) if name != ".janitor")
+
+
+def make_deep_tree(top, depth):
+    """Returns a descriptor of the bottom folder, whose path is far longer than PATH_MAX."""
+    folder = os.open(top, os.O_DIRECTORY)
+    for _ in range(depth):
+        os.mkdir("d" * 50, dir_fd=folder)
+        parent, folder = folder, os.open("d" * 50, os.O_DIRECTORY, dir_fd=folder)
+        os.close(parent)
+    return folder
+
+
+def test_reviving():
+    make_job("reviving/job")
+    bottom = make_deep_tree("reviving/job", 200)
+    held = Path("reviving/.janitor/holding/job")
+    with Janitor("reviving", **AT_ONCE) as janitor:
+        janitor.wait_for("held job")
+        assert jobs_in("reviving") == []
+        (held / "src/deep/file").open().close()
+        janitor.wait_for("revived job: a file was opened")
+        janitor.wait_for("moved job back")
+
+        # A process that was already inside needs no path.
+        janitor.wait_for("held job", times=2)
+        os.close(os.open("late", os.O_CREAT, dir_fd=bottom))
+        janitor.wait_for("moved job back", times=2)
+
+        janitor.wait_for("held job", times=3)
+        (held / ".janitor-pin").touch()
+        janitor.wait_for_row("job", "pinned")
+    assert jobs_in("reviving") == ["job"]
+
+
+def test_deleting():
+    precious = make_job("outside")
+    pinned = make_job("deleting/pinned")
+    Path("deleting/pinned/.janitor-pin").touch()
+    Path("deleting/loose-file").touch()
+    Path("deleting/link").symlink_to("../outside")
+    for name in ["job", "n" * 255, "two\nlines", os.fsdecode(b"not-utf8-\xff")]:
+        make_job(f"deleting/{name}")
+    Path("deleting/job/absolute").symlink_to(Path("outside").resolve())
+    Path("deleting/job/sibling").symlink_to("../pinned")
+    os.link(precious, "deleting/job/twin")
+    os.mkfifo("deleting/job/pipe")
+    os.close(make_deep_tree("deleting/job", 200))
+    os.chmod("deleting/job/src/deep", 0o555)
+
+    with Janitor("deleting", delete_after="200ms", **AT_ONCE) as janitor:
+        janitor.wait_for(" deleted ", times=4)
+        wait_until(lambda: not os.listdir("deleting/.janitor/trash"), "the trash is empty")
+        second = subprocess.run([PROGRAM, "run", "deleting"], capture_output=True, text=True)
+        assert second.returncode == 1 and "another janitor" in second.stderr, second
+
+    assert re.findall(r"(\w+) job:", janitor.log()) == ["marked", "held", "deleted"]
+    assert "janitor:" not in janitor.log(), janitor.log()
+    assert jobs_in("deleting") == ["link", "loose-file", "pinned"]
+    assert precious.read_bytes() == b"x" and pinned.read_bytes() == b"x"
+
+
+def test_shortage():
+    make_job("short/a-small")
+    make_job("short/b-large", size=1 << 20)
+    with Janitor("short", min_free="100%", min_idle="200ms", min_stay="200ms") as janitor:
+        janitor.wait_for(" deleted ", times=2)
+    assert re.findall(r"deleted (\S+): .* ranks (\d) of 2", janitor.log()) == [
+        ("b-large", "1"),
+        ("a-small", "2"),
+    ], janitor.log()
+
+
+def test_losing_its_folder():
+    make_job("lost/job")
+    with Janitor("lost", min_free=0) as janitor:
+        janitor.wait_for_row("job", "marked in")
+        os.rename("lost/.janitor", "elsewhere")
+        assert janitor.process.wait(30) == 1 and "moved or removed" in janitor.log()
+
+
+def test_mistakes():
+    for arguments, code in [
+        (["run", "missing"], 1),
+        (["status", "missing"], 1),
+        (["run", "missing", "--min-free=lots"], 2),
+        (["run", "missing", "--mark-after=0s"], 2),
+    ]:
+        assert subprocess.run([PROGRAM, *arguments], capture_output=True).returncode == code
+
+
+test_reviving()
+test_deleting()
+test_shortage()
+test_losing_its_folder()
+test_mistakes()
