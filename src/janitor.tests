@@ -31,18 +31,20 @@ fn wait(span: Duration) { _ = tasks.sleep(span) }
 
 // Runs the janitor for as long as `scene` takes, with a round every 10 s. The scene is half a beat
 // behind, so that their steps never tie.
-fn while_running<E>(scene: fn() fails E) {
+fn while_running(scene: fn() fails io.Error | ledger.Damaged) {
   Inotify.reset()
-  tasks.cancel_when(
-    () => {
-      var running = Janitor.start("scratch", usual, :bytes(min_free))
-      running.run(10s)
-    },
+  _ = tasks.race(
     () => {
       wait(500ms)
-      scene() catch e { panic("the scene failed") }
+      scene() catch e { panic("the scene failed: {e}") }
     },
+    () => run_janitor() catch e { Log.line("the janitor stopped: {e}") },
   )
+}
+
+fn run_janitor() {
+  var running = Janitor.start("scratch", usual, :bytes(min_free))
+  running.run(10s)
 }
 
 fn run_for(span: Duration) { while_running(() => wait(span)) }
@@ -252,13 +254,12 @@ test "an open just as a job goes into the trash saves it" {
 test "whenever the power fails, a job is either whole or deleted, and no trash is left" {
   run_for(145s)
   Disk.power_loss_after = each(0..70)
-  run_for(65s) catch _ {}
+  run_for(65s)
   Disk.restart(each(0..3))
   run_for(1s)
   expect in_trash() == ""
   for name in ["a", "b"] {
-    tops: List<Path> = ["scratch/{name}", "scratch/.janitor/holding/{name}"]
-    if tops.first_where(top => io.exists(top)) is some(top) {
+    if whereabouts(name) is some(top) {
       expect io.read("{top}/src/file").size == 8192
     } else {
       expect FileControl.rename_new_in.calls.any(call => call.args.to == ".{name}".bytes)
@@ -319,4 +320,65 @@ test "a job that can't be moved doesn't keep a shortage from being relieved" {
   ]
   expect said_of("a")[0]
     .ends_with("ranks 2 of 2 eligible by size times idleness, and those above it free only 0 B")
+}
+
+// A model from the spec's words, which only knows how long each job has been watched unused.
+data Modeled { name: Text, folder: Int, idle: Duration = 0s, is_pinned: Bool = false }
+
+type Which = first | second
+type Step = pause | long_pause | touch(Which) | toggle_pin(Which) | fill_disk
+type Steps = List<Step> where it.size <= 8
+type Runs = List<Steps> where it.size <= 3
+
+fn whereabouts(name: Str) -> Path? {
+  tops: List<Path> = ["scratch/{name}", "scratch/.janitor/holding/{name}"]
+  tops.first_where(top => io.exists(top))
+}
+
+fn use_job(edit job: Modeled, toggles_pin: Bool) {
+  top = whereabouts(job.name) else return
+  if toggles_pin {
+    pin: Path = "{top}/src/.janitor-pin"
+    if job.is_pinned { io.remove(pin) } else { io.save(pin, "") }
+    job.is_pinned = not job.is_pinned
+  }
+
+  Inotify.emit(job.folder, :opened)
+  job.idle = 0s
+}
+
+fn expect_fair(job: Modeled, was_short: Bool) {
+  (held_from, deleted_from) = if was_short { (50s, 70s) } else { (150s, 200s) }
+  if job.is_pinned or job.idle < held_from { expect io.exists("scratch/{job.name}/src/file") }
+  if job.idle < deleted_from { expect whereabouts(job.name) is not none }
+
+  // A survey and each of the three steps may wait for a round, and a restart can put a round off.
+  if not job.is_pinned and job.idle >= 260s { expect whereabouts(job.name) is none }
+}
+
+test "no mix of use, pins, shortages and restarts retires a job early or never" (runs: Runs) {
+  set_time_limit(120s)
+  var was_short = false
+  var modeled = ["a", "b"].map(name => Modeled { name, folder: inode_of("scratch/{name}/src") })
+  for steps in runs {
+    while_running(
+      () => for step in steps {
+        var span = 1s
+        match step {
+          :pause => span = 23s
+          :long_pause => span = 131s
+          :touch(which) => use_job(edit modeled[Int(which)], false)
+          :toggle_pin(which) => use_job(edit modeled[Int(which)], true)
+          :fill_disk => (Fs.free_bytes, was_short) = (100_000, true)
+        }
+
+        wait(span)
+        for edit job in modeled {
+          job.idle += span
+          expect_fair(job, was_short)
+        }
+      }
+    )
+    wait(1000h)
+  }
 }
