@@ -1,5 +1,4 @@
 // The loop that watches the jobs, and acts on them once in each round.
-import file_details
 import io
 import system
 import tasks
@@ -62,8 +61,8 @@ pub fn Janitor.run(edit self, interval: Duration) {
   as_cleanup(() => @save())
 }
 
-// Idle time comes only from these sleeps, and never from reading a clock. So a change of date, a
-// suspended machine or a stopped process adds none. Returns false if it's canceled.
+// Idle time comes only from these sleeps, and never from reading a clock. So a change of date
+// adds none, and a suspended machine or process at most one beat. Returns false if it's canceled.
 fn Janitor.listen(edit self, interval: Duration) -> Bool {
   var left = interval
   while left > 0s {
@@ -126,6 +125,12 @@ fn Janitor.measure_shortfall(edit self) -> Int {
 
 // Takes a job to its next stage, if a last look at it doesn't show any use.
 fn Janitor.advance(edit self, id: JobId, reason: Reason, explanation: LogLine) {
+  // A round of many steps can be long, and a job that has stirred shouldn't wait for its end.
+  if @is_ledger_unsafe {
+    @bring_back_revived()
+    @save()
+  }
+
   @survey(id)
   job = copy @jobs[id]
   if tasks.is_canceled() or not @policy.allows(job, reason) { return }

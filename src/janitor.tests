@@ -1,4 +1,5 @@
 // These run the janitor's loop on a fake disk, with fake events and simulated time.
+import file_details
 import system { FakeDisk, FakeLog, FakeStdout }
 import unix { FakeProcess }
 import ./fakes { Event, FakeInotify, inode_of }
@@ -320,6 +321,29 @@ test "a job that can't be moved doesn't keep a shortage from being relieved" {
   ]
   expect said_of("a")[0]
     .ends_with("ranks 2 of 2 eligible by size times idleness, and those above it free only 0 B")
+}
+
+test "a job that stirs during a round comes back before the next step of another" {
+  io.make_folders("scratch/c")
+  folder = inode_of("scratch/b/src")
+  while_running(() => {
+    wait(199s)
+    Inotify.collect.answer_next([])  // The event is first seen while `a` is being deleted.
+    Inotify.emit(folder, :opened)
+    wait(1s)
+  })
+
+  lines = Console.line.calls.map(call => "{call.args.l}")
+  expect lines[lines.size - 2].ends_with("moved b back")
+    and lines[lines.size - 1].contains("deleted c")
+}
+
+test "a job that's stranded in the trash isn't erased, even if the ledger is lost" {
+  io.make_folders("scratch/.janitor/trash")
+  io.rename("scratch/a", "scratch/.janitor/trash/a")
+  for _ in 0..5 { FileControl.rename_new_in.answer_next(:failed(:full)) }
+  run_for(15s)
+  expect io.exists("scratch/a/src/file") and Log.lines.size == 1
 }
 
 // A model from the spec's words, which only knows how long each job has been watched unused.

@@ -52,6 +52,7 @@ data Run {
 }
 
 Command is cli.Cli
+Run is cli.Cli { min_free as "--min-free SIZE" }
 
 fn run(scratch: Path, options: Run) -> u8 {
   Run { mark_after, hold_after, delete_after, min_free, min_idle, min_stay, interval } = options
