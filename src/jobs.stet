@@ -49,6 +49,7 @@ pub type Job {
   claim 0s <= @in_stage <= @idle
   claim if @sight is :watched { @survey is not none }
   claim if @survey is some(survey) and survey.is_pinned { @stage is :active }
+  claim every method { @idle <= old @idle or old @sight is :watched }
 
 pub Job is Bytes
 

@@ -48,7 +48,7 @@ pub type Reason = age | shortage
 pub fn Policy.allows(self, job: Job, reason: Reason) -> Bool {
   // Whatever the reason, nothing happens to a folder that's pinned, out of sight or just used.
   claim if result {
-    not job.is_pinned() and job.sight is :watched and job.idle > 0s
+    job.survey is some(survey) and not survey.is_pinned and job.sight is :watched and job.idle > 0s
   }
 
   // Its owner has always had time to react to the last step.

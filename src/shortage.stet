@@ -10,7 +10,11 @@ pub data Candidate {
 }
 
 // Size times idleness, so a folder that's half as large has to be idle twice as long to tie.
-pub fn Candidate.weight(self) -> i128 { i128(@bytes) * i128(@idle.micros()) }
+pub fn Candidate.weight(self) -> i128 {
+  claim result == @bytes * @idle.micros()
+
+  i128(@bytes) * i128(@idle.micros())
+}
 
 // A job that's stuck is tried again, but mustn't keep the others from being chosen.
 pub fn Candidate.expected_bytes(self) -> Int {
