@@ -13,3 +13,19 @@
 5. My folder is marked, then held, and only then deleted, with time to react at each stage, even when space is short.
 6. A shortage of space only hurries the largest and idlest folders, no more of them than it needs, and says why it chose each.
 7. Moving a folder never replaces another, and a crash never loses a folder that wasn't due for deletion.
+
+## Other rules
+- Loose files, links, hidden folders, lost+found and other disks at the top of the scratch area aren't jobs, and are left alone.
+- A mark is only a record, which the output and `status` show. Nothing is written in a job's folder.
+- A pin counts at any depth in a job. Pinning and unpinning are activity, and so are renaming the job and changing a mode or a date in it.
+- After activity, a clock waits at zero until the job has been quiet for a round and has been walked again. Until then `status` shows it as in use, with no size or pin. The janitor's own working time isn't counted either, so steps come a little late, never early.
+- Every job is walked again just before each step. A changed modification or access time restarts its clock, which catches writes through a memory map and reads through an outside hard link.
+- A job doesn't age while it has an unreadable folder or a mount in it.
+- If the kernel drops events, or the ledger in .janitor is lost or damaged, every clock starts again and every held job comes back. A crash just after a job was held brings that job back too.
+- A revived job normally comes back within a second, or after the walk or the deletion that's under way. If its name has been taken, it comes back as NAME~NUMBER. Two held jobs of one name are told apart in the same way.
+- A job's size is the space that deleting it would free, so it leaves out files that have hard links elsewhere. A shortage is about bytes, and not inodes.
+- If the eligible jobs can't cover a shortage, all of them are hurried. If a shortage ends, the jobs that it hurried stay in their stages, and get their full usual lifetime.
+- A full disk doesn't stop the cleaning, though `status` may then be out of date or have no records.
+- A deletion that fails or is interrupted is finished later, from .janitor/trash.
+- One janitor runs on an area at a time. It exits with 1 if .janitor belongs to someone else, is writable by others, or is moved away. SIGINT, SIGTERM and SIGHUP stop it with 0.
+- The holding area follows the umask, so run the janitor with 022 if other users should be able to reach their held jobs.
