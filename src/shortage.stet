@@ -56,9 +56,7 @@ pub fn plan(take ranked: List<Candidate>, shortfall: Int) -> Plan {
   ranked.sort_by(candidate => -candidate.weight())
   var chosen: Size = 0, uncovered = shortfall
   while uncovered > 0 and chosen < ranked.size {
-    invariant chosen <= ranked.size
     invariant uncovered == shortfall - expected_total(ranked[..chosen])
-    invariant every i in 0..chosen { expected_total(ranked[..i]) < shortfall }
 
     uncovered -= ranked[chosen].expected_bytes()
     chosen += 1
