@@ -163,9 +163,8 @@ pub fn Area.erase(self, name: Str) {
     return
   }
 
-  // Some tools, such as Go's, leave read-only folders, which only root could empty as they are.
   for (path, mode) in folders {
-    if (mode & 0o200) == 0 { file_details.set_metadata(@trash, path, mode: 0o700) }
+    if (mode & 0o200) == 0 { make_writable(@trash.subfolder(path)) }
   }
 
   // Going a folder at a time, from the bottom, lets a signal stop a long deletion.
@@ -176,4 +175,12 @@ pub fn Area.erase(self, name: Str) {
 
   // Some file systems only count the space as free once that's on the disk.
   @trash.sync()
+}
+
+// Some tools, such as Go's, leave read-only folders, which only root could empty as they are. This
+// takes an open folder, since by now its name could be a hard link to a file outside.
+fn make_writable(folder: io.Folder) {
+  if (file_details.metadata_of(folder).mode & 0o200) == 0 {
+    file_details.set_metadata(folder, mode: 0o700)
+  }
 }

@@ -1,6 +1,7 @@
 import system { FakeDisk }
 import unix { FakeProcess }
 import ./fakes { inode_of }
+import ./races { describe_tree, make_read_only_tree, meddle_at_each_operation, swap_folder }
 
 fn disk_with_job() -> FakeDisk {
   var disk = FakeDisk.new()
@@ -105,4 +106,35 @@ test "nothing is erased from a folder that has a mount in it" {
   io.save("scratch/.janitor/trash/.job/mounted/precious", "")
   expect area.erase(".job") fails surveys.HasMount { .. }
   expect io.exists("scratch/.janitor/trash/.job/mounted/precious")
+}
+
+const condemned = "scratch/.janitor/trash/.job"
+
+type Decoy = link_to_folder | link_to_file | hard_link
+
+test "a folder that's swapped for a link at any point of an erasure leads it nowhere" {
+  make_read_only_tree(system.any_path(condemned))
+  make_read_only_tree("outside/twin")
+  before = describe_tree("outside")
+  (decoy, below) = (each(Decoy.all), each("", "/module", "/module/cache"))
+  (path, twin) = (system.any_path(condemned + below), system.any_path("/here/outside/twin{below}"))
+  _ = meddle_at_each_operation(
+    () => Area.open("scratch").erase(".job"),
+    () => swap_folder(path, () => match decoy {
+      :link_to_folder => file_details.make_symlink(twin, path)
+      :link_to_file => file_details.make_symlink("/here/outside/precious", path)
+      :hard_link => file_details.make_hard_link("outside/precious", path)
+    }),
+  )
+
+  expect describe_tree("outside") == before
+}
+
+test "another user who swaps any name during an erasure gains nothing" {
+  area = Area.open("scratch")
+  make_read_only_tree(system.any_path(condemned))
+  turn = each(0..=240)
+  Fs.simulate_swap_attack(condemned, turn)  // The disk fails the test if the attack works.
+  area.erase(".job") catch _ { expect Fs.was_swapped() }
+  if turn is 0 | 240 { expect Fs.was_swapped() == (turn == 0) }
 }

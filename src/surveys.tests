@@ -1,4 +1,6 @@
 import system { FakeDisk, FileTime }
+import ./fakes { inode_of }
+import ./races { meddle_at_each_operation, swap_folder }
 
 fn disk_with_job() -> FakeDisk {
   var disk = FakeDisk.new()
@@ -73,4 +75,21 @@ test "so does a bind mount of the same disk" {
   }
 
   expect survey_of() fails HasMount { path: "job/src" }
+}
+
+test "a folder that's swapped for a link at any point of a survey leads it nowhere" {
+  for below in ["", "/src", "/src/deep"] { Fs.files["outside{below}/{pin_name}"] = [] }
+  outside = [inode_of("outside"), inode_of("outside/src"), inode_of("outside/src/deep")]
+  below = each("", "/src", "/src/deep")
+  (path, twin) = (system.any_path("scratch/job{below}"), system.any_path("/here/outside{below}"))
+  _ = meddle_at_each_operation(
+    () => {
+      found = survey(io.Folder.open_to_read("scratch"), "job", (_, folder) => {
+        expect not outside.has(folder.inode)
+      })
+
+      expect not found.is_pinned and found.bytes < 1 << 16
+    },
+    () => swap_folder(path, () => file_details.make_symlink(twin, path)),
+  )
 }
