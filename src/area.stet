@@ -151,10 +151,10 @@ pub fn Area.list_condemned(self) -> List<Text> {
 pub fn Area.erase(self, name: Str) {
   require name.starts_with(".")
 
-  var folders = List<(Text, Int)>(), is_pinned = false
+  var folders = List<Text>(), is_pinned = false
   surveys.walk_job(@trash, name, (path, metadata) => {
     if surveys.is_pin(path) { is_pinned = true }
-    if metadata.kind is :folder { folders.push((path, metadata.mode)) }
+    if metadata.kind is :folder { folders.push(path) }
   })
 
   if is_pinned {
@@ -163,24 +163,29 @@ pub fn Area.erase(self, name: Str) {
     return
   }
 
-  for (path, mode) in folders {
-    if (mode & 0o200) == 0 { make_writable(@trash.subfolder(path)) }
-  }
-
   // Going a folder at a time, from the bottom, lets a signal stop a long deletion.
-  for (path, _) in reverse folders {
+  mount = surveys.mount_of(@trash.handle, @trash.name)
+  for path in reverse folders {
     if not tasks.yield_now() { fail @trash.error(path, :canceled) }
-    @trash.remove_tree(path, durable: false)
+    empty_folder(mount.open(@trash, path))
   }
 
   // Some file systems only count the space as free once that's on the disk.
-  @trash.sync()
+  @trash.remove(name, durable: true)
 }
 
-// Some tools, such as Go's, leave read-only folders, which only root could empty as they are. This
-// takes an open folder, since by now its name could be a hard link to a file outside.
-fn make_writable(folder: io.Folder) {
+// Removes a folder's files, links and empty folders. It works on an open folder and doesn't
+// descend, since any name may have become a link or a mount after the walk.
+fn empty_folder(folder: io.Folder) {
+  // Some tools, such as Go's, leave read-only folders, which only root could empty as they are.
   if (file_details.metadata_of(folder).mode & 0o200) == 0 {
     file_details.set_metadata(folder, mode: 0o700)
   }
+
+  var failure: io.Error? = none
+  for name in folder.list_names() {
+    folder.remove(name, durable: false) catch e { failure = e }
+  }
+
+  if failure is some(e) { fail e }
 }

@@ -138,3 +138,32 @@ test "another user who swaps any name during an erasure gains nothing" {
   area.erase(".job") catch _ { expect Fs.was_swapped() }
   if turn is 0 | 240 { expect Fs.was_swapped() == (turn == 0) }
 }
+
+test "a disk that's mounted at any point of an erasure loses nothing" {
+  make_read_only_tree(system.any_path(condemned))
+  below = each("", "/module", "/module/cache")
+  path = system.any_path(condemned + below)
+  _ = meddle_at_each_operation(
+    () => Area.open("scratch").erase(".job"),
+    () => swap_folder(path, () => {
+      io.make_folders(path)
+      Fs.mount(condemned + below)
+      make_read_only_tree(path)
+      io.save("mounted", describe_tree(condemned + below).join("\n"))
+    }),
+  )
+
+  if io.exists("mounted") {
+    expect describe_tree(condemned + below).join("\n") == io.read_text("mounted")
+  }
+}
+
+test "a file that can't be removed doesn't keep the others beside it" {
+  area = Area.open("scratch")
+  for name in ["a", "b", "c"] { Fs.files["{condemned}/{name}"] = [] }
+  FileControl.remove_in.answer_next(:failed(:denied))
+  expect area.erase(".job") fails io.Error { reason: :denied, .. }
+  expect describe_tree(condemned).size == 1
+  area.erase(".job")
+  expect area.list_condemned() == []
+}

@@ -18,9 +18,9 @@ HasMount is Shown {
 }
 
 // The id tells two mounts of one disk apart, as with a bind mount. Linux gives it from 5.8 on.
-data Mount { device: Int, id: Int? }
+pub type Mount { device: Int, id: Int? }
 
-fn mount_of(folder: system.OpenFile, name: Str) -> Mount {
+pub fn mount_of(folder: system.OpenFile, name: Str) -> Mount {
   id: Int? = match FileInfo.id_of(folder) {
     :ok(identity) => identity.mount
     :unsupported => none
@@ -30,13 +30,19 @@ fn mount_of(folder: system.OpenFile, name: Str) -> Mount {
   Mount { device: file_details.metadata_of(folder).device, id }
 }
 
+// Opens a folder below `parent`, and fails unless it's on this mount.
+pub fn Mount.open(self, parent: io.Folder, path: Str) -> io.Folder {
+  folder = parent.subfolder(path)
+  if mount_of(folder.handle, path) != self { fail HasMount { path } }
+  folder
+}
+
 // Visits the job folder `name` and everything in it, each folder before its names are read. `visit`
 // gets the path from `parent`. It follows no link, and fails at a folder that it can't see into or
 // that's on another mount than `parent`.
 pub fn walk_job<E>(parent: io.Folder, name: Str, visit: fn(Str, Metadata) fails E | io.Error) {
   mount = mount_of(parent.handle, parent.name)
-  top = parent.subfolder(name)
-  if mount_of(top.handle, name) != mount { fail HasMount { path: name } }
+  top = mount.open(parent, name)
   visit(name, file_details.metadata_of(top))
   file_trees.walk_in(top, entry => {
     if entry.event is :failed(reason) { fail file_trees.error_at(entry, reason) }
