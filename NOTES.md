@@ -4,6 +4,7 @@
 - **Is listing a folder activity?** The spec says "anything inside was last opened". Only opening a file counts here. Otherwise a nightly `updatedb`, or a `du` when space is short, would revive every job.
 - **Does a restart pause the clocks or reset them?** It pauses them, so that a machine that reboots every night still gets cleaned. What was done meanwhile restarts a job's clock if it left a trace in the files. An open that left none, as on a `noatime` disk, can't be known.
 - **Is a process that only sits in a folder activity?** No, the spec counts events. A job that may hold its files open for days without reading or writing them should be pinned.
+- **Is it acceptable that some use can't be seen?** Linux sends no event for use through a memory map or an outside hard link, and only now and then changes a date for it. A job that's only used in those ways can be deleted while in use, and should be pinned. "Other rules" gives the limits. Seeing more would take root, to read every process's maps and to use fanotify on the whole disk.
 
 ## Rules that must always hold
 1. If I use anything in my folder, the whole folder's clock starts again, and it comes back from whatever stage it had reached.
@@ -19,7 +20,11 @@
 - A mark is only a record, which the output and `status` show. Nothing is written in a job's folder.
 - A pin counts at any depth in a job. Pinning and unpinning are activity, and so are renaming the job and changing a mode or a date in it.
 - After activity, a clock waits at zero until the job has been quiet for a round and has been walked again. Until then `status` shows it as in use, with no size or pin. The janitor's own working time isn't counted either, so steps come a little late, never early.
-- Every job is walked again just before each step. A changed modification or access time restarts its clock, which catches writes through a memory map and reads through an outside hard link.
+- Every job is walked again just before each step. A changed modification or access time restarts its clock. That's the only sign of use through a memory map or an outside hard link, so such use counts only when the kernel changes one of those dates:
+  - A `write` through an outside hard link always does.
+  - A read through one does, on a `relatime` disk, if it's the first since the file changed or the access time is a day old. On a `noatime` disk it never does.
+  - A write through a map does if it's the first to that page since the page was written to disk. That's usually every half a minute, but `vm.dirty_expire_centisecs` can make it far longer, and tmpfs never writes a page to disk. A read through a map never does.
+  - So a job that's only used in these ways is deleted if its three waits together fit between two such changes. With the default options, that can happen to a job that's read through a link all day, if space is short. The link keeps its file.
 - A job doesn't age while it has an unreadable folder or a mount in it.
 - If the kernel drops events, or the ledger in .janitor is lost or damaged, every clock starts again and every held job comes back. A crash just after a job was held brings that job back too.
 - A revived job normally comes back within a second, or after the walk or the deletion that's under way. If its name has been taken, it comes back as NAME~NUMBER. Two held jobs of one name are told apart in the same way.
