@@ -5,7 +5,7 @@ import fnv
 import io
 import system
 import tasks
-import unix { FileInfo, Metadata }
+import unix { FileIdentity, FileInfo, Metadata }
 import ./jobs { Survey }
 
 // Anything with this name, at any depth, pins the whole job.
@@ -20,14 +20,16 @@ HasMount is Shown {
 // The id tells two mounts of one disk apart, as with a bind mount. Linux gives it from 5.8 on.
 pub type Mount { device: Int, id: Int? }
 
-pub fn mount_of(folder: system.OpenFile, name: Str) -> Mount {
-  id: Int? = match FileInfo.id_of(folder) {
-    :ok(identity) => identity.mount
+fn identity_of(folder: system.OpenFile, name: Str) -> FileIdentity? {
+  match FileInfo.id_of(folder) {
+    :ok(identity) => identity
     :unsupported => none
     :failed(reason) => fail io.Error { path: name, reason }
   }
+}
 
-  Mount { device: file_details.metadata_of(folder).device, id }
+pub fn mount_of(folder: system.OpenFile, name: Str) -> Mount {
+  Mount { device: file_details.metadata_of(folder).device, id: identity_of(folder, name)?.mount }
 }
 
 // Opens a folder below `parent`, and fails unless it's on this mount.
@@ -81,6 +83,12 @@ pub fn survey<E>(parent: io.Folder, name: Str, watch: fn(Str, Metadata) fails E)
     bytes += metadata.blocks * 512
   })
 
+  // A job that's removed and copied in again can get the same inodes and dates.
+  top = parent.subfolder(name)
+  if identity_of(top.handle, name)?.created is some(created) {
+    fingerprint = fnv.hash_64("{created}", fingerprint)
+  }
+
   Survey { bytes, fingerprint, is_pinned }
 }
 
@@ -88,6 +96,7 @@ pub fn survey<E>(parent: io.Folder, name: Str, watch: fn(Str, Metadata) fails E)
 // change time, by moving a job or by deleting another job's hard link to a file.
 fn add_to_fingerprint(earlier: u64, path: Str, metadata: Metadata) -> u64 {
   var facts = "{path}/{metadata.inode} {metadata.modified}"
+  facts.add(" {metadata.mode} {metadata.user} {metadata.group}")
   if metadata.kind is :file { facts.add(" {metadata.size} {metadata.accessed}") }
   fnv.hash_64("{facts}\n", earlier)
 }

@@ -93,3 +93,31 @@ test "a folder that's swapped for a link at any point of a survey leads it nowhe
     () => swap_folder(path, () => file_details.make_symlink(twin, path)),
   )
 }
+
+test "the fingerprint shows a new mode or owner" {
+  path = each<Path>("scratch/job", "scratch/job/src/deep/main.c")
+  before = survey_of()
+  match each(0..3) {
+    0 => file_details.chmod(path, 0o700)
+    1 => file_details.chown(path, 1000, none)
+    else => file_details.chown(path, none, 1000)
+  }
+
+  expect survey_of().fingerprint != before.fingerprint
+}
+
+// Surveys an empty job on a disk that keeps times of creation.
+fn survey_if_created_at(created: Int) -> Survey {
+  for _ in 0..3 {
+    FileInfo.id_of.answer_next(:ok(unix.FileIdentity { mount: 1, created }))
+  }
+
+  survey_of("empty")
+}
+
+test "a job that's made again isn't taken for the old one, even with its inode and dates" {
+  io.make_folders("scratch/empty")
+  before = survey_if_created_at(1)
+  expect survey_if_created_at(1) == before
+  expect survey_if_created_at(2).fingerprint != before.fingerprint
+}
