@@ -39,6 +39,11 @@ pub fn FakeInotify.emit(edit self, inode: Int, event: Event) {
   if @watched.has(inode) { @queue.push(Report { watch: inode, mask: event.mask }) }
 }
 
+// A watch ends with its folder, and says so.
+pub fn FakeInotify.end_watch(edit self, inode: Int) {
+  if @watched.swap_remove(inode) { @queue.push(Report { watch: inode, mask: 0x8000 }) }
+}
+
 pub fn FakeInotify.overflow(edit self) { @queue.push(Report { watch: -1, mask: 0x4000 }) }
 
 pub fn inode_of(path: Path) -> Int {

@@ -1,0 +1,373 @@
+// Draws histories of a scratch area, and checks every round of the janitor against a model of the
+// rules. The model shares no code with the policy or the plan.
+import io
+import sim
+import system { FakeDisk, FakeLog }
+import tasks
+import unix { FakeProcess }
+import ./fakes { Event, FakeInotify, inode_of }
+import ./inotify { Inotify }
+import ./janitor { Janitor }
+import ./jobs { Job }
+import ./ledger
+import ./policy { Policy }
+
+with Fs, Disk, FileInfo, FileControl = FakeDisk.new(),
+  Inotify = FakeInotify {},
+  Process = FakeProcess.new(),
+  Log = FakeLog.new()
+
+const round = 1s
+const block = 4096
+const min_free = 1 << 20
+
+const rules = Policy {
+  mark_after: 9s,
+  hold_after: 5s,
+  delete_after: 7s,
+  min_idle: 3s,
+  min_stay: 2s,
+}
+
+// The time that a job owes in a stage and in all, and the step that it takes next.
+table Phase | stay: Duration | total: Duration | hurried_stay: Duration | step: Str {
+  active    | 9s             | 9s              | 0s                     | "marked"
+  marked    | 5s             | 14s             | 2s                     | "held"
+  held      | 7s             | 21s             | 2s                     | "deleted"
+  deleted   | forever        | forever         | forever                | ""
+}
+
+// Each folder takes a block, and holds one file.
+data Folder { inode: Int, file_blocks: Int, has_pin: Bool = false }
+
+data Modeled {
+  name: Text,
+  folders: List<Folder>,  // its top, and then the folders in that
+  phase: Phase = :active,
+  in_phase: Duration = 0s,
+  unused: Duration = 0s,  // how long the janitor has run since the job was last used
+  idle: Duration = 0s,    // the part of that which the janitor has counted
+}
+
+fn Modeled.id(self) -> Int { @folders[0].inode }
+fn Modeled.blocks(self) -> Int { @folders.sum(folder => folder.file_blocks + 1) }
+fn Modeled.weight(self) -> Int { @blocks() * @idle.ms() }
+fn Modeled.is_pinned(self) -> Bool { @folders.any(folder => folder.has_pin) }
+
+fn Modeled.is_eligible(self) -> Bool {
+  @phase is not :deleted and not @is_pinned() and @idle >= rules.min_idle
+}
+
+// Where one of its folders should be.
+fn Modeled.path(self, index: Int = 0) -> Path {
+  var top: Path = "scratch/{@name}"
+  if @phase is :held {
+    spare: Path = "scratch/.janitor/holding/{@name}~{@id()}"
+    top = if io.exists(spare) { spare } else { "scratch/.janitor/holding/{@name}" }
+  }
+
+  if index == 0 { top } else { "{top}/{@folders[index].inode}" }
+}
+
+data World { jobs: List<Modeled> = [], missing_blocks: Int = 0, expected_lines: List<Text> = [] }
+
+fn make_folder(path: Path, file_blocks: Int) -> Folder {
+  io.make_folders(path)
+  io.save("{path}/file", List.filled(file_blocks * block, 'x'))
+  Folder { inode: inode_of(path), file_blocks }
+}
+
+fn World.add_job(edit self, name: Str, file_blocks: Int) {
+  folders = [make_folder("scratch/{name}", 1), make_folder("inner", file_blocks)]
+  job = Modeled { name, folders }
+  io.rename("inner", job.path(1))
+  @jobs.push(job)
+}
+
+fn World.remove_job(edit self, at: Int) {
+  job = @jobs.remove(at)
+  io.remove_tree(job.path())
+  for folder in job.folders { Inotify.end_watch(folder.inode) }
+}
+
+fn World.find_in_scratch(self, name: Str) -> Int? {
+  @jobs.find_where(job => job.name == name and job.phase is not :held)
+}
+
+fn World.restart_clock(edit self, at: Int) {
+  is_name_taken = @jobs[at].phase is :held and @find_in_scratch(@jobs[at].name) is not none
+  edit job = @jobs[at]
+  if is_name_taken { job.name = "{job.name}~{job.id()}" }
+  job = Modeled { name: job.name, folders: job.folders }
+}
+
+fn World.use_folder(edit self, at: Int, index: Int, event: Event) {
+  Inotify.emit(@jobs[at].folders[index].inode, event)
+  @restart_clock(at)
+}
+
+// Takes a job's last folder from the model, and the job with it if that's its top.
+fn World.detach_folder(edit self, at: Int) {
+  if @jobs[at].folders.size == 1 {
+    _ = @jobs.remove(at)
+  } else {
+    Inotify.emit(@jobs[at].id(), :removed)
+    _ = @jobs[at].folders.pop()
+  }
+}
+
+// If two held jobs of one name come back at once, the first in the ledger gets the name.
+fn World.restart_clocks(edit self, ids: [Int]) {
+  for id, _ in saved_jobs() {
+    if ids.has(id) and @jobs.find_where(job => job.id() == id) is some(at) { @restart_clock(at) }
+  }
+}
+
+type Name = a | b | c | d
+type Which = first | second | third | fourth
+
+table Amount | blocks: Int {
+  nothing    | 0
+  small      | 2
+  medium     | 7
+  large      | 15
+  huge       | 40
+}
+
+type Step =
+  | pause
+  | long_pause
+  | set_shortfall(Amount)
+  | make(Name, Amount)  // This replaces a job of that name, unless it's held.
+  | change(Which, Change)
+
+type Change =
+  | open
+  | toggle_pin
+  | rename(Name)  // For a held job, this is a rescue by hand.
+  | move_folder_into(Which)
+  | move_folder_to_top(Name)
+
+fn World.change(edit self, at: Int, change: Change, is_running: Bool) {
+  job = copy @jobs[at]
+  last = job.folders.size - 1
+  match change {
+    :open => if is_running { @use_folder(at, last, :opened) }  // It leaves no trace.
+    :toggle_pin => {
+      pin: Path = "{job.path(last)}/.janitor-pin"
+      if job.folders[last].has_pin { io.remove(pin) } else { io.save(pin, "") }
+      @jobs[at].folders[last].has_pin = not job.folders[last].has_pin
+      @use_folder(at, last, :created)
+    }
+    :rename(name) => if @find_in_scratch(name.name) is none {
+      io.rename(job.path(), "scratch/{name}")
+      @jobs[at] = Modeled { name: name.name, folders: job.folders }
+    }
+    :move_folder_into(which) => {
+      to = Int(which) % @jobs.size
+      if to == at { return }
+      @jobs[to].folders.push(job.folders[last])
+      io.rename(job.path(last), @jobs[to].path(@jobs[to].folders.size - 1))
+      receiver = @jobs[to].id()
+      Inotify.emit(receiver, :moved_in)
+      @detach_folder(at)
+      @restart_clocks([job.id(), receiver])
+    }
+    :move_folder_to_top(name) => if @find_in_scratch(name.name) is none {
+      io.rename(job.path(last), "scratch/{name}")
+      @jobs.push(Modeled { name: name.name, folders: [job.folders[last]] })
+      @detach_folder(at)
+      @restart_clocks([job.id()])
+    }
+  }
+}
+
+// Returns how many rounds go by before the next step.
+fn World.take_step(edit self, step: Step, is_running: Bool) -> Int {
+  match step {
+    :pause => return 3
+    :long_pause => return 7
+    :set_shortfall(amount) => @missing_blocks = amount.blocks
+    :make(name, amount) => {
+      if @find_in_scratch(name.name) is some(at) { @remove_job(at) }
+      @add_job(name.name, amount.blocks)
+    }
+    :change(which, change) => if not @jobs.is_empty() {
+      @change(Int(which) % @jobs.size, change, is_running)
+    }
+  }
+
+  1
+}
+
+// The half block keeps the ledger's own size from mattering.
+fn World.set_free_space(self) {
+  Fs.free_bytes = min_free - @missing_blocks * block + block / 2
+}
+
+fn World.advance(edit self, at: Int, why: Str) {
+  edit job = @jobs[at]
+  size = "{job.blocks() * block / 1024}.0 KiB"
+  @expected_lines.push("{job.phase.step} {job.name}: {size}, idle for {job.idle}{why}")
+  (job.phase, job.in_phase) = (Phase.all[Int(job.phase) + 1], 0s)
+
+  // On the fake disk, only files take up free space.
+  if job.phase is :deleted {
+    @missing_blocks -= job.folders.sum(folder => folder.file_blocks)
+  }
+}
+
+// A job is chosen if the heavier ones don't cover the shortfall. Returns none if that depends on a
+// tie, which the rules leave open.
+fn World.is_chosen(self, job: Modeled) -> Bool? {
+  rivals = @jobs.filter(other => other.is_eligible() and other.id() != job.id())
+  heavier = rivals.filter(other => other.weight() > job.weight()).sum(other => other.blocks())
+  tied = rivals.filter(other => other.weight() == job.weight()).sum(other => other.blocks())
+  if not job.is_eligible() or heavier >= @missing_blocks { return false }
+  if heavier + tied < @missing_blocks { true } else { none }
+}
+
+fn saved_jobs() -> Map<Int, Job> {
+  records = ledger.load(io.Folder.open_to_read("scratch/.janitor")) else panic("it was saved")
+  Map.of(records.jobs, job => (job.id, job))
+}
+
+// Takes the round that the janitor has just taken, and compares the two.
+fn World.check_round(edit self, elapsed: Duration) {
+  saved = saved_jobs()
+  for edit job in @jobs {
+    job.in_phase += elapsed
+    job.unused += elapsed
+
+    // After the round in which a job was used, its clock may wait two more for a walk.
+    is_starting = elapsed > 0s and job.idle == 0s and job.unused <= round * 3
+    if job.unused > round and not (is_starting and saved[job.id()].idle == 0s) {
+      job.idle += elapsed
+    }
+  }
+
+  for at, job in copy @jobs {
+    is_due = job.in_phase >= job.phase.stay and job.idle >= job.phase.total
+    if is_due and not job.is_pinned() { @advance(at, "") }
+  }
+
+  choices = @jobs.map(job => @is_chosen(job))
+  for at, job in copy @jobs {
+    is_chosen = choices[at] else (saved.get(job.id())?.stage.name != job.phase.name)
+    if is_chosen and job.in_phase >= job.phase.hurried_stay { @advance(at, "; space is short") }
+  }
+
+  @jobs.retain(job => job.phase is not :deleted)
+  expect saved.map((id, job) => "{id} {job.name} {job.stage} {job.idle}").sorted()
+    == @jobs.map(job => "{job.id()} {job.name} {job.phase} {job.idle}").sorted()
+}
+
+fn World.check_disk(self) {
+  for job in @jobs {
+    for index, folder in job.folders {
+      expect inode_of(job.path(index)) == folder.inode
+      expect io.stat("{job.path(index)}/file")?.size == folder.file_blocks * block
+    }
+  }
+
+  held = @jobs.count(job => job.phase is :held)
+  expect io.list_names("scratch").count(name => name != ".janitor") == @jobs.size - held
+  expect io.list_names("scratch/.janitor/holding").size == held
+  expect io.list_names("scratch/.janitor/trash") == []
+}
+
+type Steps = List<Step> where it.size <= 10
+data Run { while_stopped: Step, steps: Steps }
+type Runs = List<Run> where 1 <= it.size <= 3
+
+// The model runs half a round behind the janitor, so that their steps never tie.
+fn World.follow(edit self, steps: [Step]) {
+  _ = tasks.sleep(round / 2)
+  for edit job in @jobs { job.unused = max(job.unused, round) }
+  @check_round(0s)
+  for step in steps {
+    for _ in 0..@take_step(step, true) {
+      @set_free_space()
+      _ = tasks.sleep(round)
+      @check_round(round)
+    }
+
+    @check_disk()
+  }
+}
+
+fn run_janitor() {
+  var running = Janitor.start("scratch", rules, :bytes(min_free))
+  running.run(round)
+}
+
+// Returns the steps that were announced, without their times or the details of a shortage.
+fn check_history(runs: [Run]) -> List<Text> {
+  sim.set_max_delay(0ms)  // Otherwise the janitor drifts behind the model in a long history.
+  var world = World {}
+  for (name, file_blocks) in [("a", 1), ("b", 9), ("c", 4)] { world.add_job(name, file_blocks) }
+  for run in runs {
+    Inotify.reset()
+    _ = world.take_step(run.while_stopped, false)
+    world.set_free_space()
+    _ = tasks.race(
+      () => world.follow(run.steps) catch e { panic("the model failed: {e}") },
+      () => run_janitor() catch e { panic("the janitor stopped: {e}") },
+    )
+    _ = tasks.sleep(1000h)
+  }
+
+  lines = Console.line.calls.filter_map(call => {
+    line = "{call.args.l}".replace(`"`, "")
+    if not line.contains(", idle for ") { return none }
+    Text(try line.cut_text(" by ").0.cut(' ').1)
+  })
+
+  expect lines.sorted() == world.expected_lines.sorted()
+  lines
+}
+
+// How far the jobs have got before the drawn steps begin, which alone would seldom see one held.
+table Start | long_pauses: Int {
+  active    | 0
+  eligible  | 1
+  held      | 2
+}
+
+test "every round of any history follows the rules" (start: Start, runs: Runs) {
+  set_time_limit(120s)
+  aging = Run { while_stopped: :pause, steps: List.filled(start.long_pauses, :long_pause) }
+  _ = check_history([aging] + runs)
+}
+
+test "a shortage that ends leaves the job that it hurried its whole life" {
+  steps: Steps = [:pause, :pause, :set_shortfall(:nothing), :long_pause, :long_pause]
+  lines = check_history([Run { while_stopped: :set_shortfall(:medium), steps }])
+  expect lines.filter(line => line.contains(" b:") or line.contains("short")) == [
+    "marked b: 48.0 KiB, idle for 3s; space is short",
+    "held b: 48.0 KiB, idle for 5s; space is short",
+    "deleted b: 48.0 KiB, idle for 21s",
+  ]
+}
+
+test "a folder that's moved between jobs keeps its new job alive, and not its old one" {
+  (move, open) = (Step.change(:first, :move_folder_into(:second)), Step.change(:second, :open))
+  steps: Steps = [move, :long_pause, open, :long_pause, open, :long_pause, open]
+  lines = check_history([Run { while_stopped: :pause, steps }])
+  expect lines.has("deleted a: 8.0 KiB, idle for 21s")
+    and not lines.any(line => line.contains(" b:"))
+}
+
+test "a job that's made under a held one's name has a life of its own" {
+  steps: Steps = [
+    :long_pause,
+    :long_pause,
+    :make(:a, :medium),
+    :long_pause,
+    :long_pause,
+    :long_pause,
+  ]
+  lines = check_history([Run { while_stopped: :pause, steps }])
+  expect lines.filter(line => line.starts_with("deleted a"))
+    == ["deleted a: 16.0 KiB, idle for 21s", "deleted a: 40.0 KiB, idle for 21s"]
+}
