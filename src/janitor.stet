@@ -28,8 +28,12 @@ pub type Janitor {
   is_short: Bool = false,
   is_ledger_unsafe: Bool = false,  // The saved one gives idle time to a job that has stirred.
 }
+  claim every id, job in @jobs { job.id == id }
+  claim every method { @policy == old @policy and @min_free == old @min_free }
 
 pub fn Janitor.start(scratch: Path, policy: Policy, min_free: MinFree) -> Janitor {
+  claim if succeeds { result.policy == policy and result.min_free == min_free }
+
   opened = Area.open(scratch)
   Inotify.start(system.raw_name_bytes(io.real_path(scratch)))
   var complaints = Complaints(), known = Map<JobId, Job>()
@@ -125,6 +129,12 @@ fn Janitor.measure_shortfall(edit self) -> Int {
 
 // Takes a job to its next stage, if a last look at it doesn't show any use.
 fn Janitor.advance(edit self, id: JobId, reason: Reason, explanation: LogLine) {
+  claim before Job.mark(job) { job.id == id and (old @policy).allows(job, reason) }
+  claim before Job.hold(job) { job.id == id and (old @policy).allows(job, reason) }
+  claim before Area.condemn(_, _, _) {
+    last Policy.allows(_, job, _) returned _ and job.id == id and (old @policy).allows(job, reason)
+  }
+
   // A round of many steps can be long, and a job that has stirred shouldn't wait for its end.
   if @is_ledger_unsafe {
     @bring_back_revived()
@@ -158,6 +168,10 @@ fn Janitor.advance(edit self, id: JobId, reason: Reason, explanation: LogLine) {
 // Nobody else can reach into the trash by a path. So once the folder is there, the events so far
 // tell of everyone who got in. Returns false if someone did.
 fn Janitor.condemn(edit self, id: JobId, reason: Reason) -> Bool {
+  claim before Area.condemn(_, _, _) {
+    last Policy.allows(_, job, _) returned _ and job.id == id and (old @policy).allows(job, reason)
+  }
+
   @move(id, :trash)
   @notice()
   job = copy @jobs[id]

@@ -50,6 +50,7 @@ pub type Job {
   claim if @sight is :watched { @survey is not none }
   claim if @survey is some(survey) and survey.is_pinned { @stage is :active }
   claim every method { @idle <= old @idle or old @sight is :watched }
+  claim every method { @id == old @id }
 
 pub Job is Bytes
 

@@ -7,6 +7,7 @@ import ./janitor { Janitor }
 import ./jobs { Job }
 import ./ledger
 import ./policy { Policy, Wait }
+import ./shortage
 import ./space { MinFree }
 import ./status
 
@@ -21,6 +22,40 @@ claim before Job.hold(job) {
 
 claim before Area.condemn(_, id, _) {
   last Policy.allows(_, judged, _) returned true and judged.id == id and judged.stage is :held
+}
+
+// A job gets the full waits of the command line, unless space is short and the plan chose it.
+claim before Job.mark(job) { has_had_its_time(job) }
+claim before Job.hold(job) { has_had_its_time(job) }
+
+claim before Area.condemn(_, _, _) {
+  last Policy.allows(_, judged, _) returned _ and has_had_its_time(judged)
+}
+
+spec fn has_had_its_time(job: Job) -> Bool {
+  last cli.read<Command> returned :run(_, options)
+    and (has_waited_in_full(job, options) or (is_chosen(job) and has_had_notice(job, options)))
+}
+
+spec fn has_waited_in_full(job: Job, options: Run) -> Bool {
+  match job.stage {
+    :active => job.idle >= options.mark_after
+    :marked =>
+      job.in_stage >= options.hold_after and job.idle >= options.mark_after + options.hold_after
+    :held => job.in_stage >= options.delete_after
+      and job.idle >= options.mark_after + options.hold_after + options.delete_after
+  }
+}
+
+spec fn has_had_notice(job: Job, options: Run) -> Bool {
+  job.idle >= options.min_idle and (job.stage is :active or job.in_stage >= options.min_stay)
+}
+
+spec fn is_chosen(job: Job) -> Bool {
+  last MinFree.shortfall returned missing
+    and missing > 0
+    and last shortage.plan returned plan
+    and any rank in 0..plan.chosen { plan.ranked.get(rank)?.id == job.id }
 }
 
 // Only what was found condemned is erased, and nothing else deletes a tree.

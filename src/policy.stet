@@ -56,6 +56,15 @@ pub fn Policy.allows(self, job: Job, reason: Reason) -> Bool {
   claim if result and job.stage is :marked { job.in_stage >= min(@hold_after, @min_stay) }
   claim if result and job.stage is :held { job.in_stage >= min(@delete_after, @min_stay) }
 
+  // Each reason has its own waits, and no job is kept once they're over.
+  claim if reason is :age { result == @is_due(job) }
+  claim if reason is :shortage {
+    result
+      == (job.may_retire()
+        and job.idle >= @min_idle
+        and (job.stage is :active or job.in_stage >= @min_stay))
+  }
+
   match reason {
     :age => @is_due(job)
     :shortage => @may_hurry(job)
