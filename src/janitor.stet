@@ -102,6 +102,11 @@ fn Janitor.do_round(edit self) {
 }
 
 fn Janitor.relieve_shortage(edit self) {
+  // No job is left out of the ranking.
+  claim before shortage.candidates(all_jobs, rules, stuck) {
+    all_jobs == (old @jobs).values() and rules == old @policy and identical(stuck, old @stuck)
+  }
+
   shortfall = @measure_shortfall()
   if shortfall == 0 { return }
 

@@ -58,6 +58,21 @@ spec fn is_chosen(job: Job) -> Bool {
     and any rank in 0..plan.chosen { plan.ranked.get(rank)?.id == job.id }
 }
 
+// A plan is made for the listed candidates, and for what the disk lacks of --min-free.
+claim before shortage.plan(ranked, missing) {
+  last shortage.candidates returned listed
+    and listed == ranked
+    and last MinFree.shortfall returned measured
+    and measured == missing
+}
+
+claim before MinFree.shortfall(wanted, disk) {
+  last cli.read<Command> returned :run(_, options)
+    and options.min_free == wanted
+    and last Area.space returned measured
+    and measured == disk
+}
+
 // Only what was found condemned is erased, and nothing else deletes a tree.
 claim before Area.erase(_, name) { last Area.list_condemned returned names and names.has(name) }
 

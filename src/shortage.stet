@@ -24,11 +24,38 @@ pub fn Candidate.expected_bytes(self) -> Int {
 // Lists the eligible jobs that would free some space. That includes those that can't take their
 // next step yet, or each round of their wait would choose more jobs for the same shortfall.
 pub fn candidates(jobs: [Job], policy: Policy, stuck: Set<JobId>) -> List<Candidate> {
+  claim every candidate in result {
+    any job in jobs {
+      is_worth_hurrying(job, policy) and stands_for(candidate, job, stuck)
+    }
+  }
+
+  claim every job in jobs {
+    if is_worth_hurrying(job, policy) {
+      any candidate in result { stands_for(candidate, job, stuck) }
+    }
+  }
+
   jobs.filter_map(job => {
     survey = try job.survey
     if not policy.is_eligible(job) or survey.bytes == 0 { return none }
     Candidate { id: job.id, bytes: survey.bytes, idle: job.idle, is_stuck: stuck.has(job.id) }
   })
+}
+
+spec fn is_worth_hurrying(job: Job, policy: Policy) -> Bool {
+  job.sight is :watched
+    and job.idle >= policy.min_idle
+    and job.survey is some(survey)
+    and not survey.is_pinned
+    and survey.bytes > 0
+}
+
+spec fn stands_for(candidate: Candidate, job: Job, stuck: Set<JobId>) -> Bool {
+  candidate.id == job.id
+    and job.survey?.bytes == candidate.bytes
+    and candidate.idle == job.idle
+    and candidate.is_stuck == stuck.has(job.id)
 }
 
 pub data Plan {
