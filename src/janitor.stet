@@ -134,11 +134,29 @@ fn Janitor.measure_shortfall(edit self) -> Int {
 
 // Takes a job to its next stage, if a last look at it doesn't show any use.
 fn Janitor.advance(edit self, id: JobId, reason: Reason, explanation: LogLine) {
-  claim before Job.mark(job) { job.id == id and (old @policy).allows(job, reason) }
-  claim before Job.hold(job) { job.id == id and (old @policy).allows(job, reason) }
-  claim before Area.condemn(_, _, _) {
-    last Policy.allows(_, job, _) returned _ and job.id == id and (old @policy).allows(job, reason)
+  claim before Job.mark(job) {
+    last Policy.allows(_, judged, _) returned true
+      and judged == job
+      and job.id == id
+      and (old @policy).allows(job, reason)
   }
+
+  claim before Job.hold(job) {
+    last Policy.allows(_, judged, _) returned true
+      and judged.id == id
+      and judged.stage is :marked
+      and job.id == id
+      and (old @policy).allows(job, reason)
+  }
+
+  claim before Area.condemn(_, condemned, _) {
+    condemned == id and may_condemn(id, old @policy, reason)
+  }
+
+  // The last look isn't skipped.
+  claim before Job.mark(_) { Janitor.survey(_, id) returned _ }
+  claim before Job.hold(_) { Janitor.survey(_, id) returned _ }
+  claim before Area.condemn(_, _, _) { Janitor.survey(_, id) returned _ }
 
   // A round of many steps can be long, and a job that has stirred shouldn't wait for its end.
   if @is_ledger_unsafe {
@@ -173,8 +191,29 @@ fn Janitor.advance(edit self, id: JobId, reason: Reason, explanation: LogLine) {
 // Nobody else can reach into the trash by a path. So once the folder is there, the events so far
 // tell of everyone who got in. Returns false if someone did.
 fn Janitor.condemn(edit self, id: JobId, reason: Reason) -> Bool {
+  claim before Area.condemn(_, condemned, _) {
+    condemned == id and may_condemn(id, old @policy, reason)
+  }
+
+  // No activity or pin is recorded between the judging and the condemning. The judged record is the
+  // one that the latest events left, and it's still the janitor's own.
+  claim before Janitor.seal(sealer, _) {
+    last Policy.allows(_, judged, _) returned true
+      and sealer.jobs.get(id) == judged
+      and last Janitor.notice(noticer) returned _
+      and noticer.jobs.get(id) == judged
+  }
+
+  claim before Area.condemn(_, _, from) {
+    last Policy.allows(_, judged, _) returned true
+      and judged.location == from
+      and from.place is :trash
+  }
+
+  // The events are read once the folder is out of reach.
   claim before Area.condemn(_, _, _) {
-    last Policy.allows(_, job, _) returned _ and job.id == id and (old @policy).allows(job, reason)
+    Janitor.move(_, id, :trash) returned _
+      and after Janitor.move returned _ { Janitor.notice returned _ }
   }
 
   @move(id, :trash)
@@ -182,10 +221,21 @@ fn Janitor.condemn(edit self, id: JobId, reason: Reason) -> Bool {
   job = copy @jobs[id]
   if job.stage is not :held or not @policy.allows(job, reason) { return false }
 
-  @area.condemn(job.id, job.location)
+  @seal(id)
   @forget(id)
   @notice()  // This ends its watches, or the deletion would flood the queue.
   true
+}
+
+// The point of no return. It can't edit the janitor, so a claim about the records as it's called
+// still holds when the folder is condemned.
+fn Janitor.seal(self, id: JobId) { @area.condemn(id, @jobs[id].location) }
+
+spec fn may_condemn(id: JobId, rules: Policy, reason: Reason) -> Bool {
+  last Policy.allows(_, judged, _) returned true
+    and judged.id == id
+    and judged.stage is :held
+    and rules.allows(judged, reason)
 }
 
 // What can't be erased stays in the trash, and is tried again in each round.
@@ -243,13 +293,37 @@ fn Janitor.forget(edit self, id: JobId) {
 
 // Applies all the events so far.
 fn Janitor.notice(edit self) {
+  claim Watches.collect called
+  claim every Watches.collect returned news {
+    every id, job in @jobs {
+      if news.were_events_lost or news.stirred.has(id) { job.is_fresh() }
+    }
+  }
+
+  // It loses no record, and only changes one by restarting its clock.
+  claim every id: JobId { @jobs.has(id) == (old @jobs).has(id) }
+  claim every id, job in @jobs {
+    (old @jobs).get(id) == job or (job.is_fresh() and job.sight is not :watched)
+  }
+
   news = @watches.collect()
   if news.were_events_lost {
     @complain("the kernel dropped events, so every clock starts again")
-    for id in @jobs.keys() { @stir(id, :events_lost) }
+    ids = @jobs.keys()
+    for at, id in ids {
+      invariant every done in ids[..at] { @jobs.get(done) is some(job) and job.is_fresh() }
+
+      @stir(id, :events_lost)
+    }
   }
 
   for id, activity in news.stirred {
+    invariant every other, job in @jobs {
+      if news.were_events_lost or (news.stirred.has(other) and not _rest.has(other)) {
+        job.is_fresh()
+      }
+    }
+
     if not @jobs.has(id) { continue }
     @stir(id, activity)
     @busy.add(id)
@@ -265,6 +339,12 @@ fn Janitor.stir(edit self, id: JobId, activity: Activity) {
 
 // Puts a watch on every folder of the job, and then applies the events that came meanwhile.
 fn Janitor.survey(edit self, id: JobId) {
+  // A job can't take a step after a walk that failed or found a pin.
+  claim if surveys.survey failed _ { not @jobs[id].may_retire() }
+  claim every surveys.survey returned found {
+    if found.is_pinned { not @jobs[id].may_retire() }
+  }
+
   if tasks.is_canceled() { return }
   location = @jobs[id].location
   prefix = area.prefix_of(location.place)

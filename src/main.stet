@@ -10,6 +10,7 @@ import ./policy { Policy, Wait }
 import ./shortage
 import ./space { MinFree }
 import ./status
+import ./watches { Watches }
 
 // A job is only marked, held or condemned just after the policy has allowed that very step.
 claim before Job.mark(job) {
@@ -23,6 +24,17 @@ claim before Job.hold(job) {
 claim before Area.condemn(_, id, _) {
   last Policy.allows(_, judged, _) returned true and judged.id == id and judged.stage is :held
 }
+
+// There's one way to each step, so the claims of these functions cover them all.
+claim never uses Job.mark except [Janitor.advance]
+claim never uses Job.hold except [Janitor.advance]
+claim never uses Janitor.condemn except [Janitor.advance]
+claim never uses Janitor.seal except [Janitor.condemn]
+claim never uses Area.condemn except [Janitor.seal]
+
+// No event is read and then dropped, since these two claim to apply all that they read.
+claim never uses Inotify.collect except [Watches.collect]
+claim never uses Watches.collect except [Janitor.notice]
 
 // A job gets the full waits of the command line, unless space is short and the plan chose it.
 claim before Job.mark(job) { has_had_its_time(job) }

@@ -43,6 +43,15 @@ pub fn Watches.release(edit self, job: JobId) {
 }
 
 pub fn Watches.collect(edit self) -> News {
+  // Every event reaches the job that owned its watch, and an overflow is never missed.
+  claim Inotify.collect called
+  claim every Inotify.collect returned reports {
+    every report in reports {
+      (if (old @owners).get(report.watch) is some(job) { result.stirred.has(job) })
+        and (if (report.mask & 0x4000) != 0 { result.were_events_lost })
+    }
+  }
+
   var news = News {}
   for report in Inotify.collect() {
     if (report.mask & in_queue_overflow) != 0 { news.were_events_lost = true }
