@@ -296,6 +296,21 @@ test "a shortage that nothing can cover still spares pinned and busy jobs" {
   expect Log.lines == ["janitor: space is short by more than the eligible folders hold"]
 }
 
+test "a shortage that ends during a round hurries no more jobs" {
+  plenty = FileInfo.disk_space("scratch")
+  Fs.free_bytes = 100_000
+  short = FileInfo.disk_space("scratch")
+  while_running(() => {
+    wait(29s)
+
+    // Space is measured for the plan, and then before each job's step.
+    for answer in [short, short, plenty] { FileInfo.disk_space.answer_next(answer) }
+    wait(1s)
+  })
+
+  expect saved("a").stage == :marked and saved("b").stage == :active
+}
+
 test "a disk with no room even for the ledger is still cleaned" {
   while_running(() => {
     Fs.free_bytes = 0
