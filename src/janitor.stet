@@ -99,6 +99,7 @@ fn Janitor.do_round(edit self) {
 
   @relieve_shortage()
   @bring_back_revived()
+  @return_undeleted()
 }
 
 fn Janitor.relieve_shortage(edit self) {
@@ -265,6 +266,16 @@ fn Janitor.bring_back_revived(edit self) {
       announce("moved {name} back")
     } else {
       announce("moved {name} back as {@jobs[id].name}, because its name was taken")
+    }
+  }
+}
+
+// A held job that couldn't be condemned mustn't wait in the trash, where its owner can't reach it.
+fn Janitor.return_undeleted(edit self) {
+  for id in @jobs.keys() {
+    if @jobs[id].stage is not :held { continue }
+    @move(id, :holding) catch e {
+      @complain("can't move {@jobs[id].name} out of the trash: {e}")
     }
   }
 }

@@ -268,6 +268,24 @@ test "whenever the power fails, a job is either whole or deleted, and no trash i
   }
 }
 
+test "whichever disk change fails, a job is deleted or back within reach a round later" {
+  Fs.free_bytes = 100_000
+  while_running(() => {
+    wait(69s)
+    Fs.failing_changes = [each(0..30)]
+    wait(1s)
+    Fs.free_bytes = 1 << 30  // So the deletion isn't tried again for now.
+    wait(10s)
+    expect in_trash() == ""
+    for name in ["a", "b"] {
+      if whereabouts(name) is some(top) { expect io.read("{top}/src/file").size == 8192 }
+    }
+
+    wait(220s)
+    expect in_scratch() == "" and in_holding() == "" and in_trash() == ""
+  })
+}
+
 fn enlarge_b() { io.save("scratch/b/large", List.filled(1 << 16, 'x')) }
 
 test "a shortage hurries the heaviest job through every stage, says why, and spares the rest" {
