@@ -5,6 +5,7 @@
 - **Does a restart pause the clocks or reset them?** It pauses them, so that a machine that reboots every night still gets cleaned. What was done meanwhile restarts a job's clock if it left a trace in the files. An open that left none, as on a `noatime` disk, can't be known.
 - **Is a process that only sits in a folder activity?** No, the spec counts events. A job that may hold its files open for days without reading or writing them should be pinned.
 - **Is it acceptable that some use can't be seen?** Linux sends no event for use through a memory map or an outside hard link, and only now and then changes a date for it. A job that's only used in those ways can be deleted while in use, and should be pinned. "Other rules" gives the limits. Seeing more would take root, to read every process's maps and to use fanotify on the whole disk.
+- **Should a shortage stick to its first choice?** Each round chooses afresh, so rule 6 holds of each round. If a heavier job overtakes one that was being hurried, the first stays marked or held, and gets its usual lifetime unless it's chosen again.
 
 ## Rules that must always hold
 1. If I use anything in my folder, the whole folder's clock starts again, and it comes back from whatever stage it had reached.
@@ -18,7 +19,7 @@
 ## Other rules
 - Loose files, links, hidden folders, lost+found and other disks at the top of the scratch area aren't jobs, and are left alone.
 - A mark is only a record, which the output and `status` show. Nothing is written in a job's folder.
-- A pin counts at any depth in a job. Pinning and unpinning are activity, and so are renaming the job and changing a mode or a date in it.
+- A pin counts at any depth in a job. Pinning and unpinning are activity, and so are renaming the job and changing a mode or a date in it. A rename that's undone before the next round isn't seen.
 - After activity, a clock waits at zero until the job has been quiet for a round and has been walked again. Until then `status` shows it as in use, with no size or pin. The janitor's own working time isn't counted either, so steps come a little late, never early.
 - Every job is walked again just before each step. A changed name, size, mode, owner, modification time or access time restarts its clock. The dates are the only sign of use through a memory map or an outside hard link, so such use counts only when the kernel changes one:
   - A `write` through an outside hard link always does.
@@ -32,5 +33,6 @@
 - If the eligible jobs can't cover a shortage, all of them are hurried. If a shortage ends, the jobs that it hurried stay in their stages, and get their full usual lifetime.
 - A full disk doesn't stop the cleaning, though `status` may then be out of date or have no records.
 - A deletion that fails or is interrupted is finished later, from .janitor/trash. If it fails before it has begun, the job is held again, or comes back, within a round.
+- A deletion stops at a mount, even one that appears meanwhile. A folder that a process moves out of the trash just as it's being emptied still loses its own files.
 - One janitor runs on an area at a time. It exits with 1 if .janitor belongs to someone else, is writable by others, or is moved away. SIGINT, SIGTERM and SIGHUP stop it with 0.
 - The holding area follows the umask, so run the janitor with 022 if other users should be able to reach their held jobs.
