@@ -39,7 +39,7 @@ It needs /proc, and an inotify watch for each folder (`fs.inotify.max_user_watch
 ## What's proved
 
 - **Clocks.** A job's record gains idle time only while it's recorded as watched. Every event that's read for one of a job's recorded watches makes that job active again, with its clock at zero, and a report of lost events does that for every job.
-- **Stages.** Only an active job is marked, only a marked one is recorded as held, and only a held one is condemned to deletion. A survey of the job comes before each step. No step is taken if that failed or found a pin, or if the job is recorded as pinned or unwatched.
+- **Stages.** Only an active job is marked, only a marked one is recorded as held, and only a held one is condemned to deletion. No step is taken if the walk of the job just before it failed or found a pin, or if the job is recorded as pinned or unwatched.
 - **Waits.** By its recorded clock, a job gets the full waits of the command line before each step, unless the latest measure of the disk fell short of `--min-free` and the latest plan chose that job. Even then it gets `--min-idle` and `--min-stay`.
 - **The last moment.** A job is only condemned after it's recorded as moved to the trash, the events have then been read, and the record that they left has been judged. That record doesn't change between the judging and the condemning. Only a name that was listed as condemned is erased. That it's spelled like a condemned one is checked on every call.
 - **Shortages.** A plan ranks all the jobs that are recorded as eligible and as taking up space, and no others. It never passes one over for a lighter one, and it stops choosing as soon as the chosen ones cover the shortfall, or none is left. A job whose last step failed counts as covering nothing.
@@ -49,6 +49,6 @@ It needs /proc, and an inotify watch for each folder (`fs.inotify.max_user_watch
 The proofs are about the janitor's records, which are only as good as what feeds them, and they don't say that a step is ever taken. These are only tested:
 
 - **On a simulated disk.** Drawn histories check each round against a model: the clocks, the order of the stages, the time in each, the jobs that a shortage chooses, and where every folder is. Jobs are opened, pinned, renamed, made again, split and merged, while shortages and the janitor come and go. Other tests swap a folder for a link before each file operation of a walk or an erasure, or for a mount in an erasure, and check that nothing outside is followed or changed. Those swaps, mounts, power cuts, a full or failing disk and running out of watches are only simulated.
-- **On the real kernel too,** by the scripts in test/: noticing activity, finding pins, ranking by size, explaining a choice, moving folders, and deleting without following links that stay still. Use through a memory map or an outside hard link is tested to revive a job exactly when the kernel changes a date for it. How often the kernel does that is up to Linux, and isn't tested.
+- **On the real kernel too,** by the scripts in test/: noticing activity, walking a job again before a step, finding pins, ranking by size, explaining a choice, moving folders, and deleting without following links that stay still. Use through a memory map or an outside hard link is tested to revive a job exactly when the kernel changes a date for it. How often the kernel does that is up to Linux, and isn't tested.
 
 src/inotify.c is C that runs inside the program, because the standard watcher doesn't report opens. The proofs assume that it behaves.

@@ -135,6 +135,8 @@ fn Janitor.measure_shortfall(edit self) -> Int {
 
 // Takes a job to its next stage, if a last look at it doesn't show any use.
 fn Janitor.advance(edit self, id: JobId, reason: Reason, explanation: LogLine) {
+  // The policy allows this very job's step, for the given reason. The claims in main.stet rest on
+  // that.
   claim before Job.mark(job) {
     last Policy.allows(_, judged, _) returned true
       and judged == job
@@ -153,6 +155,10 @@ fn Janitor.advance(edit self, id: JobId, reason: Reason, explanation: LogLine) {
   claim before Area.condemn(_, condemned, _) {
     condemned == id and may_condemn(id, old @policy, reason)
   }
+
+  // No stage is skipped.
+  claim before Job.mark(job) { job.stage is :active }
+  claim before Job.hold(job) { job.stage is :marked and job.location.place is :holding }
 
   // The last look isn't skipped.
   claim before Job.mark(_) { Janitor.survey(_, id) returned _ }
