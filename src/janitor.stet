@@ -135,35 +135,31 @@ fn Janitor.measure_shortfall(edit self) -> Int {
 
 // Takes a job to its next stage, if a last look at it doesn't show any use.
 fn Janitor.advance(edit self, id: JobId, reason: Reason, explanation: LogLine) {
-  // The policy allows this very job's step, for the given reason. The claims in main.stet rest on
-  // that.
+  // Each step follows a last look at this very job, in the stage before, and the policy allows it
+  // for the given reason. The claims in main.stet rest on these.
   claim before Job.mark(job) {
-    last Policy.allows(_, judged, _) returned true
+    Janitor.survey(_, id) returned _
+      and last Policy.allows(_, judged, _) returned true
       and judged == job
       and job.id == id
+      and job.stage is :active
       and (old @policy).allows(job, reason)
   }
 
   claim before Job.hold(job) {
-    last Policy.allows(_, judged, _) returned true
+    Janitor.survey(_, id) returned _
+      and last Policy.allows(_, judged, _) returned true
       and judged.id == id
       and judged.stage is :marked
       and job.id == id
+      and job.stage is :marked
+      and job.location.place is :holding
       and (old @policy).allows(job, reason)
   }
 
   claim before Area.condemn(_, condemned, _) {
-    condemned == id and may_condemn(id, old @policy, reason)
+    Janitor.survey(_, id) returned _ and condemned == id and may_condemn(id, old @policy, reason)
   }
-
-  // No stage is skipped.
-  claim before Job.mark(job) { job.stage is :active }
-  claim before Job.hold(job) { job.stage is :marked and job.location.place is :holding }
-
-  // The last look isn't skipped.
-  claim before Job.mark(_) { Janitor.survey(_, id) returned _ }
-  claim before Job.hold(_) { Janitor.survey(_, id) returned _ }
-  claim before Area.condemn(_, _, _) { Janitor.survey(_, id) returned _ }
 
   // A round of many steps can be long, and a job that has stirred shouldn't wait for its end.
   if @is_ledger_unsafe {
