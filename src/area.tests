@@ -167,3 +167,11 @@ test "a file that can't be removed doesn't keep the others beside it" {
   area.erase(".job")
   expect area.list_condemned() == []
 }
+
+test "a file that can't be removed doesn't keep the job's other folders" {
+  area = Area.open("scratch")
+  for name in ["a/large", "z/immutable"] { Fs.files["{condemned}/{name}"] = [] }
+  FileControl.remove_in.answer_next(:failed(:denied))
+  expect area.erase(".job") fails io.Error { reason: :denied, .. }
+  expect io.list_names(system.any_path(condemned)) == ["z"]
+}
