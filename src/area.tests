@@ -175,3 +175,32 @@ test "a file that can't be removed doesn't keep the job's other folders" {
   expect area.erase(".job") fails io.Error { reason: :denied, .. }
   expect io.list_names(system.any_path(condemned)) == ["z"]
 }
+
+type Branch = a | b | c
+type Nesting = List<Branch> where it.size <= 3
+type Layout = List<Nesting> where it.size <= 5
+
+// Makes a condemned job with a file at the bottom of each nesting of folders.
+fn condemn_layout(layout: Layout) {
+  io.make_folders(system.any_path(condemned))
+  for nesting in layout {
+    Fs.files["{condemned}/{nesting.map(branch => "{branch}/").join("")}file"] = []
+  }
+}
+
+fn names_left() -> List<Text> {
+  io.walk(system.any_path(condemned), _ => true).map(entry => entry.name)
+}
+
+test "whatever can't be removed keeps only itself and the folders above it" (layout: Layout) {
+  area = Area.open("scratch")
+  condemn_layout(layout)
+  for removal in 0..names_left().size {
+    Fs.failing_changes = [removal]
+    expect area.erase(".job") fails io.Error { .. }
+    left = names_left()
+    stuck = left.last() else panic("one removal failed")
+    expect left.all(name => name == stuck or stuck.starts_with("{name}/"))
+    condemn_layout(layout)
+  }
+}
