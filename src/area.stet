@@ -165,10 +165,17 @@ pub fn Area.erase(self, name: Str) {
 
   // Going a folder at a time, from the bottom, lets a signal stop a long deletion.
   mount = surveys.mount_of(@trash.handle, @trash.name)
+  var first_failure: io.Error? = none
   for path in reverse folders {
     if not tasks.yield_now() { fail @trash.error(path, :canceled) }
-    empty_folder(mount.open(@trash, path))
+
+    // The folders above one that fails aren't empty either, so the first failure is the cause.
+    empty_folder(mount.open(@trash, path)) catch io.Error(e) {
+      if first_failure is none { first_failure = e }
+    }
   }
+
+  if first_failure is some(e) { fail e }
 
   // Some file systems only count the space as free once that's on the disk.
   @trash.remove(name, durable: true)
