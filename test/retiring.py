@@ -14,12 +14,12 @@ def jobs_in(folder):
     return sorted(name for name in os.listdir(folder) if name != ".janitor")
 
 
-def make_deep_tree(top, depth):
+def make_deep_tree(top, depth, name="d" * 50):
     """Returns a descriptor of the bottom folder, whose path is far longer than PATH_MAX."""
     folder = os.open(top, os.O_DIRECTORY)
     for _ in range(depth):
-        os.mkdir("d" * 50, dir_fd=folder)
-        parent, folder = folder, os.open("d" * 50, os.O_DIRECTORY, dir_fd=folder)
+        os.mkdir(name, dir_fd=folder)
+        parent, folder = folder, os.open(name, os.O_DIRECTORY, dir_fd=folder)
         os.close(parent)
     return folder
 
@@ -73,6 +73,15 @@ def test_deleting():
     assert precious.read_bytes() == b"x" and pinned.read_bytes() == b"x"
 
 
+def test_runaway_nesting():
+    os.makedirs("nested/.janitor/trash/.job")
+    os.chmod("nested/.janitor", 0o755)
+    os.chmod("nested/.janitor/trash", 0o700)
+    os.close(make_deep_tree("nested/.janitor/trash/.job", 4000, "confdir3"))
+    with Janitor("nested", min_free=0):
+        wait_until(lambda: not os.listdir("nested/.janitor/trash"), "the trash is empty")
+
+
 def test_shortage():
     make_job("short/a-small")
     make_job("short/b-large", size=1 << 20)
@@ -104,6 +113,7 @@ def test_mistakes():
 
 test_reviving()
 test_deleting()
+test_runaway_nesting()
 test_shortage()
 test_losing_its_folder()
 test_mistakes()
