@@ -204,3 +204,21 @@ test "whatever can't be removed keeps only itself and the folders above it" (lay
     condemn_layout(layout)
   }
 }
+
+test "an erasure looks up a bounded number of names for each folder, however they're nested" {
+  set_time_limit(120s)
+  area = Area.open("scratch")
+  (trunk, branches, depth) =
+    each((0, 200, 1), (0, 3, 70), (30, 12, 3), (31, 12, 3), (32, 12, 3), (150, 2, 70), (0, 1, 300))
+  for branch in 0..branches {
+    Fs.files["{condemned}/{"d/".repeat(trunk)}{branch}/{"d/".repeat(depth - 1)}file"] = []
+  }
+
+  area.erase(".job")
+  expect area.list_condemned() == []
+  lookups = Disk.open.calls.sum(call => {
+    if call.args.at is :below(_, names) { names.split('/').count() } else { 0 }
+  })
+
+  expect lookups <= 50 * (trunk + branches * depth)
+}
