@@ -12,7 +12,7 @@ import tasks
 import unix { FileInfo, Process }
 import ./jobs { JobId, Location, Place }
 import ./space { Space }
-import ./surveys
+import ./surveys { Mount }
 
 pub const home_name = ".janitor"
 
@@ -165,12 +165,12 @@ pub fn Area.erase(self, name: Str) {
 
   // Going a folder at a time, from the bottom, lets a signal stop a long deletion.
   mount = surveys.mount_of(@trash.handle, @trash.name)
-  var first_failure: io.Error? = none
+  var landings = List<Landing>(), first_failure: io.Error? = none
   for path in reverse folders {
     if not tasks.yield_now() { fail @trash.error(path, :canceled) }
 
     // The folders above one that fails aren't empty either, so the first failure is the cause.
-    empty_folder(mount.open(@trash, path)) catch io.Error(e) {
+    empty_folder(descend(mount, @trash, path, edit landings)) catch io.Error(e) {
       if first_failure is none { first_failure = e }
     }
   }
@@ -179,6 +179,37 @@ pub fn Area.erase(self, name: Str) {
 
   // Some file systems only count the space as free once that's on the disk.
   @trash.remove(name, durable: true)
+}
+
+// To open each folder of a deep tree from the top would take time in the square of its depth, or
+// worse. So the way down is in flights of this many levels, and the folders between them stay open.
+const flight_levels = 32
+
+data Landing { prefix: Text, folder: io.Folder }  // The prefix is its path and a slash.
+
+// Opens the folder at `path` below `top`, starting from the last of `landings` that's above it.
+fn descend(mount: Mount, top: io.Folder, path: Str, edit landings: List<Landing>) -> io.Folder {
+  while landings.last() is some(landing) and not path.starts_with(landing.prefix) {
+    _ = landings.pop()
+  }
+
+  loop {
+    start = landings.last()?.prefix.size else 0
+    flight = first_levels(path[start..])
+    folder = mount.open(if landings.last() is some(landing) { landing.folder } else { top }, flight)
+    if start + flight.size == path.size { return folder }
+    landings.push(Landing { prefix: path[..start + flight.size + 1], folder })
+  }
+}
+
+fn first_levels(path: Str) -> Str {
+  var levels = 0
+  for at, byte in path.bytes {
+    if byte == '/' { levels += 1 }
+    if levels == flight_levels { return path[..at] }
+  }
+
+  path
 }
 
 // Removes a folder's files, links and empty folders. It works on an open folder and doesn't
