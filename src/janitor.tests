@@ -439,3 +439,10 @@ test "no mix of use, pins, shortages and restarts retires a job early or never" 
     wait(1000h)
   }
 }
+
+test "a mount that root can't look at doesn't stop the cleaning" {
+  io.make_folders("scratch/sshfs")
+  Fs.denied = ["scratch/sshfs"]
+  run_for(205s)
+  expect in_scratch() == "sshfs" and in_holding() == "" and in_trash() == ""
+}
