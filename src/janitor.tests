@@ -446,3 +446,25 @@ test "a mount that root can't look at doesn't stop the cleaning" {
   run_for(205s)
   expect in_scratch() == "sshfs" and in_holding() == "" and in_trash() == ""
 }
+
+type Flaw = denied_file | denied_folder | unreadable_folder | mount
+
+test "no bad entry, wherever it is, delays the other jobs or is deleted" {
+  parent = each("", "c/", ".janitor/", ".janitor/holding/", ".janitor/trash/", ".janitor/trash/.c/")
+  bad = "scratch/{parent}{each("0", "z", ".hidden")}"
+  flaw = each(Flaw.all)
+  Fs.files[if flaw is :denied_file { bad } else { "{bad}/file" }] = []
+  match flaw {
+    :denied_file | :denied_folder => Fs.denied = [bad]
+    :unreadable_folder => file_details.chmod(system.any_path(bad), 0)
+    :mount => Fs.mount(bad)
+  }
+
+  run_for(200s)
+  for name in ["a", "b"] {
+    expect said_of(name).last() == "deleted {name}: 16.0 KiB, idle for 3m20s"
+    expect whereabouts(name) is none and not io.exists("scratch/.janitor/trash/.{name}")
+  }
+
+  expect Fs.files.size == 2  // The bad one and the ledger.
+}
