@@ -17,7 +17,7 @@
 7. Moving a folder never replaces another, and a crash never loses a folder that wasn't due for deletion.
 
 ## Other rules
-- Loose files, links, hidden folders, lost+found and other disks at the top of the scratch area aren't jobs, and are left alone.
+- Loose files, links, hidden folders, lost+found and other disks at the top of the scratch area aren't jobs, and are left alone. So is a name that can't be looked up, such as another user's FUSE mount, and if that was a job, its clock starts again.
 - A mark is only a record, which the output and `status` show. Nothing is written in a job's folder.
 - A pin counts at any depth in a job. Pinning and unpinning are activity, and so are renaming the job and changing a mode or a date in it. A rename that's undone before the next round isn't seen.
 - After activity, a clock waits at zero until the job has been quiet for a round and has been walked again. Until then `status` shows it as in use, with no size or pin. The janitor's own working time isn't counted either, so steps come a little late, never early.

@@ -104,14 +104,22 @@ pub fn Area.space(self) -> Space {
 // Hidden folders belong to the janitor or the file system, as .snapshot does.
 fn is_job_name(name: Str) -> Bool { not name.starts_with(".") and name != "lost+found" }
 
-// Finds every job folder, wherever it is. Files, links and other disks aren't jobs.
-pub fn Area.list(self) -> Map<JobId, Location> {
+// Finds every job folder, wherever it is. Files, links and other disks aren't jobs, and nor is a
+// name that can't be looked up, such as another user's FUSE mount. `on_skip` is told of those.
+pub fn Area.list(self, on_skip: fn(io.Error)) -> Map<JobId, Location> {
   device = file_details.metadata_of(@scratch).device
   var found = Map<JobId, Location>()
   for place in Place.all {
-    for entry in @folder(place).list() {
-      if entry.stat.kind is :folder and entry.stat.device == device and is_job_name(entry.name) {
-        found[entry.stat.inode] = Location { place, name: entry.name }
+    for name in @folder(place).list_names() {
+      if not is_job_name(name) { continue }
+      looked_up = @folder(place).stat(name) catch e {
+        if tasks.is_canceled() { fail e }  // Or the rest would seem to be gone.
+        on_skip(e)
+        continue
+      }
+
+      if looked_up is some(stat) and stat.kind is :folder and stat.device == device {
+        found[stat.inode] = Location { place, name }
       }
     }
   }

@@ -14,19 +14,21 @@ with Fs, Disk, FileInfo, FileControl = disk_with_job(), Process = FakeProcess.ne
 
 const at_home = Location { place: :scratch, name: "job" }
 
+fn jobs_in(area: Area) -> Map<JobId, Location> { area.list(e => panic("a name was skipped: {e}")) }
+
 test "only visible folders on this disk are jobs" {
   for name in [".snapshot", "lost+found", "mounted"] { io.make_folders("scratch/{name}") }
   Fs.mount("scratch/mounted")
   io.save("scratch/loose", "")
   file_details.make_symlink("../outside", "scratch/link")
-  expect Area.open("scratch").list().values() == [at_home]
+  expect jobs_in(Area.open("scratch")).values() == [at_home]
 }
 
 test "a job keeps its id when it's moved" {
   area = Area.open("scratch")
   id = inode_of("scratch/job")
   held = area.move(id, at_home, :holding, "job")
-  expect area.list() == Map.of_pairs([(id, held)])
+  expect jobs_in(area) == Map.of_pairs([(id, held)])
   expect io.read_text("scratch/.janitor/holding/job/out") == "first"
 }
 
@@ -78,7 +80,7 @@ test "the area isn't intact once it or the janitor's folders have moved" {
 
 fn erase_job(area: Area) {
   area.condemn(inode_of("scratch/job"), at_home)
-  expect area.list().is_empty() and area.list_condemned() == [".job"]
+  expect jobs_in(area).is_empty() and area.list_condemned() == [".job"]
   area.erase(".job")
 }
 
@@ -95,7 +97,7 @@ test "a condemned folder that turns out to be pinned is a job again" {
   io.save("scratch/job/.janitor-pin", "")
   area = Area.open("scratch")
   erase_job(area)
-  expect area.list().values() == [Location { place: :trash, name: "job" }]
+  expect jobs_in(area).values() == [Location { place: :trash, name: "job" }]
   expect io.read_text("scratch/.janitor/trash/job/out") == "first"
 }
 

@@ -284,7 +284,7 @@ fn Janitor.return_undeleted(edit self) {
 
 // Brings the records into line with the folders that exist.
 fn Janitor.find_jobs(edit self) {
-  found = @area.list()
+  found = @area.list(e => @complaints.add("can't tell whether this is a job: {e}"))
   for id in @jobs.keys() {
     if not found.has(id) { @forget(id) }
   }

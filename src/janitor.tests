@@ -445,6 +445,8 @@ test "a mount that root can't look at doesn't stop the cleaning" {
   Fs.denied = ["scratch/sshfs"]
   run_for(205s)
   expect in_scratch() == "sshfs" and in_holding() == "" and in_trash() == ""
+  expect Log.lines
+    == [`janitor: can't tell whether this is a job: "scratch/sshfs": access is denied`]
 }
 
 type Flaw = denied_file | denied_folder | unreadable_folder | mount
