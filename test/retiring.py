@@ -2,6 +2,7 @@
 """Marking, holding, reviving and deleting, and what must survive them."""
 import os
 import re
+import resource
 import subprocess
 from pathlib import Path
 
@@ -93,6 +94,25 @@ def test_shortage():
     ], janitor.log()
 
 
+def test_output_after_a_full_disk():
+    os.mkdir("full")
+    with Janitor("full", delete_after="200ms", **AT_ONCE) as janitor:
+        janitor.wait_for("watching")
+
+        # No file can grow now, which is how a full disk looks to the output.
+        pid, file_size = janitor.process.pid, resource.RLIMIT_FSIZE
+        usual = resource.prlimit(pid, file_size, (0, resource.getrlimit(file_size)[1]))
+        make_job("full/meanwhile")
+        wait_until(
+            lambda: jobs_in("full") == jobs_in("full/.janitor/holding") == [], "the job is deleted"
+        )
+        resource.prlimit(pid, file_size, usual)
+
+        make_job("full/later")
+        janitor.wait_for("deleted later")
+    assert re.findall(r"(\w+) later:", janitor.log()) == ["marked", "held", "deleted"]
+
+
 def test_losing_its_folder():
     make_job("lost/job")
     with Janitor("lost", min_free=0) as janitor:
@@ -115,5 +135,6 @@ test_reviving()
 test_deleting()
 test_runaway_nesting()
 test_shortage()
+test_output_after_a_full_disk()
 test_losing_its_folder()
 test_mistakes()
