@@ -1,6 +1,7 @@
 // A stand-in for the kernel's inotify. The scripts in test/ try the real one.
 import file_details
 import glue
+import system { Stdout }
 import ./inotify { Inotify, Report, WatchId }
 
 pub table Event | mask: u32 {
@@ -52,3 +53,8 @@ pub fn inode_of(path: Path) -> Int {
 
 // A process's watches end with it.
 pub fn FakeInotify.reset(edit self) { (@watched, @queue) = (Set(), []) }
+
+// The lines that the janitor has printed.
+pub fn announcements() -> List<Text> {
+  Stdout.write_unbuffered.calls.map(call => Text(call.args.data.utf8_lossy().trim_suffix("\n")))
+}

@@ -2,10 +2,10 @@
 // rules. The model shares no code with the policy or the plan.
 import io
 import sim
-import system { FakeDisk, FakeLog }
+import system { FakeDisk, FakeLog, FakeStdout }
 import tasks
 import unix { FakeProcess }
-import ./fakes { Event, FakeInotify, inode_of }
+import ./fakes { Event, FakeInotify, announcements, inode_of }
 import ./inotify { Inotify }
 import ./janitor { Janitor }
 import ./jobs { Job }
@@ -15,7 +15,8 @@ import ./policy { Policy }
 with Fs, Disk, FileInfo, FileControl = FakeDisk.new(),
   Inotify = FakeInotify {},
   Process = FakeProcess.new(),
-  Log = FakeLog.new()
+  Log = FakeLog.new(),
+  Stdout, Console = FakeStdout.new()
 
 const round = 1s
 const block = 4096
@@ -317,8 +318,8 @@ fn check_history(runs: [Run]) -> List<Text> {
     _ = tasks.sleep(1000h)
   }
 
-  lines = Console.line.calls.filter_map(call => {
-    line = "{call.args.l}".replace(`"`, "")
+  lines = announcements().filter_map(announced => {
+    line = announced.replace(`"`, "")
     if not line.contains(", idle for ") { return none }
     Text(try line.cut_text(" by ").0.cut(' ').1)
   })

@@ -2,7 +2,7 @@
 import file_details
 import system { FakeDisk, FakeLog, FakeStdout }
 import unix { FakeProcess }
-import ./fakes { Event, FakeInotify, inode_of }
+import ./fakes { Event, FakeInotify, announcements, inode_of }
 
 fn disk_with_jobs() -> FakeDisk {
   var disk = FakeDisk.new()
@@ -16,7 +16,8 @@ fn disk_with_jobs() -> FakeDisk {
 with Fs, Disk, FileInfo, FileControl = disk_with_jobs(),
   Inotify = FakeInotify {},
   Process = FakeProcess.new(),
-  Log = FakeLog.new()
+  Log = FakeLog.new(),
+  Stdout, Console = FakeStdout.new()
 
 const min_free = 1 << 20
 
@@ -147,8 +148,7 @@ fn in_holding() -> Text { io.list_names("scratch/.janitor/holding").join(" ") }
 
 // What the janitor has announced about a job, without the timestamps.
 fn said_of(name: Str) -> List<Text> {
-  lines =
-    Console.line.calls.map(call => Text("{call.args.l}".cut(' ').1 else panic("it has a time")))
+  lines = announcements().map(line => Text(line.cut(' ').1 else panic("it has a time")))
   lines.filter(line => line.words().get(1)?.trim_suffix(":") == name)
 }
 
@@ -366,7 +366,7 @@ test "a job that stirs during a round comes back before the next step of another
     wait(1s)
   })
 
-  lines = Console.line.calls.map(call => "{call.args.l}")
+  lines = announcements()
   expect lines[lines.size - 2].ends_with("moved b back")
     and lines[lines.size - 1].contains("deleted c")
 }
@@ -469,4 +469,17 @@ test "no bad entry, wherever it is, delays the other jobs or is deleted" {
   }
 
   expect Fs.files.size == 2  // The bad one and the ledger.
+}
+
+test "a line that can't be printed goes to the log, and the next is printed" {
+  while_running(() => {
+    Stdout.write_unbuffered.answer_next(:failed(:full))
+    wait(100s)
+  })
+
+  expect Log.lines == ["2027-03-01T09:01:40Z marked a: 16.0 KiB, idle for 1m40s"]
+  expect "{Stdout.out.utf8_lossy()}".lines() == [
+    "2027-03-01T09:00:00Z watching scratch",
+    "2027-03-01T09:01:40Z marked b: 16.0 KiB, idle for 1m40s",
+  ]
 }

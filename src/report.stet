@@ -1,6 +1,8 @@
 // What the janitor tells its operator. Decisions go to standard output, and problems to the log.
+import io
 import printf
 import system
+import tasks
 import time
 import ./jobs { Job, Stage }
 import ./shortage { Plan }
@@ -52,8 +54,14 @@ pub fn space_news(available: Int, shortfall: Int) -> LogLine {
 
 pub fn timestamp(moment: Moment) -> Text { time.Timestamp.of(moment).format_fixed(0) }
 
+// The output may be on the disk that's full. Console would drop every line after the first that
+// failed, so each is written by itself, and one that fails goes to the log.
 pub fn announce(message: LogLine) {
-  Console.line("{system.unquoted_line(timestamp(Clock.now()))} {message}")
+  line: LogLine = "{system.unquoted_line(timestamp(Clock.now()))} {message}"
+  tasks.uncanceled(forever, () => io.write_stdout("{line}\n")) catch e {
+    // A print to a closed pipe stops the janitor, as it does any program.
+    if e.reason is :closed { Console.line(line) } else { Log.line(line) }
+  }
 }
 
 // Logs a problem once, for as long as it comes up in every round.
