@@ -483,3 +483,29 @@ test "a line that can't be printed goes to the log, and the next is printed" {
     "2027-03-01T09:01:40Z marked b: 16.0 KiB, idle for 1m40s",
   ]
 }
+
+test "a job whose other hard link has gone is ranked by its whole size" {
+  enlarge_b()
+  file_details.make_hard_link("scratch/b/large", "elsewhere")
+  while_running(() => {
+    wait(5s)
+    io.remove("elsewhere")  // This sends the job no event.
+    Fs.free_bytes = min_free - 4000
+    wait(90s)
+  })
+
+  expect in_scratch() == "a" and in_holding() == "" and said_of("a") == []
+}
+
+test "a job isn't hurried for space that a new hard link would keep" {
+  enlarge_b()
+  io.save("scratch/a/medium", List.filled(1 << 14, 'x'))
+  Fs.free_bytes = min_free - 4000
+  while_running(() => {
+    wait(55s)
+    file_details.make_hard_link("scratch/.janitor/holding/b/large", "elsewhere")
+    wait(80s)
+  })
+
+  expect in_scratch() == "" and in_holding() == "b"
+}
