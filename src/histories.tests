@@ -1,5 +1,6 @@
 // Draws histories of a scratch area, and checks every round of the janitor against a model of the
 // rules. The model shares no code with the policy or the plan.
+import file_details
 import io
 import sim
 import system { FakeDisk, FakeLog, FakeStdout }
@@ -38,20 +39,27 @@ table Phase | stay: Duration | total: Duration | hurried_stay: Duration | step: 
   deleted   | forever        | forever         | forever                | ""
 }
 
-// Each folder takes a block, and holds one file.
-data Folder { inode: Int, file_blocks: Int, has_pin: Bool = false }
+// Each folder takes a block, and holds one file, which may have a hard link outside the area.
+data Folder { inode: Int, file_blocks: Int, has_pin: Bool = false, link: Text? = none }
+
+fn Folder.own_file_blocks(self) -> Int {
+  if @link is none { @file_blocks } else { 0 }
+}
 
 data Modeled {
   name: Text,
   folders: List<Folder>,  // its top, and then the folders in that
   phase: Phase = :active,
   in_phase: Duration = 0s,
-  unused: Duration = 0s,  // how long the janitor has run since the job was last used
-  idle: Duration = 0s,    // the part of that which the janitor has counted
+  unused: Duration = 0s,       // how long the janitor has run since the job was last used
+  idle: Duration = 0s,         // the part of that which the janitor has counted
+  was_relinked: Bool = false,  // since it was last used
+  // It has changed with no event, and the ledger doesn't show that yet.
+  is_size_news: Bool = false,
 }
 
 fn Modeled.id(self) -> Int { @folders[0].inode }
-fn Modeled.blocks(self) -> Int { @folders.sum(folder => folder.file_blocks + 1) }
+fn Modeled.blocks(self) -> Int { @folders.sum(folder => folder.own_file_blocks() + 1) }
 fn Modeled.weight(self) -> Int { @blocks() * @idle.ms() }
 fn Modeled.is_pinned(self) -> Bool { @folders.any(folder => folder.has_pin) }
 
@@ -145,9 +153,21 @@ type Step =
 type Change =
   | open
   | toggle_pin
+  | toggle_link
   | rename(Name)  // For a held job, this is a rescue by hand.
   | move_folder_into(Which)
   | move_folder_to_top(Name)
+
+fn World.toggle_link(edit self, at: Int, index: Int) {
+  file: Path = "{@jobs[at].path(index)}/file"
+  edit folder = @jobs[at].folders[index]
+  if folder.link.take() is some(name) { return io.remove("links/{name}") }
+
+  io.make_folders("links")
+  name = "{inode_of(file)}"
+  file_details.make_hard_link(file, "links/{name}")
+  folder.link = name
+}
 
 fn World.change(edit self, at: Int, change: Change, is_running: Bool) {
   job = copy @jobs[at]
@@ -159,6 +179,11 @@ fn World.change(edit self, at: Int, change: Change, is_running: Bool) {
       if job.folders[last].has_pin { io.remove(pin) } else { io.save(pin, "") }
       @jobs[at].folders[last].has_pin = not job.folders[last].has_pin
       @use_folder(at, last, :created)
+    }
+    // A link that comes and goes between two walks may count as use, so one change has to do.
+    :toggle_link => if not job.was_relinked {
+      @toggle_link(at, last)
+      (@jobs[at].was_relinked, @jobs[at].is_size_news) = (true, true)
     }
     :rename(name) => if @find_in_scratch(name.name) is none {
       io.rename(job.path(), "scratch/{name}")
@@ -214,7 +239,7 @@ fn World.advance(edit self, at: Int, why: Str) {
 
   // On the fake disk, only files take up free space.
   if job.phase is :deleted {
-    @missing_blocks -= job.folders.sum(folder => folder.file_blocks)
+    @missing_blocks -= job.folders.sum(folder => folder.own_file_blocks())
   }
 }
 
@@ -252,13 +277,24 @@ fn World.check_round(edit self, elapsed: Duration) {
     if is_due and not job.is_pinned() { @advance(at, "") }
   }
 
-  choices = @jobs.map(job => @is_chosen(job))
+  // While a size is news, the janitor may put a step off, but never takes one that isn't called
+  // for.
+  may_put_off = @jobs.any(job => job.is_size_news)
+  choices = @jobs.map(job => {
+    choice = @is_chosen(job)
+    if may_put_off and choice == true { none } else { choice }
+  })
+
   for at, job in copy @jobs {
     is_chosen = choices[at] else (saved.get(job.id())?.stage.name != job.phase.name)
     if is_chosen and job.in_phase >= job.phase.hurried_stay { @advance(at, "; space is short") }
   }
 
   @jobs.retain(job => job.phase is not :deleted)
+  for edit job in @jobs {
+    if saved.get(job.id())?.survey?.bytes == job.blocks() * block { job.is_size_news = false }
+  }
+
   expect saved.map((id, job) => "{id} {job.name} {job.stage} {job.idle}").sorted()
     == @jobs.map(job => "{job.id()} {job.name} {job.phase} {job.idle}").sorted()
 }
@@ -339,6 +375,27 @@ test "every round of any history follows the rules" (start: Start, runs: Runs) {
   set_time_limit(120s)
   aging = Run { while_stopped: :pause, steps: List.filled(start.long_pauses, :long_pause) }
   _ = check_history([aging] + runs)
+}
+
+type LinkStep = pause | toggle_link(Which) | set_shortfall(Amount)
+type LinkSteps = List<LinkStep> where it.size <= 7
+
+test "a shortage goes by what jobs would free now, as hard links come and go" (
+  linked_at_first: Which,
+  shortfall: Amount,
+  steps: LinkSteps,
+) {
+  set_time_limit(120s)
+  opening: Steps = [:change(linked_at_first, :open), :pause, :set_shortfall(shortfall)]
+  drawn = steps.map(step => match step {
+    :pause => Step.pause
+    :toggle_link(which) => Step.change(which, :toggle_link)
+    :set_shortfall(amount) => Step.set_shortfall(amount)
+  })
+
+  _ = check_history([
+    Run { while_stopped: :change(linked_at_first, :toggle_link), steps: opening + drawn },
+  ])
 }
 
 test "a shortage that ends leaves the job that it hurried its whole life" {
