@@ -29,7 +29,7 @@
 - A job doesn't age while it has an unreadable folder or a mount in it.
 - If the kernel drops events, or the ledger in .janitor is lost or damaged, every clock starts again and every held job comes back. A crash just after a job was held brings that job back too.
 - A revived job normally comes back within a second, or after the walk or the deletion that's under way. If its name has been taken, it comes back as NAME~NUMBER. Two held jobs of one name are told apart in the same way.
-- A job's size is the space that deleting it would free, so it leaves out files that have hard links elsewhere. A shortage is about bytes, and not inodes.
+- A job's size is the space that deleting it would free, so it leaves out files that have hard links elsewhere. Those links come and go unseen, so a shortage measures such jobs again before it takes a step, and chooses afresh if a job turns out to be smaller. A shortage is about bytes, and not inodes.
 - If the eligible jobs can't cover a shortage, all of them are hurried. If a shortage ends, the jobs that it hurried stay in their stages, and get their full usual lifetime.
 - A full disk doesn't stop the cleaning, though `status` may then be out of date or have no records. A line that can't be printed whole goes to standard error, and is lost if that's full too. A closed pipe stops the janitor.
 - A deletion that fails or is interrupted is finished later, from .janitor/trash. A file that can't be removed keeps only the folders above it. If a deletion fails before it has begun, the job is held again, or comes back, within a round.

@@ -8,7 +8,7 @@ import ./jobs { Activity, Job, JobId, Place }
 import ./ledger { Ledger }
 import ./policy { Policy, Reason }
 import ./report { Complaints, announce }
-import ./shortage
+import ./shortage { Plan }
 import ./space { MinFree }
 import ./surveys
 import ./watches { Watches }
@@ -103,15 +103,13 @@ fn Janitor.do_round(edit self) {
 }
 
 fn Janitor.relieve_shortage(edit self) {
-  // No job is left out of the ranking.
-  claim before shortage.candidates(all_jobs, rules, stuck) {
-    all_jobs == (old @jobs).values() and rules == old @policy and identical(stuck, old @stuck)
-  }
-
   shortfall = @measure_shortfall()
   if shortfall == 0 { return }
 
-  plan = shortage.plan(shortage.candidates(@jobs.values(), @policy, @stuck), shortfall)
+  // Walks are slow, so they're left out while the plan is only waiting.
+  if not @is_waiting(@plan(shortfall)) { @resize_sharers() }
+
+  plan = @plan(shortfall)
   if plan.uncovered > 0 {
     @complain("space is short by more than the eligible folders hold")
   }
@@ -122,6 +120,29 @@ fn Janitor.relieve_shortage(edit self) {
     // Sizes are estimates, and a deletion takes time, in which others may free space too.
     if @measure_shortfall() == 0 { return }
     @advance(candidate.id, :shortage, report.explain_choice(plan, rank, shortfall))
+  }
+}
+
+fn Janitor.plan(self, shortfall: Int) -> Plan {
+  // No job is left out of the ranking.
+  claim before shortage.candidates(all_jobs, rules, stuck) {
+    all_jobs == @jobs.values() and rules == @policy and identical(stuck, @stuck)
+  }
+
+  shortage.plan(shortage.candidates(@jobs.values(), @policy, @stuck), shortfall)
+}
+
+// Whether a plan covers its shortfall, and has no step to take yet.
+fn Janitor.is_waiting(self, plan: Plan) -> Bool {
+  chosen = plan.ranked[..plan.chosen]
+  plan.uncovered == 0 and not chosen.any(candidate => @policy.may_hurry(@jobs[candidate.id]))
+}
+
+// A job that has grown unseen would be passed over. One that has shrunk is found out by the last
+// look before its step.
+fn Janitor.resize_sharers(edit self) {
+  for id in @jobs.keys() {
+    if @policy.is_eligible(@jobs[id]) and @jobs[id].may_have_grown() { @survey(id) }
   }
 }
 
@@ -167,8 +188,12 @@ fn Janitor.advance(edit self, id: JobId, reason: Reason, explanation: LogLine) {
     @save()
   }
 
+  planned_bytes = @jobs[id].bytes()
   @survey(id)
   job = copy @jobs[id]
+
+  // If a new hard link elsewhere would keep some of its space, the next round has to choose again.
+  if reason is :shortage and job.bytes() < planned_bytes { return }
   if tasks.is_canceled() or not @policy.allows(job, reason) { return }
 
   step = report.next_step(job.stage)

@@ -509,3 +509,15 @@ test "a job isn't hurried for space that a new hard link would keep" {
 
   expect in_scratch() == "" and in_holding() == "b"
 }
+
+test "a shortage only walks a job that shares files in the rounds that take a step" {
+  enlarge_b()
+  file_details.make_hard_link("scratch/a/src/file", "elsewhere")
+  Fs.free_bytes = min_free - 4000
+  while_running(() => {
+    wait(30s)
+    watches_added = Inotify.add.calls.size
+    wait(19s)
+    expect saved("b").stage == :marked and Inotify.add.calls.size == watches_added
+  })
+}

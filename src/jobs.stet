@@ -32,6 +32,7 @@ pub data Survey {
   bytes: Int,        // the space that deleting it would free
   fingerprint: u64,  // differs from the last one if the files were used in between
   is_pinned: Bool,
+  shared_files: Int = 0,  // how many of its files have hard links outside it
 } where bytes >= 0
 
 pub type Job {
@@ -64,6 +65,12 @@ pub fn Job.new(id: JobId, take location: Location, now: Moment) -> Job {
 pub spec fn Job.is_fresh(self) -> Bool { @stage is :active and @idle == 0s }
 
 pub fn Job.is_pinned(self) -> Bool { @survey is some(survey) and survey.is_pinned }
+
+// The space that deleting it is known to free.
+pub fn Job.bytes(self) -> Int { @survey?.bytes else 0 }
+
+// Its size grows, with no event, when a hard link elsewhere to one of its files goes.
+pub fn Job.may_have_grown(self) -> Bool { @survey is some(survey) and survey.shared_files > 0 }
 
 // Restarts the clock. The activity may have made new subfolders, so the clock stays stopped until
 // the next survey.

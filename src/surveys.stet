@@ -68,7 +68,8 @@ pub fn is_pin(path: Str) -> Bool { path.ends_with("/{pin_name}") }
 // Surveys the job folder `name`, calling `watch` on each of its folders before looking inside. It
 // opens no file, so it doesn't count as activity itself.
 pub fn survey<E>(parent: io.Folder, name: Str, watch: fn(Str, Metadata) fails E) -> Survey {
-  var bytes = 0, fingerprint: u64 = 0, is_pinned = false, links_seen = Map<Int, Int>()
+  var bytes = 0, fingerprint: u64 = 0, is_pinned = false
+  var names_unseen = Map<Int, Int>()  // by inode
   walk_job(parent, name, (path, metadata) => {
     if metadata.kind is :folder { watch(path, metadata) }
     if is_pin(path) { is_pinned = true }
@@ -76,8 +77,10 @@ pub fn survey<E>(parent: io.Folder, name: Str, watch: fn(Str, Metadata) fails E)
 
     // A file's space only comes back when its last name goes.
     if metadata.kind is not :folder and metadata.links > 1 {
-      links_seen.increment(metadata.inode)
-      if links_seen[metadata.inode] != metadata.links { return }
+      edit unseen = names_unseen.get_or_insert(metadata.inode, metadata.links)
+      unseen -= 1
+      if unseen > 0 { return }
+      _ = names_unseen.swap_remove(metadata.inode)
     }
 
     bytes += metadata.blocks * 512
@@ -89,7 +92,7 @@ pub fn survey<E>(parent: io.Folder, name: Str, watch: fn(Str, Metadata) fails E)
     fingerprint = fnv.hash_64("{created}", fingerprint)
   }
 
-  Survey { bytes, fingerprint, is_pinned }
+  Survey { bytes, fingerprint, is_pinned, shared_files: names_unseen.size }
 }
 
 // This leaves out what the janitor changes itself: a folder's access time, by listing it, and the

@@ -27,7 +27,7 @@ test "a file counts once, and only if all its names are in the job" {
   alone = survey_of().bytes
   file_details.make_hard_link("scratch/job/src/deep/main.c", "scratch/job/twin")
   file_details.make_hard_link("outside/large", "scratch/job/shared")
-  expect survey_of().bytes == alone
+  expect survey_of().bytes == alone and survey_of().shared_files == 1
 }
 
 test "a pin counts at any depth, but only by its whole name" {
