@@ -521,3 +521,14 @@ test "a shortage only walks a job that shares files in the rounds that take a st
     expect saved("b").stage == :marked and Inotify.add.calls.size == watches_added
   })
 }
+
+test "a job that's unpacked over itself between runs has been used" {
+  file: Path = "scratch/a/src/file"
+  archived = system.FileTime.from_seconds(1)
+  file_details.set_times(file, archived, archived)
+  run_for(20s)
+  io.open_to_write(file).write_at(0, List.filled(8192, 'x'))
+  file_details.set_times(file, archived, archived)
+  run_for(5s)
+  expect saved("a").idle == 5s and saved("b").idle == 25s
+}
