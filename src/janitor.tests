@@ -532,3 +532,49 @@ test "a job that's unpacked over itself between runs has been used" {
   run_for(5s)
   expect saved("a").idle == 5s and saved("b").idle == 25s
 }
+
+type Undone = write | chmod | chown | rename | new_file
+
+test "any change between runs restarts a clock, even if all that can be put back is" {
+  io.save("scratch/a/top-file", "x")
+  io.save("scratch/a/src/linked", "x")
+  file_details.make_hard_link("scratch/a/src/linked", "scratch/a/twin")
+  io.save("scratch/a/src/shared", "x")
+  file_details.make_hard_link("scratch/a/src/shared", "elsewhere")
+  run_for(20s)
+
+  names = ["a", "a/top-file", "a/twin", "a/src", "a/src/file"]
+  paths = names.map(name => system.any_path("scratch/{name}"))
+  before = paths.map(path => file_details.metadata(path, false) else panic("it was just made"))
+  at = each(1..5)
+  (path, is_file) = (paths[at], before[at].kind is :file)
+  match each(Undone.all) {
+    :write => if is_file { io.open_to_write(path).write_at(0, "x") }
+    :chmod => for mode in [0o700, before[at].mode] { file_details.chmod(path, mode) }
+    :chown => for user in [1000, before[at].user] { file_details.chown(path, user, none) }
+    :rename => {
+      io.rename(path, "aside")
+      io.rename("aside", path)
+    }
+    :new_file => {
+      io.save("scratch/a/src/new", "")
+      io.remove("scratch/a/src/new")
+    }
+  }
+
+  for index, found in before {
+    now = file_details.metadata(paths[index], false)
+    if index == at or now?.modified != found.modified {
+      file_details.set_times(paths[index], found.modified, found.accessed)
+    }
+  }
+
+  run_for(5s)
+  expect saved("a").idle == 5s and saved("b").idle == 25s
+}
+
+test "deleting a job doesn't restart the clock of one that shared its files" {
+  file_details.make_hard_link("scratch/a/src/file", "scratch/b/src/twin")
+  run_for(205s)
+  expect said_of("b").last() == "deleted b: 24.0 KiB, idle for 3m20s"
+}
