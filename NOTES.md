@@ -21,7 +21,7 @@
 - A mark is only a record, which the output and `status` show. Nothing is written in a job's folder.
 - A pin counts at any depth in a job. Pinning and unpinning are activity, and so are renaming the job and changing a mode or a date in it. A rename that's undone before the next round isn't seen.
 - After activity, a clock waits at zero until the job has been quiet for a round and has been walked again. Until then `status` shows it as in use, with no size or pin. The janitor's own working time isn't counted either, so steps come a little late, never early.
-- Every job is walked again just before each step. A changed name, size, mode, owner, modification time or access time restarts its clock. The dates are the only sign of use through a memory map or an outside hard link, so such use counts only when the kernel changes one:
+- Every job is walked again just before each step. A changed name, size, mode, owner, modification time or access time restarts its clock. So does a new change time below its top, except on a file that has a hard link elsewhere, or when the number of such files has changed. A link that came and went between two walks therefore counts as use. The dates are the only sign of use through a memory map or an outside hard link, so such use counts only when the kernel changes one:
   - A `write` through an outside hard link always does.
   - A read through one does, on a `relatime` disk, if it's the first since the file changed or the access time is a day old. On a `noatime` disk it never does.
   - A write through a map does if it's the first to that page since the page was written to disk. That's usually every half a minute, but `vm.dirty_expire_centisecs` can make it far longer, and tmpfs never writes a page to disk. A read through a map never does.

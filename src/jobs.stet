@@ -32,8 +32,16 @@ pub data Survey {
   bytes: Int,        // the space that deleting it would free
   fingerprint: u64,  // differs from the last one if the files were used in between
   is_pinned: Bool,
-  shared_files: Int = 0,  // how many of its files have hard links outside it
+  shared_files: Int = 0,      // how many of its files have hard links outside it
+  change_times: u64? = none,  // a hash of those of all else below its top; none in an old ledger
 } where bytes >= 0
+
+// Making or removing a hard link elsewhere also sets a file's change time, and the janitor does
+// that itself by deleting another job. So change times only tell while as many files are shared.
+fn Survey.shows_use_since(self, earlier: Survey) -> Bool {
+  are_comparable = earlier.change_times is not none and earlier.shared_files == @shared_files
+  earlier.fingerprint != @fingerprint or (are_comparable and earlier.change_times != @change_times)
+}
 
 pub type Job {
   pub readonly id: JobId,
@@ -100,7 +108,7 @@ pub fn Job.elapse(edit self, span: Duration) {
 
 // Whether a survey shows use that no event reported, as when the janitor wasn't running.
 pub fn Job.is_contradicted_by(self, survey: Survey) -> Bool {
-  @survey is some(earlier) and earlier.fingerprint != survey.fingerprint
+  @survey is some(earlier) and survey.shows_use_since(earlier)
 }
 
 // File dates enter only here, where they can restart the clock but never advance it.

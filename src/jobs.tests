@@ -36,3 +36,11 @@ test "files that changed out of sight restart the clock" {
   job.record_survey(Survey { ..plain, fingerprint: 2 }, noon + 6h)
   expect job.idle == 0s and job.last_activity == :left_traces
 }
+
+test "a ledger from before change times were kept doesn't restart the clock" {
+  var job = watched_for(5h)
+  job.record_survey(Survey { ..plain, change_times: 1 }, noon + 6h)
+  expect job.idle == 5h
+  job.record_survey(Survey { ..plain, change_times: 2 }, noon + 7h)
+  expect job.idle == 0s
+}

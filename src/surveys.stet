@@ -68,7 +68,7 @@ pub fn is_pin(path: Str) -> Bool { path.ends_with("/{pin_name}") }
 // Surveys the job folder `name`, calling `watch` on each of its folders before looking inside. It
 // opens no file, so it doesn't count as activity itself.
 pub fn survey<E>(parent: io.Folder, name: Str, watch: fn(Str, Metadata) fails E) -> Survey {
-  var bytes = 0, fingerprint: u64 = 0, is_pinned = false
+  var bytes = 0, fingerprint: u64 = 0, change_times: u64 = 0, is_pinned = false
   var names_unseen = Map<Int, Int>()  // by inode
   walk_job(parent, name, (path, metadata) => {
     if metadata.kind is :folder { watch(path, metadata) }
@@ -84,6 +84,11 @@ pub fn survey<E>(parent: io.Folder, name: Str, watch: fn(Str, Metadata) fails E)
     }
 
     bytes += metadata.blocks * 512
+
+    // Unpacking can put back every date but this one. The janitor's own moves change the top's.
+    if path != name {
+      change_times = fnv.hash_64("{metadata.changed}\n", change_times)
+    }
   })
 
   // A job that's removed and copied in again can get the same inodes and dates.
@@ -92,11 +97,11 @@ pub fn survey<E>(parent: io.Folder, name: Str, watch: fn(Str, Metadata) fails E)
     fingerprint = fnv.hash_64("{created}", fingerprint)
   }
 
-  Survey { bytes, fingerprint, is_pinned, shared_files: names_unseen.size }
+  Survey { bytes, fingerprint, is_pinned, shared_files: names_unseen.size, change_times }
 }
 
-// This leaves out what the janitor changes itself: a folder's access time, by listing it, and the
-// change time, by moving a job or by deleting another job's hard link to a file.
+// This leaves out what the janitor may change itself: a folder's access time, by listing it, and
+// the change time, which is kept apart.
 fn add_to_fingerprint(earlier: u64, path: Str, metadata: Metadata) -> u64 {
   var facts = "{path}/{metadata.inode} {metadata.modified}"
   facts.add(" {metadata.mode} {metadata.user} {metadata.group}")
