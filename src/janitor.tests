@@ -3,6 +3,7 @@ import file_details
 import system { FakeDisk, FakeLog, FakeStdout }
 import unix { FakeProcess }
 import ./fakes { Event, FakeInotify, announcements, inode_of }
+import ./status
 
 fn disk_with_jobs() -> FakeDisk {
   var disk = FakeDisk.new()
@@ -577,4 +578,14 @@ test "deleting a job doesn't restart the clock of one that shared its files" {
   file_details.make_hard_link("scratch/a/src/file", "scratch/b/src/twin")
   run_for(205s)
   expect said_of("b").last() == "deleted b: 24.0 KiB, idle for 3m20s"
+}
+
+test "the status tells the owner of a hurried job how little time is left" {
+  enlarge_b()
+  Fs.free_bytes = min_free - 4000
+  run_for(55s)
+  records = ledger.load(io.Folder.open_to_read("scratch/.janitor")) else panic("it was saved")
+  listing = status.describe(records)
+  expect listing.lines()[2].ends_with(" marked in 45s")
+  expect listing.lines()[3].ends_with(" deleted in 15s, as space is short")
 }
