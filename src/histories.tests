@@ -10,8 +10,9 @@ import ./fakes { Event, FakeInotify, announcements, inode_of }
 import ./inotify { Inotify }
 import ./janitor { Janitor }
 import ./jobs { Job }
-import ./ledger
+import ./ledger { Ledger }
 import ./policy { Policy }
+import ./status
 
 with Fs, Disk, FileInfo, FileControl = FakeDisk.new(),
   Inotify = FakeInotify {},
@@ -253,9 +254,20 @@ fn World.is_chosen(self, job: Modeled) -> Bool? {
   if heavier + tied < @missing_blocks { true } else { none }
 }
 
-fn saved_jobs() -> Map<Int, Job> {
-  records = ledger.load(io.Folder.open_to_read("scratch/.janitor")) else panic("it was saved")
-  Map.of(records.jobs, job => (job.id, job))
+fn saved_ledger() -> Ledger {
+  ledger.load(io.Folder.open_to_read("scratch/.janitor")) else panic("it was saved")
+}
+
+fn saved_jobs() -> Map<Int, Job> { Map.of(saved_ledger().jobs, job => (job.id, job)) }
+
+// Checks that the status says when a job's next step will come, if nothing changes.
+fn Modeled.check_status(self, is_chosen: Bool) {
+  var left = max(@phase.stay - @in_phase, @phase.total - @idle)
+  if is_chosen { left = min(left, @phase.hurried_stay - @in_phase) }
+  why = if is_chosen { ", as space is short" } else { "" }
+  records = saved_ledger()
+  row = status.describe(Ledger { ..records, jobs: records.jobs.filter(job => job.id == @id()) })
+  expect row.ends_with("  {@phase.step} in {left}{why}\n")
 }
 
 // Takes the round that the janitor has just taken, and compares the two.
@@ -288,6 +300,14 @@ fn World.check_round(edit self, elapsed: Duration) {
   for at, job in copy @jobs {
     is_chosen = choices[at] else (saved.get(job.id())?.stage.name != job.phase.name)
     if is_chosen and job.in_phase >= job.phase.hurried_stay { @advance(at, "; space is short") }
+  }
+
+  for at, job in @jobs {
+    is_aging = job.phase is not :deleted and job.idle > 0s and not job.is_pinned()
+
+    // If this round has ended the shortage, the janitor may not have measured that yet.
+    is_settled = choices[at] == false or (choices[at] == true and @missing_blocks > 0)
+    if is_aging and is_settled and not may_put_off { job.check_status(choices[at] == true) }
   }
 
   @jobs.retain(job => job.phase is not :deleted)
