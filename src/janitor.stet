@@ -25,6 +25,7 @@ pub type Janitor {
   complaints: Complaints,
   busy: Set<JobId> = Set(),   // the jobs that have had events since the last round's surveys
   stuck: Set<JobId> = Set(),  // the jobs whose last step failed
+  hurried: List<JobId> = [],  // the jobs that the latest plan chose, while space is short
   is_short: Bool = false,
   is_ledger_unsafe: Bool = false,  // The saved one gives idle time to a job that has stirred.
 }
@@ -110,6 +111,7 @@ fn Janitor.relieve_shortage(edit self) {
   if not @is_waiting(@plan(shortfall)) { @resize_sharers() }
 
   plan = @plan(shortfall)
+  @hurried = plan.ranked[..plan.chosen].map(candidate => candidate.id)
   if plan.uncovered > 0 {
     @complain("space is short by more than the eligible folders hold")
   }
@@ -151,6 +153,7 @@ fn Janitor.measure_shortfall(edit self) -> Int {
   shortfall = @min_free.shortfall(disk)
   if @is_short != (shortfall > 0) { announce(report.space_news(disk.available, shortfall)) }
   @is_short = shortfall > 0
+  if not @is_short { @hurried.clear() }
   shortfall
 }
 
@@ -410,7 +413,13 @@ fn Janitor.survey(edit self, id: JobId) {
 
 // A failure doesn't stop the janitor, which is needed most when the disk is full.
 fn Janitor.save(edit self) {
-  records = Ledger { saved_at: Clock.now(), policy: @policy, jobs: @jobs.values() }
+  records = Ledger {
+    saved_at: Clock.now(),
+    policy: @policy,
+    jobs: @jobs.values(),
+    hurried: @hurried,
+  }
+
   ledger.save(@area.home, records) catch e {
     if tasks.is_canceled() { return }
     @complain("can't save the ledger: {e}")

@@ -1,12 +1,17 @@
 // The janitor's records as they're saved, for its next run and for `status`.
 import bytes { Bytes }
 import io
-import ./jobs { Job }
+import ./jobs { Job, JobId }
 import ./policy { Policy }
 
 const file_name = "ledger"
 
-pub data Ledger { saved_at: Moment, policy: Policy, jobs: List<Job> }
+pub data Ledger {
+  saved_at: Moment,
+  policy: Policy,
+  jobs: List<Job>,
+  hurried: List<JobId> = [],  // the jobs that a shortage has chosen
+}
 
 pub Ledger is Bytes { is_saved = true }
 

@@ -43,6 +43,15 @@ pub fn Policy.may_hurry(self, job: Job) -> Bool {
   @is_eligible(job) and (job.stage is :active or job.in_stage >= @min_stay)
 }
 
+// How much longer an eligible job stays in its stage while a shortage has chosen it.
+pub fn Policy.hurried_time_left(self, job: Job) -> Duration {
+  claim if @is_eligible(job) {
+    (result <= 0s) == (@allows(job, :age) or @allows(job, :shortage))
+  }
+
+  if job.stage is :active { 0s } else { min(@min_stay - job.in_stage, @time_left(job)) }
+}
+
 pub type Reason = age | shortage
 
 pub fn Policy.allows(self, job: Job, reason: Reason) -> Bool {
