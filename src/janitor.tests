@@ -3,6 +3,7 @@ import file_details
 import system { FakeDisk, FakeLog, FakeStdout }
 import unix { FakeProcess }
 import ./fakes { Event, FakeInotify, announcements, inode_of }
+import ./inotify { Report }
 import ./status
 
 fn disk_with_jobs() -> FakeDisk {
@@ -588,4 +589,19 @@ test "the status tells the owner of a hurried job how little time is left" {
   listing = status.describe(records)
   expect listing.lines()[2].ends_with(" marked in 45s")
   expect listing.lines()[3].ends_with(" deleted in 15s, as space is short")
+}
+
+test "a job that stirs during a round comes back before the walk of another" {
+  folder = inode_of("scratch/a/src")
+  run_for(160s)
+  io.save("scratch/.janitor/holding/b/src/file", "Its walk will find this, and say so.")
+  Inotify.collect.answer_next([Report { watch: folder, mask: Event.opened.mask }])
+  run_for(1s)
+  lines = announcements().map(line => Text(line.cut(' ').1 else panic("it has a time")))
+  expect lines.last_items(4) == [
+    "revived a: a file was opened",
+    "moved a back",
+    "revived b: its files show use that wasn't reported",
+    "moved b back",
+  ]
 }
