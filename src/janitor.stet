@@ -386,6 +386,11 @@ fn Janitor.survey(edit self, id: JobId) {
     if found.is_pinned { not @jobs[id].may_retire() }
   }
 
+  // No walk keeps a job that has already stirred from coming back.
+  claim before surveys.survey(_, _, _) {
+    if old @is_ledger_unsafe { Janitor.bring_back_revived returned _ }
+  }
+
   if tasks.is_canceled() { return }
   location = @jobs[id].location
   prefix = area.prefix_of(location.place)

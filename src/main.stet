@@ -10,6 +10,7 @@ import ./policy { Policy, Wait }
 import ./shortage
 import ./space { MinFree }
 import ./status
+import ./surveys
 import ./watches { Watches }
 
 // A job is only marked, held or condemned just after the policy has allowed that very step.
@@ -25,12 +26,13 @@ claim before Area.condemn(_, id, _) {
   last Policy.allows(_, judged, _) returned true and judged.id == id and judged.stage is :held
 }
 
-// There's one way to each step, so the claims of these functions cover them all.
+// There's one way to each step and walk, so the claims of these functions cover them all.
 claim never uses Job.mark except [Janitor.advance]
 claim never uses Job.hold except [Janitor.advance]
 claim never uses Janitor.condemn except [Janitor.advance]
 claim never uses Janitor.seal except [Janitor.condemn]
 claim never uses Area.condemn except [Janitor.seal]
+claim never uses surveys.survey except [Janitor.survey]
 
 // No event is read and then dropped, since these two claim to apply all that they read.
 claim never uses Inotify.collect except [Watches.collect]
