@@ -73,6 +73,8 @@ spec fn is_chosen(job: Job) -> Bool {
 }
 
 // A plan is made for the listed candidates, and for what the disk lacks of --min-free.
+claim never uses shortage.candidates except [Janitor.plan]
+
 claim before shortage.plan(ranked, missing) {
   last shortage.candidates returned listed
     and listed == ranked
