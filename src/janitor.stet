@@ -185,6 +185,12 @@ fn Janitor.advance(edit self, id: JobId, reason: Reason, explanation: LogLine) {
     Janitor.survey(_, id) returned _ and condemned == id and may_condemn(id, old @policy, reason)
   }
 
+  // A round of many steps can be long, and activity shouldn't go unsaved until its end.
+  if @is_ledger_unsafe {
+    @bring_back_revived()
+    @save()
+  }
+
   planned_bytes = @jobs[id].bytes()
   @survey(id)
   job = copy @jobs[id]
@@ -388,10 +394,7 @@ fn Janitor.survey(edit self, id: JobId) {
   if tasks.is_canceled() { return }
 
   // A round of many walks can be long, and a job that has stirred shouldn't wait for its end.
-  if @is_ledger_unsafe {
-    @bring_back_revived()
-    @save()
-  }
+  if @is_ledger_unsafe { @bring_back_revived() }
 
   location = @jobs[id].location
   prefix = area.prefix_of(location.place)

@@ -605,3 +605,12 @@ test "a job that stirs during a round comes back before the walk of another" {
     "moved b back",
   ]
 }
+
+test "many jobs that were used between runs don't each cost a save of the ledger" {
+  for number in 0..20 { io.make_folders("scratch/{number}") }
+  run_for(1s)
+  for number in 0..20 { io.save("scratch/{number}/file", "") }
+  saves = Disk.publish.calls.size
+  run_for(1s)
+  expect 1 <= Disk.publish.calls.size - saves <= 3
+}
