@@ -2,10 +2,13 @@
 
 ## Open questions
 - **Is listing a folder activity?** The spec says "anything inside was last opened". Only opening a file counts here. Otherwise a nightly `updatedb`, or a `du` when space is short, would revive every job.
-- **Does a restart pause the clocks or reset them?** It pauses them, so that a machine that reboots every night still gets cleaned. What was done meanwhile restarts a job's clock if it left a trace in the files. An open that left none, as on a `noatime` disk, can't be known.
-- **Is a process that only sits in a folder activity?** No, the spec counts events. A job that may hold its files open for days without reading or writing them should be pinned.
-- **Is it acceptable that some use can't be seen?** Linux sends no event for use through a memory map or an outside hard link, and only now and then changes a date for it. A job that's only used in those ways can be deleted while in use, and should be pinned. "Other rules" gives the limits. Seeing more would take root, to read every process's maps and to use fanotify on the whole disk.
+- **Does a restart pause the clocks or reset them?** It pauses them, so that a machine that reboots every night still gets cleaned. What was done meanwhile restarts a job's clock if it left a trace in the files. An open that left none can't be known, as on a `noatime` disk, or on a `relatime` one if the file had been read that day. The same goes while a job can't be watched. So a held job that's opened at such a time doesn't come back, and can be deleted soon after. The alternative is to bring back every held job after a gap.
+- **Is a process that only sits in a folder activity?** No, the spec counts events. So a job is deleted under a process that only runs in it or from it, holds its files open, or listens on a socket in it. In a shortage that takes six and a half hours by default, which one quiet computation can outlast. Such a job should be pinned. The alternative is to look through /proc before each step, which would also spare every job that has a forgotten shell in it.
+- **Is it acceptable that some use can't be seen?** Linux sends no event for use through a memory map or an outside hard link, and only now and then changes a date for it. A job that's only used in those ways can be deleted while in use, and should be pinned. "Other rules" gives the limits. Maps could be found in /proc too, but use through a link would take root, and fanotify on the whole disk.
 - **Should a shortage stick to its first choice?** Each round chooses afresh, so rule 6 holds of each round. If a heavier job overtakes one that was being hurried, the first stays marked or held, and gets its usual lifetime unless it's chosen again.
+- **Should jobs that share files be ranked together?** Each counts only what deleting it alone would free. So two large jobs that are hard links of each other, as after `cp -al`, rank last, and a shortage takes smaller jobs first.
+- **Should a read-only job be retired?** Unless it runs as root, the janitor can't move a job whose top folder is read-only. The job stays marked, and it says so. The alternative is to change that folder's mode.
+- **Should a new mount stop a job's clock at once?** A mount sends no event, so the job ages until its next walk, against rule 2. It takes no step while the mount is there. The alternative is to watch the mount table.
 
 ## Rules that must always hold
 1. If I use anything in my folder, the whole folder's clock starts again, and it comes back from whatever stage it had reached.
@@ -27,13 +30,14 @@
   - A read through one does, on a `relatime` disk, if it's the first since the file changed or the access time is a day old. On a `noatime` disk it never does.
   - A write through a map does if it's the first to that page since the page was written to disk. That's usually every half a minute, but `vm.dirty_expire_centisecs` can make it far longer, and tmpfs never writes a page to disk. A read through a map never does.
   - So a job that's only used in these ways is deleted if its three waits together fit between two such changes. With the default options, that can happen to a job that's read through a link all day, if space is short. The link keeps its file.
-- A job doesn't age while it has an unreadable folder or a mount in it.
+- A job doesn't age from when a walk finds an unreadable folder or a mount in it, until one doesn't.
 - If the kernel drops events, or the ledger in .janitor is lost or damaged, every clock starts again and every held job comes back. A crash just after a job was held brings that job back too.
 - A revived job normally comes back within a second, or after the walk or the deletion that's under way. If its name has been taken, it comes back as NAME~NUMBER. Two held jobs of one name are told apart in the same way.
 - A job's size is the space that deleting it would free, so it leaves out files that have hard links elsewhere. Those links come and go unseen, so a shortage measures such jobs again before it takes a step, and chooses afresh if a job turns out to be smaller. A shortage is about bytes, and not inodes.
 - If the eligible jobs can't cover a shortage, all of them are hurried. If a shortage ends, the jobs that it hurried stay in their stages, and get their full usual lifetime.
 - A full disk doesn't stop the cleaning, though `status` may then be out of date or have no records. A line that can't be printed whole goes to standard error, and is lost if that's full too. A closed pipe stops the janitor.
 - A deletion that fails or is interrupted is finished later, from .janitor/trash. A file that can't be removed keeps only the folders above it. If a deletion fails before it has begun, the job is held again, or comes back, within a round.
+- A pin that a process makes inside a job after its erasure has begun is too late.
 - A deletion stops at a mount, even one that appears meanwhile. A folder that a process moves out of the trash just as it's being emptied still loses its own files, and, if it's 32 or more levels down, perhaps all that's below it.
 - One janitor runs on an area at a time. It exits with 1 if .janitor belongs to someone else, is writable by others, or is moved away. SIGINT, SIGTERM and SIGHUP stop it with 0.
 - The holding area follows the umask, so run the janitor with 022 if other users should be able to reach their held jobs.
