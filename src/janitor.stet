@@ -278,6 +278,8 @@ fn Janitor.empty_trash(edit self) {
 }
 
 fn Janitor.move(edit self, id: JobId, place: Place) {
+  claim if succeeds { @jobs[id].location.place == place }
+
   edit job = @jobs[id]
   if job.location.place != place { job.relocate(@area.move(id, job.location, place, job.name)) }
 }
