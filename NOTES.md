@@ -1,13 +1,7 @@
 # Notes
 
 ## Open questions
-- **Is listing a folder activity?** The spec says "anything inside was last opened". Only opening a file counts here. Otherwise a nightly `updatedb`, or a `du` when space is short, would revive every job.
-- **Does a restart pause the clocks or reset them?** It pauses them, so that a machine that reboots every night still gets cleaned. What was done meanwhile restarts a job's clock if it left a trace in the files. An open that left none can't be known, as on a `noatime` disk, or on a `relatime` one if the file had been read that day. The same goes while a job can't be watched. So a held job that's opened at such a time doesn't come back, and can be deleted soon after. The alternative is to bring back every held job after a gap.
 - **Is a process that only sits in a folder activity?** No, the spec counts events. So a job is deleted under a process that only runs in it or from it, holds its files open, or listens on a socket in it. In a shortage that takes six and a half hours by default, which one quiet computation can outlast. Such a job should be pinned. The alternative is to look through /proc before each step, which would also spare every job that has a forgotten shell in it.
-- **Is it acceptable that some use can't be seen?** Linux sends no event for use through a memory map or an outside hard link, and only now and then changes a date for it. A job that's only used in those ways can be deleted while in use, and should be pinned. "Other rules" gives the limits. Maps could be found in /proc too, but use through a link would take root, and fanotify on the whole disk.
-- **Should a shortage stick to its first choice?** Each round chooses afresh, so rule 6 holds of each round. If a heavier job overtakes one that was being hurried, the first stays marked or held, and gets its usual lifetime unless it's chosen again.
-- **Should jobs that share files be ranked together?** Each counts only what deleting it alone would free. So two large jobs that are hard links of each other, as after `cp -al`, rank last, and a shortage takes smaller jobs first.
-- **Should a read-only job be retired?** Unless it runs as root, the janitor can't move a job whose top folder is read-only. The job stays marked, and it says so. The alternative is to change that folder's mode.
 - **Should a new mount stop a job's clock at once?** A mount sends no event, so the job ages until its next walk, against rule 2. It takes no step while the mount is there. The alternative is to watch the mount table.
 
 ## Rules that must always hold
@@ -24,8 +18,10 @@
 - A mark is only a record, which the output and `status` show. Nothing is written in a job's folder.
 - `status` says when each job's next step comes if nothing changes, and whether a shortage is hurrying it. A shortage that chooses a job later can bring that step at once, if the job has had its `--min-stay`.
 - A pin counts at any depth in a job. Pinning and unpinning are activity, and so are renaming the job and changing a mode or a date in it. A rename that's undone before the next round isn't seen.
+- Listing a folder isn't use, so a nightly `updatedb` or a `du` revives nothing.
+- A restart pauses the clocks. What was done meanwhile restarts a job's clock only if it left a trace in the files, which an open doesn't on a `noatime` disk, or on a `relatime` one if the file had been read that day. The same goes while a job can't be watched.
 - After activity, a clock waits at zero until the job has been quiet for a round and has been walked again. Until then `status` shows it as in use, with no size or pin. The janitor's own working time isn't counted either, so steps come a little late, never early.
-- Every job is walked again just before each step. A changed name, size, mode, owner, modification time or access time restarts its clock. So does a new change time below its top, except on a file that has a hard link elsewhere, or when the number of such files has changed. A link that came and went between two walks therefore counts as use. The dates are the only sign of use through a memory map or an outside hard link, so such use counts only when the kernel changes one:
+- Every job is walked again just before each step. A changed name, size, mode, owner, modification time or access time restarts its clock. So does a new change time below its top, except on a file that has a hard link elsewhere, or when the number of such files has changed. A link that came and went between two walks therefore counts as use. The dates are the only sign of use through a memory map or an outside hard link, so such use may go unseen, and counts only when the kernel changes one:
   - A `write` through an outside hard link always does.
   - A read through one does, on a `relatime` disk, if it's the first since the file changed or the access time is a day old. On a `noatime` disk it never does.
   - A write through a map does if it's the first to that page since the page was written to disk. That's usually every half a minute, but `vm.dirty_expire_centisecs` can make it far longer, and tmpfs never writes a page to disk. A read through a map never does.
@@ -34,7 +30,10 @@
 - If the kernel drops events, or the ledger in .janitor is lost or damaged, every clock starts again and every held job comes back. A crash just after a job was held brings that job back too.
 - A revived job normally comes back within a second, or after the walk or the deletion that's under way. If its name has been taken, it comes back as NAME~NUMBER. Two held jobs of one name are told apart in the same way.
 - A job's size is the space that deleting it would free, so it leaves out files that have hard links elsewhere. Those links come and go unseen, so a shortage measures such jobs again before it takes a step, and chooses afresh if a job turns out to be smaller. A shortage is about bytes, and not inodes.
+- Jobs that share files are ranked one by one. So two large jobs that are hard links of each other, as after `cp -al`, rank last.
+- A shortage chooses afresh in each round, so rule 6 holds of each round. If a heavier job overtakes one that was being hurried, the first stays marked or held, and gets its usual lifetime unless it's chosen again.
 - If the eligible jobs can't cover a shortage, all of them are hurried. If a shortage ends, the jobs that it hurried stay in their stages, and get their full usual lifetime.
+- Unless it runs as root, the janitor can't move a job whose top folder is read-only. The job stays marked, and it says so.
 - A full disk doesn't stop the cleaning, though `status` may then be out of date or have no records. A line that can't be printed whole goes to standard error, and is lost if that's full too. A closed pipe stops the janitor.
 - A deletion that fails or is interrupted is finished later, from .janitor/trash. A file that can't be removed keeps only the folders above it. If a deletion fails before it has begun, the job is held again, or comes back, within a round.
 - A pin that a process makes inside a job after its erasure has begun is too late.

@@ -12,7 +12,7 @@ Build it with `stet release -o out/janitor`, which needs a C compiler, and keep 
     janitor status /scratch       # each job's stage, size, last activity and next step
     touch /scratch/keep-me/.janitor-pin    # pins a job; remove the file to unpin it
 
-To get a held job back, open or touch any file in it.
+To get a held job back, open or touch any file in it. While the janitor is stopped, opening a file may not save a held job, and touching one does.
 
 | Option of `run` | Default | Meaning |
 |-|-|-|

@@ -225,6 +225,14 @@ test "held jobs stay held over a restart, and come back if the ledger is lost" {
   expect in_scratch() == "a b" and saved("a").stage == :active
 }
 
+test "touching a file while the janitor is stopped saves a held job" {
+  run_for(199s)
+  now = system.FileTime.from_seconds(Clock.now().seconds())
+  file_details.set_times("scratch/.janitor/holding/a/src/file", now, now)
+  run_for(15s)
+  expect in_scratch() == "a" and in_holding() == ""
+}
+
 fn in_trash() -> Text { io.list_names("scratch/.janitor/trash").join(" ") }
 
 test "a held job is deleted when its time is up" {
