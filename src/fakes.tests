@@ -1,7 +1,8 @@
-// A stand-in for the kernel's inotify. The scripts in test/ try the real one.
+// Stand-ins for the kernel. The scripts in test/ try the real one.
 import file_details
 import glue
 import system { Stdout }
+import unix { FileIdentity, FileInfo }
 import ./inotify { Inotify, Report, WatchId }
 
 pub table Event | mask: u32 {
@@ -57,4 +58,31 @@ pub fn FakeInotify.reset(edit self) { (@watched, @queue) = (Set(), []) }
 // The lines that the janitor has printed.
 pub fn announcements() -> List<Text> {
   Stdout.write_unbuffered.calls.map(call => Text(call.args.data.utf8_lossy().trim_suffix("\n")))
+}
+
+// Goes over a fake disk, whose own mounts can't be undone. A folder in `mounted` is on a bind
+// mount, which leaves no trace when it goes.
+pub shared type BindMounts { pub mounted: Set<Int> = Set() }
+
+pub BindMounts is FileInfo {
+  fn id_of(self, folder: system.OpenFile) -> FileInfo.id_of {
+    is_mounted = FileInfo.stat_of(folder) is :ok(found) and @mounted.has(found.inode)
+    :ok(FileIdentity { mount: if is_mounted { 2 } else { 1 }, created: none })
+  }
+
+  forward stat,
+    stat_of,
+    open_parent,
+    read_folder,
+    read_names,
+    read_link_in,
+    disk_space,
+    get_attribute,
+    read_attributes,
+    check_access,
+    has_writer_in,
+    real_path_of,
+    take_cause,
+    forget_causes,
+    are_new_files_private
 }
