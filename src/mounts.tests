@@ -59,3 +59,56 @@ test "the time before a mount was found isn't idle" with FileInfo = BindMounts {
     expect has_said("marked m")
   })
 }
+
+type Depth = Int where 0 <= it <= 2
+type Second = Int where 0 <= it <= 11
+type Seconds = Int where 1 <= it <= 14
+
+test "whenever a mount is found, its job is back in place and gets a whole new life" (
+  depth: Depth,
+  mounted_at: Second,
+  lasts: Seconds,
+  goes_while_stopped: Bool,
+) with FileInfo = BindMounts {} {
+  io.make_folders("scratch/m/d/d")
+  folder = inode_of(system.any_path("scratch/m{"/d".repeat(depth)}"))
+  var was_found = false
+  while_running(1s, () => {
+    wait(1s * mounted_at)
+    FileInfo.mounted.add(folder)
+    wait(1s * lasts)
+    was_found = Log.lines.any(line => line.contains("something is mounted"))
+    expect was_found == (mounted_at + lasts >= 10)  // There's a walk before each step.
+    if was_found { expect io.exists("scratch/m/d/d") }
+    if goes_while_stopped { return }
+    FileInfo.mounted.clear()
+    wait(1s)
+    if was_found { expect_whole_life() }
+  })
+
+  FileInfo.mounted.clear()
+  if was_found and goes_while_stopped { while_running(1s, expect_whole_life) }
+}
+
+// This begins half a second after the walk that starts the job's clock.
+fn expect_whole_life() {
+  said = announcements().size
+  wait(9s)
+  expect announcements().size == said and io.exists("scratch/m")
+  for step in ["marked", "held", "deleted"] {
+    wait(1s)
+    expect announcements().last() is some(line) and line.contains("{step} m:")
+  }
+}
+
+test "a mount that's only found by the walk before an erasure saves its job too"
+    with FileInfo = BindMounts {} {
+  io.make_folders("scratch/.janitor/trash/.m/inner")
+  FileInfo.mounted.add(inode_of("scratch/.janitor/trash/.m/inner"))
+  while_running(1s, () => {
+    expect io.exists("scratch/m/inner")
+    FileInfo.mounted.clear()
+    wait(1s)
+    expect_whole_life()
+  })
+}
