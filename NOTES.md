@@ -2,7 +2,7 @@
 
 ## Open questions
 - **Is a process that only sits in a folder activity?** No, the spec counts events. So a job is deleted under a process that only runs in it or from it, holds its files open, or listens on a socket in it. In a shortage that takes six and a half hours by default, which one quiet computation can outlast. Such a job should be pinned. The alternative is to look through /proc before each step, which would also spare every job that has a forgotten shell in it.
-- **Should a new mount stop a job's clock at once?** A mount sends no event, so the job ages until its next walk, against rule 2. It takes no step while the mount is there. The alternative is to watch the mount table.
+- **Should an unreadable folder restart a clock, as a mount does?** It only stops it. But a mount that the janitor may not look at, such as another user's FUSE mount, seems to be just that, so the time before it was found still counts as idle.
 
 ## Rules that must always hold
 1. If I use anything in my folder, the whole folder's clock starts again, and it comes back from whatever stage it had reached.
@@ -12,6 +12,7 @@
 5. My folder is marked, then held, and only then deleted, with time to react at each stage, even when space is short.
 6. A shortage of space only hurries the largest and idlest folders, no more of them than it needs, and says why it chose each.
 7. Moving a folder never replaces another, and a crash never loses a folder that wasn't due for deletion.
+8. Once the janitor has found a mount in my job, none of the time before that counts as idle.
 
 ## Other rules
 - Loose files, links, hidden folders, lost+found and other disks at the top of the scratch area aren't jobs, and are left alone. So is a name that can't be looked up, such as another user's FUSE mount, and if that was a job, its clock starts again.
@@ -26,7 +27,7 @@
   - A read through one does, on a `relatime` disk, if it's the first since the file changed or the access time is a day old. On a `noatime` disk it never does.
   - A write through a map does if it's the first to that page since the page was written to disk. That's usually every half a minute, but `vm.dirty_expire_centisecs` can make it far longer, and tmpfs never writes a page to disk. A read through a map never does.
   - So a job that's only used in these ways is deleted if its three waits together fit between two such changes. With the default options, that can happen to a job that's read through a link all day, if space is short. The link keeps its file.
-- A job doesn't age from when a walk finds an unreadable folder or a mount in it, until one doesn't.
+- A job doesn't age from when a walk finds an unreadable folder or a mount in it, until one doesn't. A mount also restarts its clock, and brings it back if it was held, with the reason `something is mounted in it`.
 - If the kernel drops events, or the ledger in .janitor is lost or damaged, every clock starts again and every held job comes back. A crash just after a job was held brings that job back too.
 - A revived job normally comes back within a second, or after the walk or the deletion that's under way. If its name has been taken, it comes back as NAME~NUMBER. Two held jobs of one name are told apart in the same way.
 - A job's size is the space that deleting it would free, so it leaves out files that have hard links elsewhere. Those links come and go unseen, so a shortage measures such jobs again before it takes a step, and chooses afresh if a job turns out to be smaller. A shortage is about bytes, and not inodes.
@@ -37,6 +38,6 @@
 - A full disk doesn't stop the cleaning, though `status` may then be out of date or have no records. A line that can't be printed whole goes to standard error, and is lost if that's full too. A closed pipe stops the janitor.
 - A deletion that fails or is interrupted is finished later, from .janitor/trash. A file that can't be removed keeps only the folders above it. If a deletion fails before it has begun, the job is held again, or comes back, within a round.
 - A pin that a process makes inside a job after its erasure has begun is too late.
-- A deletion stops at a mount, even one that appears meanwhile. A folder that a process moves out of the trash just as it's being emptied still loses its own files, and, if it's 32 or more levels down, perhaps all that's below it.
+- A deletion stops at a mount, even one that appears meanwhile, and what's left comes back as a job. A folder that a process moves out of the trash just as it's being emptied still loses its own files, and, if it's 32 or more levels down, perhaps all that's below it.
 - One janitor runs on an area at a time. It exits with 1 if .janitor belongs to someone else, is writable by others, or is moved away. SIGINT, SIGTERM and SIGHUP stop it with 0.
 - The holding area follows the umask, so run the janitor with 022 if other users should be able to reach their held jobs.

@@ -34,7 +34,7 @@ The last step that it prints is like this one:
 
     2027-01-06T06:30:03Z deleted old: 5.0 MiB, idle for 3s; space is short by 172.3 GiB, and it ranks 1 of 1 eligible by size times idleness
 
-It needs /proc, and an inotify watch for each folder (`fs.inotify.max_user_watches`). A job that it can't wholly watch doesn't age, and it says so. **Use it on a local disk,** since it can't see what other machines do on a shared one. **Pin a job that's only used through a memory map or an outside hard link,** since Linux shows that use only now and then. Pin one too if a process may run in it for hours without touching a file. NOTES.md has the finer rules.
+It needs /proc, and an inotify watch for each folder (`fs.inotify.max_user_watches`). A job that it can't wholly watch doesn't age, and it says so. A walk that finds a mount in a job restarts its clock, but a mount that comes and goes between two walks isn't seen. **Use it on a local disk,** since it can't see what other machines do on a shared one. **Pin a job that's only used through a memory map or an outside hard link,** since Linux shows that use only now and then. Pin one too if a process may run in it for hours without touching a file. NOTES.md has the finer rules.
 
 ## What's proved
 

@@ -154,6 +154,12 @@ pub fn Area.list_condemned(self) -> List<Text> {
   @trash.list_names().filter(name => name.starts_with("."))
 }
 
+// Makes a condemned folder a job again, which the next listing finds as a new one.
+pub fn Area.reprieve(self, name: Str) {
+  id = file_details.metadata_of(@trash.subfolder(name)).inode
+  _ = @move(id, Location { place: :trash, name }, :trash, name.trim_prefix("."))
+}
+
 // Deletes a condemned folder. A process that was already inside may have pinned it at the last
 // moment, and then it's made a job again.
 pub fn Area.erase(self, name: Str) {
@@ -165,11 +171,7 @@ pub fn Area.erase(self, name: Str) {
     if metadata.kind is :folder { folders.push(path) }
   })
 
-  if is_pinned {
-    id = file_details.metadata_of(@trash.subfolder(name)).inode
-    _ = @move(id, Location { place: :trash, name }, :trash, name.trim_prefix("."))
-    return
-  }
+  if is_pinned { return @reprieve(name) }
 
   // Going a folder at a time, from the bottom, lets a signal stop a long deletion.
   mount = surveys.mount_of(@trash.handle, @trash.name)

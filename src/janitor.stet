@@ -273,7 +273,11 @@ spec fn may_condemn(id: JobId, rules: Policy, reason: Reason) -> Bool {
 fn Janitor.empty_trash(edit self) {
   names = @area.list_condemned() catch e { return @complain("can't read the trash: {e}") }
   for name in names {
-    @area.erase(name) catch e { @complain("can't empty the trash: {e}") }
+    {
+      @area.erase(name) catch surveys.HasMount(_) { @area.reprieve(name) }
+    } catch e {
+      @complain("can't empty the trash: {e}")
+    }
   }
 }
 
@@ -411,6 +415,9 @@ fn Janitor.survey(edit self, id: JobId) {
     if @jobs[id].is_contradicted_by(survey) { @stir(id, :left_traces) }
     @jobs[id].record_survey(survey, Clock.now())
   } catch e {
+    // A mount sends no event, so it may have hidden use since the last walk.
+    if e is surveys.HasMount(_) { @stir(id, :mounted) }
+
     // Half a job's watches prove nothing, and other jobs may need them.
     @watches.release(id)
     @jobs[id].lose_sight(if tasks.is_canceled() { :awaiting_survey } else { :blind("{e}") })

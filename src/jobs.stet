@@ -19,6 +19,7 @@ pub table Activity | description: LogLine {
   moved            | "the folder was moved"
   left_traces      | "its files show use that wasn't reported"
   events_lost      | "the kernel dropped events"
+  mounted          | "something is mounted in it"
 }
 
 // Whether activity anywhere in the folder would be noticed.
