@@ -16,6 +16,16 @@ def make_job(path, size=1):
     return file
 
 
+def make_deep_tree(top, depth, name="d" * 50):
+    """Returns a descriptor of the bottom folder, whose path is far longer than PATH_MAX."""
+    folder = os.open(top, os.O_DIRECTORY)
+    for _ in range(depth):
+        os.mkdir(name, dir_fd=folder)
+        parent, folder = folder, os.open(name, os.O_DIRECTORY, dir_fd=folder)
+        os.close(parent)
+    return folder
+
+
 def wait_until(condition, what, seconds=60):
     deadline = time.monotonic() + seconds
     while not condition():

@@ -6,23 +6,13 @@ import resource
 import subprocess
 from pathlib import Path
 
-from harness import PROGRAM, Janitor, make_job, wait_until
+from harness import PROGRAM, Janitor, make_deep_tree, make_job, wait_until
 
 AT_ONCE = {"mark_after": "200ms", "hold_after": "200ms", "min_free": 0}
 
 
 def jobs_in(folder):
     return sorted(name for name in os.listdir(folder) if name != ".janitor")
-
-
-def make_deep_tree(top, depth, name="d" * 50):
-    """Returns a descriptor of the bottom folder, whose path is far longer than PATH_MAX."""
-    folder = os.open(top, os.O_DIRECTORY)
-    for _ in range(depth):
-        os.mkdir(name, dir_fd=folder)
-        parent, folder = folder, os.open(name, os.O_DIRECTORY, dir_fd=folder)
-        os.close(parent)
-    return folder
 
 
 def test_reviving():
