@@ -1,9 +1,11 @@
 // Stand-ins for the kernel. The scripts in test/ try the real one.
 import file_details
 import glue
+import io
 import system { Stdout }
 import unix { FileIdentity, FileInfo }
 import ./inotify { Inotify, Report, WatchId }
+import ./procfs { Procfs, Whereabouts }
 
 pub table Event | mask: u32 {
   written       | 0x2
@@ -54,6 +56,24 @@ pub fn inode_of(path: Path) -> Int {
 
 // A process's watches end with it.
 pub fn FakeInotify.reset(edit self) { (@watched, @queue) = (Set(), []) }
+
+// Each process is a `sleep` that has one folder of the fake disk open.
+pub shared type FakeProcfs { folders: Map<Int, io.Folder> = Map(), pub is_broken: Bool = false }
+
+pub FakeProcfs is Procfs {
+  fn list(self, top: [u8], _device: Int) -> List<Whereabouts> fails glue.LibraryError {
+    if @is_broken { fail glue.LibraryError { message: "no /proc" } }
+    @folders.filter_map((id, folder) => {
+      :ok(path) = FileInfo.real_path_of(folder.handle) else return none
+      below = try path.bytes.strip_prefix(concat([top, "/"]))
+      Whereabouts { id, name: copy "sleep".bytes, paths: [copy below], inodes: [] }
+    })
+  }
+}
+
+pub fn FakeProcfs.new() -> FakeProcfs { FakeProcfs {} }
+pub fn FakeProcfs.enter(edit self, id: Int, take folder: io.Folder) { @folders[id] = folder }
+pub fn FakeProcfs.end(edit self, id: Int) { _ = @folders.swap_remove(id) }
 
 // The lines that the janitor has printed.
 pub fn announcements() -> List<Text> {

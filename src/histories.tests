@@ -6,16 +6,18 @@ import sim
 import system { FakeDisk, FakeLog, FakeStdout }
 import tasks
 import unix { FakeProcess }
-import ./fakes { Event, FakeInotify, announcements, inode_of }
+import ./fakes { Event, FakeInotify, FakeProcfs, announcements, inode_of }
 import ./inotify { Inotify }
 import ./janitor { Janitor }
 import ./jobs { Job }
 import ./ledger { Ledger }
 import ./policy { Policy }
+import ./procfs { Procfs }
 import ./status
 
 with Fs, Disk, FileInfo, FileControl = FakeDisk.new(),
   Inotify = FakeInotify {},
+  Procfs = FakeProcfs.new(),
   Process = FakeProcess.new(),
   Log = FakeLog.new(),
   Stdout, Console = FakeStdout.new()
@@ -41,7 +43,13 @@ table Phase | stay: Duration | total: Duration | hurried_stay: Duration | step: 
 }
 
 // Each folder takes a block, and holds one file, which may have a hard link outside the area.
-data Folder { inode: Int, file_blocks: Int, has_pin: Bool = false, link: Text? = none }
+data Folder {
+  inode: Int,
+  file_blocks: Int,
+  has_pin: Bool = false,
+  link: Text? = none,
+  has_process: Bool = false,  // Its id is the folder's inode number.
+}
 
 fn Folder.own_file_blocks(self) -> Int {
   if @link is none { @file_blocks } else { 0 }
@@ -63,6 +71,10 @@ fn Modeled.id(self) -> Int { @folders[0].inode }
 fn Modeled.blocks(self) -> Int { @folders.sum(folder => folder.own_file_blocks() + 1) }
 fn Modeled.weight(self) -> Int { @blocks() * @idle.ms() }
 fn Modeled.is_pinned(self) -> Bool { @folders.any(folder => folder.has_pin) }
+
+fn Modeled.first_process(self) -> Int? {
+  @folders.filter(folder => folder.has_process).map(folder => folder.inode).min()
+}
 
 fn Modeled.is_eligible(self) -> Bool {
   @phase is not :deleted and not @is_pinned() and @idle >= rules.min_idle
@@ -155,6 +167,7 @@ type Change =
   | open
   | toggle_pin
   | toggle_link
+  | toggle_process
   | rename(Name)  // For a held job, this is a rescue by hand.
   | move_folder_into(Which)
   | move_folder_to_top(Name)
@@ -185,6 +198,16 @@ fn World.change(edit self, at: Int, change: Change, is_running: Bool) {
     :toggle_link => if not job.was_relinked {
       @toggle_link(at, last)
       (@jobs[at].was_relinked, @jobs[at].is_size_news) = (true, true)
+    }
+    :toggle_process => {
+      Folder { inode, has_process, .. } = job.folders[last]
+      if has_process {
+        Procfs.end(inode)
+      } else {
+        Procfs.enter(inode, io.Folder.open_to_read(job.path(last)))
+      }
+
+      @jobs[at].folders[last].has_process = not has_process
     }
     :rename(name) => if @find_in_scratch(name.name) is none {
       io.rename(job.path(), "scratch/{name}")
@@ -273,9 +296,15 @@ fn Modeled.check_status(self, is_chosen: Bool) {
 // Takes the round that the janitor has just taken, and compares the two.
 fn World.check_round(edit self, elapsed: Duration) {
   saved = saved_jobs()
+  @restart_clocks(@jobs.filter(job => job.first_process() is not none).map(job => job.id()))
   for edit job in @jobs {
     job.in_phase += elapsed
     job.unused += elapsed
+    if job.first_process() is some(process) {
+      job.unused = round
+      expect saved.get(job.id()) is some(record) and record.idle == 0s
+      expect saved[job.id()].last_activity.description == "process {process} (sleep) is in it"
+    }
 
     // After the round in which a job was used, its clock may wait two more for a walk.
     is_starting = elapsed > 0s and job.idle == 0s and job.unused <= round * 3
@@ -415,6 +444,28 @@ test "a shortage goes by what jobs would free now, as hard links come and go" (
 
   _ = check_history([
     Run { while_stopped: :change(linked_at_first, :toggle_link), steps: opening + drawn },
+  ])
+}
+
+type ProcessStep = pause | long_pause | toggle_process(Which) | set_shortfall(Amount)
+type ProcessSteps = List<ProcessStep> where it.size <= 8
+
+test "a job's clock is at zero while a process is in it, and only then" (
+  start: Start,
+  while_stopped: Which,
+  steps: ProcessSteps,
+) {
+  set_time_limit(120s)
+  drawn = steps.map(step => match step {
+    :pause => Step.pause
+    :long_pause => Step.long_pause
+    :toggle_process(which) => Step.change(which, :toggle_process)
+    :set_shortfall(amount) => Step.set_shortfall(amount)
+  })
+
+  _ = check_history([
+    Run { while_stopped: :pause, steps: List.filled(start.long_pauses, :long_pause) },
+    Run { while_stopped: :change(while_stopped, :toggle_process), steps: drawn },
   ])
 }
 
