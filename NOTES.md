@@ -1,7 +1,7 @@
 # Notes
 
 ## Open questions
-- **Is a process that only sits in a folder activity?** No, the spec counts events. So a job is deleted under a process that only runs in it or from it, holds its files open, or listens on a socket in it. In a shortage that takes six and a half hours by default, which one quiet computation can outlast. Such a job should be pinned. The alternative is to look through /proc before each step, which would also spare every job that has a forgotten shell in it.
+- **Should clocks run while the processes can't be listed?** The ticket only forbids steps then. The clocks are paused too, by rule 2.
 - **Should an unreadable folder restart a clock, as a mount does?** It only stops it. But a mount that the janitor may not look at, such as another user's FUSE mount, seems to be just that, so the time before it was found still counts as idle.
 
 ## Rules that must always hold
@@ -13,13 +13,18 @@
 6. A shortage of space only hurries the largest and idlest folders, no more of them than it needs, and says why it chose each.
 7. Moving a folder never replaces another, and a crash never loses a folder that wasn't due for deletion.
 8. Once the janitor has found a mount in my job, none of the time before that counts as idle.
+9. My job is never deleted while a process that the janitor can see is in it.
+10. A job that nobody is in or uses is still retired on time.
 
 ## Other rules
 - Loose files, links, hidden folders, lost+found and other disks at the top of the scratch area aren't jobs, and are left alone. So is a name that can't be looked up, such as another user's FUSE mount, and if that was a job, its clock starts again.
 - A mark is only a record, which the output and `status` show. Nothing is written in a job's folder.
 - `status` says when each job's next step comes if nothing changes, and whether a shortage is hurrying it. A shortage that chooses a job later can bring that step at once, if the job has had its `--min-stay`.
 - A pin counts at any depth in a job. Pinning and unpinning are activity, and so are renaming the job and changing a mode or a date in it. A rename that's undone before the next round isn't seen.
-- Listing a folder isn't use, so a nightly `updatedb` or a `du` revives nothing.
+- The janitor looks for processes in every round, before any step. One that it finds restarts the job's clock, which stays at zero until a look finds nobody. The reason is `process 4242 (sleep) is in it`, naming the lowest id, and nothing more is printed while it stays.
+- The janitor itself is in no job, though it can't move the one that has its own working folder. A process that ends during a look, or that it may not inspect, is passed over. If the processes can't be listed at all, it says so once, and takes no step until they can.
+- A removed file that's still open, mapped or running counts for the job that's at its old path. A removed folder only counts for the very job that it was in.
+- Listing a folder isn't use. So a nightly `updatedb` or a `du` only restarts the clock of a job that a look happens to find it in.
 - A restart pauses the clocks. What was done meanwhile restarts a job's clock only if it left a trace in the files, which an open doesn't on a `noatime` disk, or on a `relatime` one if the file had been read that day. The same goes while a job can't be watched.
 - After activity, a clock waits at zero until the job has been quiet for a round and has been walked again. Until then `status` shows it as in use, with no size or pin. The janitor's own working time isn't counted either, so steps come a little late, never early.
 - Every job is walked again just before each step. A changed name, size, mode, owner, modification time or access time restarts its clock. So does a new change time below its top, except on a file that has a hard link elsewhere, or when the number of such files has changed. A link that came and went between two walks therefore counts as use. The dates are the only sign of use through a memory map or an outside hard link, so such use may go unseen, and counts only when the kernel changes one:

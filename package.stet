@@ -6,3 +6,6 @@ limits src/main.stet
 
 // The sandbox allows no watches on folders.
 foreign src/inotify trusted
+
+// Nor does it let one process inspect another.
+foreign src/procfs trusted

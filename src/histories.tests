@@ -303,7 +303,7 @@ fn World.check_round(edit self, elapsed: Duration) {
     if job.first_process() is some(process) {
       job.unused = round
       expect saved.get(job.id()) is some(record) and record.idle == 0s
-      expect saved[job.id()].last_activity.description == "process {process} (sleep) is in it"
+      expect saved[job.id()].last_activity.description() == "process {process} (sleep) is in it"
     }
 
     // After the round in which a job was used, its clock may wait two more for a walk.

@@ -6,6 +6,7 @@ import ./area { Area, AreaError }
 import ./inotify { Inotify }
 import ./jobs { Activity, Job, JobId, Place }
 import ./ledger { Ledger }
+import ./occupants
 import ./policy { Policy, Reason }
 import ./report { Complaints, announce }
 import ./shortage { Plan }
@@ -23,7 +24,7 @@ pub type Janitor {
   jobs: Map<JobId, Job>,
   watches: Watches,
   complaints: Complaints,
-  busy: Set<JobId> = Set(),   // the jobs that have had events since the last round's surveys
+  busy: Set<JobId> = Set(),   // the jobs that may have been used since the last round's surveys
   stuck: Set<JobId> = Set(),  // the jobs whose last step failed
   hurried: List<JobId> = [],  // the jobs that the latest plan chose, while space is short
   is_short: Bool = false,
@@ -93,6 +94,9 @@ fn Janitor.do_round(edit self) {
   for id in @jobs.keys() {
     if @jobs[id].sight is not :watched and not busy.has(id) { @survey(id) }
   }
+
+  // This comes after the walks, which can be long, and before they've let any clock run.
+  @look()
 
   for id in @jobs.keys() {
     if @policy.allows(@jobs[id], :age) { @advance(id, :age, "") }
@@ -377,10 +381,30 @@ fn Janitor.notice(edit self) {
   }
 }
 
+// Restarts the clock of each job that a process is in. Being busy keeps a job from being walked, so
+// its clock stays stopped until a look finds nobody.
+fn Janitor.look(edit self) {
+  found = occupants.find(@area.folder(:scratch)) catch e {
+    @complain("can't list the processes, so no job will age or take a step: {e}")
+    for id in @jobs.keys() {
+      @jobs[id].lose_sight(:blind("the processes can't be listed"))
+      @busy.add(id)
+    }
+
+    return
+  }
+
+  for id in @jobs.keys() {
+    occupant = found.first_in(@jobs[id]) else continue
+    @stir(id, :occupied(occupant))
+    @busy.add(id)
+  }
+}
+
 fn Janitor.stir(edit self, id: JobId, activity: Activity) {
   edit job = @jobs[id]
   if job.survey is not none { @is_ledger_unsafe = true }
-  if job.stage is not :active { announce("revived {job.name}: {activity.description}") }
+  if job.stage is not :active { announce("revived {job.name}: {activity.description()}") }
   job.stir(activity, Clock.now())
 }
 

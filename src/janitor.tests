@@ -2,8 +2,9 @@
 import file_details
 import system { FakeDisk, FakeLog, FakeStdout }
 import unix { FakeProcess }
-import ./fakes { Event, FakeInotify, announcements, inode_of }
+import ./fakes { Event, FakeInotify, FakeProcfs, announcements, inode_of }
 import ./inotify { Report }
+import ./procfs { Procfs }
 import ./status
 
 fn disk_with_jobs() -> FakeDisk {
@@ -17,6 +18,7 @@ fn disk_with_jobs() -> FakeDisk {
 
 with Fs, Disk, FileInfo, FileControl = disk_with_jobs(),
   Inotify = FakeInotify {},
+  Procfs = FakeProcfs.new(),
   Process = FakeProcess.new(),
   Log = FakeLog.new(),
   Stdout, Console = FakeStdout.new()
@@ -621,4 +623,49 @@ test "many jobs that were used between runs don't each cost a save of the ledger
   saves = Disk.publish.calls.size
   run_for(1s)
   expect 1 <= Disk.publish.calls.size - saves <= 3
+}
+
+fn enter(process: Int, path: Path) { Procfs.enter(process, io.Folder.open_to_read(path)) }
+
+test "a process brings a held job back, and is named once" {
+  while_running(() => {
+    wait(152s)
+    enter(4243, "scratch/.janitor/holding/a")
+    enter(4242, "scratch/.janitor/holding/a/src")
+    enter(4244, "scratch/.janitor/holding/a/src")
+    enter(1, "scratch/.janitor/holding")
+    wait(8s)
+    expect in_scratch() == "a"
+    wait(500s)
+    expect said_of("a")[2..] == ["revived a: process 4242 (sleep) is in it", "moved a back"]
+    expect whereabouts("b") is none
+    Procfs.end(4242)
+    wait(10s)
+    expect saved("a").last_activity.description() == "process 4243 (sleep) is in it"
+  })
+}
+
+test "a shortage passes over a job that a process is in" {
+  enlarge_b()
+  enter(4242, "scratch/b")
+  Fs.free_bytes = min_free - 4000
+  run_for(95s)
+  expect in_scratch() == "b" and whereabouts("a") is none and said_of("b") == []
+}
+
+test "while the processes can't be listed, no job ages or takes a step, and that's said once" {
+  stopped_at = each(90s, 140s, 190s)
+  while_running(() => {
+    wait(stopped_at)
+    (Procfs.is_broken, Fs.free_bytes) = (true, each(100_000, 1 << 30))
+    lines = said_of("a").size
+    wait(500s)
+    expect said_of("a").size == lines and saved("a").idle == stopped_at + 10s
+    (Procfs.is_broken, Fs.free_bytes) = (false, 1 << 30)
+    wait(210s - stopped_at)
+    expect said_of("a").last() == "deleted a: 16.0 KiB, idle for 3m20s"
+  })
+
+  expect Log.lines.filter(line => not line.contains("space is short"))
+    == ["janitor: can't list the processes, so no job will age or take a step: no /proc"]
 }

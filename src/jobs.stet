@@ -1,5 +1,6 @@
 // One job folder's record: where it is, how far it has been retired, and its idle clock.
 import bytes { Bytes }
+import system
 
 // The inode number of a job's top folder, which stays the same when the folder is moved.
 pub type JobId = Int
@@ -10,16 +11,34 @@ pub type Place = scratch | holding | trash
 pub data Location { place: Place, name: Text }
 
 // Why a clock was last restarted.
-pub table Activity | description: LogLine {
-  found            | "first seen"
-  opened           | "a file was opened"
-  written          | "a file was written"
-  moved_in         | "something was moved in"
-  altered          | "something was added, removed or changed"
-  moved            | "the folder was moved"
-  left_traces      | "its files show use that wasn't reported"
-  events_lost      | "the kernel dropped events"
-  mounted          | "something is mounted in it"
+pub type Activity =
+  | found
+  | opened
+  | written
+  | moved_in
+  | altered
+  | moved
+  | left_traces
+  | events_lost
+  | mounted
+  | occupied(Occupant)
+
+// A process that's in a job.
+pub data Occupant { id: Int, name: Text }
+
+pub fn Activity.description(self) -> LogLine {
+  match self {
+    :found => "first seen"
+    :opened => "a file was opened"
+    :written => "a file was written"
+    :moved_in => "something was moved in"
+    :altered => "something was added, removed or changed"
+    :moved => "the folder was moved"
+    :left_traces => "its files show use that wasn't reported"
+    :events_lost => "the kernel dropped events"
+    :mounted => "something is mounted in it"
+    :occupied(process) => "process {process.id} ({system.unquoted_line(process.name)}) is in it"
+  }
 }
 
 // Whether activity anywhere in the folder would be noticed.

@@ -7,6 +7,7 @@ import ./janitor { Janitor }
 import ./jobs { Job }
 import ./ledger
 import ./policy { Policy, Wait }
+import ./procfs { Procfs }
 import ./shortage
 import ./space { MinFree }
 import ./status
@@ -95,6 +96,7 @@ claim before Area.erase(_, name) { last Area.list_condemned returned names and n
 claim never uses files except [
   files.read,
   Inotify,
+  Procfs,
   Area.open,
   Area.move,
   Area.erase,

@@ -4,13 +4,15 @@ import sim
 import system { FakeDisk, FakeLog, FakeStdout }
 import tasks
 import unix { FakeProcess }
-import ./fakes { BindMounts, FakeInotify, announcements, inode_of }
+import ./fakes { BindMounts, FakeInotify, FakeProcfs, announcements, inode_of }
 import ./inotify { Inotify }
 import ./janitor { Janitor }
 import ./policy { Policy }
+import ./procfs { Procfs }
 
 with Fs, Disk, FileInfo, FileControl = FakeDisk.new(),
   Inotify = FakeInotify {},
+  Procfs = FakeProcfs.new(),
   Process = FakeProcess.new(),
   Log = FakeLog.new(),
   Stdout, Console = FakeStdout.new()

@@ -15,7 +15,7 @@ pub fn describe(records: Ledger) -> Text {
       job.stage.name,
       if job.survey is some(survey) { report.size(survey.bytes) } else { "-" },
       report.span(job.idle),
-      "{report.timestamp(job.last_active_at)} {job.last_activity.description}",
+      "{report.timestamp(job.last_active_at)} {job.last_activity.description()}",
       outlook(job, records.policy, hurried.has(job.id)),
     ])
   }

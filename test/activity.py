@@ -1,11 +1,10 @@
 #!/usr/bin/env python3
 """What counts as activity, and what doesn't."""
 import os
-import signal
 import subprocess
 from pathlib import Path
 
-from harness import Janitor, make_job
+from harness import Janitor, Unseen, make_job
 
 AGING = "marked in"
 
@@ -16,26 +15,34 @@ Path("scratch/bystander/link").symlink_to("../job")
 
 with Janitor("scratch", min_free=0) as janitor:
     janitor.wait_for_row("job", "first seen", AGING)
-    subprocess.run(["du", "-s", "scratch"], check=True, capture_output=True)
+    with janitor.paused():
+        subprocess.run(["du", "-s", "scratch"], check=True, capture_output=True)
 
-    file.open().close()
+    with janitor.paused():
+        file.open().close()
     janitor.wait_for_row("job", "a file was opened", AGING)
     os.rename("outside", file.with_name("arrival"))
     janitor.wait_for_row("job", "something was moved in", AGING)
 
     # A descriptor that was opened earlier still counts when it's used.
-    with file.open("r+b", buffering=0) as still_open:
-        janitor.wait_for_row("job", "a file was opened", AGING)
-        still_open.write(b"y")
-        janitor.wait_for_row("job", "a file was written", AGING)
-        os.pread(still_open.fileno(), 1, 0)
-        janitor.wait_for_row("job", "a file was opened", AGING)
+    with janitor.paused():
+        still_open = Unseen(os.open(file, os.O_RDWR))
+    janitor.wait_for_row("job", "a file was opened", AGING)
+    with janitor.paused(), still_open as descriptor:
+        os.write(descriptor, b"y")
+    janitor.wait_for_row("job", "a file was written", AGING)
+    with janitor.paused(), still_open as descriptor:
+        os.pread(descriptor, 1, 0)
+    janitor.wait_for_row("job", "a file was opened", AGING)
+    with janitor.paused():
+        still_open.close()
     janitor.wait_for_row("job", "a file was written", AGING)
 
     # So does a file in folders that were made after the watch began.
     os.makedirs("scratch/job/late/later")
     janitor.wait_for_row("job", "something was added", AGING)
-    Path("scratch/job/late/later/file").write_text("x")
+    with janitor.paused():
+        Path("scratch/job/late/later/file").write_text("x")
     janitor.wait_for_row("job", "a file was written", AGING)
 
     assert "first seen" in janitor.row("bystander"), janitor.row("bystander")
@@ -46,9 +53,7 @@ with Janitor("scratch", min_free=0) as janitor:
     assert "first seen" in janitor.row("bystander"), janitor.row("bystander")
 
     # Overflow the kernel's queue while the janitor is stopped.
-    janitor.process.send_signal(signal.SIGSTOP)
-    os.waitpid(janitor.process.pid, os.WUNTRACED)
-    for _ in range(int(Path("/proc/sys/fs/inotify/max_queued_events").read_text())):
-        file.read_bytes()
-    janitor.process.send_signal(signal.SIGCONT)
+    with janitor.paused():
+        for _ in range(int(Path("/proc/sys/fs/inotify/max_queued_events").read_text())):
+            file.read_bytes()
     janitor.wait_for_row("bystander", "the kernel dropped events")

@@ -1,6 +1,8 @@
 """Shared by the scripts here, which run the built janitor against the real kernel."""
+import contextlib
 import os
 import signal
+import socket
 import subprocess
 import time
 from pathlib import Path
@@ -33,16 +35,41 @@ def wait_until(condition, what, seconds=60):
         time.sleep(0.02)
 
 
+class Unseen:
+    """Keeps a descriptor open in a socket's queue, where no look at the processes can find it."""
+
+    def __init__(self, descriptor):
+        self.sender, self.receiver = socket.socketpair()
+        self.hide(descriptor)
+
+    def hide(self, descriptor):
+        socket.send_fds(self.sender, [b"x"], [descriptor])
+        os.close(descriptor)
+
+    def __enter__(self):
+        _, [self.descriptor], _, _ = socket.recv_fds(self.receiver, 1, 1)
+        return self.descriptor
+
+    def __exit__(self, *_):
+        self.hide(self.descriptor)
+
+    def close(self):
+        os.close(self.__enter__())
+
+
 class Janitor:
     """Runs a janitor for the length of a `with` block. Keywords become options."""
 
-    def __init__(self, scratch, **options):
+    def __init__(self, scratch, inherits=(), **options):
         self.scratch = scratch
         self.output = Path(f"{scratch}.out")
         words = [f"--{name.replace('_', '-')}={value}" for name, value in options.items()]
         with self.output.open("w") as output:
             self.process = subprocess.Popen(
-                [PROGRAM, "run", scratch, "--interval=100ms", *words], stdout=output, stderr=output
+                [PROGRAM, "run", scratch, "--interval=100ms", *words],
+                stdout=output,
+                stderr=output,
+                pass_fds=inherits,
             )
 
     def __enter__(self):
@@ -55,6 +82,14 @@ class Janitor:
         elif self.process.poll() is None:
             self.process.send_signal(signal.SIGTERM)
             assert self.process.wait(30) == 0, self.log()
+
+    @contextlib.contextmanager
+    def paused(self):
+        """What's opened and closed in this block is only seen by its events."""
+        self.process.send_signal(signal.SIGSTOP)
+        os.waitpid(self.process.pid, os.WUNTRACED)
+        yield
+        self.process.send_signal(signal.SIGCONT)
 
     def log(self):
         return self.output.read_text()

@@ -6,7 +6,7 @@ import resource
 import subprocess
 from pathlib import Path
 
-from harness import PROGRAM, Janitor, make_deep_tree, make_job, wait_until
+from harness import PROGRAM, Janitor, Unseen, make_deep_tree, make_job, wait_until
 
 AT_ONCE = {"mark_after": "200ms", "hold_after": "200ms", "min_free": 0}
 
@@ -17,18 +17,20 @@ def jobs_in(folder):
 
 def test_reviving():
     make_job("reviving/job")
-    bottom = make_deep_tree("reviving/job", 200)
+    bottom = Unseen(make_deep_tree("reviving/job", 200))
     held = Path("reviving/.janitor/holding/job")
     with Janitor("reviving", **AT_ONCE) as janitor:
         janitor.wait_for("held job")
         assert jobs_in("reviving") == []
-        (held / "src/deep/file").open().close()
+        with janitor.paused():
+            (held / "src/deep/file").open().close()
         janitor.wait_for("revived job: a file was opened")
         janitor.wait_for("moved job back")
 
         # A process that was already inside needs no path.
         janitor.wait_for("held job", times=2)
-        os.close(os.open("late", os.O_CREAT, dir_fd=bottom))
+        with janitor.paused(), bottom as descriptor:
+            os.close(os.open("late", os.O_CREAT, dir_fd=descriptor))
         janitor.wait_for("moved job back", times=2)
 
         janitor.wait_for("held job", times=3)

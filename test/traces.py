@@ -16,7 +16,7 @@ class Use:
         self.link = Path(f"{job}.link")
         os.link(path, self.link)
         os.utime(path, (1, 1))
-        self.descriptor = os.open(path, os.O_RDWR)
+        self.descriptor = os.open(self.link, os.O_RDWR)  # By its own path, it would be in the job.
         self.map = mmap.mmap(self.descriptor, 0) if job.startswith("map") else None
 
     def act(self):
