@@ -57,16 +57,22 @@ pub fn inode_of(path: Path) -> Int {
 // A process's watches end with it.
 pub fn FakeInotify.reset(edit self) { (@watched, @queue) = (Set(), []) }
 
-// Each process is a `sleep` that has one folder of the fake disk open.
-pub shared type FakeProcfs { folders: Map<Int, io.Folder> = Map(), pub is_broken: Bool = false }
+// Each process is a `sleep` that has one thing open on the fake disk. The keys are their ids.
+pub shared type FakeProcfs {
+  folders: Map<Int, io.Folder> = Map(),
+  pub nameless: Map<Int, Int> = Map(),  // the inodes of files whose paths are too long
+  pub is_broken: Bool = false,
+}
 
 pub FakeProcfs is Procfs {
   fn list(self, top: [u8], _device: Int) -> List<Whereabouts> fails glue.LibraryError {
     if @is_broken { fail glue.LibraryError { message: "no /proc" } }
-    @folders.filter_map((id, folder) => {
+    name = copy "sleep".bytes
+    by_inode = @nameless.map((id, inode) => Whereabouts { id, name, paths: [], inodes: [inode] })
+    by_inode + @folders.filter_map((id, folder) => {
       :ok(path) = FileInfo.real_path_of(folder.handle) else return none
       below = try path.bytes.strip_prefix(concat([top, "/"]))
-      Whereabouts { id, name: copy "sleep".bytes, paths: [copy below], inodes: [] }
+      Whereabouts { id, name, paths: [copy below], inodes: [] }
     })
   }
 }

@@ -95,7 +95,7 @@ fn Janitor.do_round(edit self) {
     if @jobs[id].sight is not :watched and not busy.has(id) { @survey(id) }
   }
 
-  // This comes after the walks, which can be long, and before they've let any clock run.
+  // This comes after the walks, which can be long, and which tell it whose the deepest files are.
   @look()
 
   for id in @jobs.keys() {

@@ -645,6 +645,29 @@ test "a process brings a held job back, and is named once" {
   })
 }
 
+test "a file that's too deep to have a path keeps its job, and only while it's open" {
+  name = "d".repeat(200)
+  var folder = io.Folder.open_to_edit("scratch/a")
+  for _ in 0..21 {
+    folder.make_folders(name)
+    folder = folder.subfolder(name)
+  }
+
+  folder.save("file", "")
+  Procfs.nameless[4242] = folder.stat("file")?.inode else panic("it was just made")
+  while_running(() => {
+    for _ in 0..25 {
+      wait(10s)
+      expect saved("a").idle == 0s
+      expect saved("a").last_activity.description() == "process 4242 (sleep) is in it"
+    }
+
+    Procfs.nameless.clear()
+    wait(220s)
+    expect whereabouts("a") is none
+  })
+}
+
 test "a shortage passes over a job that a process is in" {
   enlarge_b()
   enter(4242, "scratch/b")

@@ -52,8 +52,9 @@ pub data Survey {
   bytes: Int,        // the space that deleting it would free
   fingerprint: u64,  // differs from the last one if the files were used in between
   is_pinned: Bool,
-  shared_files: Int = 0,      // how many of its files have hard links outside it
-  change_times: u64? = none,  // a hash of those of all else below its top; none in an old ledger
+  shared_files: Int = 0,       // how many of its files have hard links outside it
+  change_times: u64? = none,   // a hash of those of all else below its top; none in an old ledger
+  deep_files: List<Int> = [],  // the inodes of those whose paths may be too long for /proc to give
 } where bytes >= 0
 
 // Making or removing a hard link elsewhere also sets a file's change time, and the janitor does

@@ -2,10 +2,10 @@
 import file_details
 import io
 import system
-import unix { FileInfo }
 import ./area
 import ./jobs { Job, Occupant }
 import ./procfs { Procfs }
+import ./surveys
 
 // What one look found. Of several processes in one spot, it has the one with the lowest id.
 pub type Occupants {
@@ -14,13 +14,7 @@ pub type Occupants {
 }
 
 pub fn find(scratch: io.Folder) -> Occupants {
-  // This is how /proc spells it, which changes if a folder above it is renamed.
-  top = match FileInfo.real_path_of(scratch.handle) {
-    :ok(path) => system.raw_name_bytes(path)
-    :failed(reason) => fail scratch.error("", reason)
-  }
-
-  processes = Procfs.list(top, file_details.metadata_of(scratch).device)
+  processes = Procfs.list(surveys.real_path_of(scratch), file_details.metadata_of(scratch).device)
   var found = Occupants { by_path: Map(), by_inode: Map() }
   for process in reverse processes.sorted_by(each_process => each_process.id) {
     occupant = Occupant { id: process.id, name: system.decode_file_name(process.name) }
@@ -51,7 +45,8 @@ test top_of {
 
 // The process with the lowest id, of those that are in a job.
 pub fn Occupants.first_in(self, job: Job) -> Occupant? {
-  var found = [job.id].filter_map(inode => @by_inode.get(inode))
+  inodes = [job.id] + (job.survey?.deep_files else [])
+  var found = inodes.filter_map(inode => @by_inode.get(inode))
   path = "{area.prefix_of(job.location.place)}{job.location.name}"
   if @by_path.get(path) is some(occupant) { found.push(occupant) }
   found.min_by(occupant => occupant.id)

@@ -11,6 +11,9 @@ import ./jobs { Survey }
 // Anything with this name, at any depth, pins the whole job.
 pub const pin_name = ".janitor-pin"
 
+// PATH_MAX, less what a move to the holding area or the trash can add to a job's path.
+const max_path_bytes = 4096 - 64
+
 pub data HasMount { path: Text }
 
 HasMount is Shown {
@@ -63,6 +66,14 @@ pub fn walk_job<E>(parent: io.Folder, name: Str, visit: fn(Str, Metadata) fails 
   })
 }
 
+// A folder's path as /proc spells it, which changes if one above it is renamed.
+pub fn real_path_of(folder: io.Folder) -> List<u8> {
+  match FileInfo.real_path_of(folder.handle) {
+    :ok(path) => system.raw_name_bytes(path)
+    :failed(reason) => fail folder.error("", reason)
+  }
+}
+
 pub fn is_pin(path: Str) -> Bool { path.ends_with("/{pin_name}") }
 
 // Surveys the job folder `name`, calling `watch` on each of its folders before looking inside. It
@@ -70,8 +81,11 @@ pub fn is_pin(path: Str) -> Bool { path.ends_with("/{pin_name}") }
 pub fn survey<E>(parent: io.Folder, name: Str, watch: fn(Str, Metadata) fails E) -> Survey {
   var bytes = 0, fingerprint: u64 = 0, change_times: u64 = 0, is_pinned = false
   var names_unseen = Map<Int, Int>()  // by inode
+  var deep_files = List<Int>()
+  room = max_path_bytes - real_path_of(parent).size
   walk_job(parent, name, (path, metadata) => {
     if metadata.kind is :folder { watch(path, metadata) }
+    if metadata.kind is not :folder and path.size > room { deep_files.push(metadata.inode) }
     if is_pin(path) { is_pinned = true }
     fingerprint = add_to_fingerprint(fingerprint, path[name.size..], metadata)
 
@@ -97,7 +111,14 @@ pub fn survey<E>(parent: io.Folder, name: Str, watch: fn(Str, Metadata) fails E)
     fingerprint = fnv.hash_64("{created}", fingerprint)
   }
 
-  Survey { bytes, fingerprint, is_pinned, shared_files: names_unseen.size, change_times }
+  Survey {
+    bytes,
+    fingerprint,
+    is_pinned,
+    shared_files: names_unseen.size,
+    change_times,
+    deep_files,
+  }
 }
 
 // This leaves out what the janitor may change itself: a folder's access time, by listing it, and
