@@ -251,6 +251,14 @@ fn Janitor.condemn(edit self, id: JobId, reason: Reason) -> Bool {
       and after Janitor.move returned _ { Janitor.notice returned _ }
   }
 
+  // So are the processes, and none of those that were found is in this job.
+  claim before Area.condemn(_, _, _) {
+    after Janitor.move returned _ { occupants.find returned _ }
+      and last occupants.find returned found
+      and last Policy.allows(_, judged, _) returned true
+      and found.first_in(judged) is none
+  }
+
   @move(id, :trash)
   @notice()
   job = copy @jobs[id]

@@ -692,3 +692,37 @@ test "while the processes can't be listed, no job ages or takes a step, and that
   expect Log.lines.filter(line => not line.contains("space is short"))
     == ["janitor: can't list the processes, so no job will age or take a step: no /proc"]
 }
+
+// Has a round that deletes both jobs come in half a second, for their age or for a shortage.
+fn wait_for_last_round() {
+  is_short = each(false, true)
+  if is_short { Fs.free_bytes = 100_000 }
+  wait(if is_short { 69s } else { 199s })
+}
+
+test "a process that enters a held job after the round's look saves it" {
+  while_running(() => {
+    wait_for_last_round()
+    Procfs.list.answer_next([])
+    enter(4242, "scratch/.janitor/holding/b/src")
+    wait(1s)
+    expect io.read("scratch/b/src/file").size == 8192 and whereabouts("a") is none
+  })
+
+  expect said_of("b")[2..] == ["revived b: process 4242 (sleep) is in it", "moved b back"]
+}
+
+test "no job is deleted if the processes can't be listed just before" {
+  while_running(() => {
+    wait_for_last_round()
+    Procfs.list.answer_next([])
+    Procfs.is_broken = true
+    wait(1s)
+    expect in_holding() == "a b" and in_trash() == ""
+  })
+}
+
+test "marking and holding cost no more than one look in each round" {
+  run_for(155s)
+  expect in_holding() == "a b" and Procfs.list.calls.size == 16
+}

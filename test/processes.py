@@ -119,6 +119,18 @@ def test_entering_a_held_job():
             sleep.wait()
 
 
+def test_entering_during_a_round():
+    for number in range(5000):  # Erasing these takes a while.
+        os.makedirs(f"late/first/{number}")
+    file = make_job("late/second")
+    with Janitor("late", **SECOND_EACH) as janitor:
+        janitor.wait_for("deleted first")
+        with Occupant(works_in, "late/.janitor/holding/second") as process:
+            janitor.wait_for("moved second back")
+            assert f"revived second: {process.reason()}" in janitor.log()
+            assert file.read_bytes() == b"x" and "deleted second" not in janitor.log()
+
+
 def test_who_counts():
     """The janitor doesn't, and nor does a process in the removed folders of an earlier job."""
 
@@ -154,5 +166,6 @@ def test_who_counts():
 test_running_build()
 test_leaving()
 test_entering_a_held_job()
+test_entering_during_a_round()
 test_who_counts()
 test_every_way_depth_and_name()
