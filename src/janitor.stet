@@ -85,6 +85,8 @@ fn Janitor.listen(edit self, interval: Duration) -> Bool {
 }
 
 fn Janitor.do_round(edit self) {
+  claim before Janitor.advance(_, _, _, _) { Janitor.look returned _ }
+
   @empty_trash()
   @find_jobs()
   @bring_back_revived()
@@ -223,8 +225,8 @@ fn Janitor.advance(edit self, id: JobId, reason: Reason, explanation: LogLine) {
   if job.stage is :held { @empty_trash() }
 }
 
-// Nobody else can reach into the trash by a path. So once the folder is there, the events so far
-// tell of everyone who got in. Returns false if someone did.
+// Nobody else can reach into the trash by a path. So once the folder is there, a look and the
+// events so far tell of everyone who got in. Returns false if someone did.
 fn Janitor.condemn(edit self, id: JobId, reason: Reason) -> Bool {
   claim before Area.condemn(_, condemned, _) {
     condemned == id and may_condemn(id, old @policy, reason)
@@ -260,6 +262,7 @@ fn Janitor.condemn(edit self, id: JobId, reason: Reason) -> Bool {
   }
 
   @move(id, :trash)
+  @look()
   @notice()
   job = copy @jobs[id]
   if job.stage is not :held or not @policy.allows(job, reason) { return false }
@@ -392,6 +395,25 @@ fn Janitor.notice(edit self) {
 // Restarts the clock of each job that a process is in. Being busy keeps a job from being walked, so
 // its clock stays stopped until a look finds nobody.
 fn Janitor.look(edit self) {
+  // No job can take a step if a process was found in it, or if none could have been.
+  claim every _, job in @jobs {
+    if job.may_retire() {
+      last occupants.find returned found and found.first_in(job) is none
+    }
+  }
+
+  // A job that a process was found in starts again, and every other is left just as it was.
+  claim every id: JobId { @jobs.has(id) == (old @jobs).has(id) }
+  claim every occupants.find returned found {
+    every id, before in old @jobs {
+      if found.first_in(before) is some(occupant) {
+        @jobs[id].is_fresh() and @jobs[id].last_activity == :occupied(occupant)
+      } else {
+        @jobs[id] == before
+      }
+    }
+  }
+
   found = occupants.find(@area.folder(:scratch)) catch e {
     @complain("can't list the processes, so no job will age or take a step: {e}")
     for id in @jobs.keys() {
