@@ -162,20 +162,29 @@ static bool shares(pid_t earlier, pid_t thread, int what) {
   return earlier != 0 && syscall(SYS_kcmp, earlier, thread, what, 0, 0) == 0;
 }
 
+// False for a thread that has ended, is the kernel's own or may not be inspected.
+static bool shows_program(Look *look, int thread) {
+  char first;
+  return check(look, readlinkat(thread, "exe", &first, 1) >= 0 || errno == ENAMETOOLONG);
+}
+
 // A thread can have its own working folder and descriptors, and the first one shows nothing once it
 // has ended. So each is inspected, but for what it shares with the one before.
 static void note_threads(Look *look, int proc, int process) {
   DIR *listing = open_listing(look, process, "task");
   if (!listing) return;
   pid_t earlier = 0;
-  for (const char *id; (id = next_number(look, listing)); earlier = atoi(id)) {
+  for (const char *id; (id = next_number(look, listing));) {
     int thread = open_in(look, proc, id, O_PATH);
     if (thread < 0) continue;
-    if (!shares(earlier, atoi(id), KCMP_FS)) note_link(look, thread, "cwd");
-    if (!shares(earlier, atoi(id), KCMP_FILES)) note_descriptors(look, thread);
-    if (!shares(earlier, atoi(id), KCMP_VM)) {
-      note_link(look, thread, "exe");
-      note_maps(look, thread);
+    if (shows_program(look, thread)) {
+      if (!shares(earlier, atoi(id), KCMP_FS)) note_link(look, thread, "cwd");
+      if (!shares(earlier, atoi(id), KCMP_FILES)) note_descriptors(look, thread);
+      if (!shares(earlier, atoi(id), KCMP_VM)) {
+        note_link(look, thread, "exe");
+        note_maps(look, thread);
+      }
+      earlier = atoi(id);
     }
     close(thread);
   }
