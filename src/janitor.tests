@@ -669,11 +669,15 @@ test "a file that's too deep to have a path keeps its job, and only while it's o
 }
 
 test "a shortage passes over a job that a process is in" {
-  enlarge_b()
-  enter(4242, "scratch/b")
-  Fs.free_bytes = min_free - 4000
+  for (name, blocks) in [("big", 100), ("mid", 40), ("small", 10)] {
+    Fs.files["scratch/{name}/file"] = List.filled(blocks * 4096, 'x')
+  }
+
+  enter(4242, "scratch/big")
+  Fs.free_bytes = min_free - 30 * 4096
   run_for(95s)
-  expect in_scratch() == "b" and whereabouts("a") is none and said_of("b") == []
+  expect in_scratch() == "a b big small" and whereabouts("mid") is none
+  expect said_of("mid").size == 3 and said_of("big") == [] and said_of("small") == []
 }
 
 test "while the processes can't be listed, no job ages or takes a step, and that's said once" {

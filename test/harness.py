@@ -8,6 +8,11 @@ import time
 from pathlib import Path
 
 PROGRAM = os.environ["PROGRAM"]
+SECOND_EACH = {"mark_after": "1s", "hold_after": "1s", "delete_after": "1s", "min_free": 0}
+
+
+def jobs_in(folder):
+    return sorted(name for name in os.listdir(folder) if name != ".janitor")
 
 
 def make_job(path, size=1):

@@ -2,17 +2,28 @@
 import ctypes
 import mmap
 import os
+import shutil
 import signal
 import threading
 import time
 import traceback
 from pathlib import Path
 
-from harness import wait_until
+from harness import make_deep_tree, wait_until
 
 libc = ctypes.CDLL(None)
 LIFETIME = 300  # They end by themselves if their script is killed.
 CLONE_FS, CLONE_FILES = 0x200, 0x400
+SLEEP = Path(shutil.which("sleep")).read_bytes()
+
+
+def make_nest(job, depth=0):
+    """Makes a job whose bottom folder has a copy of sleep, named f. Returns that folder, open."""
+    os.makedirs(job)
+    bottom = make_deep_tree(job, depth)
+    with open(os.open("f", os.O_CREAT | os.O_WRONLY, 0o755, dir_fd=bottom), "wb") as file:
+        file.write(SLEEP)
+    return bottom
 
 
 class Occupant:

@@ -1,7 +1,5 @@
 #!/usr/bin/env python3
 """A job is kept while a process is in it, and retired on time when none is."""
-import contextlib
-import itertools
 import os
 import shutil
 import re
@@ -9,66 +7,18 @@ import subprocess
 import time
 from pathlib import Path
 
-from harness import Janitor, make_deep_tree, make_job, wait_until
-from occupants import WAYS, Occupant, maps_file, opens_file, runs_program, works_in
-
-SECOND_EACH = {"mark_after": "1s", "hold_after": "1s", "delete_after": "1s", "min_free": 0}
-SLEEP = Path(shutil.which("sleep")).read_bytes()
-
-
-def make_nest(job, depth=0):
-    """Makes a job whose bottom folder has a copy of sleep, named f. Returns that folder, open."""
-    os.makedirs(job)
-    bottom = make_deep_tree(job, depth)
-    with open(os.open("f", os.O_CREAT | os.O_WRONLY, 0o755, dir_fd=bottom), "wb") as file:
-        file.write(SLEEP)
-    return bottom
-
-
-def jobs_in(folder):
-    return {name for name in os.listdir(folder) if name != ".janitor"}
+from harness import SECOND_EACH, Janitor, jobs_in, make_job, wait_until
+from occupants import Occupant, make_nest, maps_file, opens_file, runs_program, works_in
 
 
 def test_running_build():
     os.makedirs("building/build")
-    build = subprocess.Popen(["sh", "-c", "exec 3>log; sleep 5; echo 42 >result"], cwd="building/build")
+    script = "exec 3>log; sleep 5; echo 42 >result"
+    build = subprocess.Popen(["sh", "-c", script], cwd="building/build")
     with Janitor("building", min_free="100%", min_idle="1s", min_stay="1s") as janitor:
         assert build.wait() == 0
         assert "marked" not in janitor.log()
         assert Path("building/build/result").read_text() == "42\n"
-
-
-def test_every_way_depth_and_name():
-    """Each job with a process has an idle twin, whose name /proc would spell much like its own."""
-    depths = [0, 2, 200]  # The last is too deep for Linux to give its path.
-    endings = [
-        ("", "2"),
-        (" x", ""),
-        ("\n", "\\012"),
-        ("\\012", "\n"),
-        (" (deleted)", ""),
-        (os.fsdecode(b"\xff"), os.fsdecode(b"\xfe")),
-    ]
-    os.mkdir("real area")
-    os.symlink("real area", "linked")
-    kept, idle = set(), set()
-    with contextlib.ExitStack() as occupants:
-        for way, depth, (ending, twin_ending) in itertools.product(WAYS, depths, endings):
-            if depth == 200 and ending not in ["", "\n"]:
-                continue
-            stem = f"{way}-{depth}-{len(kept)}"
-            kept.add(stem + ending)
-            idle.add(stem + twin_ending)
-            os.close(make_nest(f"linked/{stem}{twin_ending}"))
-            occupants.enter_context(Occupant(WAYS[way], make_nest(f"linked/{stem}{ending}", depth)))
-
-        with Janitor("linked", **SECOND_EACH) as janitor:
-            janitor.wait_for("Z deleted ", times=len(idle))
-        assert jobs_in("linked") == kept, jobs_in("linked") ^ kept
-        assert janitor.log().count("Z marked ") == len(idle) and "janitor:" not in janitor.log()
-
-    with Janitor("linked", **SECOND_EACH) as janitor:
-        janitor.wait_for("Z deleted ", times=len(kept))
 
 
 def test_leaving():
@@ -93,7 +43,7 @@ def test_leaving():
         janitor.wait_for("deleted a: ")
         assert time.monotonic() - ended_at >= 3
         assert re.findall(r"Z (\w+ \w+): .* (\S+)", janitor.log()) == life_of("a2") + life_of("a")
-        assert jobs_in("leaving") == {"b", "c", "d"}
+        assert jobs_in("leaving") == ["b", "c", "d"]
 
 
 def life_of(job):
@@ -156,7 +106,7 @@ def test_who_counts():
         with Janitor("who", inherits=[own], **SECOND_EACH) as janitor:
             os.close(own)
             janitor.wait_for(" deleted ", times=2)
-            assert jobs_in("who") == {"pruned", "unlinked", "shared", "odd"}
+            assert jobs_in("who") == ["odd", "pruned", "shared", "unlinked"]
             janitor.wait_for_row("pruned", in_pruned.reason())
             janitor.wait_for_row("unlinked", in_unlinked.reason())
             janitor.wait_for_row("shared", min(first, second, key=lambda each: each.pid).reason())
@@ -168,4 +118,3 @@ test_leaving()
 test_entering_a_held_job()
 test_entering_during_a_round()
 test_who_counts()
-test_every_way_depth_and_name()

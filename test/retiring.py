@@ -6,13 +6,9 @@ import resource
 import subprocess
 from pathlib import Path
 
-from harness import PROGRAM, Janitor, Unseen, make_deep_tree, make_job, wait_until
+from harness import PROGRAM, Janitor, Unseen, jobs_in, make_deep_tree, make_job, wait_until
 
 AT_ONCE = {"mark_after": "200ms", "hold_after": "200ms", "min_free": 0}
-
-
-def jobs_in(folder):
-    return sorted(name for name in os.listdir(folder) if name != ".janitor")
 
 
 def test_reviving():
