@@ -4,7 +4,7 @@ import system
 import tasks
 import ./area { Area, AreaError }
 import ./inotify { Inotify }
-import ./jobs { Activity, Job, JobId, Place }
+import ./jobs { Activity, Job, JobId, Occupant, Place }
 import ./ledger { Ledger }
 import ./occupants
 import ./policy { Policy, Reason }
@@ -405,18 +405,15 @@ fn Janitor.look(edit self) {
   // A job that a process was found in starts again, and every other is left just as it was.
   claim every id: JobId { @jobs.has(id) == (old @jobs).has(id) }
   claim every occupants.find returned found {
-    every id, before in old @jobs {
-      if found.first_in(before) is some(occupant) {
-        @jobs[id].is_fresh() and @jobs[id].last_activity == :occupied(occupant)
-      } else {
-        @jobs[id] == before
-      }
-    }
+    every id, before in old @jobs { is_after_look(@jobs[id], before, found.first_in(before)) }
   }
 
+  ids = @jobs.keys()
   found = occupants.find(@area.folder(:scratch)) catch e {
     @complain("can't list the processes, so no job will age or take a step: {e}")
-    for id in @jobs.keys() {
+    for at, id in ids {
+      invariant every done in ids[..at] { @jobs.get(done) is some(job) and job.sight is :blind(_) }
+
       @jobs[id].lose_sight(:blind("the processes can't be listed"))
       @busy.add(id)
     }
@@ -424,10 +421,25 @@ fn Janitor.look(edit self) {
     return
   }
 
-  for id in @jobs.keys() {
+  for at, id in ids {
+    invariant every left in ids[at..] { @jobs.get(left) == (old @jobs).get(left) }
+    invariant every done in ids[..at] {
+      @jobs.get(done) is some(job)
+        and (old @jobs).get(done) is some(before)
+        and is_after_look(job, before, found.first_in(before))
+    }
+
     occupant = found.first_in(@jobs[id]) else continue
     @stir(id, :occupied(occupant))
     @busy.add(id)
+  }
+}
+
+spec fn is_after_look(job: Job, before: Job, occupant: Occupant?) -> Bool {
+  if occupant is some(process) {
+    job.is_fresh() and job.sight is not :watched and job.last_activity == :occupied(process)
+  } else {
+    job == before
   }
 }
 
