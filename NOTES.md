@@ -3,6 +3,7 @@
 ## Open questions
 - **Should clocks run while the processes can't be listed?** The ticket only forbids steps then. The clocks are paused too, by rule 2.
 - **Should an unreadable folder restart a clock, as a mount does?** It only stops it. But a mount that the janitor may not look at, such as another user's FUSE mount, seems to be just that, so the time before it was found still counts as idle.
+- **Is a script a program that's run from a job?** Only while its interpreter keeps it open, as a shell does and Python doesn't. The alternative is to guess from command lines.
 
 ## Rules that must always hold
 1. If I use anything in my folder, the whole folder's clock starts again, and it comes back from whatever stage it had reached.
@@ -22,12 +23,12 @@
 - `status` says when each job's next step comes if nothing changes, and whether a shortage is hurrying it. A shortage that chooses a job later can bring that step at once, if the job has had its `--min-stay`.
 - A pin counts at any depth in a job. Pinning and unpinning are activity, and so are renaming the job and changing a mode or a date in it. A rename that's undone before the next round isn't seen.
 - The janitor looks for processes in every round, before any step. One that it finds restarts the job's clock, which stays at zero until a look finds nobody. The reason is `process 4242 (sleep) is in it`, naming the lowest id, and nothing more is printed while it stays.
-- The janitor itself is in no job, though it can't move the one that has its own working folder. A process that ends during a look, or that it may not inspect, is passed over. If the processes can't be listed at all, it says so once, and takes no step until they can.
+- The janitor itself is in no job, though it can't move the one that has its own working folder. A process that ends during a look, or that it may not inspect, is passed over. If the processes can't be listed at all, it says so once, and no job ages or takes a step until they can.
 - A removed file that's still open, mapped or running counts for the job that's at its old path. A removed folder only counts for the very job that it was in.
 - Listing a folder isn't use. So a nightly `updatedb` or a `du` only restarts the clock of a job that a look happens to find it in.
 - A restart pauses the clocks. What was done meanwhile restarts a job's clock only if it left a trace in the files, which an open doesn't on a `noatime` disk, or on a `relatime` one if the file had been read that day. The same goes while a job can't be watched.
-- After activity, a clock waits at zero until the job has been quiet for a round and has been walked again. Until then `status` shows it as in use, with no size or pin. The janitor's own working time isn't counted either, so steps come a little late, never early.
-- Every job is walked again just before each step. A changed name, size, mode, owner, modification time or access time restarts its clock. So does a new change time below its top, except on a file that has a hard link elsewhere, or when the number of such files has changed. A link that came and went between two walks therefore counts as use. The dates are the only sign of use through a memory map or an outside hard link, so such use may go unseen, and counts only when the kernel changes one:
+- After activity, or a look that found a process in it, a job's clock waits at zero until the job has been quiet for a round and has been walked again. Until then `status` shows it as in use, with no size or pin. The janitor's own working time isn't counted either, so steps come a little late, never early.
+- Every job is walked again just before each step. A changed name, size, mode, owner, modification time or access time restarts its clock. So does a new change time below its top, except on a file that has a hard link elsewhere, or when the number of such files has changed. A link that came and went between two walks therefore counts as use. The dates are the only sign of use through an outside hard link, or through the memory map of a process that the janitor can't see, so such use may go unseen, and counts only when the kernel changes one:
   - A `write` through an outside hard link always does.
   - A read through one does, on a `relatime` disk, if it's the first since the file changed or the access time is a day old. On a `noatime` disk it never does.
   - A write through a map does if it's the first to that page since the page was written to disk. That's usually every half a minute, but `vm.dirty_expire_centisecs` can make it far longer, and tmpfs never writes a page to disk. A read through a map never does.
@@ -42,7 +43,8 @@
 - Unless it runs as root, the janitor can't move a job whose top folder is read-only. The job stays marked, and it says so.
 - A full disk doesn't stop the cleaning, though `status` may then be out of date or have no records. A line that can't be printed whole goes to standard error, and is lost if that's full too. A closed pipe stops the janitor.
 - A deletion that fails or is interrupted is finished later, from .janitor/trash. A file that can't be removed keeps only the folders above it. If a deletion fails before it has begun, the job is held again, or comes back, within a round.
-- A pin that a process makes inside a job after its erasure has begun is too late.
+- A process that enters a held job saves it for as long as the job is in the holding area. One that enters later in the round than the look doesn't keep a job from being marked or held, and revives it at the next look.
+- A pin that's made inside a job after its erasure has begun is too late, and so is a process that enters it then.
 - A deletion stops at a mount, even one that appears meanwhile, and what's left comes back as a job. A folder that a process moves out of the trash just as it's being emptied still loses its own files, and, if it's 32 or more levels down, perhaps all that's below it.
 - One janitor runs on an area at a time. It exits with 1 if .janitor belongs to someone else, is writable by others, or is moved away. SIGINT, SIGTERM and SIGHUP stop it with 0.
 - The holding area follows the umask, so run the janitor with 022 if other users should be able to reach their held jobs.

@@ -4,6 +4,8 @@ Cleans up the abandoned job folders of a Linux build machine. It goes by the act
 
 Each folder directly in the scratch area is a job. An idle job is **marked**, then **held** in `.janitor/holding`, and finally **deleted**. Opening, reading, writing, moving in or removing a file anywhere in it restarts its clock, and brings it back if it was held. Clocks only run while the janitor is watching.
 
+A process in a job is use too: one that has its working folder there, runs a program from there, or has a file or folder there open or mapped. The clock stays at zero for as long as it's there, so a forgotten shell keeps its job for good. `status` names the process, as in `process 4242 (sleep) is in it`.
+
 ## Running it
 
 Build it with `stet release -o out/janitor`, which needs a C compiler, and keep all of out/ together. Run it as root, or as the user who owns the jobs:
@@ -34,7 +36,20 @@ The last step that it prints is like this one:
 
     2027-01-06T06:30:03Z deleted old: 5.0 MiB, idle for 3s; space is short by 172.3 GiB, and it ranks 1 of 1 eligible by size times idleness
 
-It needs /proc, and an inotify watch for each folder (`fs.inotify.max_user_watches`). A job that it can't wholly watch doesn't age, and it says so. A walk that finds a mount in a job restarts its clock, but a mount that comes and goes between two walks isn't seen. **Use it on a local disk,** since it can't see what other machines do on a shared one. **Pin a job that's only used through a memory map or an outside hard link,** since Linux shows that use only now and then. Pin one too if a process may run in it for hours without touching a file. NOTES.md has the finer rules.
+It needs /proc, and an inotify watch for each folder (`fs.inotify.max_user_watches`). A job that it can't wholly watch doesn't age, and it says so. NOTES.md has the finer rules.
+
+It looks through the processes once in each round, and again before each deletion. With 200 small processes running, a look took about 25 ms. Marking and holding 2,000 jobs took 1.8 to 2.5 s of work, much as without looks, and deleting them 54 s in place of 6.
+
+## What use stays unseen
+
+Pin a job that's only used in one of these ways. A process that's unseen still restarts the clock whenever it opens, reads or writes a file there.
+
+- **Other users' processes,** unless the janitor runs as root. Otherwise it also misses its own user's that Linux protects, such as a setuid program or `ssh-agent`. Root misses those that have a capability which it lacks.
+- **Builds in containers, in part.** A janitor that runs as root on the host sees one if the job has the same path in the container, or if its working folder is in the job and the job's whole folder is mounted there. It misses one that only has files open, mapped or running under another path, and the same goes for a bind mount on the host. A janitor in a container sees no process outside it.
+- **A process that holds nothing there** when the janitor looks, such as an interpreter that has read its script and works elsewhere, or a server that only listens on a socket there.
+- **Use through an outside hard link,** which Linux shows only now and then.
+- **A mount that comes and goes between two walks.** A walk that finds one restarts the job's clock, but an idle job is only walked before each step.
+- **Other machines,** so use it on a local disk.
 
 ## What's proved
 
@@ -42,13 +57,16 @@ It needs /proc, and an inotify watch for each folder (`fs.inotify.max_user_watch
 - **Stages.** Only an active job is marked, only a marked one is recorded as held, and only a held one is condemned to deletion. No step is taken if the walk of the job just before it failed or found a pin, or if the job is recorded as pinned or unwatched.
 - **Waits.** By its recorded clock, a job gets the full waits of the command line before each step, unless the latest measure of the disk fell short of `--min-free` and the latest plan chose that job. Even then it gets `--min-idle` and `--min-stay`.
 - **The last moment.** A job is only condemned after it's recorded as moved to the trash, the events have then been read, and the record that they left has been judged. That record doesn't change between the judging and the condemning. Only a name that was listed as condemned is erased. That it's spelled like a condemned one is checked on every call.
+- **Processes.** Each round tries a look before its first step. A job that a look places a process in is made active, with its clock at zero and that process as its reason, and the other records are left alone. A look that fails leaves no job fit for a step. A job is only condemned if a look has succeeded since it was recorded as moved to the trash, and placed nobody in it. Finding the processes, and placing them in jobs, is only tested.
 - **Shortages.** A plan ranks all the jobs that are recorded as eligible and as taking up space, and no others. By their recorded sizes, it never passes one over for a lighter one, and it stops choosing as soon as the chosen ones cover the shortfall, or none is left. A job whose last step failed counts as covering nothing.
 
 ## What's only tested
 
 The proofs are about the janitor's records, which are only as good as what feeds them, and they don't say that a step is ever taken, that a walk is made before it, or that a clock runs at the right speed. These are only tested:
 
-- **On a simulated disk.** Drawn histories check each round against a model: the clocks, the order of the stages, the time in each, the jobs that a shortage chooses, what `status` foretells, and where every folder is. Jobs are opened, pinned, renamed, made again, split and merged, while hard links, shortages and the janitor come and go. Other tests swap a folder for a link before each file operation of a walk or an erasure, or for a mount in an erasure, and check that nothing outside is followed or changed. Those swaps, mounts, power cuts, a full or failing disk, files that can't be looked up or removed, and running out of watches are only simulated.
-- **On the real kernel too,** by the scripts in test/: noticing activity, walking a job again before a step, finding pins, ranking by size, explaining a choice, printing again after the output was full, moving folders, and deleting without following links that stay still. Use through a memory map or an outside hard link is tested to revive a job exactly when the kernel changes a date for it. How often the kernel does that is up to Linux, and isn't tested.
+- **On a simulated disk.** Drawn histories check each round against a model: the clocks, the order of the stages, the time in each, the jobs that a shortage chooses, what `status` foretells, and where every folder is. Jobs are opened, pinned, renamed, made again, split and merged, while processes, hard links, shortages and the janitor come and go. Drawn mounts check that a job gets its whole life again once one is found. Other tests swap a folder for a link before each file operation of a walk or an erasure, or for a mount in an erasure, and check that nothing outside is followed or changed. Those swaps, mounts, power cuts, a full or failing disk, files that can't be looked up or removed, running out of watches, and processes that can't be listed are only simulated.
+- **On the real kernel too,** by the scripts in test/: noticing activity, finding a process that's in a job in each way, at any depth and under odd names, walking a job again before a step, finding pins, ranking by size, explaining a choice, printing again after the output was full, moving folders, and deleting without following links that stay still. Writing, reading or mapping through an outside hard link is tested to revive a job exactly when the kernel changes a date for it. How often the kernel does that is up to Linux, and isn't tested.
 
-src/inotify.c is C that runs inside the program, because the standard watcher doesn't report opens. The proofs assume that it behaves.
+What's said above of other users and of containers follows from how /proc works, and isn't tested.
+
+src/inotify.c and src/procfs.c are C that runs inside the program, because the standard watcher doesn't report opens, and the program's limits deny it the links in /proc. The proofs assume that they behave.

@@ -30,6 +30,7 @@ claim before Area.condemn(_, id, _) {
 // There's one way to each step and walk, so the claims of these functions cover them all.
 claim never uses Job.mark except [Janitor.advance]
 claim never uses Job.hold except [Janitor.advance]
+claim never uses Janitor.advance except [Janitor.do_round]
 claim never uses Janitor.condemn except [Janitor.advance]
 claim never uses Janitor.seal except [Janitor.condemn]
 claim never uses Area.condemn except [Janitor.seal]

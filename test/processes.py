@@ -1,8 +1,8 @@
 #!/usr/bin/env python3
 """A job is kept while a process is in it, and retired on time when none is."""
 import os
-import shutil
 import re
+import shutil
 import subprocess
 import time
 from pathlib import Path
