@@ -1,9 +1,9 @@
 # Notes
 
 ## Open questions
-- **Should clocks run while the processes can't be listed?** The ticket only forbids steps then. The clocks are paused too, by rule 2.
-- **Should an unreadable folder restart a clock, as a mount does?** It only stops it. But a mount that the janitor may not look at, such as another user's FUSE mount, seems to be just that, so the time before it was found still counts as idle.
-- **Is a script a program that's run from a job?** Only while its interpreter keeps it open, as a shell does and Python doesn't. The alternative is to guess from command lines.
+- **Should a keep of a job shorten one that was moved into it?** It does, as a later keep, once the janitor has found the one that was moved in. If that's only found afterwards, as when the janitor was stopped or the job was in use, the longer one holds.
+- **Should removing a keep's hidden file end the keep?** It doesn't, so that `git clean` can't cost a job its keep. To end one early, keep the job for `1s`.
+- **Should a copy of a kept job be kept?** It isn't, since it may be a namesake. So a job that's moved to another disk and back has to be kept again.
 
 ## Rules that must always hold
 1. If I use anything in my folder, the whole folder's clock starts again, and it comes back from whatever stage it had reached.
@@ -13,17 +13,21 @@
 5. My folder is marked, then held, and only then deleted, with time to react at each stage, even when space is short.
 6. A shortage of space only hurries the largest and idlest folders, no more of them than it needs, and says why it chose each.
 7. Moving a folder never replaces another, and a crash never loses a folder that wasn't due for deletion.
-8. Once the janitor has found a mount in my job, none of the time before that counts as idle.
+8. Once the janitor has found a mount in my job, or been refused a folder of it, none of the time before that counts as idle.
 9. My job is never deleted while a process that the janitor can see is in it.
-10. A job that nobody is in or uses is still retired on time.
+10. A job that nobody is in, uses, pins or keeps is still retired on time.
+11. Once `keep` has said yes, nothing of my job is deleted until that keep is over, even if the janitor was just about to delete it.
+12. When a keep is over, my job gets its whole life again, and is then retired on time.
+13. Asking about a job never changes what happens to it.
 
 ## Other rules
 - Loose files, links, hidden folders, lost+found and other disks at the top of the scratch area aren't jobs, and are left alone. So is a name that can't be looked up, such as another user's FUSE mount, and if that was a job, its clock starts again.
-- A mark is only a record, which the output and `status` show. Nothing is written in a job's folder.
+- A mark is only a record, which the output and `status` show. The janitor writes nothing in a job's folder, and only removes the file of a keep that's over.
 - `status` says when each job's next step comes if nothing changes, and whether a shortage is hurrying it. A shortage that chooses a job later can bring that step at once, if the job has had its `--min-stay`.
 - A pin counts at any depth in a job. Pinning and unpinning are activity, and so are renaming the job and changing a mode or a date in it. A rename that's undone before the next round isn't seen.
 - The janitor looks for processes in every round, before any step. One that it finds restarts the job's clock, which stays at zero until a look finds nobody. The reason is `process 4242 (sleep) is in it`, naming the lowest id, and nothing more is printed while it stays.
 - The janitor itself is in no job, though it can't move the one that has its own working folder. A process that ends during a look, or that it may not inspect, is passed over. If the processes can't be listed at all, it says so once, and no job ages or takes a step until they can.
+- A script only counts as a program that's run from a job while its interpreter keeps it open, as a shell does and Python doesn't.
 - A removed file that's still open, mapped or running counts for the job that's at its old path. A removed folder only counts for the very job that it was in.
 - Listing a folder isn't use. So a nightly `updatedb` or a `du` only restarts the clock of a job that a look happens to find it in.
 - A restart pauses the clocks. What was done meanwhile restarts a job's clock only if it left a trace in the files, which an open doesn't on a `noatime` disk, or on a `relatime` one if the file had been read that day. The same goes while a job can't be watched.
@@ -33,7 +37,7 @@
   - A read through one does, on a `relatime` disk, if it's the first since the file changed or the access time is a day old. On a `noatime` disk it never does.
   - A write through a map does if it's the first to that page since the page was written to disk. That's usually every half a minute, but `vm.dirty_expire_centisecs` can make it far longer, and tmpfs never writes a page to disk. A read through a map never does.
   - So a job that's only used in these ways is deleted if its three waits together fit between two such changes. With the default options, that can happen to a job that's read through a link all day, if space is short. The link keeps its file.
-- A job doesn't age from when a walk finds an unreadable folder or a mount in it, until one doesn't. A mount also restarts its clock, and brings it back if it was held, with the reason `something is mounted in it`.
+- A job doesn't age from when a walk finds an unreadable folder or a mount in it, until one doesn't. Either also restarts its clock, and brings it back if it was held or about to be erased, with the reason `part of it can't be read` or `something is mounted in it`. A walk that fails in another way only stops the clock.
 - If the kernel drops events, or the ledger in .janitor is lost or damaged, every clock starts again and every held job comes back. A crash just after a job was held brings that job back too.
 - A revived job normally comes back within a second, or after the walk or the deletion that's under way. If its name has been taken, it comes back as NAME~NUMBER. Two held jobs of one name are told apart in the same way.
 - A job's size is the space that deleting it would free, so it leaves out files that have hard links elsewhere. Those links come and go unseen, so a shortage measures such jobs again before it takes a step, and chooses afresh if a job turns out to be smaller. A shortage is about bytes, and not inodes.
@@ -48,3 +52,11 @@
 - A deletion stops at a mount, even one that appears meanwhile, and what's left comes back as a job. A folder that a process moves out of the trash just as it's being emptied still loses its own files, and, if it's 32 or more levels down, perhaps all that's below it.
 - One janitor runs on an area at a time. It exits with 1 if .janitor belongs to someone else, is writable by others, or is moved away. SIGINT, SIGTERM and SIGHUP stop it with 0.
 - The holding area follows the umask, so run the janitor with 022 if other users should be able to reach their held jobs.
+- A keep is an empty file in the job's top folder, whose name starts with `.janitor-keep.`, so it needs no free block. The command removes the earlier one, unless the folder is sticky and that's another user's.
+- The janitor takes a keep up in its next round, and the time runs from then. One that's replaced before that is never printed, and one whose file is removed before that is lost. A job is released in the first round after its time is up. As with the clocks, the janitor's own working time isn't counted, so that comes a little late, never early.
+- A job that a kept one was moved into is kept for that keep's whole time, from the next walk, unless its own keep has longer to run. The janitor prints `kept` for it then. A kept folder that's moved out again is also kept for its whole time. Both need the keep's file, as does starting again after the records are lost.
+- A job that's both pinned and kept shows as `pinned, and kept for 2h0m`.
+- A job is too far into its deletion to be kept once it's in .janitor/trash. If it goes there while `keep` is at work, the command waits up to 10 s to learn whether the janitor brings it back.
+- If `status` shows two odd names alike, `keep` needs the real one. `explain` always does.
+- `explain` looks on the disk for the jobs that exist, so its table leaves out one that has gone since the records were saved, and shows one that they lack as `not seen yet`.
+- The history is in .janitor/history.NUMBER, with the ledger's permissions. Lines that a full disk refused wait in memory, so they're lost if the janitor stops before there's room. A power cut may lose the lines of the last half minute.
