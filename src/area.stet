@@ -156,12 +156,12 @@ pub fn Area.list_condemned(self) -> List<Text> {
 
 // Makes a condemned folder a job again, which the next listing finds as a new one.
 pub fn Area.reprieve(self, name: Str) {
-  id = file_details.metadata_of(@trash.subfolder(name)).inode
+  id = @trash.stat(name)?.inode else fail @trash.error(name, :missing)
   _ = @move(id, Location { place: :trash, name }, :trash, name.trim_prefix("."))
 }
 
 // Deletes a condemned folder. A process that was already inside may have pinned it at the last
-// moment, and then it's made a job again.
+// moment, and then it's made a job again. So is one that the walk can't see all of.
 pub fn Area.erase(self, name: Str) {
   require name.starts_with(".")
 
@@ -169,7 +169,9 @@ pub fn Area.erase(self, name: Str) {
   surveys.walk_job(@trash, name, (path, metadata) => {
     if surveys.is_pin(path) { is_pinned = true }
     if metadata.kind is :folder { folders.push(path) }
-  })
+  }) catch io.Error { reason: :denied, .. } {
+    return @reprieve(name)
+  }
 
   if is_pinned { return @reprieve(name) }
 

@@ -481,8 +481,10 @@ fn Janitor.survey(edit self, id: JobId) {
     if @jobs[id].is_contradicted_by(survey) { @stir(id, :left_traces) }
     @jobs[id].record_survey(survey, Clock.now())
   } catch e {
-    // A mount sends no event, so it may have hidden use since the last walk.
+    // A mount sends no event, so it may have hidden use since the last walk. One that the janitor
+    // may not look at, such as another user's FUSE mount, seems to be an unreadable folder.
     if e is surveys.HasMount(_) { @stir(id, :mounted) }
+    if e is io.Error(problem) and problem.reason is :denied { @stir(id, :unreadable) }
 
     // Half a job's watches prove nothing, and other jobs may need them.
     @watches.release(id)

@@ -22,6 +22,7 @@ pub type Activity =
   | events_lost
   | mounted
   | occupied(Occupant)
+  | unreadable
 
 // A process that's in a job.
 pub data Occupant { id: Int, name: Text }
@@ -38,6 +39,7 @@ pub fn Activity.description(self) -> LogLine {
     :events_lost => "the kernel dropped events"
     :mounted => "something is mounted in it"
     :occupied(process) => "process {process.id} ({system.unquoted_line(process.name)}) is in it"
+    :unreadable => "part of it can't be read"
   }
 }
 

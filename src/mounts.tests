@@ -1,4 +1,5 @@
-// Mounts that come and go in a job, on a fake disk. They send no event.
+// Mounts and unreadable folders that come and go in a job, on a fake disk. They send no event.
+import file_details
 import io
 import sim
 import system { FakeDisk, FakeLog, FakeStdout }
@@ -7,8 +8,10 @@ import unix { FakeProcess }
 import ./fakes { BindMounts, FakeInotify, FakeProcfs, announcements, inode_of }
 import ./inotify { Inotify }
 import ./janitor { Janitor }
+import ./ledger
 import ./policy { Policy }
 import ./procfs { Procfs }
+import ./status
 
 with Fs, Disk, FileInfo, FileControl = FakeDisk.new(),
   Inotify = FakeInotify {},
@@ -111,6 +114,43 @@ test "a mount that's only found by the walk before an erasure saves its job too"
     expect io.exists("scratch/m/inner")
     FileInfo.mounted.clear()
     wait(1s)
+    expect_whole_life()
+  })
+}
+
+test "whenever a walk is refused a folder, its job is back in place and gets a whole new life" (
+  depth: Depth,
+  refused_at: Second,
+) {
+  io.make_folders("scratch/m/d/d")
+  folder = io.Folder.open_to_edit(system.any_path("scratch/m{"/d".repeat(depth)}"))
+  while_running(1s, () => {
+    wait(1s * refused_at)
+    file_details.set_metadata(folder, mode: 0o300)  // As with a mount, no event tells of it.
+    wait(14s)
+    expect io.exists("scratch/m")
+    expect has_said("revived m: part of it can't be read") == (refused_at >= 10)
+    expect status_of_jobs().contains("  0s  ") and status_of_jobs().contains("can't be read")
+    file_details.set_metadata(folder, mode: 0o755)
+    wait(1s)
+    expect_whole_life()
+  })
+}
+
+fn status_of_jobs() -> Text {
+  saved = ledger.load(io.Folder.open_to_read("scratch/.janitor")) catch _ { none }
+  status.describe(saved else panic("it was saved"))
+}
+
+test "a folder that's only refused to the walk before an erasure saves its job too" {
+  io.make_folders("scratch/.janitor/trash/.m/inner")
+  below = each("", "/inner")
+  file_details.chmod(system.any_path("scratch/.janitor/trash/.m{below}"), 0o300)
+  while_running(1s, () => {
+    expect io.exists("scratch/m")
+    file_details.chmod(system.any_path("scratch/m{below}"), 0o755)
+    wait(1s)
+    expect io.exists("scratch/m/inner")
     expect_whole_life()
   })
 }
