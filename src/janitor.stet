@@ -3,6 +3,7 @@ import io
 import system
 import tasks
 import ./area { Area, AreaError }
+import ./history { History }
 import ./inotify { Inotify }
 import ./jobs { Activity, Job, JobId, Occupant, Place }
 import ./ledger { Ledger }
@@ -24,6 +25,7 @@ pub type Janitor {
   jobs: Map<JobId, Job>,
   watches: Watches,
   complaints: Complaints,
+  history: History = History(),
   busy: Set<JobId> = Set(),   // the jobs that may have been used since the last round's surveys
   stuck: Set<JobId> = Set(),  // the jobs whose last step failed
   hurried: List<JobId> = [],  // the jobs that the latest plan chose, while space is short
@@ -60,11 +62,13 @@ pub fn Janitor.run(edit self, interval: Duration) {
     @complaints.start_round()
     @do_round() catch e { @complain("a round was cut short: {e}") }
     @save()
+    @flush_history()
     if not @listen(interval) { break }
   }
 
   @notice()
   as_cleanup(() => @save())
+  @flush_history()
 }
 
 // Idle time comes only from these sleeps, and never from reading a clock. So a change of date
@@ -221,7 +225,7 @@ fn Janitor.advance(edit self, id: JobId, reason: Reason, explanation: LogLine) {
     return @complain("{job.name} can't be {step}: {e}")
   }
 
-  announce("{step} {job.name}: {report.summary(job)}{explanation}")
+  @tell([job.name], "{step} {job.name}: {report.summary(job)}{explanation}")
   if job.stage is :held { @empty_trash() }
 }
 
@@ -313,10 +317,11 @@ fn Janitor.bring_back_revived(edit self) {
       continue
     }
 
-    if @jobs[id].name == name {
-      announce("moved {name} back")
+    new_name = copy @jobs[id].name
+    if new_name == name {
+      @tell([name], "moved {name} back")
     } else {
-      announce("moved {name} back as {@jobs[id].name}, because its name was taken")
+      @tell([name, new_name], "moved {name} back as {new_name}, because its name was taken")
     }
   }
 }
@@ -444,10 +449,13 @@ spec fn is_after_look(job: Job, before: Job, occupant: Occupant?) -> Bool {
 }
 
 fn Janitor.stir(edit self, id: JobId, activity: Activity) {
-  edit job = @jobs[id]
-  if job.survey is not none { @is_ledger_unsafe = true }
-  if job.stage is not :active { announce("revived {job.name}: {activity.description()}") }
-  job.stir(activity, Clock.now())
+  if @jobs[id].survey is not none { @is_ledger_unsafe = true }
+  if @jobs[id].stage is not :active {
+    name = copy @jobs[id].name
+    @tell([name], "revived {name}: {activity.description()}")
+  }
+
+  @jobs[id].stir(activity, Clock.now())
 }
 
 // Puts a watch on every folder of the job, and then applies the events that came meanwhile.
@@ -515,6 +523,20 @@ fn Janitor.save(edit self) {
   }
 
   @is_ledger_unsafe = false
+}
+
+// Announces what has happened to a job. Whoever sees the line can already find it in the history.
+fn Janitor.tell(edit self, names: [Text], message: LogLine) {
+  line = report.dated(message)
+  @history.add(names, "{line}")
+  @flush_history()
+  report.print(line)
+}
+
+fn Janitor.flush_history(edit self) {
+  tasks.uncanceled(forever, () => @history.flush(@area.home)) catch e {
+    @complain("can't add to the history: {e}")
+  }
 }
 
 // Work that's canceled fails, and that's no news to whoever stopped the janitor.

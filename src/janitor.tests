@@ -304,11 +304,13 @@ test "a shortage hurries the heaviest job through every stage, says why, and spa
   enlarge_b()
   Fs.free_bytes = min_free - 30_000
   run_for(95s)
-  why = "space is short by 29.5 KiB, and it ranks 1 of 2 eligible by size times idleness"
+
+  // Each line adds to the shortfall, since the history is on the same disk.
+  why = "and it ranks 1 of 2 eligible by size times idleness"
   expect said_of("b") == [
-    "marked b: 80.0 KiB, idle for 30s; {why}",
-    "held b: 80.0 KiB, idle for 50s; {why}",
-    "deleted b: 80.0 KiB, idle for 1m10s; {why}",
+    "marked b: 80.0 KiB, idle for 30s; space is short by 29.5 KiB, {why}",
+    "held b: 80.0 KiB, idle for 50s; space is short by 29.7 KiB, {why}",
+    "deleted b: 80.0 KiB, idle for 1m10s; space is short by 29.8 KiB, {why}",
   ]
   expect in_scratch() == "a" and said_of("a") == [] and said_of("is").size == 2
 }
@@ -480,7 +482,7 @@ test "no bad entry, wherever it is, delays the other jobs or is deleted" {
     expect whereabouts(name) is none and not io.exists("scratch/.janitor/trash/.{name}")
   }
 
-  expect Fs.files.size == 2  // The bad one and the ledger.
+  expect Fs.files.size == 3  // The bad one, the ledger and the history.
 }
 
 test "a line that can't be printed goes to the log, and the next is printed" {
@@ -729,4 +731,44 @@ test "no job is deleted if the processes can't be listed just before" {
 test "marking and holding cost no more than one look in each round" {
   run_for(155s)
   expect in_holding() == "a b" and Procfs.list.calls.size == 16
+}
+
+fn history_of(name: Str) -> List<Text> {
+  history.lines_about(io.Folder.open_to_read("scratch/.janitor"), name)
+}
+
+test "the history has every line about a job as it was printed, over several runs" {
+  (top, folder) = (inode_of("scratch/a"), inode_of("scratch/a/src"))
+  while_running(() => {
+    wait(152s)
+    io.make_folders("scratch/a")
+    Inotify.emit(folder, :opened)
+    wait(1s)
+  })
+
+  run_for(300s)
+  expect history_of("b").size == 3
+  for (name, shown) in [("a", " a"), ("b", " b"), ("a~{top}", ` "a~` + "{top}\"")] {
+    expect history_of(name) == announcements().filter(line => {
+      [":", " back", ","].any(after => line.contains("{shown}{after}"))
+    })
+  }
+
+  expect history_of("a~{top}")[0].contains("moved a back as")
+}
+
+test "lines that a full disk refused reach the history within a round, or at a stop" {
+  while_running(() => {
+    wait(25s)
+    Fs.free_bytes = 0
+    wait(30s)
+    expect said_of("a").size == 2 and history_of("a") == []
+    Fs.free_bytes = 1 << 30
+    if each(false, true) { return }
+    wait(10s)
+    expect history_of("a").size == 2
+  })
+
+  expect history_of("a") == announcements().filter(line => line.contains(" a: "))
+  expect Log.lines.count(line => line.contains("can't add to the history")) == 1
 }

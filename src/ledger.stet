@@ -1,5 +1,6 @@
 // The janitor's records as they're saved, for its next run and for `status`.
 import bytes { Bytes }
+import file_details
 import io
 import ./jobs { Job, JobId }
 import ./policy { Policy }
@@ -30,3 +31,10 @@ pub fn save(home: io.Folder, ledger: Ledger) { home.save(file_name, bytes.encode
 
 // This works on a full disk, and is always safe, since every clock then starts from zero.
 pub fn discard(home: io.Folder) { home.remove(file_name) }
+
+// Lets whoever may read the ledger read `file`. A ledger keeps the permissions that it was first
+// saved with, which the umask may no longer give.
+pub fn share_with_its_readers(home: io.Folder, file: io.File) {
+  saved = home.open(file_name) catch io.Error { reason: :missing, .. } { return }
+  _ = file_details.copy_permissions(saved, file, 0o644)
+}

@@ -2,6 +2,7 @@ import cli
 import io
 import sockets
 import ./area { Area }
+import ./history { History }
 import ./inotify { Inotify }
 import ./janitor { Janitor }
 import ./jobs { Job }
@@ -101,6 +102,7 @@ claim never uses files except [
   Area.open,
   Area.move,
   Area.erase,
+  History.flush,
   ledger.save,
   ledger.discard,
 ]

@@ -54,10 +54,15 @@ pub fn space_news(available: Int, shortfall: Int) -> LogLine {
 
 pub fn timestamp(moment: Moment) -> Text { time.Timestamp.of(moment).format_fixed(0) }
 
+pub fn dated(message: LogLine) -> LogLine {
+  "{system.unquoted_line(timestamp(Clock.now()))} {message}"
+}
+
+pub fn announce(message: LogLine) { print(dated(message)) }
+
 // The output may be on the disk that's full. Console would drop every line after the first that
 // failed, so each is written by itself, and one that fails goes to the log.
-pub fn announce(message: LogLine) {
-  line: LogLine = "{system.unquoted_line(timestamp(Clock.now()))} {message}"
+pub fn print(line: LogLine) {
   tasks.uncanceled(forever, () => io.write_stdout("{line}\n")) catch e {
     // A print to a closed pipe stops the janitor, as it does any program.
     if e.reason is :closed { Console.line(line) } else { Log.line(line) }
