@@ -38,6 +38,9 @@ pub table prefix_of(place: Place) -> Str {
   :trash   => ".janitor/trash/"
 }
 
+// A job's path from the top, which is how `status` names it.
+pub fn path_of(location: Location) -> Text { "{prefix_of(location.place)}{location.name}" }
+
 pub type Area {
   pub readonly home: io.Folder,
   path: Path,
@@ -110,21 +113,31 @@ pub fn Area.list(self, on_skip: fn(io.Error)) -> Map<JobId, Location> {
   device = file_details.metadata_of(@scratch).device
   var found = Map<JobId, Location>()
   for place in Place.all {
-    for name in @folder(place).list_names() {
-      if not is_job_name(name) { continue }
-      looked_up = @folder(place).stat(name) catch e {
-        if tasks.is_canceled() { fail e }  // Or the rest would seem to be gone.
-        on_skip(e)
-        continue
-      }
-
-      if looked_up is some(stat) and stat.kind is :folder and stat.device == device {
-        found[stat.inode] = Location { place, name }
-      }
-    }
+    list_place(@folder(place), place, device, edit found, on_skip)
   }
 
   found
+}
+
+pub fn list_place(
+  folder: io.Folder,
+  place: Place,
+  device: Int,
+  edit found: Map<JobId, Location>,
+  on_skip: fn(io.Error),
+) {
+  for name in folder.list_names() {
+    if not is_job_name(name) { continue }
+    looked_up = folder.stat(name) catch e {
+      if tasks.is_canceled() { fail e }  // Or the rest would seem to be gone.
+      on_skip(e)
+      continue
+    }
+
+    if looked_up is some(stat) and stat.kind is :folder and stat.device == device {
+      found[stat.inode] = Location { place, name }
+    }
+  }
 }
 
 // Moves a job's folder to `name` in another place, or to NAME~ID if that's taken.

@@ -1,7 +1,9 @@
 import cli
 import io
 import sockets
+import system
 import ./area { Area }
+import ./explain
 import ./history { History }
 import ./inotify { Inotify }
 import ./janitor { Janitor }
@@ -109,8 +111,9 @@ claim never uses files except [
 
 // Retires the idle job folders of a scratch area.
 type Command =
-  | run(scratch: cli.File, Run)  // watch the area and clean it, until stopped
-  | status(scratch: cli.File)    // list the jobs, and what will happen to each
+  | run(scratch: cli.File, Run)             // watch the area and clean it, until stopped
+  | status(scratch: cli.File)               // list the jobs, and what will happen to each
+  | explain(scratch: cli.File, name: Text)  // tell what has happened to the jobs of a name
 
 data Run {
   mark_after: Wait = 72h,  // mark a folder that has been idle this long
@@ -149,10 +152,20 @@ fn print_status(scratch: Path) -> u8 {
   0
 }
 
+fn print_explanation(scratch: Path, name: Str) -> u8 {
+  answer = explain.describe(scratch, name.trim_suffix("/"))
+    else return io.report(1, "janitor: nothing is known of {system.unquoted_line(name)}")
+  io.write_stdout(answer)
+  0
+}
+
 fn main() -> u8 {
   command = cli.read<Command>("janitor") catch e { return cli.report(e) }
   match command {
     :run(scratch, options) => run(scratch.path(), options)
     :status(scratch) => print_status(scratch.path()) catch e { io.report(1, "janitor: {e}") }
+    :explain(scratch, name) => print_explanation(scratch.path(), name) catch e {
+      io.report(1, "janitor: {e}")
+    }
   }
 }

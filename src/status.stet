@@ -1,17 +1,36 @@
 // The table that `janitor status` prints.
 import unicode
 import ./area
-import ./jobs { Job }
+import ./census { Found }
+import ./jobs { Job, Location }
 import ./ledger { Ledger }
 import ./policy { Policy }
 import ./report
 
-pub fn describe(records: Ledger) -> Text {
-  var rows: List<List<Text>> = [["JOB", "STAGE", "SIZE", "IDLE", "LAST ACTIVITY", "NEXT"]]
+pub fn describe(records: Ledger) -> Text { format(records.saved_at, rows_of(records)) }
+
+// The same table, with only these jobs' rows.
+pub fn describe_only(jobs: [Found], records: Ledger?) -> Text {
+  unseen = jobs.filter(job => job.record is none).map(job => unseen_row(job.location))
+  saved = records else return format(Clock.now(), unseen)
+  format(
+    saved.saved_at,
+    rows_of(Ledger { ..saved, jobs: jobs.filter_map(job => job.record) }) + unseen,
+  )
+}
+
+fn format(as_of: Moment, rows: List<List<Text>>) -> Text {
+  heading: List<List<Text>> = [["JOB", "STAGE", "SIZE", "IDLE", "LAST ACTIVITY", "NEXT"]]
+  listing = unicode.format_table(heading + rows, [:left, :left, :right, :right])
+  "As of {report.timestamp(as_of)}:\n{listing}"
+}
+
+fn rows_of(records: Ledger) -> List<List<Text>> {
+  var rows = List<List<Text>>()
   hurried = Set.of(records.hurried)
   for job in records.jobs.sorted_by(each_job => each_job.name) {
     rows.push([
-      "{area.prefix_of(job.location.place)}{job.location.name}",
+      area.path_of(job.location),
       job.stage.name,
       if job.survey is some(survey) { report.size(survey.bytes) } else { "-" },
       report.span(job.idle),
@@ -20,8 +39,12 @@ pub fn describe(records: Ledger) -> Text {
     ])
   }
 
-  listing = unicode.format_table(rows, [:left, :left, :right, :right])
-  "As of {report.timestamp(records.saved_at)}:\n{listing}"
+  rows
+}
+
+// The janitor makes a job active when it finds one that it has no record of.
+fn unseen_row(location: Location) -> List<Text> {
+  [area.path_of(location), "active", "-", "0s", "-", "not seen yet"]
 }
 
 fn outlook(job: Job, rules: Policy, was_chosen: Bool) -> Text {

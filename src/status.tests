@@ -1,4 +1,4 @@
-import ./jobs { Location, Survey }
+import ./jobs { Survey }
 
 const noon = Moment.from_seconds(1_799_236_800)
 
