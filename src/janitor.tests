@@ -303,14 +303,20 @@ fn enlarge_b() { io.save("scratch/b/large", List.filled(1 << 16, 'x')) }
 test "a shortage hurries the heaviest job through every stage, says why, and spares the rest" {
   enlarge_b()
   Fs.free_bytes = min_free - 30_000
-  run_for(95s)
+  while_running(() => {
+    for _ in 0..7 {
+      Fs.free_bytes = min_free - 30_000  // This keeps the janitor's own files from adding to it.
+      wait(10s)
+    }
 
-  // Each line adds to the shortfall, since the history is on the same disk.
-  why = "and it ranks 1 of 2 eligible by size times idleness"
+    wait(25s)
+  })
+
+  why = "space is short by 29.3 KiB, and it ranks 1 of 2 eligible by size times idleness"
   expect said_of("b") == [
-    "marked b: 80.0 KiB, idle for 30s; space is short by 29.5 KiB, {why}",
-    "held b: 80.0 KiB, idle for 50s; space is short by 29.7 KiB, {why}",
-    "deleted b: 80.0 KiB, idle for 1m10s; space is short by 29.8 KiB, {why}",
+    "marked b: 80.0 KiB, idle for 30s; {why}",
+    "held b: 80.0 KiB, idle for 50s; {why}",
+    "deleted b: 80.0 KiB, idle for 1m10s; {why}",
   ]
   expect in_scratch() == "a" and said_of("a") == [] and said_of("is").size == 2
 }

@@ -1,6 +1,7 @@
 // One job folder's record: where it is, how far it has been retired, and its idle clock.
 import bytes { Bytes }
 import system
+import ./keeps { Findings, Keeping }
 
 // The inode number of a job's top folder, which stays the same when the folder is moved.
 pub type JobId = Int
@@ -23,6 +24,8 @@ pub type Activity =
   | mounted
   | occupied(Occupant)
   | unreadable
+  | kept
+  | released
 
 // A process that's in a job.
 pub data Occupant { id: Int, name: Text }
@@ -40,6 +43,8 @@ pub fn Activity.description(self) -> LogLine {
     :mounted => "something is mounted in it"
     :occupied(process) => "process {process.id} ({system.unquoted_line(process.name)}) is in it"
     :unreadable => "part of it can't be read"
+    :kept => "it was kept"
+    :released => "its keep ended"
   }
 }
 
@@ -77,10 +82,12 @@ pub type Job {
   pub readonly last_activity: Activity = :found,
   pub readonly last_active_at: Moment,  // only for people to read, since the date can jump
   pub readonly survey: Survey? = none,  // none if there has been activity since the last one
+  pub readonly keeping: Keeping = Keeping(),
 }
   claim 0s <= @in_stage <= @idle
   claim if @sight is :watched { @survey is not none }
   claim if @survey is some(survey) and survey.is_pinned { @stage is :active }
+  claim if @keeping.left is not none { @stage is :active }
   claim every method { @idle <= old @idle or old @sight is :watched }
   claim every method { @id == old @id }
 
@@ -97,6 +104,8 @@ pub spec fn Job.is_fresh(self) -> Bool { @stage is :active and @idle == 0s }
 
 pub fn Job.is_pinned(self) -> Bool { @survey is some(survey) and survey.is_pinned }
 
+pub fn Job.is_kept(self) -> Bool { @keeping.left is not none }
+
 // The space that deleting it is known to free.
 pub fn Job.bytes(self) -> Int { @survey?.bytes else 0 }
 
@@ -108,6 +117,7 @@ pub fn Job.may_have_grown(self) -> Bool { @survey is some(survey) and survey.sha
 pub fn Job.stir(edit self, activity: Activity, now: Moment) {
   claim @is_fresh() and @sight is not :watched
   claim @last_activity == activity and @last_active_at == now
+  claim @keeping == old @keeping
 
   (@stage, @idle, @in_stage) = (:active, 0s, 0s)
   (@sight, @survey) = (:awaiting_survey, none)
@@ -157,11 +167,32 @@ pub fn Job.lose_sight(edit self, take sight: Sight) {
   @sight = sight
 }
 
-// Only a folder that's known to be idle and unpinned may go on to its next stage.
-pub fn Job.may_retire(self) -> Bool {
-  claim result == (@sight is :watched and @survey is some(survey) and not survey.is_pinned)
+// Keeping is use.
+pub fn Job.take_up(edit self, found: Findings, now: Moment) {
+  if @keeping.new_time(found) is not none { @stir(:kept, now) }
+  @keeping.take_up(found)
+}
 
-  @sight is :watched and not @is_pinned()
+// Unlike the clock, a keep runs whether or not the job is in use or in sight.
+pub fn Job.spend_keep(edit self, span: Duration) { @keeping.elapse(span) }
+
+pub fn Job.release(edit self, now: Moment) {
+  require @keeping.is_over()
+  claim @is_fresh() and @sight is not :watched and not @is_kept()
+
+  @keeping.end()
+  @stir(:released, now)
+}
+
+// Only a folder that's known to be idle, unpinned and not kept may go on to its next stage.
+pub fn Job.may_retire(self) -> Bool {
+  claim result
+    == (@sight is :watched
+      and @survey is some(survey)
+      and not survey.is_pinned
+      and @keeping.left is none)
+
+  @sight is :watched and not @is_pinned() and not @is_kept()
 }
 
 pub fn Job.mark(edit self) {

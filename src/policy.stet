@@ -60,6 +60,9 @@ pub fn Policy.allows(self, job: Job, reason: Reason) -> Bool {
     job.survey is some(survey) and not survey.is_pinned and job.sight is :watched and job.idle > 0s
   }
 
+  // Nor to one that's kept.
+  claim if result { job.keeping.left is none }
+
   // Its owner has always had time to react to the last step.
   claim if result and job.stage is :active { job.idle >= min(@mark_after, @min_idle) }
   claim if result and job.stage is :marked { job.in_stage >= min(@hold_after, @min_stay) }

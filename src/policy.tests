@@ -1,4 +1,5 @@
 import ./jobs { Location, Survey }
+import ./keeps { Findings, Keep, KeepFile, Stamp }
 
 const policy = Policy {
   mark_after: 72h,
@@ -67,4 +68,20 @@ test "a job that a passing shortage hurried still lives its whole time" {
   job.elapse(10m)
   job.hold()
   expect_wait(edit job, :age, 72h + 48h + 24h - job.idle)
+}
+
+test "a kept job is active, never advances, and has its whole life when it's released" {
+  var job = watched_job()
+  job.mark()
+  job.hold()
+  keep = Keep { serial: 1, time: 10_000h, token: 1, folder: Stamp {} }
+  job.take_up(Findings { own: [KeepFile { path: keep.file_name(), keep }] }, Moment.epoch())
+  survey = Survey { bytes: 4096, fingerprint: 1, is_pinned: false }
+  job.record_survey(survey, Moment.epoch())
+  job.elapse(10_000h)
+  job.spend_keep(10_000h)
+  expect job.stage == :active and not policy.allows(job, each(Reason.all))
+  job.release(Moment.epoch())
+  job.record_survey(survey, Moment.epoch())
+  expect_wait(edit job, :age, 72h)
 }

@@ -46,6 +46,7 @@ pub fn candidates(jobs: [Job], policy: Policy, stuck: Set<JobId>) -> List<Candid
 spec fn is_worth_hurrying(job: Job, policy: Policy) -> Bool {
   job.sight is :watched
     and job.idle >= policy.min_idle
+    and job.keeping.left is none
     and job.survey is some(survey)
     and not survey.is_pinned
     and survey.bytes > 0

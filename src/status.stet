@@ -48,6 +48,10 @@ fn unseen_row(location: Location) -> List<Text> {
 }
 
 fn outlook(job: Job, rules: Policy, was_chosen: Bool) -> Text {
+  if job.keeping.left is some(left) {
+    return "{if job.is_pinned() { "pinned, and " } else { "" }}kept for {report.span(left)}"
+  }
+
   if job.is_pinned() { return "pinned" }
   match job.sight {
     :blind(reason) => "can't be watched: {reason}"

@@ -1,4 +1,5 @@
 import ./jobs { Survey }
+import ./keeps { Findings, Keep, KeepFile, Stamp }
 
 const noon = Moment.from_seconds(1_799_236_800)
 
@@ -29,4 +30,15 @@ test "each job has a row that says what comes next" {
     pinned                 active  1.5 GiB  3d3h  2027-01-06T12:00:00Z first seen         pinned
 
     """
+}
+
+test "a kept job's row says what's left, whether or not it's in use or pinned" {
+  var job = job_named("kept")
+  keep = Keep { serial: 1, time: 14 * 24h, token: 1, folder: Stamp {} }
+  job.take_up(Findings { own: [KeepFile { path: keep.file_name(), keep }] }, noon)
+  job.spend_keep(1s)
+  rules = Policy { mark_after: 1s, hold_after: 1s, delete_after: 1s, min_idle: 1s, min_stay: 1s }
+  expect outlook(job, rules, true) == "kept for 13d23h"
+  job.record_survey(Survey { bytes: 1, fingerprint: 1, is_pinned: true }, noon)
+  expect outlook(job, rules, true) == "pinned, and kept for 13d23h"
 }

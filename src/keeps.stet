@@ -1,0 +1,102 @@
+// Keeps: what one says, and how long those in a job spare it.
+//
+// A keep is an empty file whose name says everything. So it's made in one step, even on a full
+// disk. The janitor never opens it, which would be use, and can't remove a later one by mistake.
+import bytes { Bytes }
+import ./policy { Wait }
+
+const name_prefix = ".janitor-keep."
+
+// Tells a folder from a copy, and from a later one that has its inode number.
+pub data Stamp { inode: Int = 0, created: Int? = none }
+
+// Not every system gives the time of creation.
+pub fn Stamp.matches(self, other: Stamp) -> Bool {
+  @inode == other.inode and (@created is none or other.created is none or @created == other.created)
+}
+
+pub data Keep {
+  serial: Int,  // higher than that of any keep that its folder had when it was made
+  time: Wait,
+  token: Int,     // drawn at random, so that no two keeps are alike
+  folder: Stamp,  // the top of the job that it was made for
+}
+
+pub fn Keep.file_name(self) -> Text {
+  created = if @folder.created is some(nanos) { "{nanos}" } else { "" }
+  "{name_prefix}{@serial}.{@time.micros()}.{@token}.{@folder.inode}.{created}"
+}
+
+pub fn parse(file_name: Str) -> Keep? {
+  fields = (try file_name.strip_prefix(name_prefix)).split('.').map(field => field.to_int())
+  [some(serial), some(micros), some(token), some(inode), created] = fields else return none
+  time = try Wait.of(try Duration.checked_from_micros(micros))
+  Keep { serial, time, token, folder: Stamp { inode, created } }
+}
+
+pub data KeepFile { path: Text, keep: Keep }  // The path is from the job's top.
+
+// The keeps that were found in a job, each in the folder that it was made for.
+pub data Findings {
+  top: Stamp = Stamp {},
+  own: List<KeepFile> = [],
+  moved_in: List<KeepFile>? = none,  // those below its top, or none if only that was listed
+}
+
+fn Findings.latest(self) -> Keep? { @own.max_by(file => file.keep.serial)?.keep }
+
+// A job's keep, and which files have been taken up, so that none counts twice. It doesn't depend on
+// their staying there.
+pub type Keeping {
+  pub readonly left: Duration? = none,  // none unless the job is kept
+  top: Stamp = Stamp {},
+  latest: Keep? = none,
+  moved_in: List<Keep> = [],
+}
+
+pub Keeping is Bytes
+
+pub fn Keeping.new() -> Keeping { Keeping {} }
+
+// A record can outlast its folder, and then be taken for a new one's.
+fn Keeping.for_folder(self, top: Stamp) -> Keeping {
+  if @top.matches(top) { self } else { Keeping { top } }
+}
+
+// How long the job is kept for from now on, if what was found changes that.
+pub fn Keeping.new_time(self, found: Findings) -> Duration? {
+  known = @for_folder(found.top)
+  var longest = 0s
+  for file in found.moved_in else [] {
+    if not known.moved_in.has(file.keep) { longest = max(longest, file.keep.time) }
+  }
+
+  if found.latest() is some(keep) and keep != known.latest {
+    longest = max(longest, keep.time)
+
+    // An earlier keep's file may have been put back from a backup, and mustn't cut a later short.
+    if known.latest is not some(earlier) or earlier.serial <= keep.serial { return longest }
+  }
+
+  if longest > (known.left else 0s) { longest } else { none }
+}
+
+pub fn Keeping.take_up(edit self, found: Findings) {
+  time = @new_time(found)
+  self = @for_folder(found.top)
+  if time is not none { @left = time }
+  if found.latest() is some(keep) { @latest = keep }
+  if found.moved_in is some(files) { @moved_in = files.map(file => file.keep) }
+}
+
+pub fn Keeping.elapse(edit self, span: Duration) {
+  if @left is some(had) { @left = max(had - span, 0s) }
+}
+
+pub fn Keeping.is_over(self) -> Bool { @left is some(left) and left <= 0s }
+
+pub fn Keeping.end(edit self) {
+  require @is_over()
+
+  @left = none
+}
