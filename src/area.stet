@@ -140,6 +140,13 @@ pub fn list_place(
   }
 }
 
+// Opens a job's top folder, and fails if another has taken its place.
+pub fn open_job(parent: io.Folder, name: Str, id: JobId) -> io.Folder {
+  top = parent.subfolder(name)
+  if top.stat()?.inode != id { fail parent.error(name, :changed) }
+  top
+}
+
 // Moves a job's folder to `name` in another place, or to NAME~ID if that's taken.
 pub fn Area.move(self, id: JobId, from: Location, place: Place, name: Str) -> Location {
   claim io.Folder.rename never called

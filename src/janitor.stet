@@ -6,6 +6,8 @@ import ./area { Area, AreaError }
 import ./history { History }
 import ./inotify { Inotify }
 import ./jobs { Activity, Job, JobId, Occupant, Place }
+import ./keep_files
+import ./keeps { Findings }
 import ./ledger { Ledger }
 import ./occupants
 import ./policy { Policy, Reason }
@@ -71,15 +73,19 @@ pub fn Janitor.run(edit self, interval: Duration) {
   @flush_history()
 }
 
-// Idle time comes only from these sleeps, and never from reading a clock. So a change of date
-// adds none, and a suspended machine or process at most one beat. Returns false if it's canceled.
+// Clocks and keeps run only in these sleeps, and never by reading a clock. So a change of date adds
+// no time, and a suspended machine or process at most one beat. Returns false if it's canceled.
 fn Janitor.listen(edit self, interval: Duration) -> Bool {
   var left = interval
   while left > 0s {
     span = min(left, beat)
     if tasks.sleep(span) is not :woke { return false }
     left -= span
-    for _, edit job in @jobs { job.elapse(span) }
+    for _, edit job in @jobs {
+      job.elapse(span)
+      job.spend_keep(span)
+    }
+
     @notice()
     @bring_back_revived()
     if @is_ledger_unsafe { @save() }
@@ -94,6 +100,7 @@ fn Janitor.do_round(edit self) {
   @empty_trash()
   @find_jobs()
   @bring_back_revived()
+  @update_keeps()
 
   // A job that's still busy would only spoil its survey, and its clock is at zero anyway.
   busy = replace(edit @busy, Set())
@@ -502,6 +509,65 @@ fn Janitor.survey(edit self, id: JobId) {
   @notice()
   if @jobs[id].sight is :blind(reason) {
     @complain("can't watch {@jobs[id].name}, so it won't age: {reason}")
+  }
+
+  // A walk that was disturbed may have missed a later keep, and will be made again.
+  if @jobs[id].sight is :watched and copy @jobs[id].survey is some(survey) {
+    if @take_up(id, survey.keeps) { @tell_of_keeps([id]) }
+  }
+}
+
+// Takes up the new keeps, and releases the jobs whose keeps are over. Making a keep stirs its job,
+// and this can't wait for a walk, which a job that's in use never gets.
+fn Janitor.update_keeps(edit self) {
+  var changed = List<JobId>()
+  for id in @jobs.keys() {
+    if @jobs[id].sight is :watched and not @jobs[id].keeping.is_over() { continue }
+
+    // If its top can't be listed, the walk before any step fails too, and says why.
+    found = keep_files.find_own(@open_top(id)) catch _ { none }
+    if found is some(findings) and @take_up(id, findings) {
+      changed.push(id)
+    } else if @jobs[id].keeping.is_over() {
+      @notice()  // Or the removal of the keep's file would seem to be later use.
+      @jobs[id].release(Clock.now())
+      changed.push(id)
+    }
+  }
+
+  @tell_of_keeps(changed)
+}
+
+// Returns true if the job has a new keep.
+fn Janitor.take_up(edit self, id: JobId, found: Findings) -> Bool {
+  is_new = @jobs[id].keeping.new_time(found) is not none
+  if is_new { @stir(id, :kept) }
+  @jobs[id].take_up(found, Clock.now())
+
+  // A keep that's over would start again from its file if the records were lost.
+  files = found.own + (found.moved_in else @jobs[id].survey?.keeps.moved_in else [])
+  if not files.is_empty() and (not @jobs[id].is_kept() or @jobs[id].keeping.is_over()) {
+    keep_files.remove(@open_top(id), files) catch e {
+      @complain("can't remove a keep that's over: {e}")
+    }
+  }
+
+  is_new
+}
+
+fn Janitor.open_top(self, id: JobId) -> io.Folder {
+  location = @jobs[id].location
+  area.open_job(@area.folder(location.place), location.name, id)
+}
+
+// Announces that these jobs are kept or released. That's saved first, or a kill could repeat it.
+fn Janitor.tell_of_keeps(edit self, ids: [JobId]) {
+  if ids.is_empty() { return }
+  @bring_back_revived()
+  @save()
+  for id in ids {
+    name = copy @jobs[id].name
+    @tell([name], report.keep_news(name, @jobs[id].keeping.left))
   }
 }
 

@@ -62,6 +62,7 @@ pub data Survey {
   shared_files: Int = 0,       // how many of its files have hard links outside it
   change_times: u64? = none,   // a hash of those of all else below its top; none in an old ledger
   deep_files: List<Int> = [],  // the inodes of those whose paths may be too long for /proc to give
+  keeps: Findings = Findings {},
 } where bytes >= 0
 
 // Making or removing a hard link elsewhere also sets a file's change time, and the janitor does
@@ -169,8 +170,10 @@ pub fn Job.lose_sight(edit self, take sight: Sight) {
 
 // Keeping is use.
 pub fn Job.take_up(edit self, found: Findings, now: Moment) {
+  was_kept = @is_kept()
   if @keeping.new_time(found) is not none { @stir(:kept, now) }
   @keeping.take_up(found)
+  if was_kept and not @is_kept() { @stir(:found, now) }  // The keep was an earlier folder's.
 }
 
 // Unlike the clock, a keep runs whether or not the job is in use or in sight.

@@ -51,7 +51,7 @@ pub type Keeping {
   pub readonly left: Duration? = none,  // none unless the job is kept
   top: Stamp = Stamp {},
   latest: Keep? = none,
-  moved_in: List<Keep> = [],
+  moved_in: Set<Keep> = Set(),
 }
 
 pub Keeping is Bytes
@@ -86,7 +86,7 @@ pub fn Keeping.take_up(edit self, found: Findings) {
   self = @for_folder(found.top)
   if time is not none { @left = time }
   if found.latest() is some(keep) { @latest = keep }
-  if found.moved_in is some(files) { @moved_in = files.map(file => file.keep) }
+  if found.moved_in is some(files) { @moved_in = Set.of(files.map(file => file.keep)) }
 }
 
 pub fn Keeping.elapse(edit self, span: Duration) {

@@ -8,6 +8,7 @@ import ./history { History }
 import ./inotify { Inotify }
 import ./janitor { Janitor }
 import ./jobs { Job }
+import ./keep_files
 import ./ledger
 import ./policy { Policy, Wait }
 import ./procfs { Procfs }
@@ -105,6 +106,7 @@ claim never uses files except [
   Area.move,
   Area.erase,
   History.flush,
+  keep_files.remove,
   ledger.save,
   ledger.discard,
 ]

@@ -47,6 +47,11 @@ pub fn explain_choice(plan: Plan, rank: Size, shortfall: Int) -> LogLine {
   system.unquoted_line(words)
 }
 
+pub fn keep_news(name: Str, left: Duration?) -> LogLine {
+  time = left else return "released {name}: its keep is over"
+  "kept {name}: for {system.unquoted_line(span(time))}"
+}
+
 pub fn space_news(available: Int, shortfall: Int) -> LogLine {
   state = if shortfall > 0 { "short by {size(shortfall)}" } else { "no longer short" }
   system.unquoted_line("space is {state}: {size(available)} is free")

@@ -1,4 +1,4 @@
-// Walks a job folder, to watch it, size it and look for a pin.
+// Walks a job folder, to watch it, size it and look for pins and keeps.
 import file_details
 import file_trees { WalkEntry }
 import fnv
@@ -7,6 +7,7 @@ import system
 import tasks
 import unix { FileIdentity, FileInfo, Metadata }
 import ./jobs { Survey }
+import ./keeps { Findings, KeepFile, Stamp }
 
 // Anything with this name, at any depth, pins the whole job.
 pub const pin_name = ".janitor-pin"
@@ -33,6 +34,11 @@ fn identity_of(folder: system.OpenFile, name: Str) -> FileIdentity? {
 
 pub fn mount_of(folder: system.OpenFile, name: Str) -> Mount {
   Mount { device: file_details.metadata_of(folder).device, id: identity_of(folder, name)?.mount }
+}
+
+pub fn stamp_of(folder: io.Folder) -> Stamp {
+  created = identity_of(folder.handle, folder.name)?.created
+  Stamp { inode: file_details.metadata_of(folder).inode, created }
 }
 
 // Opens a folder below `parent`, and fails unless it's on this mount.
@@ -81,12 +87,16 @@ pub fn is_pin(path: Str) -> Bool { path.ends_with("/{pin_name}") }
 pub fn survey<E>(parent: io.Folder, name: Str, watch: fn(Str, Metadata) fails E) -> Survey {
   var bytes = 0, fingerprint: u64 = 0, change_times: u64 = 0, is_pinned = false
   var names_unseen = Map<Int, Int>()  // by inode
-  var deep_files = List<Int>()
+  var deep_files = List<Int>(), keep_files = List<KeepFile>()
   room = max_path_bytes - real_path_of(parent).size
   walk_job(parent, name, (path, metadata) => {
     if metadata.kind is :folder { watch(path, metadata) }
     if metadata.kind is not :folder and path.size > room { deep_files.push(metadata.inode) }
     if is_pin(path) { is_pinned = true }
+    if path.cut_last('/').1 is some(last) and keeps.parse(last) is some(keep) {
+      keep_files.push(KeepFile { path: path[name.size + 1..], keep })
+    }
+
     fingerprint = add_to_fingerprint(fingerprint, path[name.size..], metadata)
 
     // A file's space only comes back when its last name goes.
@@ -107,9 +117,8 @@ pub fn survey<E>(parent: io.Folder, name: Str, watch: fn(Str, Metadata) fails E)
 
   // A job that's removed and copied in again can get the same inodes and dates.
   top = parent.subfolder(name)
-  if identity_of(top.handle, name)?.created is some(created) {
-    fingerprint = fnv.hash_64("{created}", fingerprint)
-  }
+  stamp = stamp_of(top)
+  if stamp.created is some(created) { fingerprint = fnv.hash_64("{created}", fingerprint) }
 
   Survey {
     bytes,
@@ -118,7 +127,22 @@ pub fn survey<E>(parent: io.Folder, name: Str, watch: fn(Str, Metadata) fails E)
     shared_files: names_unseen.size,
     change_times,
     deep_files,
+    keeps: sort_keeps(top, stamp, keep_files),
   }
+}
+
+// A keep's file only counts in the folder that it was made for.
+fn sort_keeps(top: io.Folder, stamp: Stamp, files: [KeepFile]) -> Findings {
+  var own = List<KeepFile>(), moved_in = List<KeepFile>()
+  for file in files {
+    if file.path.cut_last('/') is (folder, some(_)) {
+      if file.keep.folder.matches(stamp_of(top.subfolder(folder))) { moved_in.push(file) }
+    } else if file.keep.folder.matches(stamp) {
+      own.push(file)
+    }
+  }
+
+  Findings { top: stamp, own, moved_in }
 }
 
 // This leaves out what the janitor may change itself: a folder's access time, by listing it, and

@@ -1,0 +1,40 @@
+// Makes and removes the files of keeps, in a job's open top folder.
+import io
+import ./keeps { Findings, Keep, KeepFile }
+import ./policy { Wait }
+import ./surveys
+
+// Makes a keep that's later than all those in the folder. It's durable when this returns.
+pub fn make(top: io.Folder, time: Wait, earlier: [KeepFile]) -> KeepFile {
+  last = earlier.map(file => file.keep.serial).max() else 0
+  next = last.checked_add(1) else fail top.error("", :too_large)
+
+  // The date orders it after one whose file has been taken away, and may be put back.
+  serial = max(next, Clock.now().micros())
+  keep = Keep { serial, time, token: Random.below(1 << 32), folder: surveys.stamp_of(top) }
+  path = keep.file_name()
+  top.create_new(path, replacing: none).sync()
+  top.sync()
+  KeepFile { path, keep }
+}
+
+// Removes all that it can, and then fails if any is left.
+pub fn remove(top: io.Folder, files: [KeepFile]) {
+  var failure: io.Error? = none
+  for file in files {
+    top.remove(file.path, durable: false) catch e { failure = e }
+  }
+
+  if failure is some(e) { fail e }
+}
+
+// All that are in the top folder, even those that were made for another.
+pub fn list(top: io.Folder) -> List<KeepFile> {
+  top.list_names().filter_map(name => KeepFile { path: name, keep: try keeps.parse(name) })
+}
+
+// Finds a job's own keeps without walking it.
+pub fn find_own(top: io.Folder) -> Findings {
+  stamp = surveys.stamp_of(top)
+  Findings { top: stamp, own: list(top).filter(file => file.keep.folder.matches(stamp)) }
+}

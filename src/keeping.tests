@@ -1,0 +1,223 @@
+// How a janitor treats kept jobs, on a fake disk.
+import file_details
+import io
+import system { FakeDisk, FakeLog, FakeStdout }
+import unix { FakeProcess }
+import ./fakes { FakeInotify, FakeProcfs, announcements, inode_of }
+import ./inotify { Inotify }
+import ./keep_files
+import ./ledger
+import ./policy { Policy, Wait }
+import ./procfs { Procfs }
+import ./scenes { run_for, second_each, wait, while_running }
+import ./status
+
+fn disk_with_jobs() -> FakeDisk {
+  var disk = FakeDisk.new()
+  for name in ["a", "b"] { disk.files["scratch/{name}/sub/file"] = [] }
+  disk
+}
+
+with Fs, Disk, FileInfo, FileControl = disk_with_jobs(),
+  Inotify = FakeInotify {},
+  Procfs = FakeProcfs.new(),
+  Process = FakeProcess.new(),
+  Log = FakeLog.new(),
+  Stdout, Console = FakeStdout.new()
+
+fn keep(name: Str, time: Wait) {
+  path = system.any_path("scratch/{name}")
+  top = io.Folder.open_to_edit(path)
+  earlier = keep_files.list(top)
+  _ = keep_files.make(top, time, earlier)
+  keep_files.remove(top, earlier)
+  Inotify.emit(inode_of(path), :written)
+}
+
+// The first words of the lines about a job.
+fn steps_of(name: Str) -> Text {
+  lines = announcements().filter(line => line.words().get(2)?.trim_suffix(":") == name)
+  lines.map(line => Text(line.words().get(1) else panic("it has three words"))).join(" ")
+}
+
+fn has_said(words: Str) -> Bool { announcements().any(line => line.ends_with("Z {words}")) }
+
+fn row_of(name: Str) -> Text {
+  saved = ledger.load(io.Folder.open_to_read("scratch/.janitor")) catch _ { none }
+  listing = status.describe(saved else panic("it was saved"))
+  Text(listing.lines().first_where(row => row.starts_with("{name} ")) else "")
+}
+
+// Checks that a job's next line is `step`, and comes in just this long.
+fn expect_step(name: Str, span: Duration, step: Str) {
+  before = steps_of(name)
+  wait(span - 100ms)
+  expect steps_of(name) == before
+  wait(100ms)
+  expect steps_of(name) == "{before} {step}"
+}
+
+fn expect_release_and_whole_life(name: Str, span: Duration) {
+  expect_step(name, span, "released")
+  expect has_said("released {name}: its keep is over")
+  expect_step(name, 1s, "marked")
+  expect_step(name, 1s, "held")
+  expect_step(name, 1s, "deleted")
+}
+
+test "a job that's kept before any janitor has run is spared, and then has its whole life" {
+  keep("a", 5s)
+  wait(1000h)
+  while_running(() => {
+    expect has_said("kept a: for 5s")
+    wait(2s)
+    expect row_of("a").contains(" active ") and row_of("a").ends_with("  kept for 3s")
+    expect_release_and_whole_life("a", 3s)
+  })
+
+  expect steps_of("a") == "kept released marked held deleted"
+  expect steps_of("b") == "marked held deleted" and Log.lines == []
+}
+
+test "a kept job comes back from being held, at once or when the janitor next starts" {
+  is_stopped = each(false, true)
+  while_running(() => {
+    wait(2s)
+    if is_stopped { return }
+    keep(".janitor/holding/a", 1h)
+    wait(100ms)
+    expect io.exists("scratch/a")
+  })
+
+  if is_stopped { keep(".janitor/holding/a", 1h) }
+  run_for(5s)
+  expect steps_of("a") == "marked held revived moved kept" and io.exists("scratch/a/sub/file")
+}
+
+test "a restart goes on with what was left, or in full if the records are lost" {
+  keep("a", 6s)
+  run_for(2s)
+  wait(5s)
+  are_lost = each(false, true)
+  if are_lost { io.remove_tree("scratch/.janitor") }
+  while_running(() => {
+    expect steps_of("a") == if are_lost { "kept kept" } else { "kept" }
+    expect_release_and_whole_life("a", if are_lost { 6s } else { 4s })
+  })
+}
+
+test "a keep that's over stays over, if either its file or the records can be changed" {
+  keep("a", 1s)
+  is_file_stuck = each(false, true)
+  if is_file_stuck { file_details.chmod("scratch/a", 0o555) }
+  run_for(1s)
+  expect io.list_names("scratch/a").size == if is_file_stuck { 2 } else { 1 }
+  if not is_file_stuck { io.remove_tree("scratch/.janitor") }
+  run_for(1s)
+  expect steps_of("a") == "kept released marked"
+}
+
+type Use = process | opening | pin | mount
+
+test "the time runs while a job is in use, pinned or out of sight, and no keep ends a pin" {
+  use = each(Use.all)
+  match use {
+    :process => Procfs.enter(4242, io.Folder.open_to_read("scratch/a"))
+    :opening => {}
+    :pin => io.save("scratch/a/.janitor-pin", "")
+    :mount => Fs.mount("scratch/a/sub")
+  }
+
+  while_running(() => {
+    keep("a", 2s)
+    for round in 1..=100 {
+      if use is :opening { Inotify.emit(inode_of("scratch/a/sub"), :opened) }
+      wait(100ms)
+      expect steps_of("a") == if round <= 20 { "kept" } else { "kept released" }
+    }
+  })
+}
+
+test "a later keep replaces the earlier one, whether longer, shorter or equal" {
+  time = each(1s, 3s, 5s)
+  keep("a", 3s)
+  while_running(() => {
+    wait(1s)
+    keep("a", time)
+    expect_step("a", 100ms, "kept")
+    expect_release_and_whole_life("a", time)
+  })
+}
+
+test "a keep outlasts its file" {
+  keep("a", 5s)
+  while_running(() => {
+    io.remove("scratch/a/{io.list_names("scratch/a")[0]}")
+    Inotify.emit(inode_of("scratch/a"), :removed)
+    expect_release_and_whole_life("a", 5s)
+  })
+}
+
+test "a keep follows its job through a rename, and passes to no namesake or copy" {
+  keep("a", 5s)
+  file = io.list_names("scratch/a")[0]
+  while_running(() => {
+    wait(500ms)
+    io.rename("scratch/a", "scratch/c")
+    io.make_folders("scratch/a/copy")
+    io.save(system.any_path("scratch/a/{each("", "copy/")}{file}"), "")
+    wait(4.4s)
+    expect steps_of("a") == "kept marked held deleted" and steps_of("c") == ""
+    wait(100ms)
+    expect steps_of("c") == "released"
+  })
+}
+
+test "a job that a kept one is moved into is kept for at least what was left" {
+  keep("a", 5s)
+  if each(false, true) { keep("b", 3s) }
+  run_for(each(0s, 2s), Policy { ..second_each, mark_after: 1h })
+  io.rename("scratch/a", each<Path>("scratch/b/a", "scratch/b/sub/a"))
+  while_running(() => {
+    expect has_said("kept b: for 5s")
+    expect_step("b", 5s, "released")
+    wait(3s)
+  })
+
+  expect steps_of("b").ends_with("kept released marked held deleted") and Log.lines == []
+}
+
+test "a shortage passes over a kept job" {
+  for (name, blocks) in [("big", 100), ("mid", 40), ("small", 10)] {
+    Fs.files["scratch/{name}/file"] = List.filled(blocks * 4096, 'x')
+  }
+
+  keep("big", 1h)
+  io.rename("scratch/big", "scratch/large")
+  Fs.free_bytes = (1 << 20) - 30 * 4096
+  rules = Policy { mark_after: 72h, hold_after: 48h, delete_after: 48h, min_idle: 1s, min_stay: 1s }
+  while_running(() => wait(10s), rules, min_free: 1 << 20)
+  expect steps_of("mid") == "marked held deleted" and steps_of("large") == "kept"
+  expect steps_of("small") == "" and steps_of("a") == ""
+}
+
+test "a keep is made, and holds, on a full disk" {
+  while_running(() => {
+    Fs.free_bytes = 0
+    keep("a", 5s)
+    wait(100ms)
+    expect_release_and_whole_life("a", 5s)
+  })
+}
+
+test "many keeps don't each cost a save of the ledger" {
+  for number in 0..20 {
+    io.make_folders("scratch/{number}")
+    keep("{number}", 1h)
+  }
+
+  saves = Disk.publish.calls.size
+  run_for(0s)
+  expect announcements().count(line => line.contains(" kept ")) == 20
+  expect Disk.publish.calls.size - saves <= 3
+}
