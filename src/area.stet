@@ -167,8 +167,10 @@ pub fn Area.move(self, id: JobId, from: Location, place: Place, name: Str) -> Lo
 // Commits to deleting a job. After a crash, a folder with a dot in front is erased, and any other
 // is still a job and still whole.
 pub fn Area.condemn(self, id: JobId, from: Location) {
-  _ = @move(id, from, :trash, ".{from.name.first_bytes(max_stem_bytes)}")
+  _ = @move(id, from, :trash, condemned_name(from.name))
 }
+
+pub fn condemned_name(name: Str) -> Text { ".{name.first_bytes(max_stem_bytes)}" }
 
 pub fn Area.list_condemned(self) -> List<Text> {
   @trash.list_names().filter(name => name.starts_with("."))

@@ -5,7 +5,7 @@ import system { FakeDisk, FakeLog, FakeStdout }
 import unix { FakeProcess }
 import ./fakes { FakeInotify, FakeProcfs, announcements, inode_of }
 import ./inotify { Inotify }
-import ./keep_files
+import ./keeper
 import ./ledger
 import ./policy { Policy, Wait }
 import ./procfs { Procfs }
@@ -26,12 +26,8 @@ with Fs, Disk, FileInfo, FileControl = disk_with_jobs(),
   Stdout, Console = FakeStdout.new()
 
 fn keep(name: Str, time: Wait) {
-  path = system.any_path("scratch/{name}")
-  top = io.Folder.open_to_edit(path)
-  earlier = keep_files.list(top)
-  _ = keep_files.make(top, time, earlier)
-  keep_files.remove(top, earlier)
-  Inotify.emit(inode_of(path), :written)
+  _ = keeper.keep("scratch", name, time) catch keeper.Refusal(e) { panic("it was refused: {e}") }
+  Inotify.emit(inode_of(system.any_path("scratch/{name}")), :written)
 }
 
 // The first words of the lines about a job.

@@ -9,9 +9,11 @@ import ./inotify { Inotify }
 import ./janitor { Janitor }
 import ./jobs { Job }
 import ./keep_files
+import ./keeper
 import ./ledger
 import ./policy { Policy, Wait }
 import ./procfs { Procfs }
+import ./report
 import ./shortage
 import ./space { MinFree }
 import ./status
@@ -100,12 +102,14 @@ claim before Area.erase(_, name) { last Area.list_condemned returned names and n
 
 claim never uses files except [
   files.read,
+  io.Folder.open_to_edit,
   Inotify,
   Procfs,
   Area.open,
   Area.move,
   Area.erase,
   History.flush,
+  keep_files.make,
   keep_files.remove,
   ledger.save,
   ledger.discard,
@@ -113,9 +117,10 @@ claim never uses files except [
 
 // Retires the idle job folders of a scratch area.
 type Command =
-  | run(scratch: cli.File, Run)             // watch the area and clean it, until stopped
-  | status(scratch: cli.File)               // list the jobs, and what will happen to each
-  | explain(scratch: cli.File, name: Text)  // tell what has happened to the jobs of a name
+  | run(scratch: cli.File, Run)                     // watch the area and clean it, until stopped
+  | status(scratch: cli.File)                       // list the jobs, and what will happen to each
+  | keep(scratch: cli.File, job: Text, time: Wait)  // spare a job for a while, as in 14d
+  | explain(scratch: cli.File, name: Text)          // tell what has happened to the jobs of a name
 
 data Run {
   mark_after: Wait = 72h,  // mark a folder that has been idle this long
@@ -154,6 +159,15 @@ fn print_status(scratch: Path) -> u8 {
   0
 }
 
+fn keep_job(scratch: Path, job: Str, time: Wait) -> u8 {
+  name = keeper.keep(scratch, job, time) catch e {
+    return io.report(1, "janitor: can't keep {job}: {e}")
+  }
+
+  Console.line(system.unquoted_line("kept {name} for {report.span(time)}"))
+  0
+}
+
 fn print_explanation(scratch: Path, name: Str) -> u8 {
   answer = explain.describe(scratch, name.trim_suffix("/"))
     else return io.report(1, "janitor: nothing is known of {system.unquoted_line(name)}")
@@ -166,6 +180,7 @@ fn main() -> u8 {
   match command {
     :run(scratch, options) => run(scratch.path(), options)
     :status(scratch) => print_status(scratch.path()) catch e { io.report(1, "janitor: {e}") }
+    :keep(scratch, job, time) => keep_job(scratch.path(), job, time)
     :explain(scratch, name) => print_explanation(scratch.path(), name) catch e {
       io.report(1, "janitor: {e}")
     }
