@@ -3,6 +3,7 @@
 ## Open questions
 - **Should a keep of a job shorten one that was moved into it?** It does, as a later keep, once the janitor has found the one that was moved in. If that's only found afterwards, as when the janitor was stopped or the job was in use, the longer one holds.
 - **Should removing a keep's hidden file end the keep?** It doesn't, so that `git clean` can't cost a job its keep. To end one early, keep the job for `1s`.
+- **Should a keep outlast its file on a disk that records no times of creation?** It does, by rule 11. But there it passes to a new job that gets the kept one's inode number before the janitor has seen that go. ext4, XFS and Btrfs record them.
 - **Should a copy of a kept job be kept?** It isn't, since it may be a namesake. So a job that's moved to another disk and back has to be kept again.
 
 ## Rules that must always hold

@@ -87,13 +87,14 @@ pub fn announcements() -> List<Text> {
 }
 
 // Goes over a fake disk, whose own mounts can't be undone. A folder in `mounted` is on a bind
-// mount, which leaves no trace when it goes.
-pub shared type BindMounts { pub mounted: Set<Int> = Set() }
+// mount, which leaves no trace when it goes. Only one in `created` has a time of creation.
+pub shared type BindMounts { pub mounted: Set<Int> = Set(), pub created: Map<Int, Int> = Map() }
 
 pub BindMounts is FileInfo {
   fn id_of(self, folder: system.OpenFile) -> FileInfo.id_of {
-    is_mounted = FileInfo.stat_of(folder) is :ok(found) and @mounted.has(found.inode)
-    :ok(FileIdentity { mount: if is_mounted { 2 } else { 1 }, created: none })
+    :ok(found) = FileInfo.stat_of(folder) else panic("it's open")
+    mount = if @mounted.has(found.inode) { 2 } else { 1 }
+    :ok(FileIdentity { mount, created: @created.get(found.inode) })
   }
 
   forward stat,

@@ -5,11 +5,13 @@ import io
 import sim
 import system { FakeDisk, FakeLog, FakeStdout }
 import tasks
-import unix { FakeProcess }
-import ./fakes { Event, FakeInotify, FakeProcfs, announcements, inode_of }
+import unix { FakeProcess, FileInfo }
+import ./creations { note_creation, record_creations_of }
+import ./fakes { BindMounts, Event, FakeInotify, FakeProcfs, announcements, inode_of }
 import ./inotify { Inotify }
 import ./janitor { Janitor }
 import ./jobs { Job }
+import ./keeper
 import ./ledger { Ledger }
 import ./policy { Policy }
 import ./procfs { Procfs }
@@ -48,7 +50,10 @@ data Folder {
   file_blocks: Int,
   has_pin: Bool = false,
   link: Text? = none,
-  has_process: Bool = false,  // Its id is the folder's inode number.
+  has_process: Bool = false,   // Its id is the folder's inode number.
+  keep: Duration? = none,      // the whole time of the keep whose file it has
+  is_keep_news: Bool = false,  // That was made or moved here, and hasn't counted for this job yet.
+  promised: Duration = 0s,     // what's left of that keep, in whichever job the folder is
 }
 
 fn Folder.own_file_blocks(self) -> Int {
@@ -65,19 +70,20 @@ data Modeled {
   was_relinked: Bool = false,  // since it was last used
   // It has changed with no event, and the ledger doesn't show that yet.
   is_size_news: Bool = false,
+  kept: Duration? = none,
 }
 
 fn Modeled.id(self) -> Int { @folders[0].inode }
 fn Modeled.blocks(self) -> Int { @folders.sum(folder => folder.own_file_blocks() + 1) }
 fn Modeled.weight(self) -> Int { @blocks() * @idle.ms() }
-fn Modeled.is_pinned(self) -> Bool { @folders.any(folder => folder.has_pin) }
+fn Modeled.is_spared(self) -> Bool { @kept is not none or @folders.any(folder => folder.has_pin) }
 
 fn Modeled.first_process(self) -> Int? {
   @folders.filter(folder => folder.has_process).map(folder => folder.inode).min()
 }
 
 fn Modeled.is_eligible(self) -> Bool {
-  @phase is not :deleted and not @is_pinned() and @idle >= rules.min_idle
+  @phase is not :deleted and not @is_spared() and @idle >= rules.min_idle
 }
 
 // Where one of its folders should be.
@@ -96,7 +102,9 @@ data World { jobs: List<Modeled> = [], missing_blocks: Int = 0, expected_lines: 
 fn make_folder(path: Path, file_blocks: Int) -> Folder {
   io.make_folders(path)
   io.save("{path}/file", List.filled(file_blocks * block, 'x'))
-  Folder { inode: inode_of(path), file_blocks }
+  inode = inode_of(path)
+  note_creation(inode)
+  Folder { inode, file_blocks }
 }
 
 fn World.add_job(edit self, name: Str, file_blocks: Int) {
@@ -120,7 +128,7 @@ fn World.restart_clock(edit self, at: Int) {
   is_name_taken = @jobs[at].phase is :held and @find_in_scratch(@jobs[at].name) is not none
   edit job = @jobs[at]
   if is_name_taken { job.name = "{job.name}~{job.id()}" }
-  job = Modeled { name: job.name, folders: job.folders }
+  job = Modeled { name: job.name, folders: job.folders, kept: job.kept }
 }
 
 fn World.use_folder(edit self, at: Int, index: Int, event: Event) {
@@ -156,6 +164,11 @@ table Amount | blocks: Int {
   huge       | 40
 }
 
+table Length | time: Duration {
+  brief      | 2s
+  long       | 11s
+}
+
 type Step =
   | pause
   | long_pause
@@ -168,6 +181,7 @@ type Change =
   | toggle_pin
   | toggle_link
   | toggle_process
+  | keep(Length)
   | rename(Name)  // For a held job, this is a rescue by hand.
   | move_folder_into(Which)
   | move_folder_to_top(Name)
@@ -181,6 +195,17 @@ fn World.toggle_link(edit self, at: Int, index: Int) {
   name = "{inode_of(file)}"
   file_details.make_hard_link(file, "links/{name}")
   folder.link = name
+}
+
+fn World.keep(edit self, at: Int, time: Duration) {
+  // Without this, a kept folder couldn't be told from the next one to get its inode number.
+  record_creations_of(@jobs[at].id())
+  typed = io.real_path(@jobs[at].path()).trim_prefix("/here/scratch/")
+  _ = keeper.keep("scratch", typed, time) catch keeper.Refusal(e) { panic("it was refused: {e}") }
+  for edit folder in @jobs[at].folders { folder.promised = 0s }
+  edit top = @jobs[at].folders[0]
+  (top.keep, top.is_keep_news, top.promised) = (time, true, time)
+  @use_folder(at, 0, :created)
 }
 
 fn World.change(edit self, at: Int, change: Change, is_running: Bool) {
@@ -209,14 +234,15 @@ fn World.change(edit self, at: Int, change: Change, is_running: Bool) {
 
       @jobs[at].folders[last].has_process = not has_process
     }
+    :keep(length) => @keep(at, length.time)
     :rename(name) => if @find_in_scratch(name.name) is none {
       io.rename(job.path(), "scratch/{name}")
-      @jobs[at] = Modeled { name: name.name, folders: job.folders }
+      @jobs[at] = Modeled { name: name.name, folders: job.folders, kept: job.kept }
     }
     :move_folder_into(which) => {
       to = Int(which) % @jobs.size
       if to == at { return }
-      @jobs[to].folders.push(job.folders[last])
+      @jobs[to].folders.push(Folder { ..job.folders[last], is_keep_news: true })
       io.rename(job.path(last), @jobs[to].path(@jobs[to].folders.size - 1))
       receiver = @jobs[to].id()
       Inotify.emit(receiver, :moved_in)
@@ -225,7 +251,15 @@ fn World.change(edit self, at: Int, change: Change, is_running: Bool) {
     }
     :move_folder_to_top(name) => if @find_in_scratch(name.name) is none {
       io.rename(job.path(last), "scratch/{name}")
-      @jobs.push(Modeled { name: name.name, folders: [job.folders[last]] })
+
+      // A job's top is only being renamed.
+      folder = Folder { ..job.folders[last], is_keep_news: last > 0 }
+      @jobs.push(Modeled {
+        name: name.name,
+        folders: [folder],
+        kept: if last == 0 { job.kept } else { none },
+      })
+
       @detach_folder(at)
       @restart_clocks([job.id()])
     }
@@ -293,6 +327,49 @@ fn Modeled.check_status(self, is_chosen: Bool) {
   expect row.ends_with("  {@phase.step} in {left}{why}\n")
 }
 
+fn Modeled.pass_keeps(edit self, elapsed: Duration, record: Job) {
+  for edit folder in @folders { folder.promised -= elapsed }
+  if @kept is some(left) { @kept = left - elapsed }
+  if @folders[0].is_keep_news and @folders[0].keep is some(time) {
+    @start_keep(time)
+  } else if @kept is some(left) and left <= 0s {
+    @start_keep(none)
+  }
+
+  // The rules leave open when a keep that was moved in is found, but it counts only once.
+  @folders[0].is_keep_news = false
+  for index, folder in copy @folders {
+    if folder.is_keep_news and folder.keep == record.keeping.left and folder.keep != @kept {
+      expect folder.keep is some(time) and time > (@kept else 0s)
+      @start_keep(folder.keep)
+      @folders[index].is_keep_news = false
+    }
+  }
+
+  expect record.keeping.left == @kept
+  if record.sight is :watched {
+    expect @folders.all(folder => folder.promised <= (@kept else 0s))
+  }
+}
+
+// Both ends of a keep restart the clock.
+fn Modeled.start_keep(edit self, time: Duration?) {
+  (@kept, @idle, @in_phase, @unused) = (time, 0s, 0s, round)
+}
+
+// The janitor removes a keep's file when it's over, which the kernel would report.
+fn World.notice_removed_keeps(edit self) {
+  for at, job in copy @jobs {
+    for index, folder in job.folders {
+      has_file = io.list_names(job.path(index)).any(name => name.starts_with(".janitor-keep"))
+      if folder.keep is none or has_file { continue }
+      expect folder.promised <= 0s
+      @jobs[at].folders[index].keep = none
+      if index > 0 { @use_folder(at, index, :removed) }
+    }
+  }
+}
+
 // Takes the round that the janitor has just taken, and compares the two.
 fn World.check_round(edit self, elapsed: Duration) {
   saved = saved_jobs()
@@ -311,11 +388,13 @@ fn World.check_round(edit self, elapsed: Duration) {
     if job.unused > round and not (is_starting and saved[job.id()].idle == 0s) {
       job.idle += elapsed
     }
+
+    if saved.get(job.id()) is some(record) { job.pass_keeps(elapsed, record) }
   }
 
   for at, job in copy @jobs {
     is_due = job.in_phase >= job.phase.stay and job.idle >= job.phase.total
-    if is_due and not job.is_pinned() { @advance(at, "") }
+    if is_due and not job.is_spared() { @advance(at, "") }
   }
 
   // While a size is news, the janitor may put a step off, but never takes one that isn't called
@@ -332,7 +411,7 @@ fn World.check_round(edit self, elapsed: Duration) {
   }
 
   for at, job in @jobs {
-    is_aging = job.phase is not :deleted and job.idle > 0s and not job.is_pinned()
+    is_aging = job.phase is not :deleted and job.idle > 0s and not job.is_spared()
 
     // If this round has ended the shortage, the janitor may not have measured that yet.
     is_settled = choices[at] == false or (choices[at] == true and @missing_blocks > 0)
@@ -346,6 +425,7 @@ fn World.check_round(edit self, elapsed: Duration) {
 
   expect saved.map((id, job) => "{id} {job.name} {job.stage} {job.idle}").sorted()
     == @jobs.map(job => "{job.id()} {job.name} {job.phase} {job.idle}").sorted()
+  @notice_removed_keeps()
 }
 
 fn World.check_disk(self) {
@@ -389,6 +469,10 @@ fn run_janitor() {
 
 // Returns the steps that were announced, without their times or the details of a shortage.
 fn check_history(runs: [Run]) -> List<Text> {
+  with FileInfo = BindMounts {} { follow_history(runs) }
+}
+
+fn follow_history(runs: [Run]) -> List<Text> {
   sim.set_max_delay(0ms)  // Otherwise the janitor drifts behind the model in a long history.
   var world = World {}
   for (name, file_blocks) in [("a", 1), ("b", 9), ("c", 4)] { world.add_job(name, file_blocks) }
@@ -469,6 +553,47 @@ test "a job's clock is at zero while a process is in it, and only then" (
   ])
 }
 
+type KeepStep =
+  | pause
+  | long_pause
+  | keep(Which, Length)
+  | merge(Which, Which)
+  | split(Which)
+  | toggle_process(Which)
+  | set_shortfall(Amount)
+
+type KeepSteps = List<KeepStep> where it.size <= 8
+
+fn as_step(step: KeepStep) -> Step {
+  match step {
+    :pause => :pause
+    :long_pause => :long_pause
+    :keep(which, length) => :change(which, :keep(length))
+    :merge(which, other) => :change(which, :move_folder_into(other))
+    :split(which) => :change(which, :move_folder_to_top(:d))
+    :toggle_process(which) => :change(which, :toggle_process)
+    :set_shortfall(amount) => :set_shortfall(amount)
+  }
+}
+
+test "no job takes a step during a keep, wherever that goes, and each has its whole life after" (
+  start: Start,
+  first: KeepSteps,
+  while_stopped: KeepStep,
+  second: KeepSteps,
+) {
+  set_time_limit(120s)
+
+  // Only a job that's just its top can be moved whole.
+  strip = Step.change(:first, :move_folder_into(:second))
+  _ = check_history([
+    Run { while_stopped: :pause, steps: [] },
+    Run { while_stopped: strip, steps: List.filled(start.long_pauses, :long_pause) },
+    Run { while_stopped: :change(:first, :keep(:long)), steps: first.map(step => as_step(step)) },
+    Run { while_stopped: as_step(while_stopped), steps: second.map(step => as_step(step)) },
+  ])
+}
+
 test "a shortage that ends leaves the job that it hurried its whole life" {
   steps: Steps = [:pause, :pause, :set_shortfall(:nothing), :long_pause, :long_pause]
   lines = check_history([Run { while_stopped: :set_shortfall(:medium), steps }])
@@ -499,4 +624,16 @@ test "a job that's made under a held one's name has a life of its own" {
   lines = check_history([Run { while_stopped: :pause, steps }])
   expect lines.filter(line => line.starts_with("deleted a"))
     == ["deleted a: 16.0 KiB, idle for 21s", "deleted a: 40.0 KiB, idle for 21s"]
+}
+
+test "a keep doesn't pass to a namesake that gets its job's inode number" {
+  (keep, remake) = (Step.change(:third, :keep(:long)), Step.make(:c, :large))
+  aging = List.filled(4, Step.long_pause)
+  runs: Runs = if each(false, true) {
+    [Run { while_stopped: keep, steps: [remake] + aging }]
+  } else {
+    [Run { while_stopped: keep, steps: [] }, Run { while_stopped: remake, steps: aging }]
+  }
+
+  expect check_history(runs).has("deleted c: 72.0 KiB, idle for 21s")
 }

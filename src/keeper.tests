@@ -145,6 +145,8 @@ test "wherever a deletion has got to, a keep saves the whole job or is refused" 
 
   if operation == 1 { expect answer == true }
   if operation == max_operations { expect answer != true }  // So none was left out.
+  run_for(0s)
+  expect io.exists("scratch/j") == (answer == true)
   run_for(9s)
   expect io.exists("scratch/j/sub/file") == (answer == true)
   expect io.exists("scratch/j") == (answer == true)

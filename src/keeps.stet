@@ -60,7 +60,7 @@ pub fn Keeping.new() -> Keeping { Keeping {} }
 
 // A record can outlast its folder, and then be taken for a new one's.
 fn Keeping.for_folder(self, top: Stamp) -> Keeping {
-  if @top.matches(top) { self } else { Keeping { top } }
+  if @top.matches(top) { Keeping { ..copy self, top } } else { Keeping { top } }
 }
 
 // How long the job is kept for from now on, if what was found changes that.
