@@ -1,7 +1,7 @@
 # Notes
 
 ## Open questions
-- **Should a keep of a job shorten one that was moved into it?** It does, as a later keep, once the janitor has found the one that was moved in. If that's only found afterwards, as when the janitor was stopped or the job was in use, the longer one holds.
+- **Should a keep of a job shorten one that was moved into it?** It does, as a later keep, once the janitor has found the one that was moved in. If that's only found afterwards, as when the janitor was stopped, the longer one holds.
 - **Should removing a keep's hidden file end the keep?** It doesn't, so that `git clean` can't cost a job its keep. To end one early, keep the job for `1s`.
 - **Should a keep outlast its file on a disk that records no times of creation?** It does, by rule 11. But there it passes to a new job that gets the kept one's inode number before the janitor has seen that go. ext4, XFS and Btrfs record them.
 - **Should a copy of a kept job be kept?** It isn't, since it may be a namesake. So a job that's moved to another disk and back has to be kept again.
@@ -55,7 +55,7 @@
 - The holding area follows the umask, so run the janitor with 022 if other users should be able to reach their held jobs.
 - A keep is an empty file in the job's top folder, whose name starts with `.janitor-keep.`, so it needs no free block. The command removes the earlier one, unless the folder is sticky and that's another user's.
 - The janitor takes a keep up in its next round, and the time runs from then. One that's replaced before that is never printed, and one whose file is removed before that is lost. A job is released in the first round after its time is up. As with the clocks, the janitor's own working time isn't counted, so that comes a little late, never early.
-- A job that a kept one was moved into is kept for that keep's whole time, from the next walk, unless its own keep has longer to run. The janitor prints `kept` for it then. A kept folder that's moved out again is also kept for its whole time. Both need the keep's file, as does starting again after the records are lost.
+- A job that a kept one was moved into is kept for that keep's whole time, from the next round, unless its own keep has longer to run. The janitor prints `kept` for it then. A kept folder that's moved out again is also kept for its whole time. Both need the keep's file, as does starting again after the records are lost.
 - A job that's both pinned and kept shows as `pinned, and kept for 2h0m`.
 - A job is too far into its deletion to be kept once it's in .janitor/trash. If it goes there while `keep` is at work, the command waits up to 10 s to learn whether the janitor brings it back.
 - If `status` shows two odd names alike, `keep` needs the real one. `explain` always does.

@@ -347,7 +347,11 @@ fn Janitor.return_undeleted(edit self) {
 fn Janitor.find_jobs(edit self) {
   found = @area.list(e => @complaints.add("can't tell whether this is a job: {e}"))
   for id in @jobs.keys() {
-    if not found.has(id) { @forget(id) }
+    if found.has(id) { continue }
+
+    // It may have been moved into a job that's in use, and only a walk of that finds its keep.
+    if @jobs[id].is_kept() { @busy.clear() }
+    @forget(id)
   }
 
   for id, location in found {
@@ -495,6 +499,7 @@ fn Janitor.survey(edit self, id: JobId) {
 
     if @jobs[id].is_contradicted_by(survey) { @stir(id, :left_traces) }
     @jobs[id].record_survey(survey, Clock.now())
+    if @take_up(id, survey.keeps) { @tell_of_keeps([id]) }
   } catch e {
     // A mount sends no event, so it may have hidden use since the last walk. One that the janitor
     // may not look at, such as another user's FUSE mount, seems to be an unreadable folder.
@@ -510,11 +515,6 @@ fn Janitor.survey(edit self, id: JobId) {
   if @jobs[id].sight is :blind(reason) {
     @complain("can't watch {@jobs[id].name}, so it won't age: {reason}")
   }
-
-  // A walk that was disturbed may have missed a later keep, and will be made again.
-  if @jobs[id].sight is :watched and copy @jobs[id].survey is some(survey) {
-    if @take_up(id, survey.keeps) { @tell_of_keeps([id]) }
-  }
 }
 
 // Takes up the new keeps, and releases the jobs whose keeps are over. Making a keep stirs its job,
@@ -525,7 +525,7 @@ fn Janitor.update_keeps(edit self) {
     if @jobs[id].sight is :watched and not @jobs[id].keeping.is_over() { continue }
 
     // If its top can't be listed, the walk before any step fails too, and says why.
-    found = keep_files.find_own(@open_top(id)) catch _ { none }
+    found = surveys.find_own_keeps(@open_top(id)) catch _ { none }
     if found is some(findings) and @take_up(id, findings) {
       changed.push(id)
     } else if @jobs[id].keeping.is_over() {

@@ -1,6 +1,6 @@
 // Makes and removes the files of keeps, in a job's open top folder.
 import io
-import ./keeps { Findings, Keep, KeepFile }
+import ./keeps { Keep, KeepFile }
 import ./policy { Wait }
 import ./surveys
 
@@ -26,15 +26,4 @@ pub fn remove(top: io.Folder, files: [KeepFile]) {
   }
 
   if failure is some(e) { fail e }
-}
-
-// All that are in the top folder, even those that were made for another.
-pub fn list(top: io.Folder) -> List<KeepFile> {
-  top.list_names().filter_map(name => KeepFile { path: name, keep: try keeps.parse(name) })
-}
-
-// Finds a job's own keeps without walking it.
-pub fn find_own(top: io.Folder) -> Findings {
-  stamp = surveys.stamp_of(top)
-  Findings { top: stamp, own: list(top).filter(file => file.keep.folder.matches(stamp)) }
 }

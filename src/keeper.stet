@@ -47,7 +47,7 @@ fn keep_folder(top: io.Folder, time: Wait) {
   }
 
   (earlier, made) = {
-    listed = keep_files.list(top)
+    listed = surveys.list_keeps(top)
     (listed, keep_files.make(top, time, listed))
   } catch e {
     fail if fate_of(top) is :condemned { Refusal.too_late } else { Refusal.unwritable(e) }

@@ -26,7 +26,7 @@ with Fs, Disk, FileInfo, FileControl = disk_with_job(),
 
 fn times_in(path: Str) -> List<Duration> {
   top = io.Folder.open_to_read(system.any_path("scratch/{path}"))
-  keep_files.find_own(top).own.map(file => file.keep.time)
+  surveys.find_own_keeps(top).own.map(file => file.keep.time)
 }
 
 fn hold_all() { run_for(2s, Policy { ..second_each, delete_after: 1h }) }
@@ -49,7 +49,7 @@ test "a later keep outranks one that it can't remove, even if the date has been 
   top.save(future.file_name(), "")
   FileControl.remove_in.answer_next(:failed(:denied))
   _ = keep("scratch", "j", 1h)
-  expect times_in("j").size == 2 and keeps.Keeping().new_time(keep_files.find_own(top)) == 1h
+  expect times_in("j").size == 2 and keeps.Keeping().new_time(surveys.find_own_keeps(top)) == 1h
 }
 
 test "what isn't a job is refused, and nothing is written" {
@@ -184,7 +184,7 @@ test "of several keeps at the same time, one holds if any said yes, whatever fai
     0
   })))
 
-  found = keep_files.find_own(io.Folder.open_to_read("scratch/j"))
+  found = surveys.find_own_keeps(io.Folder.open_to_read("scratch/j"))
   if exit_codes.has(0) {
     expect keeps.Keeping().new_time(found) is some(time) and times.has(time)
   }

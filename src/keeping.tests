@@ -217,3 +217,20 @@ test "many keeps don't each cost a save of the ledger" {
   expect announcements().count(line => line.contains(" kept ")) == 20
   expect Disk.publish.calls.size - saves <= 3
 }
+
+test "a job that's in use gets the keep of one that's moved into it, until a later keep" {
+  keep("a", 1h)
+  keep("b", 2s)
+  Procfs.enter(4242, io.Folder.open_to_read("scratch/b"))
+  while_running(() => {
+    wait(1s)
+    io.rename("scratch/a", "scratch/b/sub/a")
+    Inotify.emit(inode_of("scratch/b/sub"), :moved_in)
+    wait(5s)
+    expect steps_of("b") == "kept kept" and row_of("b").ends_with("  kept for 59m55s")
+    keep("b", 1s)
+    Procfs.end(4242)
+    expect_step("b", 100ms, "kept")
+    expect_release_and_whole_life("b", 1s)
+  })
+}

@@ -131,18 +131,27 @@ pub fn survey<E>(parent: io.Folder, name: Str, watch: fn(Str, Metadata) fails E)
   }
 }
 
-// A keep's file only counts in the folder that it was made for.
-fn sort_keeps(top: io.Folder, stamp: Stamp, files: [KeepFile]) -> Findings {
-  var own = List<KeepFile>(), moved_in = List<KeepFile>()
-  for file in files {
-    if file.path.cut_last('/') is (folder, some(_)) {
-      if file.keep.folder.matches(stamp_of(top.subfolder(folder))) { moved_in.push(file) }
-    } else if file.keep.folder.matches(stamp) {
-      own.push(file)
-    }
-  }
+// All the keeps' files in a job's top folder, even those that were made for another.
+pub fn list_keeps(top: io.Folder) -> List<KeepFile> {
+  top.list_names().filter_map(name => KeepFile { path: name, keep: try keeps.parse(name) })
+}
 
-  Findings { top: stamp, own, moved_in }
+// Finds a job's own keeps without walking it.
+pub fn find_own_keeps(top: io.Folder) -> Findings {
+  stamp = stamp_of(top)
+  Findings { top: stamp, own: list_keeps(top).filter(file => file.keep.folder.matches(stamp)) }
+}
+
+// Sorts out the files that a walk has found. Each only counts in the folder that it was made for.
+fn sort_keeps(top: io.Folder, stamp: Stamp, files: [KeepFile]) -> Findings {
+  if files.is_empty() { return Findings { top: stamp, moved_in: some([]) } }
+  moved_in = files.filter(file => {
+    file.path.cut_last('/') is (folder, some(_))
+      and file.keep.folder.matches(stamp_of(top.subfolder(folder)))
+  })
+
+  // A keep that was made before these were moved in mustn't be found after them, and replace them.
+  Findings { ..find_own_keeps(top), moved_in }
 }
 
 // This leaves out what the janitor may change itself: a folder's access time, by listing it, and
