@@ -5,7 +5,7 @@ import tasks
 import ./area { Area, AreaError }
 import ./history { History }
 import ./inotify { Inotify }
-import ./jobs { Activity, Job, JobId, Occupant, Place }
+import ./jobs { Activity, Job, JobId, Location, Occupant, Place }
 import ./keep_files
 import ./keeps { Findings }
 import ./ledger { Ledger }
@@ -345,7 +345,11 @@ fn Janitor.return_undeleted(edit self) {
 
 // Brings the records into line with the folders that exist.
 fn Janitor.find_jobs(edit self) {
-  found = @area.list(e => @complaints.add("can't tell whether this is a job: {e}"))
+  var found = @list_folders()
+
+  // A listing can miss a folder that's renamed meanwhile, and a keep has to follow it.
+  if @jobs.any((id, job) => job.is_kept() and not found.has(id)) { found = @list_folders() }
+
   for id in @jobs.keys() {
     if found.has(id) { continue }
 
@@ -361,6 +365,10 @@ fn Janitor.find_jobs(edit self) {
       @stir(id, :moved)
     }
   }
+}
+
+fn Janitor.list_folders(edit self) -> Map<JobId, Location> {
+  @area.list(e => @complaints.add("can't tell whether this is a job: {e}"))
 }
 
 fn Janitor.forget(edit self, id: JobId) {
@@ -497,6 +505,8 @@ fn Janitor.survey(edit self, id: JobId) {
       @watches.add(id, "{prefix}{path}", folder)
     })
 
+    // Another folder's walk would seem to show that this one's keep was a namesake's.
+    if survey.keeps.top.inode != id { fail parent.error(location.name, :changed) }
     if @jobs[id].is_contradicted_by(survey) { @stir(id, :left_traces) }
     @jobs[id].record_survey(survey, Clock.now())
     if @take_up(id, survey.keeps) { @tell_of_keeps([id]) }

@@ -1,7 +1,9 @@
 // How a janitor treats kept jobs, on a fake disk.
 import file_details
 import io
+import sim
 import system { FakeDisk, FakeLog, FakeStdout }
+import tasks
 import unix { FakeProcess }
 import ./fakes { FakeInotify, FakeProcfs, announcements, inode_of }
 import ./inotify { Inotify }
@@ -9,7 +11,7 @@ import ./keeper
 import ./ledger
 import ./policy { Policy, Wait }
 import ./procfs { Procfs }
-import ./scenes { run_for, second_each, wait, while_running }
+import ./scenes { run_for, run_janitor, second_each, wait, while_running }
 import ./status
 
 fn disk_with_jobs() -> FakeDisk {
@@ -233,4 +235,28 @@ test "a job that's in use gets the keep of one that's moved into it, until a lat
     expect_step("b", 100ms, "kept")
     expect_release_and_whole_life("b", 1s)
   })
+}
+
+test "a job that's swapped for a namesake at any point of a round keeps what was left" {
+  keep("a", 5s)
+  run_for(2s)
+  operation = each(1..=150)
+  (_, swapped) = sim.pause_at_file_operation(
+    operation,
+    1m,
+    () => sim.process(() => {
+      _ = tasks.race(() => wait(50ms), () => run_janitor() catch e { panic("it stopped: {e}") })
+      0
+    }),
+    _ => {
+      io.rename("scratch/a", "scratch/c")
+      io.make_folders("scratch/a")
+    } catch e {
+      panic("the swap failed: {e}")
+    },
+  )
+
+  if operation == 150 { expect swapped is none }  // So none was left out.
+  run_for(0s)
+  expect row_of(if swapped is none { "a" } else { "c" }).ends_with("  kept for 3s")
 }
