@@ -40,6 +40,20 @@ def wait_until(condition, what, seconds=60):
         time.sleep(0.02)
 
 
+def command(*arguments):
+    """Runs one of the janitor's other commands, and returns its exit code and all that it printed."""
+    done = subprocess.run([PROGRAM, *arguments], stdout=subprocess.PIPE, stderr=subprocess.STDOUT)
+    return done.returncode, done.stdout.decode()
+
+
+def keep(scratch, job, span):
+    """Returns a time from just before the job was kept."""
+    began = time.monotonic()
+    code, output = command("keep", scratch, job, span)
+    assert code == 0, output
+    return began
+
+
 class Unseen:
     """Keeps a descriptor open in a socket's queue, where no look at the processes can find it."""
 
@@ -101,6 +115,16 @@ class Janitor:
 
     def wait_for(self, text, times=1):
         wait_until(lambda: self.log().count(text) >= times, f"the log says {text!r}")
+
+    def lines_about(self, job):
+        return [line for line in self.log().splitlines() if line.split()[2].rstrip(":") == job]
+
+    def steps_of(self, job):
+        return [line.split()[1] for line in self.lines_about(job)]
+
+    def kill(self):
+        self.process.kill()
+        self.process.wait()
 
     def row(self, job):
         """Returns a job's line in the status, or "" if it has none."""

@@ -1,0 +1,165 @@
+#!/usr/bin/env python3
+"""How long a keep lasts, and which job it's for. Upper limits depend on load, and are printed."""
+import os
+import re
+import shutil
+import time
+from concurrent.futures import ProcessPoolExecutor
+from pathlib import Path
+
+from harness import SECOND_EACH, Janitor, command, jobs_in, keep, make_deep_tree, make_job
+from occupants import Occupant, works_in
+
+LIFE = ["marked", "held", "deleted"]
+
+
+def expect_no_sooner(janitor, words, since, seconds):
+    janitor.wait_for(words)
+    taken = time.monotonic() - since
+    print(f"{janitor.scratch}: {words!r} came after {taken:.1f} s")
+    assert taken >= seconds
+
+
+def test_before_any_janitor():
+    make_job("first/a")
+    make_job("first/b")
+    assert command("keep", "first", "a", "5s") == (0, "kept a for 5s\n")
+    started = time.monotonic()
+    with Janitor("first", **SECOND_EACH) as janitor:
+        janitor.wait_for("kept a: for 5s\n")
+        janitor.wait_for("held b")
+        with janitor.paused():
+            stage, left = re.fullmatch(r"a +(\w+) .* kept for (\S+)s", janitor.row("a")).groups()
+            assert stage == "active" and 5 - (time.monotonic() - started) <= float(left) < 5
+        expect_no_sooner(janitor, "released a: its keep is over\n", started, 5)
+        expect_no_sooner(janitor, "marked a: 16.0 KiB, idle for 1s", started, 6)
+        expect_no_sooner(janitor, "deleted a: 16.0 KiB, idle for 3s", started, 8)
+    assert janitor.steps_of("a") == ["kept", "released", *LIFE] and janitor.steps_of("b") == LIFE
+
+
+def test_held_jobs():
+    for name in ["i", "j"]:
+        make_job(f"held/{name}")
+    back_as = f"j~{os.stat('held/j').st_ino}"
+    with Janitor("held", **SECOND_EACH | {"delete_after": "9s"}) as janitor:
+        janitor.wait_for(" held ", times=2)
+        os.mkdir("held/j")
+        assert command("keep", "held", "i/", "1h") == (0, "kept i for 1h0m\n")
+        assert command("keep", "held", ".janitor/holding/j", "1h") == (0, "kept j for 1h0m\n")
+        janitor.wait_for(" kept ", times=2)
+        janitor.wait_for("held j", times=2)
+    assert jobs_in("held") == ["i", back_as] and janitor.log().count(" marked ") == 3
+    for name in ["i", back_as]:
+        assert Path(f"held/{name}/src/deep/file").read_bytes() == b"x"
+    [moved] = [line for line in janitor.lines_about("j") if "moved j back as" in line]
+    for name in ["j", back_as]:
+        assert moved in command("explain", "held", name)[1].splitlines()
+
+
+def test_restart(scratch="restart", loses_records=False):
+    make_job(f"{scratch}/j")
+    keep(scratch, "j", "6s")
+    started = time.monotonic()
+    with Janitor(scratch, **SECOND_EACH) as janitor:
+        janitor.wait_for("kept j")
+        time.sleep(2)
+    spent = time.monotonic() - started
+    if loses_records:
+        shutil.rmtree(f"{scratch}/.janitor")
+    time.sleep(5)
+    started = time.monotonic()
+    with Janitor(scratch, **SECOND_EACH) as janitor:
+        expect_no_sooner(janitor, "released j", started, 6 if loses_records else 6 - spent)
+    assert ("kept j: for 6s" in janitor.log()) == loses_records
+
+
+def test_lost_records():
+    test_restart("lost", loses_records=True)
+
+
+def test_busy_pinned_and_shortened():
+    for name in ["busy", "pinned", "short"]:
+        make_job(f"mixed/{name}")
+    Path("mixed/pinned/.janitor-pin").touch()
+    keep("mixed", "short", "1h")
+    with Occupant(works_in, "mixed/busy"), Janitor("mixed", **SECOND_EACH) as janitor:
+        janitor.wait_for_row("busy", "is in it")
+        kept_at = {name: keep("mixed", name, "2s") for name in ["busy", "pinned"]}
+        time.sleep(1)
+        kept_at["short"] = keep("mixed", "short", "2s")
+        assert len(os.listdir("mixed/short")) == 2
+        for name, since in kept_at.items():
+            expect_no_sooner(janitor, f"released {name}", since, 2)
+        time.sleep(6)
+        janitor.wait_for("deleted short")
+    assert janitor.steps_of("short") == ["kept", "kept", "released", *LIFE]
+    assert janitor.steps_of("busy") == janitor.steps_of("pinned") == ["kept", "released"]
+    assert sorted(os.listdir("mixed/pinned")) == [".janitor-pin", "src"]
+
+
+def test_namesakes():
+    """On ext4, a folder that's made again usually gets its old inode number."""
+    names = ["remade", "restored", "cleaned (deleted)"]
+    for name in names:
+        make_job(f"namesakes/{name}")
+        keep("namesakes", name, "1h")
+    with Janitor("namesakes", min_free=0) as janitor:
+        janitor.wait_for(" kept ", times=3)
+        janitor.kill()
+
+    shutil.rmtree("namesakes/remade")
+    make_job("namesakes/remade")
+    shutil.copytree("namesakes/restored", "backup")
+    shutil.rmtree("namesakes/restored")
+    shutil.copytree("backup", "namesakes/restored")
+    [file] = Path("namesakes", names[2]).glob(".*")
+    file.unlink()
+    with Janitor("namesakes", **SECOND_EACH) as janitor:
+        janitor.wait_for(" deleted ", times=2)
+    assert jobs_in("namesakes") == [names[2]] and " kept " not in janitor.log()
+
+
+def test_moving_into_another():
+    make_job("merging/inner")
+    make_job("merging/outer")
+    os.close(make_deep_tree("merging/outer", 200))
+    keep("merging", "inner", "3s")
+    with Janitor("merging", min_free=0) as janitor:
+        janitor.wait_for("kept inner")
+
+    bottom = make_deep_tree("merging/outer/src", 200)
+    os.rename("merging/inner", "inner", dst_dir_fd=bottom)
+    os.close(bottom)
+    started = time.monotonic()
+    with Janitor("merging", **SECOND_EACH) as janitor:
+        expect_no_sooner(janitor, "released outer", started, 3)
+        janitor.wait_for("deleted outer")
+    assert janitor.steps_of("outer") == ["kept", "released", *LIFE]
+    assert "janitor:" not in janitor.log()
+
+
+def test_refusals():
+    os.makedirs("refusing/scratch/j/sub")
+    os.mkdir("refusing/outside")
+    os.symlink("../outside", "refusing/scratch/out")
+
+    def everything():
+        return {path: path.lstat().st_ctime_ns for path in Path("refusing").rglob("*")}
+
+    before = everything()
+    for job in ["nosuch", "j/sub", "..", ".janitor", "out"]:
+        answer = command("keep", "refusing/scratch", job, "1h")
+        assert answer == (1, f"janitor: can't keep {job}: it isn't a job\n"), answer
+    for span in ["soon", "0s"]:
+        assert command("keep", "refusing/scratch", "j", span)[0] == 2
+    answer = command("explain", "refusing/scratch", "nosuch")
+    assert answer == (1, "janitor: nothing is known of nosuch\n"), answer
+    assert everything() == before
+    assert command("keep", "refusing/scratch", "j", "14d") == (0, "kept j for 14d0h\n")
+
+
+if __name__ == "__main__":
+    tests = [test for name, test in globals().items() if name.startswith("test_")]
+    with ProcessPoolExecutor(3) as pool:  # They mostly wait.
+        for running in [pool.submit(test) for test in tests]:
+            running.result()
