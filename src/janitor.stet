@@ -28,9 +28,10 @@ pub type Janitor {
   watches: Watches,
   complaints: Complaints,
   history: History = History(),
-  busy: Set<JobId> = Set(),   // the jobs that may have been used since the last round's surveys
-  stuck: Set<JobId> = Set(),  // the jobs whose last step failed
-  hurried: List<JobId> = [],  // the jobs that the latest plan chose, while space is short
+  busy: Set<JobId> = Set(),      // the jobs that may have been used since the last round's surveys
+  unlisted: Set<JobId> = Set(),  // those with events since their tops were last listed for keeps
+  stuck: Set<JobId> = Set(),     // the jobs whose last step failed
+  hurried: List<JobId> = [],     // the jobs that the latest plan chose, while space is short
   is_short: Bool = false,
   is_ledger_unsafe: Bool = false,  // The saved one gives idle time to a job that has stirred.
 }
@@ -374,6 +375,7 @@ fn Janitor.list_folders(edit self) -> Map<JobId, Location> {
 fn Janitor.forget(edit self, id: JobId) {
   _ = @jobs.swap_remove(id)
   _ = @stuck.swap_remove(id)
+  _ = @unlisted.swap_remove(id)
   @watches.release(id)
 }
 
@@ -400,6 +402,7 @@ fn Janitor.notice(edit self) {
       invariant every done in ids[..at] { @jobs.get(done) is some(job) and job.is_fresh() }
 
       @stir(id, :events_lost)
+      @unlisted.add(id)
     }
   }
 
@@ -412,6 +415,7 @@ fn Janitor.notice(edit self) {
 
     if not @jobs.has(id) { continue }
     @stir(id, activity)
+    @unlisted.add(id)
     @busy.add(id)
   }
 }
@@ -527,15 +531,17 @@ fn Janitor.survey(edit self, id: JobId) {
   }
 }
 
-// Takes up the new keeps, and releases the jobs whose keeps are over. Making a keep stirs its job,
-// and this can't wait for a walk, which a job that's in use never gets.
+// Takes up the new keeps, and releases the jobs whose keeps are over. This can't wait for a walk,
+// which a job that's in use never gets.
 fn Janitor.update_keeps(edit self) {
   var changed = List<JobId>()
   for id in @jobs.keys() {
-    if @jobs[id].sight is :watched and not @jobs[id].keeping.is_over() { continue }
+    may_have_news = @unlisted.has(id) or not @watches.has(id)
+    if not may_have_news and not @jobs[id].keeping.is_over() { continue }
 
     // If its top can't be listed, the walk before any step fails too, and says why.
     found = surveys.find_own_keeps(@open_top(id)) catch _ { none }
+    if found is not none { _ = @unlisted.swap_remove(id) }
     if found is some(findings) and @take_up(id, findings) {
       changed.push(id)
     } else if @jobs[id].keeping.is_over() {

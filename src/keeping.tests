@@ -260,3 +260,25 @@ test "a job that's swapped for a namesake at any point of a round keeps what was
   run_for(0s)
   expect row_of(if swapped is none { "a" } else { "c" }).ends_with("  kept for 3s")
 }
+
+test "a job that a process only sits in isn't listed in every round" {
+  io.remove_tree("scratch/b")
+  Procfs.enter(4242, io.Folder.open_to_read("scratch/a"))
+  while_running(() => {
+    wait(1s)
+    lookups = FileInfo.id_of.calls.size
+    wait(1s)
+    expect lookups > 0 and FileInfo.id_of.calls.size == lookups
+  })
+}
+
+test "a busy job's keep is taken up even if its event was lost" {
+  Procfs.enter(4242, io.Folder.open_to_read("scratch/a"))
+  while_running(() => {
+    keep("a", 1h)
+    Inotify.queue.clear()
+    Inotify.overflow()
+    wait(100ms)
+    expect steps_of("a") == "kept"
+  })
+}

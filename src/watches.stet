@@ -36,6 +36,8 @@ pub fn Watches.add(edit self, job: JobId, path: Str, folder: unix.Metadata) {
   @by_job.get_or_insert(job, Set()).add(watch)
 }
 
+pub fn Watches.has(self, job: JobId) -> Bool { @by_job.has(job) }
+
 // Gives up a job's watches, apart from any that are added again before the next `collect`. They
 // last until then, so that no event is lost.
 pub fn Watches.release(edit self, job: JobId) {
