@@ -317,6 +317,8 @@ fn Janitor.move(edit self, id: JobId, place: Place) {
 
 // Only a held job belongs outside the scratch area.
 fn Janitor.bring_back_revived(edit self) {
+  claim every id, before in old @jobs { @jobs.get(id) is some(job) and is_only_moved(job, before) }
+
   for id in @jobs.keys() {
     if @jobs[id].stage is :held or @jobs[id].location.place is :scratch { continue }
     name = copy @jobs[id].name
@@ -332,6 +334,10 @@ fn Janitor.bring_back_revived(edit self) {
       @tell([name, new_name], "moved {name} back as {new_name}, because its name was taken")
     }
   }
+}
+
+spec fn is_only_moved(job: Job, before: Job) -> Bool {
+  job.sight == before.sight and job.survey == before.survey and job.keeping == before.keeping
 }
 
 // A held job that couldn't be condemned mustn't wait in the trash, where its owner can't reach it.
@@ -489,6 +495,11 @@ fn Janitor.survey(edit self, id: JobId) {
     if found.is_pinned { not @jobs[id].may_retire() }
   }
 
+  // Nor after one that found a keep which is new to its record.
+  claim every surveys.survey returned found {
+    if (old @jobs)[id].keeping.new_time(found.keeps) is not none { not @jobs[id].may_retire() }
+  }
+
   // No walk keeps a job that has already stirred from coming back.
   claim before surveys.survey(_, _, _) {
     if old @is_ledger_unsafe { Janitor.bring_back_revived returned _ }
@@ -556,6 +567,10 @@ fn Janitor.update_keeps(edit self) {
 
 // Returns true if the job has a new keep.
 fn Janitor.take_up(edit self, id: JobId, found: Findings) -> Bool {
+  claim result == ((old @jobs)[id].keeping.new_time(found) is not none)
+  claim @jobs.get(id) is some(job)
+    and if job.may_retire() { (old @jobs)[id].may_retire() and not result }
+
   is_new = @jobs[id].keeping.new_time(found) is not none
   if is_new { @stir(id, :kept) }
   @jobs[id].take_up(found, Clock.now())
@@ -578,6 +593,8 @@ fn Janitor.open_top(self, id: JobId) -> io.Folder {
 
 // Announces that these jobs are kept or released. That's saved first, or a kill could repeat it.
 fn Janitor.tell_of_keeps(edit self, ids: [JobId]) {
+  claim every id, before in old @jobs { @jobs.get(id) is some(job) and is_only_moved(job, before) }
+
   if ids.is_empty() { return }
   @bring_back_revived()
   @save()

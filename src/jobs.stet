@@ -92,6 +92,11 @@ pub type Job {
   claim every method { @idle <= old @idle or old @sight is :watched }
   claim every method { @id == old @id }
 
+  // However a keep ends, the job has its whole life ahead of it.
+  claim every method {
+    if old @keeping.left is not none and @keeping.left is none { @stage is :active and @idle == 0s }
+  }
+
 pub Job is Bytes
 
 // A folder starts with no idle time, however old its files look.
@@ -170,6 +175,9 @@ pub fn Job.lose_sight(edit self, take sight: Sight) {
 
 // Keeping is use.
 pub fn Job.take_up(edit self, found: Findings, now: Moment) {
+  claim if (old @keeping).new_time(found) is some(time) { @is_fresh() and @keeping.left == time }
+  claim if @may_retire() { (old self).may_retire() }
+
   was_kept = @is_kept()
   if @keeping.new_time(found) is not none { @stir(:kept, now) }
   @keeping.take_up(found)

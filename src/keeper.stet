@@ -30,6 +30,8 @@ pub Refusal is Shown {
 
 // Returns the job's name.
 pub fn keep(path: Path, typed: Str, time: Wait) -> Text {
+  claim if succeeds { keep_folder returned _ }
+
   (job, top) = open_job(io.Folder.open_to_edit(path), typed.trim_suffix("/"))
   keep_folder(top, time)
   job.name()

@@ -58,6 +58,9 @@ pub Keeping is Bytes
 
 pub fn Keeping.new() -> Keeping { Keeping {} }
 
+pub spec fn Keeping.is_for(self, top: Stamp) -> Bool { @top.matches(top) }
+spec fn Keeping.lasts(self, time: Duration) -> Bool { @left is some(left) and left >= time }
+
 // A record can outlast its folder, and then be taken for a new one's.
 fn Keeping.for_folder(self, top: Stamp) -> Keeping {
   if @top.matches(top) { Keeping { ..copy self, top } } else { Keeping { top } }
@@ -82,6 +85,23 @@ pub fn Keeping.new_time(self, found: Findings) -> Duration? {
 }
 
 pub fn Keeping.take_up(edit self, found: Findings) {
+  // Only a new keep of the job's own, or its being another folder, takes any time away.
+  claim if (old self).is_for(found.top) and found.own.all(file => file.keep == old @latest) {
+    if old @left is some(had) { @left is some(now) and now >= had }
+  }
+
+  // The latest of its own, and each that was moved in, gives its whole time when it's first found.
+  claim if found.latest() is some(keep) and keep != old @latest { @lasts(keep.time) }
+  claim every file in found.moved_in else [] {
+    if not (old @moved_in).has(file.keep) { @lasts(file.keep.time) }
+  }
+
+  claim if (old self).new_time(found) is some(time) {
+    @left == time
+  } else {
+    @left is none or @left == old @left
+  }
+
   time = @new_time(found)
   self = @for_folder(found.top)
   if time is not none { @left = time }
@@ -90,6 +110,10 @@ pub fn Keeping.take_up(edit self, found: Findings) {
 }
 
 pub fn Keeping.elapse(edit self, span: Duration) {
+  require span >= 0s
+  claim (@left is none) == (old @left is none)
+  claim if old @left is some(had) and had > span { @left == had - span }
+
   if @left is some(had) { @left = max(had - span, 0s) }
 }
 

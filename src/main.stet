@@ -42,6 +42,17 @@ claim never uses Janitor.seal except [Janitor.condemn]
 claim never uses Area.condemn except [Janitor.seal]
 claim never uses surveys.survey except [Janitor.survey]
 
+// A kept job takes no step, and it's only released once its time has been spent in sleeps.
+claim before Job.mark(job) { job.keeping.left is none }
+claim before Job.hold(job) { job.keeping.left is none }
+
+claim before Area.condemn(_, _, _) {
+  last Policy.allows(_, judged, _) returned _ and judged.keeping.left is none
+}
+
+claim before Job.release(job, _) { job.keeping.left is some(left) and left <= 0s }
+claim never uses Job.spend_keep except [Janitor.listen]
+
 // No event is read and then dropped, since these two claim to apply all that they read.
 claim never uses Inotify.collect except [Watches.collect]
 claim never uses Watches.collect except [Janitor.notice]
