@@ -54,7 +54,7 @@
 - One janitor runs on an area at a time. It exits with 1 if .janitor belongs to someone else, is writable by others, or is moved away. SIGINT, SIGTERM and SIGHUP stop it with 0.
 - The holding area follows the umask, so run the janitor with 022 if other users should be able to reach their held jobs.
 - A keep is an empty file in the job's top folder, whose name starts with `.janitor-keep.`, so it needs no free block. The command removes the earlier one, unless the folder is sticky and that's another user's.
-- The janitor takes a keep up in its next round, and the time runs from then. One that's replaced before that is never printed, and one whose file is removed before that is lost. A job is released in the first round after its time is up. As with the clocks, the janitor's own working time isn't counted, so that comes a little late, never early.
+- The janitor takes a keep up in its next round, and the time runs from then. One that's replaced before that is never printed, and one whose file is removed before that is lost. A keep or a release is saved before it's printed, so a kill may lose its line instead of repeating it. A job is released in the first round after its time is up. As with the clocks, the janitor's own working time isn't counted, so that comes a little late, never early.
 - A job that a kept one was moved into is kept for that keep's whole time, from the next round, unless its own keep has longer to run. The janitor prints `kept` for it then. A kept folder that's moved out again is also kept for its whole time. Both need the keep's file, as does starting again after the records are lost.
 - A job that's both pinned and kept shows as `pinned, and kept for 2h0m`.
 - A job is too far into its deletion to be kept once it's in .janitor/trash. If it goes there while `keep` is at work, the command waits up to 10 s to learn whether the janitor brings it back.

@@ -12,9 +12,15 @@ Build it with `stet release -o out/janitor`, which needs a C compiler, and keep 
 
     janitor run /scratch          # watches and cleans until it's stopped
     janitor status /scratch       # each job's stage, size, last activity and next step
+    janitor keep /scratch j 14d   # spares job j for that long
+    janitor explain /scratch j    # what has happened to the jobs named j, even deleted ones
     touch /scratch/keep-me/.janitor-pin    # pins a job; remove the file to unpin it
 
-To get a held job back, open or touch any file in it. While the janitor is stopped, opening a file may not save a held job, and touching one does.
+To get a held job back, keep it, or open or touch any file in it. While the janitor is stopped, opening a file may not save a held job, and keeping it or touching one does.
+
+A **keep** is a pin that ends by itself. Whoever may write in a job's top folder may keep it, which leaves one hidden file there. Its time only runs while a janitor does, and a later keep replaces it. When it's over, the job is released, and its clock starts from zero. `keep` exits with 1, and says why, if the name isn't exactly one job, or the job can't be written or is too far into its deletion.
+
+`explain` prints the janitor's own lines about a name, and then the `status` rows of the jobs that have it now. The history takes at most 30 MiB in .janitor, which holds at least 50,000 lines of 500 bytes. Both commands also work while the janitor is stopped.
 
 | Option of `run` | Default | Meaning |
 |-|-|-|
@@ -48,7 +54,7 @@ Pin a job that's only used in one of these ways. A process that's unseen still r
 - **Builds in containers, in part.** A janitor that runs as root on the host sees one if the job has the same path in the container, or if its working folder is in the job and the job's whole folder is mounted there. It misses one that only has files open, mapped or running under another path, and the same goes for a bind mount on the host. A janitor in a container sees no process outside it.
 - **A process that holds nothing there** when the janitor looks, such as an interpreter that has read its script and works elsewhere, or a server that only listens on a socket there.
 - **Use through an outside hard link,** which Linux shows only now and then.
-- **A mount that comes and goes between two walks.** A walk that finds one restarts the job's clock, but an idle job is only walked before each step.
+- **A mount that comes and goes between two walks.** A walk that finds one, or is refused a folder, restarts the job's clock, but an idle job is only walked before each step.
 - **Other machines,** so use it on a local disk.
 
 ## What's proved
@@ -58,15 +64,17 @@ Pin a job that's only used in one of these ways. A process that's unseen still r
 - **Waits.** By its recorded clock, a job gets the full waits of the command line before each step, unless the latest measure of the disk fell short of `--min-free` and the latest plan chose that job. Even then it gets `--min-idle` and `--min-stay`.
 - **The last moment.** A job is only condemned after it's recorded as moved to the trash, the events have then been read, and the record that they left has been judged. That record doesn't change between the judging and the condemning. Only a name that was listed as condemned is erased. That it's spelled like a condemned one is checked on every call.
 - **Processes.** Each round tries a look before its first step. A job that a look places a process in is made active, with its clock at zero and that process as its reason, and the other records are left alone. A look that fails leaves no job fit for a step. A job is only condemned if a look has succeeded since it was recorded as moved to the trash, and placed nobody in it. Finding the processes, and placing them in jobs, is only tested.
+- **Keeps.** A job that's recorded as kept is active, is never marked, held or condemned, and isn't ranked in a shortage. No step follows a walk that found a keep which gives the job new time. When its record first takes up the latest of a job's own keeps, or one that was moved in, it gets at least that keep's whole time. Taking up keeps only shortens that time if the job has a keep of its own besides the one last taken up, or the folder is another. A job is only released when its record has no time left, and however a keep ends, the job's clock is then at zero. `keep` only says yes if it made its file and then found the job outside the trash, and until then it removes no earlier keep. Finding keeps and the job's place, and that the janitor hears of such a keep before it condemns the job, are only tested.
+- **Asking.** `explain` only reads files. That its reading isn't taken for use is only tested.
 - **Shortages.** A plan ranks all the jobs that are recorded as eligible and as taking up space, and no others. By their recorded sizes, it never passes one over for a lighter one, and it stops choosing as soon as the chosen ones cover the shortfall, or none is left. A job whose last step failed counts as covering nothing.
 
 ## What's only tested
 
-The proofs are about the janitor's records, which are only as good as what feeds them, and they don't say that a step is ever taken, that a walk is made before it, or that a clock runs at the right speed. These are only tested:
+The proofs are about the janitor's records, which are only as good as what feeds them, and they don't say that a step is ever taken, that a walk is made before it, or that a clock or a keep runs at the right speed. These are only tested:
 
-- **On a simulated disk.** Drawn histories check each round against a model: the clocks, the order of the stages, the time in each, the jobs that a shortage chooses, what `status` foretells, and where every folder is. Jobs are opened, pinned, renamed, made again, split and merged, while processes, hard links, shortages and the janitor come and go. Drawn mounts check that a job gets its whole life again once one is found. Other tests swap a folder for a link before each file operation of a walk or an erasure, or for a mount in an erasure, and check that nothing outside is followed or changed. Those swaps, mounts, power cuts, a full or failing disk, files that can't be looked up or removed, running out of watches, and processes that can't be listed are only simulated.
-- **On the real kernel too,** by the scripts in test/: noticing activity, finding a process that's in a job in each way, at any depth and under odd names, walking a job again before a step, finding pins, ranking by size, explaining a choice, printing again after the output was full, moving folders, and deleting without following links that stay still. Writing, reading or mapping through an outside hard link is tested to revive a job exactly when the kernel changes a date for it. How often the kernel does that is up to Linux, and isn't tested.
+- **On a simulated disk.** Drawn histories check each round against a model: the clocks, the order of the stages, the time in each, the jobs that a shortage chooses, what `status` foretells, and where every folder is. Jobs are opened, pinned, kept, renamed, made again, split and merged, while processes, hard links, shortages and the janitor come and go. Drawn mounts and unreadable folders check that a job gets its whole life again once one is found. A keep is made at each file operation of a deletion, and has to save the whole job or be refused. The history is damaged at each byte, and refused by the disk at each byte. Other tests swap a folder for a link before each file operation of a walk or an erasure, or for a mount in an erasure, and check that nothing outside is followed or changed. Those swaps, mounts, unreadable folders, jobs that can't be written, power cuts, a full or failing disk, files that can't be looked up or removed, running out of watches, and processes that can't be listed are only simulated.
+- **On the real kernel too,** by the scripts in test/: noticing activity, finding a process that's in a job in each way, at any depth and under odd names, walking a job again before a step, finding pins, ranking by size, explaining a choice, printing again after the output was full, moving folders, deleting without following links that stay still, keeps over restarts and against 100 deletions, and `explain` with a history that's full. Writing, reading or mapping through an outside hard link is tested to revive a job exactly when the kernel changes a date for it. How often the kernel does that is up to Linux, and isn't tested.
 
-What's said above of other users and of containers follows from how /proc works, and isn't tested.
+What's said above of other users and of containers follows from how /proc and permissions work, and isn't tested.
 
 src/inotify.c and src/procfs.c are C that runs inside the program, because the standard watcher doesn't report opens, and the program's limits deny it the links in /proc. The proofs assume that they behave.
