@@ -606,6 +606,8 @@ fn Janitor.tell_of_keeps(edit self, ids: [JobId]) {
 
 // A failure doesn't stop the janitor, which is needed most when the disk is full.
 fn Janitor.save(edit self) {
+  if tasks.is_canceled() { return }  // It would only be refused, and `run` saves as it ends.
+
   records = Ledger {
     saved_at: Clock.now(),
     policy: @policy,
