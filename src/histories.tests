@@ -437,7 +437,8 @@ fn World.check_disk(self) {
   }
 
   held = @jobs.count(job => job.phase is :held)
-  expect io.list_names("scratch").count(name => name != ".janitor") == @jobs.size - held
+  expect io.list_names("scratch").count(name => name != ".janitor") == @jobs.size
+  for name in io.list_names("scratch/.janitor/holding") { expect io.exists("scratch/{name}.held") }
   expect io.list_names("scratch/.janitor/holding").size == held
   expect io.list_names("scratch/.janitor/trash") == []
 }

@@ -9,6 +9,7 @@ import ./jobs { Activity, Job, JobId, Location, Occupant, Place }
 import ./keep_files
 import ./keeps { Findings }
 import ./ledger { Ledger }
+import ./notes
 import ./occupants
 import ./policy { Policy, Reason }
 import ./report { Complaints, announce }
@@ -98,6 +99,7 @@ fn Janitor.listen(edit self, interval: Duration) -> Bool {
 fn Janitor.do_round(edit self) {
   claim before Janitor.advance(_, _, _, _) { Janitor.look returned _ }
 
+  @remove_stray_notes()
   @empty_trash()
   @find_jobs()
   @bring_back_revived()
@@ -226,15 +228,41 @@ fn Janitor.advance(edit self, id: JobId, reason: Reason, explanation: LogLine) {
         @move(id, :holding)
         @jobs[id].hold()
       }
-      :held => if not @condemn(id, reason) { return }
+      :held => if not @condemn(id, reason) {
+        if @jobs[id].stage is not :held { @remove_note(job.location) }
+        return
+      }
     }
   } catch e {
     @stuck.add(id)
     return @complain("{job.name} can't be {step}: {e}")
   }
 
-  @tell([job.name], "{step} {job.name}: {report.summary(job)}{explanation}")
+  // Whoever sees the line can already find the note, or that it has gone.
+  line = report.dated("{step} {job.name}: {report.summary(job)}{explanation}")
+  if job.stage is :marked { @leave_note(@jobs[id].location.name, line) }
+  if job.stage is :held { @remove_note(job.location) }
+  @tell_dated([job.name], line)
   if job.stage is :held { @empty_trash() }
+}
+
+// It's only tried once, so a failure is news each time.
+fn Janitor.leave_note(self, name: Str, held_line: LogLine) {
+  notes.leave(@area, name, "{held_line}") catch e {
+    report.log_problem("can't leave a note for {name}: {e}")
+  }
+}
+
+// A job's name anywhere else may be that of another in the holding area.
+fn Janitor.remove_note(edit self, former: Location) {
+  if former.place is not :holding { return }
+  notes.remove(@area, former.name) catch e { @complain("can't remove a note: {e}") }
+}
+
+// For the jobs that were moved or removed by hand, and the removals that failed or were cut short.
+fn Janitor.remove_stray_notes(edit self) {
+  names = notes.list_strays(@area) catch e { return @complain("can't list the notes: {e}") }
+  for name in names { @remove_note(Location { place: :holding, name }) }
 }
 
 // Nobody else can reach into the trash by a path. So once the folder is there, a look and the
@@ -322,11 +350,13 @@ fn Janitor.bring_back_revived(edit self) {
   for id in @jobs.keys() {
     if @jobs[id].stage is :held or @jobs[id].location.place is :scratch { continue }
     name = copy @jobs[id].name
+    from = copy @jobs[id].location
     @move(id, :scratch) catch e {
       @complain("can't move {name} back: {e}")
       continue
     }
 
+    @remove_note(from)
     new_name = copy @jobs[id].name
     if new_name == name {
       @tell([name], "moved {name} back")
@@ -628,7 +658,10 @@ fn Janitor.save(edit self) {
 
 // Announces what has happened to a job. Whoever sees the line can already find it in the history.
 fn Janitor.tell(edit self, names: [Text], message: LogLine) {
-  line = report.dated(message)
+  @tell_dated(names, report.dated(message))
+}
+
+fn Janitor.tell_dated(edit self, names: [Text], line: LogLine) {
   @history.add(names, "{line}")
   @flush_history()
   report.print(line)

@@ -1,5 +1,6 @@
 // These run the janitor's loop on a fake disk, with fake events and simulated time.
 import file_details
+import sim
 import system { FakeDisk, FakeLog, FakeStdout }
 import unix { FakeProcess }
 import ./fakes { Event, FakeInotify, FakeProcfs, announcements, inode_of }
@@ -144,8 +145,10 @@ test "activity that can't be saved takes the outdated ledger with it" {
   expect saved("a").idle == 5s
 }
 
+// This leaves out a note, but only while its job is in the holding area.
 fn in_scratch() -> Text {
-  io.list_names("scratch").filter(name => name != ".janitor").join(" ")
+  held_notes = io.list_names("scratch/.janitor/holding").map(name => "{name}.held")
+  io.list_names("scratch").filter(name => name != ".janitor" and not held_notes.has(name)).join(" ")
 }
 
 fn in_holding() -> Text { io.list_names("scratch/.janitor/holding").join(" ") }
@@ -472,6 +475,7 @@ test "a mount that root can't look at doesn't stop the cleaning" {
 type Flaw = denied_file | denied_folder | unreadable_folder | mount
 
 test "no bad entry, wherever it is, delays the other jobs or is deleted" {
+  sim.set_max_delay(0ms)  // Otherwise the last round ends after the half beat that it's given.
   parent = each("", "c/", ".janitor/", ".janitor/holding/", ".janitor/trash/", ".janitor/trash/.c/")
   bad = "scratch/{parent}{each("0", "z", ".hidden")}"
   flaw = each(Flaw.all)

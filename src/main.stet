@@ -11,6 +11,7 @@ import ./jobs { Job }
 import ./keep_files
 import ./keeper
 import ./ledger
+import ./notes
 import ./policy { Policy, Wait }
 import ./procfs { Procfs }
 import ./report
@@ -124,6 +125,8 @@ claim never uses files except [
   keep_files.remove,
   ledger.save,
   ledger.discard,
+  notes.leave,
+  notes.remove,
 ]
 
 // Retires the idle job folders of a scratch area.

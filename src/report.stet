@@ -74,16 +74,15 @@ pub fn print(line: LogLine) {
   }
 }
 
+pub fn log_problem(problem: Str) { Log.line("janitor: {system.unquoted_line(problem)}") }
+
 // Logs a problem once, for as long as it comes up in every round.
 pub type Complaints { this_round: Set<Text>, last_round: Set<Text> }
 
 pub fn Complaints.new() -> Complaints { Complaints { this_round: Set(), last_round: Set() } }
 
 pub fn Complaints.add(edit self, problem: Str) {
-  if not @this_round.has(problem) and not @last_round.has(problem) {
-    Log.line("janitor: {system.unquoted_line(problem)}")
-  }
-
+  if not @this_round.has(problem) and not @last_round.has(problem) { log_problem(problem) }
   @this_round.add(problem)
 }
 

@@ -48,7 +48,7 @@ def test_held_jobs():
         assert command("keep", "held", ".janitor/holding/j", "1h") == (0, "kept j for 1h0m\n")
         janitor.wait_for(" kept ", times=2)
         janitor.wait_for("held j", times=2)
-    assert jobs_in("held") == ["i", back_as] and janitor.log().count(" marked ") == 3
+    assert jobs_in("held") == ["i", "j.held", back_as] and janitor.log().count(" marked ") == 3
     for name in ["i", back_as]:
         assert Path(f"held/{name}/src/deep/file").read_bytes() == b"x"
     [moved] = [line for line in janitor.lines_about("j") if "moved j back as" in line]

@@ -17,7 +17,7 @@ def test_reviving():
     held = Path("reviving/.janitor/holding/job")
     with Janitor("reviving", **AT_ONCE) as janitor:
         janitor.wait_for("held job")
-        assert jobs_in("reviving") == []
+        assert jobs_in("reviving") == ["job.held"]
         with janitor.paused():
             (held / "src/deep/file").open().close()
         janitor.wait_for("revived job: a file was opened")
@@ -57,7 +57,9 @@ def test_deleting():
         assert second.returncode == 1 and "another janitor" in second.stderr, second
 
     assert re.findall(r"(\w+) job:", janitor.log()) == ["marked", "held", "deleted"]
-    assert "janitor:" not in janitor.log(), janitor.log()
+    assert re.findall(r"janitor: [^:]*", janitor.log()) == [
+        f"janitor: can't leave a note for {'n' * 255}"
+    ], janitor.log()
     assert jobs_in("deleting") == ["link", "loose-file", "pinned"]
     assert precious.read_bytes() == b"x" and pinned.read_bytes() == b"x"
 

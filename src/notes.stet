@@ -1,0 +1,83 @@
+// The notes that tell an owner where a held job is. SCRATCH/NAME.held is the note of the job at
+// SCRATCH/.janitor/holding/NAME.
+//
+// Anyone may put a file of such a name there, and the ledger may be lost or out of date. So a note
+// is known by its owner and its words, and not by any record.
+import file_details
+import io
+import tasks
+import unix { Metadata, Process }
+import ./area { Area }
+import ./jobs { Location }
+import ./ledger
+import ./status
+
+const suffix = ".held"
+
+// A note is written in .janitor under this name, so that nobody ever finds part of one.
+const draft_name = "draft"
+
+// This is over twice the size of a note whose job has 255 bytes to escape in its name.
+const max_bytes = 8192
+
+// All that follows the `held` line.
+fn ending_of(name: Str) -> Text {
+  path = status.as_shown(area.path_of(Location { place: :holding, name }))
+  "\nIt is now in {path}. To save it from deletion, use janitor keep, or touch any file in it.\n"
+}
+
+// Leaves a note for the job that has this name in the holding area. Like the line that it quotes,
+// that isn't cut short by a signal.
+pub fn leave(within: Area, name: Str, held_line: Str) {
+  remove(within, name)  // An earlier job of this name may only just have gone.
+  tasks.uncanceled(forever, () => {
+    {
+      write_draft(within.home, "{held_line}{ending_of(name)}")
+      scratch = within.folder(:scratch)
+      within.home.rename_new(draft_name, "{name}{suffix}", durable: false, into: scratch)
+    } catch e {
+      within.home.remove(draft_name, durable: false) catch _ {}  // The next note tries again.
+      fail e
+    }
+  })
+}
+
+fn write_draft(home: io.Folder, words: Str) {
+  home.remove(draft_name, durable: false)
+  draft = home.create_new(draft_name, replacing: none, mode: 0o644)
+  ledger.share_with_its_readers(home, draft)
+  draft.add(words)
+  draft.sync()  // A note that a power cut had emptied would never be known for one.
+}
+
+// Removes the note for this name in the holding area, if there is one.
+pub fn remove(within: Area, name: Str) {
+  scratch = within.folder(:scratch)
+  tasks.uncanceled(forever, () => {
+    if find(scratch, name) is not none { scratch.remove("{name}{suffix}", durable: false) }
+  })
+}
+
+// The names that seem to have a note, though no job has them in the holding area.
+pub fn list_strays(within: Area) -> List<Text> {
+  held = Set.of(within.folder(:holding).list_names())
+  names =
+    within.folder(:scratch).list_names().filter_map(file => Text(try file.strip_suffix(suffix)))
+  names.filter(name => not held.has(name))
+}
+
+// Returns none if nothing has the note's name, or something else does.
+fn find(scratch: io.Folder, name: Str) -> Metadata? {
+  (file, ending) = ("{name}{suffix}", ending_of(name))
+  {
+    found = try file_details.metadata_in(scratch, file)
+
+    // It opens no more than it must, since a loose file may be a hard link to one in a job.
+    if found.kind is not :file or found.user != Process.user() { return none }
+    if not (ending.size < found.size <= max_bytes) { return none }
+    first_line = try Text(scratch.read(file, max_bytes).utf8_lossy()).strip_suffix(ending)
+    if first_line.words().get(1) == "held" and not first_line.has('\n') { found } else { none }
+  } catch io.Error { reason: :missing | :denied | :invalid, .. } {
+    none
+  }
+}
