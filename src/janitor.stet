@@ -351,6 +351,12 @@ fn Janitor.bring_back_revived(edit self) {
     if @jobs[id].stage is :held or @jobs[id].location.place is :scratch { continue }
     name = copy @jobs[id].name
     from = copy @jobs[id].location
+
+    // A job that's named like a note has the better right to that name.
+    if notes.subject_of(name) is some(other) {
+      @remove_note(Location { place: :holding, name: other })
+    }
+
     @move(id, :scratch) catch e {
       @complain("can't move {name} back: {e}")
       continue

@@ -20,6 +20,9 @@ const draft_name = "draft"
 // This is over twice the size of a note whose job has 255 bytes to escape in its name.
 const max_bytes = 8192
 
+// Whose note a file at the top would be, by its name.
+pub fn subject_of(file: Str) -> Text? { Text(try file.strip_suffix(suffix)) }
+
 // All that follows the `held` line.
 fn ending_of(name: Str) -> Text {
   path = status.as_shown(area.path_of(Location { place: :holding, name }))
@@ -61,8 +64,7 @@ pub fn remove(within: Area, name: Str) {
 // The names that seem to have a note, though no job has them in the holding area.
 pub fn list_strays(within: Area) -> List<Text> {
   held = Set.of(within.folder(:holding).list_names())
-  names =
-    within.folder(:scratch).list_names().filter_map(file => Text(try file.strip_suffix(suffix)))
+  names = within.folder(:scratch).list_names().filter_map(file => subject_of(file))
   names.filter(name => not held.has(name))
 }
 

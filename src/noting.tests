@@ -113,6 +113,22 @@ test "two held jobs of one name each have their own note" {
   )
 }
 
+test "a note doesn't keep a job from getting its name back" {
+  make_jobs(["j.held"])
+  (first, slow) = (inode_of("scratch/j.held"), Policy { ..usual, delete_after: 1h })
+  while_running(() => {
+    wait(2s)
+    make_jobs(["j"])
+    wait(3s)
+    expect at_top() == "j.held j.held.held" and note_of("j").contains(" held j: ")
+    Inotify.emit(first, :opened)
+    wait(100ms)
+    expect at_top() == "j.held" and inode_of("scratch/j.held") == first
+  }, slow)
+
+  expect announcements().last_items(1)[0].ends_with("Z moved j.held back") and Log.lines == []
+}
+
 test "reading or removing a note isn't use of its job" {
   make_jobs(["a", "b"])
   while_running(() => {
