@@ -54,6 +54,13 @@ pub fn inode_of(path: Path) -> Int {
   (file_details.metadata(path, false) else panic("it exists")).inode
 }
 
+// For a test that sets the free space afresh, which would undo what the notes have taken of it.
+pub fn space_in_notes() -> Int {
+  io.list_names("scratch").filter(name => name.ends_with(".held")).sum(name => {
+    (file_details.metadata("scratch/{name}", false) else panic("it was listed")).blocks * 512
+  })
+}
+
 // A process's watches end with it.
 pub fn FakeInotify.reset(edit self) { (@watched, @queue) = (Set(), []) }
 

@@ -7,7 +7,9 @@ import system { FakeDisk, FakeLog, FakeStdout }
 import tasks
 import unix { FakeProcess, FileInfo }
 import ./creations { note_creation, record_creations_of }
-import ./fakes { BindMounts, Event, FakeInotify, FakeProcfs, announcements, inode_of }
+import ./fakes {
+  BindMounts, Event, FakeInotify, FakeProcfs, announcements, inode_of, space_in_notes,
+}
 import ./inotify { Inotify }
 import ./janitor { Janitor }
 import ./jobs { Job }
@@ -286,7 +288,7 @@ fn World.take_step(edit self, step: Step, is_running: Bool) -> Int {
 
 // The half block keeps the ledger's own size from mattering.
 fn World.set_free_space(self) {
-  Fs.free_bytes = min_free - @missing_blocks * block + block / 2
+  Fs.free_bytes = min_free - @missing_blocks * block + block / 2 - space_in_notes()
 }
 
 fn World.advance(edit self, at: Int, why: Str) {

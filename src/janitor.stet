@@ -9,7 +9,7 @@ import ./jobs { Activity, Job, JobId, Location, Occupant, Place }
 import ./keep_files
 import ./keeps { Findings }
 import ./ledger { Ledger }
-import ./notes
+import ./notes { Notes }
 import ./occupants
 import ./policy { Policy, Reason }
 import ./report { Complaints, announce }
@@ -29,6 +29,7 @@ pub type Janitor {
   watches: Watches,
   complaints: Complaints,
   history: History = History(),
+  notes: Notes = Notes(),
   busy: Set<JobId> = Set(),      // the jobs that may have been used since the last round's surveys
   unlisted: Set<JobId> = Set(),  // those with events since their tops were last listed for keeps
   stuck: Set<JobId> = Set(),     // the jobs whose last step failed
@@ -169,7 +170,8 @@ fn Janitor.resize_sharers(edit self) {
 }
 
 fn Janitor.measure_shortfall(edit self) -> Int {
-  disk = @area.space()
+  // Otherwise the notes of the jobs that a shortage holds would have it choose more.
+  disk = @area.space().with_freed(@notes.bytes())
   shortfall = @min_free.shortfall(disk)
   if @is_short != (shortfall > 0) { announce(report.space_news(disk.available, shortfall)) }
   @is_short = shortfall > 0
@@ -247,8 +249,8 @@ fn Janitor.advance(edit self, id: JobId, reason: Reason, explanation: LogLine) {
 }
 
 // It's only tried once, so a failure is news each time.
-fn Janitor.leave_note(self, name: Str, held_line: LogLine) {
-  notes.leave(@area, name, "{held_line}") catch e {
+fn Janitor.leave_note(edit self, name: Str, held_line: LogLine) {
+  @notes.leave(@area, name, "{held_line}") catch e {
     report.log_problem("can't leave a note for {name}: {e}")
   }
 }
@@ -256,12 +258,12 @@ fn Janitor.leave_note(self, name: Str, held_line: LogLine) {
 // A job's name anywhere else may be that of another in the holding area.
 fn Janitor.remove_note(edit self, former: Location) {
   if former.place is not :holding { return }
-  notes.remove(@area, former.name) catch e { @complain("can't remove a note: {e}") }
+  @notes.remove(@area, former.name) catch e { @complain("can't remove a note: {e}") }
 }
 
 // For the jobs that were moved or removed by hand, and the removals that failed or were cut short.
 fn Janitor.remove_stray_notes(edit self) {
-  names = notes.list_strays(@area) catch e { return @complain("can't list the notes: {e}") }
+  names = @notes.take_stock(@area) catch e { return @complain("can't list the notes: {e}") }
   for name in names { @remove_note(Location { place: :holding, name }) }
 }
 

@@ -3,7 +3,7 @@ import file_details
 import sim
 import system { FakeDisk, FakeLog, FakeStdout }
 import unix { FakeProcess }
-import ./fakes { Event, FakeInotify, FakeProcfs, announcements, inode_of }
+import ./fakes { Event, FakeInotify, FakeProcfs, announcements, inode_of, space_in_notes }
 import ./inotify { Report }
 import ./procfs { Procfs }
 import ./status
@@ -308,7 +308,8 @@ test "a shortage hurries the heaviest job through every stage, says why, and spa
   Fs.free_bytes = min_free - 30_000
   while_running(() => {
     for _ in 0..7 {
-      Fs.free_bytes = min_free - 30_000  // This keeps the janitor's own files from adding to it.
+      // This keeps the ledger and the history from adding to it.
+      Fs.free_bytes = min_free - 30_000 - space_in_notes()
       wait(10s)
     }
 

@@ -11,7 +11,7 @@ import ./jobs { Job }
 import ./keep_files
 import ./keeper
 import ./ledger
-import ./notes
+import ./notes { Notes }
 import ./policy { Policy, Wait }
 import ./procfs { Procfs }
 import ./report
@@ -92,7 +92,8 @@ spec fn is_chosen(job: Job) -> Bool {
     and any rank in 0..plan.chosen { plan.ranked.get(rank)?.id == job.id }
 }
 
-// A plan is made for the listed candidates, and for what the disk lacks of --min-free.
+// A plan is made for the listed candidates, and for what the disk would lack of --min-free if it
+// had no notes.
 claim never uses shortage.candidates except [Janitor.plan]
 
 claim before shortage.plan(ranked, missing) {
@@ -106,7 +107,9 @@ claim before MinFree.shortfall(wanted, disk) {
   last cli.read<Command> returned :run(_, options)
     and options.min_free == wanted
     and last Area.space returned measured
-    and measured == disk
+    and last Notes.bytes returned in_notes
+    and disk.total == measured.total
+    and disk.available == measured.available + in_notes
 }
 
 // Only what was found condemned is erased, and nothing else deletes a tree.
@@ -121,12 +124,12 @@ claim never uses files except [
   Area.move,
   Area.erase,
   History.flush,
+  Notes.leave,
+  Notes.remove,
   keep_files.make,
   keep_files.remove,
   ledger.save,
   ledger.discard,
-  notes.leave,
-  notes.remove,
 ]
 
 // Retires the idle job folders of a scratch area.

@@ -20,6 +20,16 @@ const draft_name = "draft"
 // This is over twice the size of a note whose job has 255 bytes to escape in its name.
 const max_bytes = 8192
 
+pub type Notes { sizes: Map<Text, Int> }  // the space that each takes, by its job's name
+
+pub fn Notes.new() -> Notes { Notes { sizes: Map() } }
+
+pub fn Notes.bytes(self) -> Int {
+  var total = 0
+  for _, size in @sizes { total += size }
+  total
+}
+
 // Whose note a file at the top would be, by its name.
 pub fn subject_of(file: Str) -> Text? { Text(try file.strip_suffix(suffix)) }
 
@@ -31,13 +41,14 @@ fn ending_of(name: Str) -> Text {
 
 // Leaves a note for the job that has this name in the holding area. Like the line that it quotes,
 // that isn't cut short by a signal.
-pub fn leave(within: Area, name: Str, held_line: Str) {
-  remove(within, name)  // An earlier job of this name may only just have gone.
-  tasks.uncanceled(forever, () => {
+pub fn Notes.leave(edit self, within: Area, name: Str, held_line: Str) {
+  @remove(within, name)  // An earlier job of this name may only just have gone.
+  @sizes[name] = tasks.uncanceled(forever, () => {
     {
-      write_draft(within.home, "{held_line}{ending_of(name)}")
+      draft = write_draft(within.home, "{held_line}{ending_of(name)}")
       scratch = within.folder(:scratch)
       within.home.rename_new(draft_name, "{name}{suffix}", durable: false, into: scratch)
+      draft.blocks * 512
     } catch e {
       within.home.remove(draft_name, durable: false) catch _ {}  // The next note tries again.
       fail e
@@ -45,26 +56,42 @@ pub fn leave(within: Area, name: Str, held_line: Str) {
   })
 }
 
-fn write_draft(home: io.Folder, words: Str) {
+fn write_draft(home: io.Folder, words: Str) -> Metadata {
   home.remove(draft_name, durable: false)
   draft = home.create_new(draft_name, replacing: none, mode: 0o644)
   ledger.share_with_its_readers(home, draft)
   draft.add(words)
   draft.sync()  // A note that a power cut had emptied would never be known for one.
+  file_details.metadata_of(draft)
 }
 
 // Removes the note for this name in the holding area, if there is one.
-pub fn remove(within: Area, name: Str) {
+pub fn Notes.remove(edit self, within: Area, name: Str) {
   scratch = within.folder(:scratch)
   tasks.uncanceled(forever, () => {
     if find(scratch, name) is not none { scratch.remove("{name}{suffix}", durable: false) }
   })
+
+  _ = @sizes.swap_remove(name)
 }
 
-// The names that seem to have a note, though no job has them in the holding area.
-pub fn list_strays(within: Area) -> List<Text> {
+// Measures the notes that are there now. Returns the names that seem to have one, though no job has
+// them in the holding area.
+pub fn Notes.take_stock(edit self, within: Area) -> List<Text> {
+  scratch = within.folder(:scratch)
   held = Set.of(within.folder(:holding).list_names())
-  names = within.folder(:scratch).list_names().filter_map(file => subject_of(file))
+  names = scratch.list_names().filter_map(file => subject_of(file))
+  known = replace(edit @sizes, Map())
+  for name in names {
+    if known.get(name) is some(size) {
+      @sizes[name] = size
+    } else {
+      // One that can't be read now mustn't keep the strays from going.
+      found = find(scratch, name) catch _ { continue }
+      if found is some(note) { @sizes[name] = note.blocks * 512 }
+    }
+  }
+
   names.filter(name => not held.has(name))
 }
 

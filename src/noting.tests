@@ -4,7 +4,7 @@ import io
 import system { FakeDisk, FakeLog, FakeStdout }
 import tasks
 import unix { FakeProcess }
-import ./fakes { FakeInotify, FakeProcfs, announcements, inode_of }
+import ./fakes { FakeInotify, FakeProcfs, announcements, inode_of, space_in_notes }
 import ./inotify { Inotify }
 import ./keeper
 import ./policy { Policy }
@@ -217,6 +217,44 @@ test "a note in a shortage has the whole line, with its reasons" {
     wait(3s)
     expect has_said("deleted mid") and at_top() == "small"
   }, rules, 100 * 4096)
+}
+
+type Upset = nothing | restart | removal
+
+test "notes neither add to a shortage nor hide one" {
+  make_jobs(["a", "b", "c"])
+  rules = Policy { ..usual, mark_after: 1h, min_idle: 1s, min_stay: 1s }
+  (upset, is_just_covered) = (each(Upset.all), each(false, true))
+
+  // Each job would free one block.
+  min_free = 100 * 4096
+  free_without_notes = min_free - 2 * 4096 - if is_just_covered { 0 } else { 1 }
+  while_running(() => {
+    hold_free_space(min_free - 4096 - 2048, 2s)
+    expect announcements().count(line => line.contains("Z held ")) == 2 and space_in_notes() > 0
+    if upset is :removal {
+      for name in ["a", "b", "c"] { remove_note(name) }
+    }
+
+    if upset is not :restart { hold_free_space(free_without_notes, 500ms) }
+  }, rules, min_free)
+
+  if upset is :restart {
+    Fs.free_bytes = free_without_notes - space_in_notes()
+    while_running(() => hold_free_space(free_without_notes, 500ms), rules, min_free)
+  }
+
+  expect announcements().count(line => line.contains("Z marked "))
+    == if is_just_covered { 2 } else { 3 }
+}
+
+fn remove_note(name: Str) { io.remove("scratch/{name}.held") }
+
+fn hold_free_space(without_notes: Int, span: Duration) {
+  for _ in 0..span / 100ms {
+    Fs.free_bytes = without_notes - space_in_notes()
+    wait(100ms)
+  }
 }
 
 test "a note spells an odd name as status does, and still goes" {

@@ -27,6 +27,10 @@ pub MinFree is Shown, FromText {
 
 pub data Space { total: ByteCount, available: ByteCount }
 
+pub fn Space.with_freed(self, bytes: Int) -> Space {
+  Space { total: @total, available: @available + bytes }
+}
+
 pub fn MinFree.shortfall(self, space: Space) -> Int {
   claim result >= 0
   claim if self is :bytes(count) and space.total > 0 { result == max(count - space.available, 0) }
