@@ -43,15 +43,15 @@ fn ending_of(name: Str) -> Text {
 // that isn't cut short by a signal.
 pub fn Notes.leave(edit self, within: Area, name: Str, held_line: Str) {
   @remove(within, name)  // An earlier job of this name may only just have gone.
+  (scratch, file) = (within.folder(:scratch), "{name}{suffix}")
   @sizes[name] = tasks.uncanceled(forever, () => {
     {
       draft = write_draft(within.home, "{held_line}{ending_of(name)}")
-      scratch = within.folder(:scratch)
-      within.home.rename_new(draft_name, "{name}{suffix}", durable: false, into: scratch)
+      within.home.rename_new(draft_name, file, durable: false, into: scratch)
       draft.blocks * 512
     } catch e {
       within.home.remove(draft_name, durable: false) catch _ {}  // The next note tries again.
-      fail e
+      fail scratch.error(file, e.reason)
     }
   })
 }
