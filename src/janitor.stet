@@ -99,6 +99,7 @@ fn Janitor.listen(edit self, interval: Duration) -> Bool {
 
 fn Janitor.do_round(edit self) {
   claim before Janitor.advance(_, _, _, _) { Janitor.look returned _ }
+  claim Notes.take_stock called
 
   @remove_stray_notes()
   @empty_trash()
@@ -207,6 +208,10 @@ fn Janitor.advance(edit self, id: JobId, reason: Reason, explanation: LogLine) {
     Janitor.survey(_, id) returned _ and condemned == id and may_condemn(id, old @policy, reason)
   }
 
+  // A note is tried for each job that's held, and only then.
+  claim after Job.hold returned _ { Notes.leave called }
+  claim before Notes.leave(_, _, _, _) { Job.hold returned _ }
+
   // A round of many steps can be long, and activity shouldn't go unsaved until its end.
   if @is_ledger_unsafe {
     @bring_back_revived()
@@ -250,6 +255,8 @@ fn Janitor.advance(edit self, id: JobId, reason: Reason, explanation: LogLine) {
 
 // It's only tried once, so a failure is news each time.
 fn Janitor.leave_note(edit self, name: Str, held_line: LogLine) {
+  claim identical(@jobs, old @jobs)
+
   @notes.leave(@area, name, "{held_line}") catch e {
     report.log_problem("can't leave a note for {name}: {e}")
   }
@@ -257,12 +264,16 @@ fn Janitor.leave_note(edit self, name: Str, held_line: LogLine) {
 
 // A job's name anywhere else may be that of another in the holding area.
 fn Janitor.remove_note(edit self, former: Location) {
+  claim identical(@jobs, old @jobs)
+
   if former.place is not :holding { return }
   @notes.remove(@area, former.name) catch e { @complain("can't remove a note: {e}") }
 }
 
 // For the jobs that were moved or removed by hand, and the removals that failed or were cut short.
 fn Janitor.remove_stray_notes(edit self) {
+  claim identical(@jobs, old @jobs)
+
   names = @notes.take_stock(@area) catch e { return @complain("can't list the notes: {e}") }
   for name in names { @remove_note(Location { place: :holding, name }) }
 }

@@ -42,6 +42,7 @@ claim never uses Janitor.condemn except [Janitor.advance]
 claim never uses Janitor.seal except [Janitor.condemn]
 claim never uses Area.condemn except [Janitor.seal]
 claim never uses surveys.survey except [Janitor.survey]
+claim never uses Notes.leave except [Janitor.advance]
 
 // A kept job takes no step, and it's only released once its time has been spent in sleeps.
 claim before Job.mark(job) { job.keeping.left is none }

@@ -42,6 +42,16 @@ fn ending_of(name: Str) -> Text {
 // Leaves a note for the job that has this name in the holding area. Like the line that it quotes,
 // that isn't cut short by a signal.
 pub fn Notes.leave(edit self, within: Area, name: Str, held_line: Str) {
+  // What has the note's name is never replaced, and the only other file that it writes is the
+  // draft.
+  claim never uses files except [
+    files.read,
+    Notes.remove,
+    write_draft,
+    io.Folder.rename_new,
+    io.Folder.remove,
+  ]
+
   @remove(within, name)  // An earlier job of this name may only just have gone.
   (scratch, file) = (within.folder(:scratch), "{name}{suffix}")
   @sizes[name] = tasks.uncanceled(forever, () => {
@@ -67,6 +77,10 @@ fn write_draft(home: io.Folder, words: Str) -> Metadata {
 
 // Removes the note for this name in the holding area, if there is one.
 pub fn Notes.remove(edit self, within: Area, name: Str) {
+  claim before io.Folder.remove(_, file) {
+    last find(_, name) returned some(_) and file == "{name}{suffix}"
+  }
+
   scratch = within.folder(:scratch)
   tasks.uncanceled(forever, () => {
     if find(scratch, name) is not none { scratch.remove("{name}{suffix}", durable: false) }
