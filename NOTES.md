@@ -66,7 +66,7 @@
 - If `status` shows two odd names alike, `keep` needs the real one. `explain` always does.
 - `explain` looks on the disk for the jobs that exist, so its table leaves out one that has gone since the records were saved, and shows one that they lack as `not seen yet`.
 - The history is in .janitor/history.NUMBER, with the ledger's permissions. Lines that a full disk refused wait in memory, so they're lost if the janitor stops before there's room. A power cut may lose the lines of the last half minute.
-- A note is known by itself, so it goes even if all of .janitor was lost. It's a file NAME.held that belongs to the janitor's user, and has just a `held` line and the second line for NAME. It has the ledger's permissions.
+- A note is known by itself, so it goes even if all of .janitor was lost. It's a file NAME.held that belongs to the janitor's user or the ledger's owner, and has just a `held` line and the second line for NAME. It has the ledger's permissions.
 - If anything else has a note's name, that stays, and the note can't be left. A note that can't be left isn't tried again, and one that can't be removed is tried in each round, which is said once.
 - A held job whose deletion fails before it has begun keeps its note, unless it gets another name in the holding area on its way back from the trash.
 - The space that notes take counts as free, so that they don't add to a shortage.

@@ -32,6 +32,8 @@ pub fn save(home: io.Folder, ledger: Ledger) { home.save(file_name, bytes.encode
 // This works on a full disk, and is always safe, since every clock then starts from zero.
 pub fn discard(home: io.Folder) { home.remove(file_name) }
 
+pub fn owner(home: io.Folder) -> Int? { file_details.metadata_in(home, file_name)?.user }
+
 // Lets whoever may read the ledger read `file`. A ledger keeps the permissions that it was first
 // saved with, which the umask may no longer give.
 pub fn share_with_its_readers(home: io.Folder, file: io.File) {

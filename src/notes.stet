@@ -83,7 +83,7 @@ pub fn Notes.remove(edit self, within: Area, name: Str) {
 
   scratch = within.folder(:scratch)
   tasks.uncanceled(forever, () => {
-    if find(scratch, name) is not none { scratch.remove("{name}{suffix}", durable: false) }
+    if find(within, name) is not none { scratch.remove("{name}{suffix}", durable: false) }
   })
 
   _ = @sizes.swap_remove(name)
@@ -92,16 +92,15 @@ pub fn Notes.remove(edit self, within: Area, name: Str) {
 // Measures the notes that are there now. Returns the names that seem to have one, though no job has
 // them in the holding area.
 pub fn Notes.take_stock(edit self, within: Area) -> List<Text> {
-  scratch = within.folder(:scratch)
   held = Set.of(within.folder(:holding).list_names())
-  names = scratch.list_names().filter_map(file => subject_of(file))
+  names = within.folder(:scratch).list_names().filter_map(file => subject_of(file))
   known = replace(edit @sizes, Map())
   for name in names {
     if known.get(name) is some(size) {
       @sizes[name] = size
     } else {
       // One that can't be read now mustn't keep the strays from going.
-      found = find(scratch, name) catch _ { continue }
+      found = find(within, name) catch _ { continue }
       if found is some(note) { @sizes[name] = note.blocks * 512 }
     }
   }
@@ -110,14 +109,16 @@ pub fn Notes.take_stock(edit self, within: Area) -> List<Text> {
 }
 
 // Returns none if nothing has the note's name, or something else does.
-fn find(scratch: io.Folder, name: Str) -> Metadata? {
-  (file, ending) = ("{name}{suffix}", ending_of(name))
+fn find(within: Area, name: Str) -> Metadata? {
+  (scratch, file, ending) = (within.folder(:scratch), "{name}{suffix}", ending_of(name))
   {
     found = try file_details.metadata_in(scratch, file)
 
+    // A note gets the ledger's owner along with its permissions.
+    if found.user != Process.user() and found.user != ledger.owner(within.home) { return none }
+
     // It opens no more than it must, since a loose file may be a hard link to one in a job.
-    if found.kind is not :file or found.user != Process.user() { return none }
-    if not (ending.size < found.size <= max_bytes) { return none }
+    if found.kind is not :file or not (ending.size < found.size <= max_bytes) { return none }
     first_line = try Text(scratch.read(file, max_bytes).utf8_lossy()).strip_suffix(ending)
     if first_line.words().get(1) == "held" and not first_line.has('\n') { found } else { none }
   } catch io.Error { reason: :missing | :denied | :invalid, .. } {

@@ -301,6 +301,16 @@ test "whoever may read the ledger may read a note, whatever the umask" {
   expect note.mode == mode and note.group == 50
 }
 
+test "a note goes even if the ledger, and so the note, has been given to another user" {
+  make_jobs(["j"])
+  run_for(0s)
+  file_details.chown("scratch/.janitor/ledger", 1000, none)
+  run_for(2s)
+  expect file_details.metadata("scratch/j.held", false)?.user == 1000
+  run_for(1s)
+  expect at_top() == ""
+}
+
 type Impostor =
   | empty_file
   | other_words
