@@ -42,8 +42,7 @@ fn ending_of(name: Str) -> Text {
 // Leaves a note for the job that has this name in the holding area. Like the line that it quotes,
 // that isn't cut short by a signal.
 pub fn Notes.leave(edit self, within: Area, name: Str, held_line: Str) {
-  // What has the note's name is never replaced, and the only other file that it writes is the
-  // draft.
+  // A note only gets its name by a rename that replaces nothing.
   claim never uses files except [
     files.read,
     Notes.remove,
@@ -77,6 +76,7 @@ fn write_draft(home: io.Folder, words: Str) -> Metadata {
 
 // Removes the note for this name in the holding area, if there is one.
 pub fn Notes.remove(edit self, within: Area, name: Str) {
+  claim never uses files except [files.read, io.Folder.remove]
   claim before io.Folder.remove(_, file) {
     last find(_, name) returned some(_) and file == "{name}{suffix}"
   }
