@@ -18,6 +18,13 @@ Build it with `stet release -o out/janitor`, which needs a C compiler, and keep 
 
 To get a held job back, keep it, or open or touch any file in it. While the janitor is stopped, opening a file may not save a held job, and keeping it or touching one does.
 
+A held job leaves a **note** at the top of the scratch area, named after its folder in the holding area. So `j.held` has the janitor's `held` line, and then says where j is:
+
+    2027-01-07T12:40:28Z held j: 16.0 KiB, idle for 5d0h
+    It is now in .janitor/holding/j. To save it from deletion, use janitor keep, or touch any file in it.
+
+The note goes when the job leaves the holding area, or within a round if that's done by hand. Reading or removing it isn't use of the job. If it can't be left, as when the disk is full or its name is taken or too long, the job is held all the same, and the janitor says so on standard error.
+
 A **keep** is a pin that ends by itself. Whoever may write in a job's top folder may keep it, which leaves one hidden file there. Its time only runs while a janitor does, and a later keep replaces it. When it's over, the job is released, and its clock starts from zero. `keep` exits with 1, and says why, if the name isn't exactly one job, or the job can't be written or is too far into its deletion.
 
 `explain` prints the janitor's own lines about a name, and then the `status` rows of the jobs that have it now. The history takes at most 30 MiB in .janitor, which holds at least 50,000 lines of 500 bytes. Both commands also work while the janitor is stopped.
@@ -44,7 +51,7 @@ The last step that it prints is like this one:
 
 It needs /proc, and an inotify watch for each folder (`fs.inotify.max_user_watches`). A job that it can't wholly watch doesn't age, and it says so. NOTES.md has the finer rules.
 
-It looks through the processes once in each round, and again before each deletion. With 200 small processes running, a look took about 25 ms. Marking and holding 2,000 jobs took 1.8 to 2.5 s of work, much as without looks, and deleting them 54 s in place of 6.
+It looks through the processes once in each round, and again before each deletion. With 200 small processes running, a look took about 25 ms. Marking and holding 2,000 jobs took 1.8 to 2.5 s of work, much as without looks, and deleting them 54 s in place of 6. Their notes add 1.5 to 3 s.
 
 ## What use stays unseen
 
@@ -61,10 +68,11 @@ Pin a job that's only used in one of these ways. A process that's unseen still r
 
 - **Clocks.** A job's record gains idle time only while it's recorded as watched. Every event that's read for one of a job's recorded watches makes that job active again, with its clock at zero, and a report of lost events does that for every job.
 - **Stages.** Only an active job is marked, only a marked one is recorded as held, and only a held one is condemned to deletion. No step is taken if the walk of the job just before it failed or found a pin, or if the job is recorded as pinned or unwatched.
-- **Waits.** By its recorded clock, a job gets the full waits of the command line before each step, unless the latest measure of the disk fell short of `--min-free` and the latest plan chose that job. Even then it gets `--min-idle` and `--min-stay`.
+- **Waits.** By its recorded clock, a job gets the full waits of the command line before each step, unless the latest measure of the disk, with the space that's recorded for notes counted as free, fell short of `--min-free` and the latest plan chose that job. Even then it gets `--min-idle` and `--min-stay`.
 - **The last moment.** A job is only condemned after it's recorded as moved to the trash, the events have then been read, and the record that they left has been judged. That record doesn't change between the judging and the condemning. Only a name that was listed as condemned is erased. That it's spelled like a condemned one is checked on every call.
 - **Processes.** Each round tries a look before its first step. A job that a look places a process in is made active, with its clock at zero and that process as its reason, and the other records are left alone. A look that fails leaves no job fit for a step. A job is only condemned if a look has succeeded since it was recorded as moved to the trash, and placed nobody in it. Finding the processes, and placing them in jobs, is only tested.
 - **Keeps.** A job that's recorded as kept is active, is never marked, held or condemned, and isn't ranked in a shortage. No step follows a walk that found a keep which gives the job new time. When its record first takes up the latest of a job's own keeps, or one that was moved in, it gets at least that keep's whole time. Taking up keeps only shortens that time if the job has a keep of its own besides the one last taken up, or the folder is another. A job is only released when its record has no time left, and however a keep ends, the job's clock is then at zero. `keep` only says yes if it made its file and then found the job outside the trash, and until then it removes no earlier keep. Finding keeps and the job's place, and that the janitor hears of such a keep before it condemns the job, are only tested.
+- **Notes.** A note is tried for each job that's recorded as held, and only then, and each round begins a search for notes whose jobs have gone. Leaving or removing one changes no job's record, whether or not it works. A file is only removed as a note just after it was taken for one. Telling a note from another file, what it says, who may read it, the space that it takes, and that it goes when its job does, are only tested.
 - **Asking.** `explain` only reads files. That its reading isn't taken for use is only tested.
 - **Shortages.** A plan ranks all the jobs that are recorded as eligible and as taking up space, and no others. By their recorded sizes, it never passes one over for a lighter one, and it stops choosing as soon as the chosen ones cover the shortfall, or none is left. A job whose last step failed counts as covering nothing.
 
@@ -72,8 +80,8 @@ Pin a job that's only used in one of these ways. A process that's unseen still r
 
 The proofs are about the janitor's records, which are only as good as what feeds them, and they don't say that a step is ever taken, that a walk is made before it, or that a clock or a keep runs at the right speed. These are only tested:
 
-- **On a simulated disk.** Drawn histories check each round against a model: the clocks, the order of the stages, the time in each, the jobs that a shortage chooses, what `status` foretells, and where every folder is. Jobs are opened, pinned, kept, renamed, made again, split and merged, while processes, hard links, shortages and the janitor come and go. Drawn mounts and unreadable folders check that a job gets its whole life again once one is found. A keep is made at each file operation of a deletion, and has to save the whole job or be refused. The history is damaged at each byte, and refused by the disk at each byte. Other tests swap a folder for a link before each file operation of a walk or an erasure, or for a mount in an erasure, and check that nothing outside is followed or changed. Those swaps, mounts, unreadable folders, jobs that can't be written, power cuts, a full or failing disk, files that can't be looked up or removed, running out of watches, and processes that can't be listed are only simulated.
-- **On the real kernel too,** by the scripts in test/: noticing activity, finding a process that's in a job in each way, at any depth and under odd names, walking a job again before a step, finding pins, ranking by size, explaining a choice, printing again after the output was full, moving folders, deleting without following links that stay still, keeps over restarts and against 100 deletions, and `explain` with a history that's full. Writing, reading or mapping through an outside hard link is tested to revive a job exactly when the kernel changes a date for it. How often the kernel does that is up to Linux, and isn't tested.
+- **On a simulated disk.** Drawn histories check each round against a model: the clocks, the order of the stages, the time in each, the jobs that a shortage chooses, what `status` foretells, where every folder is, and which jobs have notes. Jobs are opened, pinned, kept, renamed, made again, split and merged, while processes, hard links, shortages and the janitor come and go. Drawn mounts and unreadable folders check that a job gets its whole life again once one is found. A keep is made at each file operation of a deletion, and has to save the whole job or be refused. The power is cut at each change to the disk in a note's life. The history is damaged at each byte, and refused by the disk at each byte. Other tests swap a folder for a link before each file operation of a walk or an erasure, or for a mount in an erasure, and check that nothing outside is followed or changed. Those swaps, mounts, unreadable folders, jobs that can't be written, power cuts, a full or failing disk, files that can't be looked up or removed, running out of watches, and processes that can't be listed are only simulated.
+- **On the real kernel too,** by the scripts in test/: noticing activity, finding a process that's in a job in each way, at any depth and under odd names, walking a job again before a step, finding pins, ranking by size, explaining a choice, printing again after the output was full, moving folders, deleting without following links that stay still, keeps over restarts and against 100 deletions, `explain` with a history that's full, and notes under odd names, beside other files of their names and over a kill. Writing, reading or mapping through an outside hard link is tested to revive a job exactly when the kernel changes a date for it. How often the kernel does that is up to Linux, and isn't tested.
 
 What's said above of other users and of containers follows from how /proc and permissions work, and isn't tested.
 
