@@ -66,19 +66,29 @@ Pin a job that's only used in one of these ways. A process that's unseen still r
 
 ## What's proved
 
-- **Clocks.** A job's record gains idle time only while it's recorded as watched. Every event that's read for one of a job's recorded watches makes that job active again, with its clock at zero, and a report of lost events does that for every job.
-- **Stages.** Only an active job is marked, only a marked one is recorded as held, and only a held one is condemned to deletion. No step is taken if the walk of the job just before it failed or found a pin, or if the job is recorded as pinned or unwatched.
-- **Waits.** By its recorded clock, a job gets the full waits of the command line before each step, unless the latest measure of the disk, with the space that's recorded for notes counted as free, fell short of `--min-free` and the latest plan chose that job. Even then it gets `--min-idle` and `--min-stay`.
-- **The last moment.** A job is only condemned after it's recorded as moved to the trash, the events have then been read, and the record that they left has been judged. That record doesn't change between the judging and the condemning. Only a name that was listed as condemned is erased. That it's spelled like a condemned one is checked on every call.
-- **Processes.** Each round tries a look before its first step. A job that a look places a process in is made active, with its clock at zero and that process as its reason, and the other records are left alone. A look that fails leaves no job fit for a step. A job is only condemned if a look has succeeded since it was recorded as moved to the trash, and placed nobody in it. Finding the processes, and placing them in jobs, is only tested.
-- **Keeps.** A job that's recorded as kept is active, is never marked, held or condemned, and isn't ranked in a shortage. No step follows a walk that found a keep which gives the job new time. When its record first takes up the latest of a job's own keeps, or one that was moved in, it gets at least that keep's whole time. Taking up keeps only shortens that time if the job has a keep of its own besides the one last taken up, or the folder is another. A job is only released when its record has no time left, and however a keep ends, the job's clock is then at zero. `keep` only says yes if it made its file and then found the job outside the trash, and until then it removes no earlier keep. Finding keeps and the job's place, and that the janitor hears of such a keep before it condemns the job, are only tested.
-- **Notes.** A note is tried for each job that's recorded as held, and only then, and each round begins a search for notes whose jobs have gone. Leaving or removing one changes no job's record, whether or not it works. A file is only removed as a note just after it was taken for one. Telling a note from another file, what it says, who may read it, the space that it takes, and that it goes when its job does, are only tested.
+The proofs are about the janitor's records of its jobs, and about the order in which it acts. That the records match the disk is only tested, and so are saving and loading them. A saved record that's damaged may be believed (see REVIEWS.md). Nor is it proved that a step is ever taken, that a walk is really made before it, that the right folder is moved or erased, or that a clock or a keep runs at the right speed.
+
+Below, a *step* is marking, holding or condemning a job, and a *condemned* job is past saving. A *walk* goes through a job's files, and a *look* goes through the processes.
+
+- **Clocks.** A job only gains idle time while it's watched. Each event that the janitor reads for a job makes it active again, with its clock at zero. A report of lost events does that for every job.
+- **Stages.** Only an active job is marked, only a marked one is held, and only a held one is condemned. A job takes no step while it's pinned or unwatched, or if the walk just before the step failed or found a pin.
+- **Waits.** A job gets the full waits of the command line before each step, unless a shortage chose it. Even then it gets `--min-idle` and `--min-stay`.
+- **Shortages.**
+  - A job is only hurried if the latest measure of free space fell short of `--min-free`, and the latest ranking chose it. The notes' space counts as free.
+  - All the eligible jobs that take up space are ranked, and no others. None is passed over for one with less size times idleness.
+  - The choosing goes down the ranking until the shortfall is covered, or no job is left. So it may take a small job that a larger one, further down, makes needless. A job whose last step failed counts as covering nothing.
+- **Processes.** Each round tries a look before its first step. If that finds a process in a job, the job is made active, with its clock at zero and that process as the reason. Other jobs are left alone. A look that fails leaves no job fit for a step. Finding the processes, and telling which job each is in, are only tested.
+- **The last moment.** Before a job is condemned, it's moved to .janitor/trash. Then a look has to succeed and find nobody in it, and after the latest events are read, the job still has to be due. Only what was listed as condemned is erased. That its name has the form of a condemned one is checked on every call.
+- **Keeps.**
+  - A kept job stays active, takes no step, and isn't ranked in a shortage. Nor does a step follow a walk that found a keep which gives the job new time.
+  - When the janitor first finds a job's latest keep, or one that was moved into the job, the job gets at least that keep's whole time. Finding keeps only shortens that time if the job has a different keep of its own, or has turned out to be another folder.
+  - A job is only released when it has no time left. However a keep ends, the job's clock is then at zero.
+  - `keep` only says yes if it made its file and then found the job outside the trash. Until then it removes no earlier keep.
+  - That the file has the time you asked for, finding keeps and the job's place, and that the janitor hears of a keep before it condemns the job, are only tested.
+- **Notes.** The janitor tries to leave a note each time that it holds a job, and at no other time. Each round starts a search for notes whose jobs have gone. Leaving or removing a note changes no job's record, even if it fails. Removing one only removes a file that was just taken for that note. The rest is only tested: telling a note from another file, that leaving one harms no other file, its name, words, readers and size, and that it goes when its job does.
 - **Asking.** `explain` only reads files. That its reading isn't taken for use is only tested.
-- **Shortages.** A plan ranks all the jobs that are recorded as eligible and as taking up space, and no others. By their recorded sizes, it never passes one over for a lighter one, and it stops choosing as soon as the chosen ones cover the shortfall, or none is left. A job whose last step failed counts as covering nothing.
 
 ## What's only tested
-
-The proofs are about the janitor's records, which are only as good as what feeds them, and they don't say that a step is ever taken, that a walk is made before it, or that a clock or a keep runs at the right speed. These are only tested:
 
 - **On a simulated disk.** Drawn histories check each round against a model: the clocks, the order of the stages, the time in each, the jobs that a shortage chooses, what `status` foretells, where every folder is, and which jobs have notes. Jobs are opened, pinned, kept, renamed, made again, split and merged, while processes, hard links, shortages and the janitor come and go. Drawn mounts and unreadable folders check that a job gets its whole life again once one is found. A keep is made at each file operation of a deletion, and has to save the whole job or be refused. The power is cut at each change to the disk in a note's life. The history is damaged at each byte, and refused by the disk at each byte. Other tests swap a folder for a link before each file operation of a walk or an erasure, or for a mount in an erasure, and check that nothing outside is followed or changed. Those swaps, mounts, unreadable folders, jobs that can't be written, power cuts, a full or failing disk, files that can't be looked up or removed, running out of watches, and processes that can't be listed are only simulated.
 - **On the real kernel too,** by the scripts in test/: noticing activity, finding a process that's in a job in each way, at any depth and under odd names, walking a job again before a step, finding pins, ranking by size, explaining a choice, printing again after the output was full, moving folders, deleting without following links that stay still, keeps over restarts and against 100 deletions, `explain` with a history that's full, and notes under odd names, beside other files of their names and over a kill. Writing, reading or mapping through an outside hard link is tested to revive a job exactly when the kernel changes a date for it. How often the kernel does that is up to Linux, and isn't tested.
