@@ -38,3 +38,53 @@ I saw each of these, and each may be meant.
 - **A note that's written in, or given another owner, stays for good** (NOTES.md names both). `chown -R USER scratch/*` would do that to every note. The next job of that name then gets no note, and the old one shows it with the wrong date.
 - **A job loses its note when one named `j.held` comes back,** as NOTES.md says, and nothing is printed about it.
 - **`explain` doesn't take the names that a note shows.** For `.janitor/holding/j`, which `keep` takes, it says that nothing is known. For `j~NUMBER` it prints the row, but not the `marked` and `held` lines.
+
+## 2027-01-07, second review, of commit 4fbc24d
+
+The code is the same as above, and so is FAST. I ran it as root, on ext4 and tmpfs, with 4 cores. Bugs 2 and 5 also show in a release build.
+
+I tried a loaded machine, folders moved between jobs and out of the area, four umasks, jobs that share files in a shortage, an undeletable job among good ones, a blocked output pipe, and the gaps that README.md and NOTES.md name, as listed below. I too didn't try mounts, a full disk or other users, nor running out of watches.
+
+These showed nothing wrong:
+- 84 stops and 99 kills at random moments, among 300 jobs. No pinned or kept job was lost, the others all went, and `explain` ended with `deleted` for each.
+- 286 names, with every byte that a name can have, through holding, reviving, deleting and `explain`.
+- FIFOs, sockets, link loops and an 8 TiB sparse file, 400,000 files in one folder, and 1,500 levels with only 256 descriptors.
+- Huge and malformed options, one area inside another, and the janitor's output going into a job.
+
+### Bugs, worst first
+
+1. **A loose umask lets other users write the ledger, and so have any job deleted at once.**
+   - Input: make the job s/j, and run the janitor once with `umask 0`. While it's stopped, write in s/.janitor/ledger that j is held and has been idle for 8 days. (I changed the stage's bytes from `5a 40` to `0f a0`, and both of its times to `1c` and five bytes of microseconds.) Then `janitor run s`.
+   - Right answer: only the janitor's user can write the ledger, or the janitor doesn't trust it. NOTES.md has it refuse a .janitor that others can write, and its folders, history and notes all came out safe under that umask.
+   - What it did: the ledger was `-rw-rw-rw-`, and stayed so after a run with umask 022. With 002 it was `-rw-rw-r--`. The janitor printed `deleted j: 12.0 KiB, idle for 8d0h` as it started, for a job 2 s old that was never marked or held. I made the edit as root, so that others can make it rests on the mode.
+
+2. **A third of a second of reading in one job restarts every job's clock.**
+   - Input: a pinned job, work, has 2,000 folders of ten 3 KB files. Run with `--mark-after 1s --hold-after 1s --delete-after 1h --interval 1s --min-free 0` until a job named idle is held. Then start eight of `grep -r zzz s/work` together, once.
+   - Right answer: idle stays held (rule 10). NOTES.md does say that dropped events restart every clock, but this is ordinary work for a build machine, and with the default waits, once a week is enough for no job ever to be deleted for its age. NOTES.md also says that a `du` only restarts the clock of a job that it's found in.
+   - What it did: `revived idle: the kernel dropped events`, in 10 tries of 10. Four greps did it in 7 of 10, and eight of `du -s s/work` in 5 of 10. One or two greps didn't, nor did 400 small compiles, eight at a time. `fs.inotify.max_queued_events` was the usual 16,384.
+
+3. **A job never ages while a folder that was moved out of it is in use.**
+   - Input: run with FAST and `--delete-after 1s` on a job a that has a/sub/f. After half a second, `mv s/a/sub out`, and append to out/f every 50 ms. That's like moving a build's output to where a server runs it and logs in it.
+   - Right answer: a, which is now empty, is deleted about 3 s after the move (rule 10). Nothing in it is used.
+   - What it did: for all 16 s of the writing, `status` showed a as `in use`, because `a file was written`, with no size, so a shortage couldn't have chosen it either. It was only marked once the writing stopped. The same happened when the folder was moved into another job that a shell was in.
+
+4. **On tmpfs, a shortage never hurries jobs that are hard links of each other.**
+   - Input: in an area on tmpfs, job a has a file of 100 MiB, b is `cp -al s/a s/b`, and p has 1 MiB. Run with `--min-idle 1s --min-stay 1s --interval 100ms`, and `--min-free` 50 MiB above what's free.
+   - Right answer: a and b are deleted, as they were in 3 s on ext4. NOTES.md says that such jobs "rank last", and that all the eligible jobs are hurried if they can't cover a shortage.
+   - What it did: it deleted p, which it called `1 of 1 eligible`, and said that `space is short by more than the eligible folders hold`. After 15 s, space was still short, and a and b were active, at `0 B` and `marked in 2d23h`.
+
+5. **One job that can't be erased makes every later deletion slow.**
+   - Input: the job bad has 5,000 folders of ten files under bad/nm, and `chattr -R +i s/bad/nm`. That stands in for a container's root-owned node_modules under a janitor that isn't root. Run with FAST and `--delete-after 1s` until `deleted bad`, and then move in 300 one-file jobs.
+   - Right answer: they go in seconds. Without the `chattr`, all 300 were gone in 5 s, and their deletions took 1 to 2 s of that.
+   - What it did: it took 111 s, of which one round of deletions was 97 s. `status` still listed all 300 as `deleted in 100ms` when that round ended. Meanwhile no other job's clock runs, and a shortage has to wait.
+
+### For the owner to decide
+
+README.md or NOTES.md names each of these but the last. I saw each, and the first five ended with a job deleted that someone wanted.
+
+- **`git clean` just after `keep` loses the keep.** `janitor keep s j 14d` said yes, `git clean -fd` ran before the next round, and j was deleted after its usual waits, with no word of the keep. The window is a minute by default, or as long as the janitor is stopped. Rule 11 promises otherwise, and another line of NOTES.md says that "`git clean` can't cost a job its keep".
+- **Restoring or moving the area drops every keep.** After `mv s old; cp -a old s`, a job kept for 14d still had its keep's file, and was deleted with no warning. Should the janitor say when it passes over such a file?
+- **Keeping a job can cut short someone else's keep.** a was kept for 14d and moved into b. `janitor keep s b 1s` didn't warn, and both were deleted 4 s later.
+- **A server's job is deleted while it serves.** A Python server that was run from j, worked elsewhere and listened on j/sock had ten connections a second. They failed once j was held, and j was then deleted.
+- **Reading a held job while the janitor is stopped may not save it.** On `relatime`, I read a file that had been read earlier that day, and the job was deleted just after the restart.
+- **A janitor whose output isn't read stops cleaning.** With a full pipe, as under a pager, it waited at a print. SIGTERM then took 10 s and gave 143, where NOTES.md says 0.
