@@ -156,6 +156,15 @@ test "a keep outlasts its file" {
   })
 }
 
+test "a keep holds even if its file goes before any janitor has seen it" {
+  keep("a", 5s)
+  io.remove("scratch/a/{io.list_names("scratch/a")[0]}")
+  while_running(() => {
+    expect has_said("kept a: for 5s")
+    expect_release_and_whole_life("a", 5s)
+  })
+}
+
 test "a keep follows its job through a rename, and passes to no namesake or copy" {
   keep("a", 5s)
   file = io.list_names("scratch/a")[0]

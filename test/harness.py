@@ -82,10 +82,11 @@ class Janitor:
     def __init__(self, scratch, inherits=(), **options):
         self.scratch = scratch
         self.output = Path(f"{scratch}.out")
+        options = {"interval": "100ms"} | options
         words = [f"--{name.replace('_', '-')}={value}" for name, value in options.items()]
         with self.output.open("w") as output:
             self.process = subprocess.Popen(
-                [PROGRAM, "run", scratch, "--interval=100ms", *words],
+                [PROGRAM, "run", scratch, *words],
                 stdout=output,
                 stderr=output,
                 pass_fds=inherits,

@@ -3,6 +3,7 @@
 import os
 import re
 import shutil
+import subprocess
 import time
 from concurrent.futures import ProcessPoolExecutor
 from pathlib import Path
@@ -95,6 +96,35 @@ def test_busy_pinned_and_shortened():
     assert janitor.steps_of("short") == ["kept", "kept", "released", *LIFE]
     assert janitor.steps_of("busy") == janitor.steps_of("pinned") == ["kept", "released"]
     assert sorted(os.listdir("mixed/pinned")) == [".janitor-pin", "src"]
+
+
+def test_git_clean():
+    make_job("cleaning/j")
+    for words in [["init"], ["add", "."]]:
+        subprocess.run(["git", "-C", "cleaning/j", *words], check=True, capture_output=True)
+    with Janitor("cleaning", **SECOND_EACH, interval="2s") as janitor:
+        janitor.wait_for_row("j", "first seen")
+        with janitor.paused():
+            assert command("keep", "cleaning", "j", "14d") == (0, "kept j for 14d0h\n")
+            subprocess.run(["git", "-C", "cleaning/j", "clean", "-fdxq"], check=True)
+        assert sorted(os.listdir("cleaning/j")) == [".git", "src"]
+        time.sleep(12)
+    assert janitor.steps_of("j") == ["kept"] and "kept j: for 14d0h\n" in janitor.log()
+
+
+def test_emptied_while_stopped():
+    os.makedirs("emptied/j")
+    keep("emptied", "j", "3s")
+    [file] = Path("emptied/j").iterdir()
+    file.unlink()
+    started = time.monotonic()
+    with Janitor("emptied", **SECOND_EACH | {"hold_after": "1h"}) as janitor:
+        janitor.wait_for("marked j")
+        assert janitor.steps_of("j") == ["kept", "released", "marked"]
+        assert "kept j: for 3s\n" in janitor.log() and time.monotonic() - started >= 4
+    with Janitor("emptied", **SECOND_EACH) as janitor:
+        janitor.wait_for("deleted j")
+    assert janitor.steps_of("j") == ["held", "deleted"]
 
 
 def test_namesakes():
