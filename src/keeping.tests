@@ -291,3 +291,62 @@ test "a busy job's keep is taken up even if its event was lost" {
     expect steps_of("a") == "kept"
   })
 }
+
+type Upset = pause | remove_hidden_files | remove_all_files | rename | move_into_another
+
+// Returns the name of the job that the kept folder is in now, and the folder's path.
+fn upset(how: Upset, job: Str, path: Str) -> (Text, Text) {
+  top = io.Folder.open_to_edit(system.any_path("scratch/{path}"))
+  match how {
+    :pause => {}
+    :remove_hidden_files | :remove_all_files => for name in top.list_names() {
+      if how is :remove_hidden_files and not name.starts_with(".") { continue }
+      top.remove_tree(name)
+      Inotify.emit(inode_of(system.any_path("scratch/{path}")), :removed)
+    }
+    :rename => if path == job {
+      io.rename("scratch/{job}", "scratch/{job}2")
+      return ("{job}2", "{job}2")
+    }
+    :move_into_another => if path == job {
+      io.make_folders("scratch/outer")
+      io.rename("scratch/{job}", "scratch/outer/inner")
+      return ("outer", "outer/inner")
+    }
+  }
+
+  (job, path)
+}
+
+type Upsets = List<Upset> where it.size <= 3
+data Spell { while_stopped: Upsets, loses_records: Bool, while_running: Upsets }
+type Spells = List<Spell> where it.size <= 3
+
+test "whatever is removed from a job, and whenever, it stays until its keep is over" (
+  spells: Spells,
+) {
+  set_time_limit(120s)
+  var job = "a", path = "a", left = 5s
+  keep("a", left)
+  for spell in spells {
+    for how in spell.while_stopped { (job, path) = upset(how, job, path) }
+    if spell.loses_records { io.remove_tree("scratch/.janitor") }
+    while_running(
+      () => for how in spell.while_running {
+        (job, path) = upset(how, job, path)
+        wait(300ms)
+        left -= 300ms
+      }
+    )
+  }
+
+  run_for(left - 100ms)
+  expect not steps_of(job).contains("released") and not steps_of(job).contains("marked")
+
+  // Once it's over, it doesn't start again.
+  run_for(5.5s)
+  expect steps_of(job).count("released") == 1
+  io.remove_tree("scratch/.janitor/ledger")
+  run_for(3s)
+  expect steps_of(job).ends_with("deleted") and steps_of(job).count("released") == 1
+}
