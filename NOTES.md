@@ -1,8 +1,7 @@
 # Notes
 
 ## Open questions
-- **Is a note that someone has written in still a note?** It isn't, so it stays when its job goes, like any loose file. Rule 16 outranks rule 14 there.
-- **Should a note keep a held job named `j.held` from getting its name back?** It doesn't. The note of j is removed, and isn't written again.
+None.
 
 ## Rules that must always hold
 1. If I use anything in my folder, the whole folder's clock starts again, and it comes back from whatever stage it had reached.
@@ -15,16 +14,17 @@
 8. Once the janitor has found a mount in my job, or been refused a folder of it, none of the time before that counts as idle.
 9. My job is never deleted while a process that the janitor can see is in it.
 10. A job that nobody is in, uses, pins or keeps is still retired on time.
-11. Once `keep` has said yes, nothing of my job is deleted until that keep is over, even if the janitor was just about to delete it.
+11. Once `keep` has said yes, nothing of my job is deleted until that keep is over, even if the janitor was just about to delete it. After a warning, that needs its file to stay until a janitor has seen it.
 12. When a keep is over, my job gets its whole life again, and is then retired on time.
 13. Asking about a job never changes what happens to it.
 14. While the janitor runs, no note outlasts its job's stay in the holding area by more than a round.
 15. A note never delays or hurries a job's retirement.
 16. Leaving or removing a note never replaces, changes or removes anything but a note.
+17. Once `keep` has said yes without a warning, my job stays until that keep is over, whichever files are removed from it.
 
 ## Other rules
 - Loose files, links, hidden folders, lost+found and other disks at the top of the scratch area aren't jobs, and are left alone, apart from the janitor's own notes. So is a name that can't be looked up, such as another user's FUSE mount, and if that was a job, its clock starts again.
-- A mark is only a record, which the output and `status` show. The janitor writes nothing in a job's folder, and only removes the file of a keep that's over.
+- A mark is only a record, which the output and `status` show. The janitor writes nothing in a job's folder, except to remove the file of a keep that's over, and to note its end in the attribute `user.jan.over`.
 - `status` says when each job's next step comes if nothing changes, and whether a shortage is hurrying it. A shortage that chooses a job later can bring that step at once, if the job has had its `--min-stay`.
 - A pin counts at any depth in a job. Pinning and unpinning are activity, and so are renaming the job and changing a mode or a date in it. A rename that's undone before the next round isn't seen.
 - The janitor looks for processes in every round, before any step. One that it finds restarts the job's clock, which stays at zero until a look finds nobody. The reason is `process 4242 (sleep) is in it`, naming the lowest id, and nothing more is printed while it stays.
@@ -54,11 +54,11 @@
 - A deletion stops at a mount, even one that appears meanwhile, and what's left comes back as a job. A folder that a process moves out of the trash just as it's being emptied still loses its own files, and, if it's 32 or more levels down, perhaps all that's below it.
 - One janitor runs on an area at a time. It exits with 1 if .janitor belongs to someone else, is writable by others, or is moved away. SIGINT, SIGTERM and SIGHUP stop it with 0.
 - The holding area follows the umask, so run the janitor with 022 if other users should be able to reach their held jobs.
-- A keep is an empty file in the job's top folder, whose name starts with `.janitor-keep.`, so it needs no free block. The command removes the earlier one, unless the folder is sticky and that's another user's.
-- The janitor takes a keep up in its next round, and the time runs from then. One that's replaced before that is never printed, and one whose file is removed before that is lost. A keep or a release is saved before it's printed, so a kill may lose its line instead of repeating it. A job is released in the first round after its time is up. As with the clocks, the janitor's own working time isn't counted, so that comes a little late, never early.
-- A job that a kept one was moved into is kept for that keep's whole time, from the next round, unless its own keep has longer to run. The janitor prints `kept` for it then. A kept folder that's moved out again is also kept for its whole time. Both need the keep's file, as does starting again after the records are lost.
+- A keep is an empty file in the job's top folder, whose name starts with `.janitor-keep.`, so it needs no free block. The command removes the earlier one, unless the folder is sticky and that's another user's. The folder's extended attribute `user.jan.keep` has a copy of its latest keep, and either will do. Copying another folder's attributes over it, as `cp -a other/. j` may, leaves only the file.
+- The janitor takes a keep up in its next round, and the time runs from then. One that's replaced before that is never printed, and one that `keep` warned of is lost if its file is removed before that. A keep or a release is saved before it's printed, so a kill may lose its line instead of repeating it. A job is released in the first round after its time is up. As with the clocks, the janitor's own working time isn't counted, so that comes a little late, never early.
+- A job that a kept one was moved into is kept for that keep's whole time, from the next round, unless its own keep has longer to run. The janitor prints `kept` for it then. A kept folder that's moved out again is also kept for its whole time. Both need the keep's file or its attribute, as does starting again after the records are lost.
 - A later keep of a job also shortens one that was moved into it, once the janitor has found that. If it's only found afterwards, as when the janitor was stopped, the longer one holds.
-- Removing a keep's file doesn't end the keep, so `git clean` can't cost a job its keep. To end one early, keep the job for `1s`.
+- Removing a keep's file doesn't end the keep. To end one early, keep the job for `1s`.
 - On a disk that records no times of creation, a keep passes to a new job that gets the kept one's inode number before the janitor has seen that go. ext4, XFS and Btrfs record them.
 - A copy of a kept job isn't kept, since it may be a namesake. So a job that's moved to another disk and back has to be kept again.
 - A job that's both pinned and kept shows as `pinned, and kept for 2h0m`.
@@ -67,6 +67,8 @@
 - `explain` looks on the disk for the jobs that exist, so its table leaves out one that has gone since the records were saved, and shows one that they lack as `not seen yet`.
 - The history is in .janitor/history.NUMBER, with the ledger's permissions. Lines that a full disk refused wait in memory, so they're lost if the janitor stops before there's room. A power cut may lose the lines of the last half minute.
 - A note is known by itself, so it goes even if all of .janitor was lost. It's a file NAME.held that belongs to the janitor's user or the ledger's owner, and has just a `held` line and the second line for NAME. It has the ledger's permissions.
+- A note that someone has written in is no longer one, so it stays when its job goes, like any loose file. Rule 16 outranks rule 14 there.
+- A held job named `j.held` gets its name back even if the note of j has it. That note is removed, and isn't written again.
 - If anything else has a note's name, that stays, and the note can't be left. A note that can't be left isn't tried again, and one that can't be removed is tried in each round, which is said once.
 - A held job whose deletion fails before it has begun keeps its note, unless it gets another name in the holding area on its way back from the trash.
 - The space that notes take counts as free, so that they don't add to a shortage.

@@ -25,7 +25,9 @@ A held job leaves a **note** at the top of the scratch area, named after its fol
 
 The note goes when the job leaves the holding area, or within a round if that's done by hand. Reading or removing it isn't use of the job. If it can't be left, as when the disk is full or its name is taken or too long, the job is held all the same, and the janitor says so on standard error.
 
-A **keep** is a pin that ends by itself. Whoever may write in a job's top folder may keep it, which leaves one hidden file there. Its time only runs while a janitor does, and a later keep replaces it. When it's over, the job is released, and its clock starts from zero. `keep` exits with 1, and says why, if the name isn't exactly one job, or the job can't be written or is too far into its deletion.
+A **keep** is a pin that ends by itself. Whoever may write in a job's top folder may keep it, which leaves one hidden file there, and a copy of the keep in the folder's extended attributes. Its time only runs while a janitor does, and a later keep replaces it. When it's over, the job is released, and its clock starts from zero. `keep` exits with 1, and says why, if the name isn't exactly one job, or the job can't be written or is too far into its deletion.
+
+Removing files from a job, as `git clean` does, doesn't cost it its keep. That rests on the attribute, which can't be set on a disk without `user.` attributes (such as tmpfs before Linux 6.6), in a folder that's append-only, or sticky and another user's, or where there's no room for it. `keep` then still works, but warns on standard error: that keep is lost if its file is removed before a janitor's next round, or later if the records are lost too.
 
 `explain` prints the janitor's own lines about a name, and then the `status` rows of the jobs that have it now. The history takes at most 30 MiB in .janitor, which holds at least 50,000 lines of 500 bytes. Both commands also work while the janitor is stopped.
 

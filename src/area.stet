@@ -188,7 +188,7 @@ pub fn Area.erase(self, name: Str) {
   require name.starts_with(".")
 
   var folders = List<Text>(), is_pinned = false
-  surveys.walk_job(@trash, name, (path, metadata) => {
+  surveys.walk_job(@trash, name, (path, metadata, _) => {
     if surveys.is_pin(path) { is_pinned = true }
     if metadata.kind is :folder { folders.push(path) }
   }) catch io.Error { reason: :denied, .. } {

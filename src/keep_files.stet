@@ -1,5 +1,6 @@
 // Makes and removes the files of keeps, in a job's open top folder.
 import io
+import ./keep_attributes
 import ./keeps { Keep, KeepFile }
 import ./policy { Wait }
 import ./surveys
@@ -18,12 +19,19 @@ pub fn make(top: io.Folder, time: Wait, earlier: [KeepFile]) -> KeepFile {
   KeepFile { path, keep }
 }
 
-// Removes all that it can, and then fails if any is left.
+// Removes all that it can, from the attributes too, and then fails if any is left.
 pub fn remove(top: io.Folder, files: [KeepFile]) {
   var failure: io.Error? = none
   for file in files {
     top.remove(file.path, durable: false) catch e { failure = e }
+    end_attribute(top, file) catch e { failure = e }
   }
 
   if failure is some(e) { fail e }
+}
+
+fn end_attribute(top: io.Folder, file: KeepFile) {
+  (below, some(_)) = file.path.cut_last('/') else return keep_attributes.end(top, file.keep)
+  folder = top.subfolder(below) catch io.Error { reason: :missing, .. } { return }
+  keep_attributes.end(folder, file.keep)
 }

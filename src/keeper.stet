@@ -1,9 +1,11 @@
-// What `janitor keep` does. It never talks to a janitor, and only leaves a file for one to find.
+// What `janitor keep` does. It never talks to a janitor, and only leaves a keep for one to find.
 import io
 import tasks
 import ./area
 import ./census { Census, Found }
+import ./keep_attributes
 import ./keep_files
+import ./keeps { KeepFile }
 import ./policy { Wait }
 import ./status
 import ./surveys
@@ -28,19 +30,32 @@ pub Refusal is Shown {
   }
 }
 
-// Returns the job's name.
-pub fn keep(path: Path, typed: Str, time: Wait) -> Text {
-  claim if succeeds { keep_folder returned _ }
-
-  (job, top) = open_job(io.Folder.open_to_edit(path), typed.trim_suffix("/"))
-  keep_folder(top, time)
-  job.name()
+pub data Kept {
+  name: Text,
+  unprotected: io.Error? = none,  // why the keep has only its file, if it has
 }
 
-fn keep_folder(top: io.Folder, time: Wait) {
+pub fn keep(path: Path, typed: Str, time: Wait) -> Kept {
+  claim if succeeds {
+    last keep_folder returned problem and problem == result.unprotected
+  }
+
+  (job, top) = open_job(io.Folder.open_to_edit(path), typed.trim_suffix("/"))
+  Kept { name: job.name(), unprotected: keep_folder(top, time) }
+}
+
+// Returns the reason if the keep couldn't be put in the folder's attributes too.
+fn keep_folder(top: io.Folder, time: Wait) -> io.Error? {
   // It only says yes if the job was seen out of the trash after its keep was made.
   claim if succeeds {
     keep_files.make returned _ and after keep_files.make returned _ { fate_of returned :safe }
+  }
+
+  // It has nothing to warn of only if the same goes for that keep's attribute.
+  claim if succeeds and result is none {
+    last keep_files.make returned made
+      and keep_attributes.set(_, made.keep) returned _
+      and after keep_attributes.set returned _ { fate_of returned :safe }
   }
 
   // A keep that's refused leaves the earlier one.
@@ -55,13 +70,23 @@ fn keep_folder(top: io.Folder, time: Wait) {
     fail if fate_of(top) is :condemned { Refusal.too_late } else { Refusal.unwritable(e) }
   }
 
-  if await_verdict(top) is not :safe {
-    keep_files.remove(top, [made]) catch _ {}  // The deletion takes it otherwise.
-    fail Refusal.too_late
-  }
+  // The attribute replaces the earlier keep's, so it waits for a verdict. It needs one of its own,
+  // since the file may have been removed before any janitor saw it.
+  confirm(top, made)
+  var problem: io.Error? = none
+  keep_attributes.set(top, made.keep) catch e { problem = e }
+  confirm(top, made)
 
   // One that stays, such as another user's in a sticky folder, is outranked anyway.
   keep_files.remove(top, earlier) catch _ {}
+  problem
+}
+
+// Takes the keep back and fails, unless the janitor is sure to hear of it in time.
+fn confirm(top: io.Folder, made: KeepFile) {
+  if await_verdict(top) is :safe { return }
+  keep_files.remove(top, [made]) catch _ {}  // The deletion takes it otherwise.
+  fail Refusal.too_late
 }
 
 fn open_job(scratch: io.Folder, typed: Str) -> (Found, io.Folder) {

@@ -7,7 +7,7 @@ import ./inotify { Inotify }
 import ./keeps
 import ./policy { Policy }
 import ./procfs { Procfs }
-import ./races { describe_tree }
+import ./races { describe_tree, meddle_at_each_operation }
 import ./scenes { run_for, run_janitor, second_each, wait }
 
 fn disk_with_job() -> FakeDisk {
@@ -33,9 +33,9 @@ fn hold_all() { run_for(2s, Policy { ..second_each, delete_after: 1h }) }
 
 test "it leaves one hidden file, which outlasts a power cut, and nothing else" {
   io.sync_tree(".")
-  expect keep("scratch", "j", 1h) == "j"
+  expect keep("scratch", "j", 1h).name == "j"
   if each(false, true) {
-    expect keep("scratch", "j/", 1h) == "j"
+    expect keep("scratch", "j/", 1h).name == "j"
     expect io.list_names("scratch") == ["j"] and io.list_names("scratch/j").size == 2
   }
 
@@ -50,6 +50,39 @@ test "a later keep outranks one that it can't remove, even if the date has been 
   FileControl.remove_in.answer_next(:failed(:denied))
   _ = keep("scratch", "j", 1h)
   expect times_in("j").size == 2 and keeps.Keeping().new_time(surveys.find_own_keeps(top)) == 1h
+}
+
+test "a keep outlasts its file and a power cut, even if the earlier one's date is ahead" {
+  top = io.Folder.open_to_edit("scratch/j")
+  future = keeps.Keep { serial: 1 << 62, time: 9h, token: 1, folder: surveys.stamp_of(top) }
+  keep_attributes.set(top, future)
+  io.sync_tree(".")
+  expect keep("scratch", "j", 1h) == Kept { name: "j" }
+  Disk.restart(each(0..5))
+  io.remove("scratch/j/{io.list_names("scratch/j")[0]}")
+  [file] = surveys.list_keeps(io.Folder.open_to_read("scratch/j")) else panic("there's one")
+  expect file.keep.time == 1h and file.keep.serial > future.serial
+}
+
+test "a keep that can't have its attribute still replaces the earlier one, and says why" {
+  _ = keep("scratch", "j", 9h)
+  reason = each(system.FsError.unsupported, :denied, :full)
+  FileControl.set_attribute.answer_next(:failed(reason))
+  expect keep("scratch", "j", 1h).unprotected?.reason == reason and times_in("j") == [1h]
+}
+
+test "ending a keep, at any point, doesn't undo a later one" {
+  _ = keep("scratch", "j", 1s)
+  top = io.Folder.open_to_edit("scratch/j")
+  over = surveys.list_keeps(top)
+  was_kept = meddle_at_each_operation(
+    () => keep_files.remove(top, over),
+    () => {
+      _ = keep_folder(top, 1h) catch Refusal(e) { panic("it was refused: {e}") }
+    },
+  )
+
+  expect keep_attributes.find(top.handle, "j")?.time == if was_kept { some(1h) } else { none }
 }
 
 test "what isn't a job is refused, and nothing is written" {
@@ -85,9 +118,10 @@ test "a job that can't be written is refused" {
 
 test "a bare name finds a held job only if no other job has that name" {
   hold_all()
-  expect keep("scratch", "j/", 1h) == "j" and times_in(".janitor/holding/j") == [1h]
+  expect keep("scratch", "j/", 1h).name == "j" and times_in(".janitor/holding/j") == [1h]
   io.make_folders("scratch/j")
-  expect keep("scratch", "j", 2h) == "j" and keep("scratch", ".janitor/holding/j", 3h) == "j"
+  expect keep("scratch", "j", 2h).name == "j"
+    and keep("scratch", ".janitor/holding/j", 3h).name == "j"
   expect times_in("j") == [2h] and times_in(".janitor/holding/j") == [3h]
 }
 
@@ -97,23 +131,23 @@ test "two held jobs of one name need their paths" {
   second = ".janitor/holding/j~{inode_of("scratch/j")}"
   hold_all()
   expect keep("scratch", "j", 1h) fails Refusal.ambiguous
-  expect keep("scratch", second, 1h) == "j" and times_in(".janitor/holding/j") == []
+  expect keep("scratch", second, 1h).name == "j" and times_in(".janitor/holding/j") == []
   io.remove_tree("scratch/.janitor/holding/j")
-  expect keep("scratch", "j", 2h) == "j" and times_in(second) == [2h]
+  expect keep("scratch", "j", 2h).name == "j" and times_in(second) == [2h]
 }
 
 test "an odd name is found as status shows it, unless two look alike" {
   io.make_folders("scratch/a\nb")
-  expect keep("scratch", "a\u{fffd}b", 1h) == "a\nb"
+  expect keep("scratch", "a\u{fffd}b", 1h).name == "a\nb"
   io.make_folders("scratch/a\tb")
   expect keep("scratch", "a\u{fffd}b", 1h) fails Refusal.ambiguous
-  expect keep("scratch", "a\tb", 1h) == "a\tb"
+  expect keep("scratch", "a\tb", 1h).name == "a\tb"
 }
 
 test "a job in the top can be kept by one who can't look in the janitor's folders" {
   run_for(0s)
   file_details.chmod("scratch/.janitor", 0)
-  expect keep("scratch", "j", 1h) == "j"
+  expect keep("scratch", "j", 1h).name == "j"
 }
 
 test "a job in the trash is too far gone, whether or not this user may look there" {
@@ -154,7 +188,7 @@ test "wherever a deletion has got to, a keep saves the whole job or is refused" 
 }
 
 fn is_kept(top: io.Folder) -> Bool {
-  keep_folder(top, 1h) catch e {
+  _ = keep_folder(top, 1h) catch e {
     expect e is Refusal(:too_late)
     return false
   }
@@ -171,7 +205,7 @@ fn report_creation(folder: Int) {
 test "a keep is refused if its job stays in the trash, and leaves the earlier one" {
   hold_all()
   top = io.Folder.open_to_edit("scratch/.janitor/holding/j")
-  keep_folder(top, 1h)
+  _ = keep_folder(top, 1h)
   io.rename("scratch/.janitor/holding/j", "scratch/.janitor/trash/j")
   expect keep_folder(top, 1s) fails Refusal.too_late
   expect times_in(".janitor/trash/j") == [1h]

@@ -2,6 +2,7 @@
 //
 // A keep is an empty file whose name says everything. So it's made in one step, even on a full
 // disk. The janitor never opens it, which would be use, and can't remove a later one by mistake.
+// Where the disk allows, keep_attributes.stet has a copy that outlasts the file.
 import bytes { Bytes }
 import ./policy { Wait }
 
@@ -34,7 +35,8 @@ pub fn parse(file_name: Str) -> Keep? {
   Keep { serial, time, token, folder: Stamp { inode, created } }
 }
 
-pub data KeepFile { path: Text, keep: Keep }  // The path is from the job's top.
+// The path is from the job's top. If the keep was found in an attribute, the file may have gone.
+pub data KeepFile { path: Text, keep: Keep }
 
 // The keeps that were found in a job, each in the folder that it was made for.
 pub data Findings {

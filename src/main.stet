@@ -8,6 +8,7 @@ import ./history { History }
 import ./inotify { Inotify }
 import ./janitor { Janitor }
 import ./jobs { Job }
+import ./keep_attributes
 import ./keep_files
 import ./keeper
 import ./ledger
@@ -127,6 +128,7 @@ claim never uses files except [
   History.flush,
   Notes.leave,
   Notes.remove,
+  keep_attributes.set,
   keep_files.make,
   keep_files.remove,
   ledger.save,
@@ -178,11 +180,18 @@ fn print_status(scratch: Path) -> u8 {
 }
 
 fn keep_job(scratch: Path, job: Str, time: Wait) -> u8 {
-  name = keeper.keep(scratch, job, time) catch e {
+  kept = keeper.keep(scratch, job, time) catch e {
     return io.report(1, "janitor: can't keep {job}: {e}")
   }
 
-  Console.line(system.unquoted_line("kept {name} for {report.span(time)}"))
+  Console.line(system.unquoted_line("kept {kept.name} for {report.span(time)}"))
+  if kept.unprotected is some(e) {
+    report.log_problem(
+      "this keep is lost if its file is removed before a janitor has seen it, as by git clean, "
+        + "because it can't be put in an extended attribute: {e}"
+    )
+  }
+
   0
 }
 

@@ -7,6 +7,7 @@ import system
 import tasks
 import unix { FileIdentity, FileInfo, Metadata }
 import ./jobs { Survey }
+import ./keep_attributes
 import ./keeps { Findings, KeepFile, Stamp }
 
 // Anything with this name, at any depth, pins the whole job.
@@ -49,12 +50,16 @@ pub fn Mount.open(self, parent: io.Folder, path: Str) -> io.Folder {
 }
 
 // Visits the job folder `name` and everything in it, each folder before its names are read. `visit`
-// gets the path from `parent`. It follows no link, and fails at a folder that it can't see into or
-// that's on another mount than `parent`.
-pub fn walk_job<E>(parent: io.Folder, name: Str, visit: fn(Str, Metadata) fails E | io.Error) {
+// gets the path from `parent`, and each folder open. It follows no link, and fails at a folder that
+// it can't see into or that's on another mount than `parent`.
+pub fn walk_job<E>(
+  parent: io.Folder,
+  name: Str,
+  visit: fn(Str, Metadata, read system.OpenFile?) fails E | io.Error,
+) {
   mount = mount_of(parent.handle, parent.name)
   top = mount.open(parent, name)
-  visit(name, file_details.metadata_of(top))
+  visit(name, file_details.metadata_of(top), top.handle)
   file_trees.walk_in(top, entry => {
     if entry.event is :failed(reason) { fail file_trees.error_at(entry, reason) }
     if entry.event is not :found(_) { return :enter }
@@ -65,9 +70,11 @@ pub fn walk_job<E>(parent: io.Folder, name: Str, visit: fn(Str, Metadata) fails 
       if not tasks.yield_now() { fail file_trees.error_at(entry, :canceled) }
       folder = file_trees.open_entry(entry) else return :skip
       if mount_of(folder.handle, path) != mount { fail HasMount { path } }
+      visit(path, metadata, folder.handle)
+    } else {
+      visit(path, metadata, none)
     }
 
-    visit(path, metadata)
     :enter
   })
 }
@@ -89,12 +96,16 @@ pub fn survey<E>(parent: io.Folder, name: Str, watch: fn(Str, Metadata) fails E)
   var names_unseen = Map<Int, Int>()  // by inode
   var deep_files = List<Int>(), keep_files = List<KeepFile>()
   room = max_path_bytes - real_path_of(parent).size
-  walk_job(parent, name, (path, metadata) => {
+  walk_job(parent, name, (path, metadata, opened) => {
     if metadata.kind is :folder { watch(path, metadata) }
     if metadata.kind is not :folder and path.size > room { deep_files.push(metadata.inode) }
     if is_pin(path) { is_pinned = true }
     if path.cut_last('/').1 is some(last) and keeps.parse(last) is some(keep) {
       keep_files.push(KeepFile { path: path[name.size + 1..], keep })
+    }
+
+    if opened is some(folder) and keep_attributes.find(folder, path) is some(keep) {
+      keep_files.push(KeepFile { path: "{path}/{keep.file_name()}"[name.size + 1..], keep })
     }
 
     fingerprint = add_to_fingerprint(fingerprint, path[name.size..], metadata)
@@ -131,9 +142,14 @@ pub fn survey<E>(parent: io.Folder, name: Str, watch: fn(Str, Metadata) fails E)
   }
 }
 
-// All the keeps' files in a job's top folder, even those that were made for another.
+// All the keeps of a job's top folder, even those that were made for another.
 pub fn list_keeps(top: io.Folder) -> List<KeepFile> {
-  top.list_names().filter_map(name => KeepFile { path: name, keep: try keeps.parse(name) })
+  var found = top.list_names().filter_map(path => KeepFile { path, keep: try keeps.parse(path) })
+  if keep_attributes.find(top.handle, top.name) is some(keep) {
+    found.push_unique(KeepFile { path: keep.file_name(), keep })
+  }
+
+  found
 }
 
 // Finds a job's own keeps without walking it.

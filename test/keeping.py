@@ -127,6 +127,23 @@ def test_emptied_while_stopped():
     assert janitor.steps_of("j") == ["held", "deleted"]
 
 
+def test_no_room_for_the_attribute():
+    make_job("crammed/j")
+    try:
+        for number in range(1000):
+            os.setxattr("crammed/j", f"user.{number}", b"")
+        return print("crammed: this disk has room for any number of attributes")
+    except OSError:
+        pass
+
+    code, output = command("keep", "crammed", "j", "1h")
+    answer, warning = sorted(output.splitlines(), reverse=True)
+    assert (code, answer) == (0, "kept j for 1h0m")
+    assert warning.startswith("janitor: this keep is lost if its file is removed before")
+    with Janitor("crammed", **SECOND_EACH) as janitor:
+        janitor.wait_for("kept j: for 1h0m")
+
+
 def test_namesakes():
     """On ext4, a folder that's made again usually gets its old inode number."""
     names = ["remade", "restored", "cleaned (deleted)"]
