@@ -8,7 +8,7 @@ import time
 from concurrent.futures import ProcessPoolExecutor
 from pathlib import Path
 
-from harness import SECOND_EACH, Janitor, command, jobs_in, keep, make_deep_tree, make_job
+from harness import PROGRAM, SECOND_EACH, Janitor, command, jobs_in, keep, make_deep_tree, make_job
 from occupants import Occupant, works_in
 
 LIFE = ["marked", "held", "deleted"]
@@ -55,6 +55,28 @@ def test_held_jobs():
     [moved] = [line for line in janitor.lines_about("j") if "moved j back as" in line]
     for name in ["j", back_as]:
         assert moved in command("explain", "held", name)[1].splitlines()
+
+
+def test_following_a_note():
+    def answer_to(job):
+        done = subprocess.run([PROGRAM, "keep", "noted", job, "1h"], capture_output=True, text=True)
+        assert done.returncode == 0
+        return done.stdout, done.stderr
+
+    for name in "ij":
+        make_job(f"noted/{name}")
+    back_as = f"j~{os.stat('noted/j').st_ino}"
+    with Janitor("noted", **SECOND_EACH | {"delete_after": "1h"}) as janitor:
+        janitor.wait_for(" held ", times=2)
+        os.mkdir("noted/j")
+        advice = "janitor: to keep the held job of that name, use .janitor/holding/j\n"
+        assert answer_to("j") == ("kept j for 1h0m\n", advice)
+        janitor.wait_for("kept j: for 1h0m")
+        assert jobs_in("noted") == ["i.held", "j", "j.held"]
+        assert answer_to(".janitor/holding/j") == ("kept j for 1h0m\n", "")
+        assert answer_to("i") == ("kept i for 1h0m\n", "")
+        janitor.wait_for(" kept ", times=3)
+    assert jobs_in("noted") == ["i", "j", back_as]
 
 
 def test_restart(scratch="restart", loses_records=False):
