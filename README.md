@@ -27,6 +27,10 @@ The note goes when the job leaves the holding area, or within a round if that's 
 
 A **keep** is a pin that ends by itself. Whoever may write in a job's top folder may keep it, which leaves one hidden file there, and a copy of the keep in the folder's extended attributes. Its time only runs while a janitor does, and a later keep replaces it. When it's over, the job is released, and its clock starts from zero. `keep` exits with 1, and says why, if the name isn't exactly one job, or the job can't be written or is too far into its deletion.
 
+If a job at the top has a held one's name, the bare name keeps the one at the top. `keep` then adds a line on standard error for each held job of that name:
+
+    janitor: to keep the held job of that name, use .janitor/holding/j
+
 Removing files from a job, as `git clean` does, doesn't cost it its keep. That rests on the attribute, which can't be set on a disk without `user.` attributes (such as tmpfs before Linux 6.6), in a folder that's append-only, or sticky and another user's, or where there's no room for it. `keep` then still works, but warns on standard error: that keep is lost if its file is removed before a janitor's next round, or later if the records are lost too.
 
 `explain` prints the janitor's own lines about a name, and then the `status` rows of the jobs that have it now. The history takes at most 30 MiB in .janitor, which holds at least 50,000 lines of 500 bytes. Both commands also work while the janitor is stopped.

@@ -32,7 +32,8 @@ pub Refusal is Shown {
 
 pub data Kept {
   name: Text,
-  unprotected: io.Error? = none,  // why the keep has only its file, if it has
+  held_namesakes: List<Text> = [],  // the paths of the held jobs that may have been meant instead
+  unprotected: io.Error? = none,    // why the keep has only its file, if it has
 }
 
 pub fn keep(path: Path, typed: Str, time: Wait) -> Kept {
@@ -40,8 +41,16 @@ pub fn keep(path: Path, typed: Str, time: Wait) -> Kept {
     last keep_folder returned problem and problem == result.unprotected
   }
 
-  (job, top) = open_job(io.Folder.open_to_edit(path), typed.trim_suffix("/"))
-  Kept { name: job.name(), unprotected: keep_folder(top, time) }
+  (job, top, all_jobs) = open_job(io.Folder.open_to_edit(path), typed.trim_suffix("/"))
+  unprotected = keep_folder(top, time)
+  Kept { name: job.name(), held_namesakes: held_namesakes_of(job, all_jobs), unprotected }
+}
+
+// Only a job at the top is chosen over others of its name.
+fn held_namesakes_of(job: Found, all_jobs: [Found]) -> List<Text> {
+  if job.location.place is not :scratch { return [] }
+  held = all_jobs.filter(other => other.location.place is :holding and other.is_named(job.name()))
+  held.map(other => area.path_of(other.location))
 }
 
 // Returns the reason if the keep couldn't be put in the folder's attributes too.
@@ -89,22 +98,23 @@ fn confirm(top: io.Folder, made: KeepFile) {
   fail Refusal.too_late
 }
 
-fn open_job(scratch: io.Folder, typed: Str) -> (Found, io.Folder) {
+// Also returns all the jobs that it chose from.
+fn open_job(scratch: io.Folder, typed: Str) -> (Found, io.Folder, List<Found>) {
   for _ in 0..max_tries {
-    job = find_job(scratch, typed)
+    now = Census(scratch)
+    job = find_job(scratch, now, typed)
     top = area.open_job(scratch, area.path_of(job.location), job.id) catch e {
       if e.reason is :missing | :changed { continue }
       fail Refusal.unwritable(e)
     }
 
-    return (job, top)
+    return (job, top, now.jobs)
   }
 
   fail scratch.error(typed, :changed)
 }
 
-fn find_job(scratch: io.Folder, typed: Str) -> Found {
-  now = Census(scratch)
+fn find_job(scratch: io.Folder, now: Census, typed: Str) -> Found {
   var meant = jobs_meant(now.jobs, name => name == typed)
   if meant.is_empty() {
     meant = jobs_meant(now.jobs, name => status.as_shown(name) == typed)

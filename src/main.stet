@@ -185,6 +185,10 @@ fn keep_job(scratch: Path, job: Str, time: Wait) -> u8 {
   }
 
   Console.line(system.unquoted_line("kept {kept.name} for {report.span(time)}"))
+  for path in kept.held_namesakes {
+    report.log_problem("to keep the held job of that name, use {status.as_shown(path)}")
+  }
+
   if kept.unprotected is some(e) {
     report.log_problem(
       "this keep is lost if its file is removed before a janitor has seen it, as by git clean, "
