@@ -1,0 +1,94 @@
+#!/usr/bin/env python3
+"""A burst of work in one job, beside held ones."""
+import contextlib
+import os
+import subprocess
+import threading
+import time
+from pathlib import Path
+
+from harness import SECOND_EACH, Janitor, jobs_in, make_job
+
+OPTIONS = SECOND_EACH | {"delete_after": "1h", "interval": "1s"}
+GREP, DU = ["grep", "-r", "zzz"], ["du", "-s"]
+
+
+def make_work():
+    for number in range(2000):
+        os.makedirs(f"work/{number}")
+        for file in range(10):
+            Path(f"work/{number}/{file}").write_bytes(b"x" * 3000)
+
+
+@contextlib.contextmanager
+def burst(words, scratch):
+    command = [*words, f"{scratch}/work"]
+    processes = [subprocess.Popen(command, stdout=subprocess.DEVNULL) for _ in range(8)]
+    yield
+    for process in processes:
+        process.wait()
+
+
+@contextlib.contextmanager
+def touching(file):
+    def touch():
+        while not stop.wait(0.5):
+            file.touch()
+
+    stop = threading.Event()
+    thread = threading.Thread(target=touch, daemon=True)
+    thread.start()
+    yield
+    stop.set()
+    thread.join()
+
+
+def expect_only_revived(janitor, job, count):
+    janitor.wait_for(f"moved {job} back")
+    time.sleep(1.5)
+    assert janitor.log().count(" revived ") == 1 and "janitor:" not in janitor.log()
+    assert len(set(jobs_in(f"{janitor.scratch}/.janitor/holding")) - {job}) == count - 1
+
+
+def test_bursts(scratch, is_pinned):
+    for number in range(20):
+        make_job(f"{scratch}/idle-{number}")
+    os.rename("work", f"{scratch}/work")
+    marker = Path(scratch, "work", ".janitor-pin" if is_pinned else "stamp")
+    marker.touch()
+    activity = contextlib.nullcontext() if is_pinned else touching(marker)
+    with Janitor(scratch, **OPTIONS) as janitor, activity:
+        janitor.wait_for(" held ", times=20)
+        for words in [GREP] * 10 + [DU] * 10:
+            with burst(words, scratch):
+                pass
+        with burst(GREP, scratch):
+            time.sleep(0.1)
+            assert " revived " not in janitor.log()
+            open(f"{scratch}/.janitor/holding/idle-7/src/deep/file").close()
+        expect_only_revived(janitor, "idle-7", 20)
+    marker.unlink()
+    os.rename(f"{scratch}/work", "work")
+
+
+def test_a_crowd_and_a_janitor_that_falls_behind():
+    """The work arrives when the others are already held."""
+    for number in range(300):
+        make_job(f"crowd/idle-{number}")
+    with Janitor("crowd", **OPTIONS) as janitor:
+        janitor.wait_for(" held ", times=300)
+        Path("work/.janitor-pin").touch()
+        os.rename("work", "crowd/work")
+        janitor.wait_for_row("work", "pinned")
+        with janitor.paused():
+            with burst(GREP, "crowd"):
+                pass
+            open("crowd/.janitor/holding/idle-7/src/deep/file").close()
+        expect_only_revived(janitor, "idle-7", 300)
+
+
+if __name__ == "__main__":
+    make_work()
+    test_bursts("pinned", is_pinned=True)
+    test_bursts("touched", is_pinned=False)
+    test_a_crowd_and_a_janitor_that_falls_behind()
