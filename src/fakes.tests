@@ -40,7 +40,14 @@ pub FakeInotify is Inotify {
 
 // Reports an event in the folder with this inode number, if it's watched.
 pub fn FakeInotify.emit(edit self, inode: Int, event: Event) {
-  if @watched.has(inode) { @queue.push(Report { watch: inode, mask: event.mask }) }
+  is_full = @queue.any(report => report.mask == 0x4000)
+  if @watched.has(inode) and not is_full { @queue.push(Report { watch: inode, mask: event.mask }) }
+}
+
+// Fills the queue that this folder's events go to, which then drops all others until it's read.
+pub fn FakeInotify.flood(edit self, inode: Int, event: Event?) {
+  if event is some(first) { @emit(inode, first) }  // A listing sends nothing that's reported.
+  if @watched.has(inode) { @overflow() }
 }
 
 // A watch ends with its folder, and says so.
