@@ -21,6 +21,7 @@ None.
 15. A note never delays or hurries a job's retirement.
 16. Leaving or removing a note never replaces, changes or removes anything but a note.
 17. Once `keep` has said yes without a warning, my job stays until that keep is over, whichever files are removed from it.
+18. Ordinary work in another job doesn't restart my job's clock, and never hides my own use of it. Where jobs have to share the kernel's queues, README.md gives the limit of the first half.
 
 ## Other rules
 - Loose files, links, hidden folders, lost+found and other disks at the top of the scratch area aren't jobs, and are left alone, apart from the janitor's own notes. So is a name that can't be looked up, such as another user's FUSE mount, and if that was a job, its clock starts again.
@@ -31,7 +32,7 @@ None.
 - The janitor itself is in no job, though it can't move the one that has its own working folder. A process that ends during a look, or that it may not inspect, is passed over. If the processes can't be listed at all, it says so once, and no job ages or takes a step until they can.
 - A script only counts as a program that's run from a job while its interpreter keeps it open, as a shell does and Python doesn't.
 - A removed file that's still open, mapped or running counts for the job that's at its old path. A removed folder only counts for the very job that it was in.
-- Listing a folder isn't use. So a nightly `updatedb` or a `du` only restarts the clock of a job that a look happens to find it in.
+- Listing a folder isn't use. So a nightly `updatedb` or a `du` only restarts the clock of a job that a look happens to find it in, or whose queue it overflows.
 - A restart pauses the clocks. What was done meanwhile restarts a job's clock only if it left a trace in the files, which an open doesn't on a `noatime` disk, or on a `relatime` one if the file had been read that day. The same goes while a job can't be watched.
 - After activity, or a look that found a process in it, a job's clock waits at zero until the job has been quiet for a round and has been walked again. Until then `status` shows it as in use, with no size or pin. The janitor's own working time isn't counted either, so steps come a little late, never early.
 - Every job is walked again just before each step. A changed name, size, mode, owner, modification time or access time restarts its clock. So does a new change time below its top, except on a file that has a hard link elsewhere, or when the number of such files has changed. A link that came and went between two walks therefore counts as use. The dates are the only sign of use through an outside hard link, or through the memory map of a process that the janitor can't see, so such use may go unseen, and counts only when the kernel changes one:
@@ -40,7 +41,8 @@ None.
   - A write through a map does if it's the first to that page since the page was written to disk. That's usually every half a minute, but `vm.dirty_expire_centisecs` can make it far longer, and tmpfs never writes a page to disk. A read through a map never does.
   - So a job that's only used in these ways is deleted if its three waits together fit between two such changes. With the default options, that can happen to a job that's read through a link all day, if space is short. The link keeps its file.
 - A job doesn't age from when a walk finds an unreadable folder or a mount in it, until one doesn't. Either also restarts its clock, and brings it back if it was held or about to be erased, with the reason `part of it can't be read` or `something is mounted in it`. A walk that fails in another way only stops the clock.
-- If the kernel drops events, or the ledger in .janitor is lost or damaged, every clock starts again and every held job comes back. A crash just after a job was held brings that job back too.
+- If the kernel drops events, every job that's watched through that queue starts again, with the reason `the kernel dropped events` unless its own use was seen. The janitor only says so on standard error if the queue was shared.
+- If the ledger in .janitor is lost or damaged, every clock starts again and every held job comes back. A crash just after a job was held brings that job back too.
 - A revived job normally comes back within a second, or after the walk or the deletion that's under way. If its name has been taken, it comes back as NAME~NUMBER. Two held jobs of one name are told apart in the same way.
 - A job's size is the space that deleting it would free, so it leaves out files that have hard links elsewhere. Those links come and go unseen, so a shortage measures such jobs again before it takes a step, and chooses afresh if a job turns out to be smaller. A shortage is about bytes, and not inodes.
 - Jobs that share files are ranked one by one. So two large jobs that are hard links of each other, as after `cp -al`, rank last.

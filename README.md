@@ -57,6 +57,8 @@ The last step that it prints is like this one:
 
 It needs /proc, and an inotify watch for each folder (`fs.inotify.max_user_watches`). A job that it can't wholly watch doesn't age, and it says so. NOTES.md has the finer rules.
 
+A burst of work, such as several `grep -r` at once, can send more events than the kernel queues (`fs.inotify.max_queued_events`). Some are then lost, and every job in that queue starts again. So each job has a queue of its own, and a burst only restarts the job that it's in. **The limit** is the number of queues. The janitor takes up to 32, or an eighth of `fs.inotify.max_user_instances` if that's more, but no more than an eighth of `ulimit -n`, and fewer if other programs have used them up. Beyond that, jobs share. One that has far more files than the others, or has been seen to fill a queue, still gets its own while there are enough for all such jobs. A burst in any other restarts the jobs that share with it, and the janitor says `the kernel dropped events` on standard error. To rule that out, raise both settings to eight times the number of jobs.
+
 It looks through the processes once in each round, and again before each deletion. With 200 small processes running, a look took about 25 ms. Marking and holding 2,000 jobs took 1.8 to 2.5 s of work, much as without looks, and deleting them 54 s in place of 6. Their notes add 1.5 to 3 s.
 
 ## What use stays unseen
@@ -76,7 +78,7 @@ The proofs are about the janitor's records of its jobs, and about the order in w
 
 Below, a *step* is marking, holding or condemning a job, and a *condemned* job is past saving. A *walk* goes through a job's files, and a *look* goes through the processes.
 
-- **Clocks.** A job only gains idle time while it's watched. Each event that the janitor reads for a job makes it active again, with its clock at zero. A report of lost events does that for every job.
+- **Clocks.** A job only gains idle time while it's watched. Each event that the janitor reads for a job makes it active again, with its clock at zero. A report of lost events does that for every job that has a watch in that queue. Reading events changes no other job. Which jobs share a queue is only tested.
 - **Stages.** Only an active job is marked, only a marked one is held, and only a held one is condemned. A job takes no step while it's pinned or unwatched, or if the walk just before the step failed or found a pin.
 - **Waits.** A job gets the full waits of the command line before each step, unless a shortage chose it. Even then it gets `--min-idle` and `--min-stay`.
 - **Shortages.**

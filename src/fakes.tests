@@ -4,7 +4,7 @@ import glue
 import io
 import system { Stdout }
 import unix { FileIdentity, FileInfo }
-import ./inotify { Inotify, Report, WatchId }
+import ./inotify { Inotify, QueueId, Report, WatchId }
 import ./procfs { Procfs, Whereabouts }
 
 pub table Event | mask: u32 {
@@ -15,47 +15,74 @@ pub table Event | mask: u32 {
   removed       | 0x200
 }
 
-// A watch's id is its folder's inode number.
+const overflow_mask: u32 = 0x4000
+
+// A watch's number is its folder's inode number.
 pub shared type FakeInotify {
   pub watched: Set<WatchId> = Set(),
-  pub queue: List<Report> = [],
+  pub queued: List<Report> = [],
   pub max_watches: Int = 1000,
+  pub max_queues: Int = 32,
+  pub queue_count: Int = 1,
 }
 
 pub FakeInotify is Inotify {
-  fn start(self, _top: [u8]) fails glue.LibraryError {}
+  fn start(edit self, _top: [u8]) fails glue.LibraryError { @queue_count = 1 }
 
-  fn add(edit self, _path: [u8], _device: Int, inode: Int) -> WatchId fails glue.LibraryError {
-    if not @watched.has(inode) and @watched.size >= @max_watches {
+  fn add_queue(edit self) -> Bool {
+    if @queue_count >= @max_queues { return false }
+    @queue_count += 1
+    true
+  }
+
+  fn add(edit self, queue: QueueId, _path: [u8], _device: Int, inode: Int) -> WatchId
+      fails glue.LibraryError {
+    if not (0 <= queue < @queue_count) { panic("that queue isn't open") }
+    watch = WatchId { queue, number: inode }
+    if not @watched.has(watch) and @watched.size >= @max_watches {
       fail glue.LibraryError { message: "out of watches" }
     }
 
-    @watched.add(inode)
-    inode
+    @watched.add(watch)
+    watch
   }
 
   fn remove(edit self, watch: WatchId) { _ = @watched.swap_remove(watch) }
-  fn collect(edit self) -> List<Report> { replace(edit @queue, []) }
+  fn collect(edit self) -> List<Report> { replace(edit @queued, []) }
+}
+
+pub fn FakeInotify.watches_of(self, inode: Int) -> List<WatchId> {
+  @watched.keys().filter(watch => watch.number == inode)
+}
+
+// A queue that has overflowed drops everything until it's read.
+fn FakeInotify.send(edit self, report: Report) {
+  queue = report.watch.queue
+  if not @queued.any(earlier => earlier.watch.queue == queue and earlier.mask == overflow_mask) {
+    @queued.push(report)
+  }
 }
 
 // Reports an event in the folder with this inode number, if it's watched.
 pub fn FakeInotify.emit(edit self, inode: Int, event: Event) {
-  is_full = @queue.any(report => report.mask == 0x4000)
-  if @watched.has(inode) and not is_full { @queue.push(Report { watch: inode, mask: event.mask }) }
+  for watch in @watches_of(inode) { @send(Report { watch, mask: event.mask }) }
 }
 
-// Fills the queue that this folder's events go to, which then drops all others until it's read.
+// Fills the queues that this folder's events go to.
 pub fn FakeInotify.flood(edit self, inode: Int, event: Event?) {
   if event is some(first) { @emit(inode, first) }  // A listing sends nothing that's reported.
-  if @watched.has(inode) { @overflow() }
+  for watch in @watches_of(inode) {
+    @send(Report { watch: WatchId { ..watch, number: -1 }, mask: overflow_mask })
+  }
 }
 
 // A watch ends with its folder, and says so.
 pub fn FakeInotify.end_watch(edit self, inode: Int) {
-  if @watched.swap_remove(inode) { @queue.push(Report { watch: inode, mask: 0x8000 }) }
+  for watch in @watches_of(inode) {
+    _ = @watched.swap_remove(watch)
+    @send(Report { watch, mask: 0x8000 })
+  }
 }
-
-pub fn FakeInotify.overflow(edit self) { @queue.push(Report { watch: -1, mask: 0x4000 }) }
 
 pub fn inode_of(path: Path) -> Int {
   (file_details.metadata(path, false) else panic("it exists")).inode
@@ -69,7 +96,7 @@ pub fn space_in_notes() -> Int {
 }
 
 // A process's watches end with it.
-pub fn FakeInotify.reset(edit self) { (@watched, @queue) = (Set(), []) }
+pub fn FakeInotify.reset(edit self) { (@watched, @queued) = (Set(), []) }
 
 // Each process is a `sleep` that has one thing open on the fake disk. The keys are their ids.
 pub shared type FakeProcfs {

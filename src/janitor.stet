@@ -113,6 +113,11 @@ fn Janitor.do_round(edit self) {
     if @jobs[id].sight is not :watched and not busy.has(id) { @survey(id) }
   }
 
+  // Those walks may have shown that a job's queue has another in it that could fill it.
+  for id in @jobs.keys() {
+    if @jobs[id].sight is :watched and @watches.is_crowded(id) { @survey(id) }
+  }
+
   // This comes after the walks, which can be long, and which tell it whose the deepest files are.
   @look()
 
@@ -431,7 +436,7 @@ fn Janitor.forget(edit self, id: JobId) {
   _ = @jobs.swap_remove(id)
   _ = @stuck.swap_remove(id)
   _ = @unlisted.swap_remove(id)
-  @watches.release(id)
+  @watches.forget(id)
 }
 
 // Applies all the events so far.
@@ -439,7 +444,14 @@ fn Janitor.notice(edit self) {
   claim Watches.collect called
   claim every Watches.collect returned news {
     every id, job in @jobs {
-      if news.were_events_lost or news.stirred.has(id) { job.is_fresh() }
+      if news.stirred.has(id) { job.is_fresh() }
+    }
+  }
+
+  // Every other job is left just as it was.
+  claim every Watches.collect returned news {
+    every id, job in @jobs {
+      if not news.stirred.has(id) { (old @jobs).get(id) == job }
     }
   }
 
@@ -450,22 +462,13 @@ fn Janitor.notice(edit self) {
   }
 
   news = @watches.collect()
-  if news.were_events_lost {
-    @complain("the kernel dropped events, so every clock starts again")
-    ids = @jobs.keys()
-    for at, id in ids {
-      invariant every done in ids[..at] { @jobs.get(done) is some(job) and job.is_fresh() }
-
-      @stir(id, :events_lost)
-      @unlisted.add(id)
-    }
+  if news.has_shared_queue_overflowed {
+    @complain("the kernel dropped events, so the clocks of all the jobs in that queue start again")
   }
 
   for id, activity in news.stirred {
     invariant every other, job in @jobs {
-      if news.were_events_lost or (news.stirred.has(other) and not _rest.has(other)) {
-        job.is_fresh()
-      }
+      if news.stirred.has(other) and not _rest.has(other) { job.is_fresh() }
     }
 
     if not @jobs.has(id) { continue }
@@ -571,6 +574,7 @@ fn Janitor.survey(edit self, id: JobId) {
 
     // Another folder's walk would seem to show that this one's keep was a namesake's.
     if survey.keeps.top.inode != id { fail parent.error(location.name, :changed) }
+    @watches.weigh(id, survey.entries)
     if @jobs[id].is_contradicted_by(survey) { @stir(id, :left_traces) }
     @jobs[id].record_survey(survey, Clock.now())
     if @take_up(id, survey.keeps) { @tell_of_keeps([id]) }

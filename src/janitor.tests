@@ -4,7 +4,7 @@ import sim
 import system { FakeDisk, FakeLog, FakeStdout }
 import unix { FakeProcess }
 import ./fakes { Event, FakeInotify, FakeProcfs, announcements, inode_of, space_in_notes }
-import ./inotify { Report }
+import ./inotify { Report, WatchId }
 import ./procfs { Procfs }
 import ./status
 
@@ -85,7 +85,7 @@ test "a new subfolder is watched before the clock runs again" {
     io.make_folders("scratch/a/new")
     Inotify.emit(inode_of("scratch/a"), :created)
     wait(35s)
-    expect Inotify.watched.has(inode_of("scratch/a/new"))
+    expect Inotify.watches_of(inode_of("scratch/a/new")) != []
   })
 
   expect saved("a").idle == 15s
@@ -106,10 +106,15 @@ test "a job that can't be wholly watched doesn't age, and that's said once" {
   expect Log.lines == ["janitor: can't watch b, so it won't age: out of watches"]
 }
 
-test "lost events restart every clock" {
+test "lost events restart the clock of every job in their queue" {
+  Inotify.max_queues = 1
+  is_stopped = each(false, true)
   while_running(() => {
     wait(41s)
-    Inotify.overflow()
+    Inotify.flood(inode_of("scratch/a"), none)
+    if is_stopped { return }  // The janitor reads its events once more as it stops.
+    wait(1s)
+    expect Log.lines.size == 1 and Log.lines[0].contains("the kernel dropped events")
   })
 
   expect saved("a").idle == 0s and saved("b").last_activity == :events_lost
@@ -618,7 +623,8 @@ test "a job that stirs during a round comes back before the walk of another" {
   folder = inode_of("scratch/a/src")
   run_for(160s)
   io.save("scratch/.janitor/holding/b/src/file", "Its walk will find this, and say so.")
-  Inotify.collect.answer_next([Report { watch: folder, mask: Event.opened.mask }])
+  watch = WatchId { queue: 0, number: folder }
+  Inotify.collect.answer_next([Report { watch, mask: Event.opened.mask }])
   run_for(1s)
   lines = announcements().map(line => Text(line.cut(' ').1 else panic("it has a time")))
   expect lines.last_items(4) == [

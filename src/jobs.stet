@@ -63,6 +63,7 @@ pub data Survey {
   change_times: u64? = none,   // a hash of those of all else below its top; none in an old ledger
   deep_files: List<Int> = [],  // the inodes of those whose paths may be too long for /proc to give
   keeps: Findings = Findings {},
+  entries: Int = 0,  // how many files and folders it has
 } where bytes >= 0
 
 // Making or removing a hard link elsewhere also sets a file's change time, and the janitor does

@@ -285,8 +285,8 @@ test "a busy job's keep is taken up even if its event was lost" {
   Procfs.enter(4242, io.Folder.open_to_read("scratch/a"))
   while_running(() => {
     keep("a", 1h)
-    Inotify.queue.clear()
-    Inotify.overflow()
+    Inotify.queued.clear()
+    Inotify.flood(inode_of("scratch/a"), none)
     wait(100ms)
     expect steps_of("a") == "kept"
   })

@@ -92,11 +92,12 @@ pub fn is_pin(path: Str) -> Bool { path.ends_with("/{pin_name}") }
 // Surveys the job folder `name`, calling `watch` on each of its folders before looking inside. It
 // opens no file, so it doesn't count as activity itself.
 pub fn survey<E>(parent: io.Folder, name: Str, watch: fn(Str, Metadata) fails E) -> Survey {
-  var bytes = 0, fingerprint: u64 = 0, change_times: u64 = 0, is_pinned = false
+  var bytes = 0, entries = 0, fingerprint: u64 = 0, change_times: u64 = 0, is_pinned = false
   var names_unseen = Map<Int, Int>()  // by inode
   var deep_files = List<Int>(), keep_files = List<KeepFile>()
   room = max_path_bytes - real_path_of(parent).size
   walk_job(parent, name, (path, metadata, opened) => {
+    entries += 1
     if metadata.kind is :folder { watch(path, metadata) }
     if metadata.kind is not :folder and path.size > room { deep_files.push(metadata.inode) }
     if is_pin(path) { is_pinned = true }
@@ -139,6 +140,7 @@ pub fn survey<E>(parent: io.Folder, name: Str, watch: fn(Str, Metadata) fails E)
     change_times,
     deep_files,
     keeps: sort_keeps(top, stamp, keep_files),
+    entries,
   }
 }
 

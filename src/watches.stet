@@ -1,8 +1,9 @@
 // Keeps track of which job each watched folder belongs to, and turns events into activity.
 import system
 import unix
-import ./inotify { Inotify, WatchId }
+import ./inotify { Inotify, QueueId, Report, WatchId }
 import ./jobs { Activity, JobId }
+import ./queues { Queues }
 
 // These are from <sys/inotify.h>.
 const in_access: u32 = 0x1
@@ -12,6 +13,8 @@ const in_open: u32 = 0x20
 const in_moved_to: u32 = 0x80
 const in_queue_overflow: u32 = 0x4000
 
+fn is_overflow(mask: u32) -> Bool { (mask & in_queue_overflow) != 0 }
+
 // Every event is activity of some kind, including the end of a watch.
 fn activity_of(mask: u32) -> Activity {
   if (mask & (in_modify | in_close_write)) != 0 { return :written }
@@ -19,24 +22,41 @@ fn activity_of(mask: u32) -> Activity {
   if (mask & (in_open | in_access)) != 0 { :opened } else { :altered }
 }
 
+data Watched { job: JobId, inode: Int }
+
 pub type Watches {
-  owners: Map<WatchId, JobId>,
-  by_job: Map<JobId, Set<WatchId>>,
-  released: List<(JobId, Set<WatchId>)>,
+  owners: Map<WatchId, Watched> = Map(),
+  by_job: Map<JobId, Set<WatchId>> = Map(),
+  by_inode: Map<Int, WatchId> = Map(),  // each folder's latest watch
+  released: List<(JobId, Set<WatchId>)> = [],
+  seating: Queues = Queues(),
 }
 
-pub data News { stirred: Map<JobId, Activity> = Map(), were_events_lost: Bool = false }
+pub data News {
+  stirred: Map<JobId, Activity> = Map(),
+  has_shared_queue_overflowed: Bool = false,  // So some of those may not have been used at all.
+}
 
-pub fn Watches.new() -> Watches { Watches { owners: Map(), by_job: Map(), released: [] } }
+pub fn Watches.new() -> Watches { Watches {} }
 
 // Watches one folder of a job. One that was moved from another job changes its owner.
 pub fn Watches.add(edit self, job: JobId, path: Str, folder: unix.Metadata) {
-  watch = Inotify.add(system.raw_name_bytes(path), folder.device, folder.inode)
-  @owners[watch] = job
+  if not @by_job.has(job) { @seating.seat(job) }
+  queue = @seating.queue_of(job)
+  watch = Inotify.add(queue, system.raw_name_bytes(path), folder.device, folder.inode)
+  if @by_inode.get(folder.inode) is some(earlier) and earlier != watch { @release_watch(earlier) }
+  @by_inode[folder.inode] = watch
+  @owners[watch] = Watched { job, inode: folder.inode }
   @by_job.get_or_insert(job, Set()).add(watch)
 }
 
 pub fn Watches.has(self, job: JobId) -> Bool { @by_job.has(job) }
+
+// Takes account of how many files and folders a walk has found in a job.
+pub fn Watches.weigh(edit self, job: JobId, entries: Int) { @seating.weigh(job, entries) }
+
+// Whether releasing a job's watches and adding them again would move them to a safer queue.
+pub fn Watches.is_crowded(self, job: JobId) -> Bool { @seating.is_crowded(job) }
 
 // Gives up a job's watches, apart from any that are added again before the next `collect`. They
 // last until then, so that no event is lost.
@@ -44,30 +64,103 @@ pub fn Watches.release(edit self, job: JobId) {
   if @by_job.swap_remove(job) is some(watches) { @released.push((job, watches)) }
 }
 
+fn Watches.release_watch(edit self, watch: WatchId) {
+  job = @owners[watch].job
+  edit wanted = @by_job.get(job) else return
+  if wanted.swap_remove(watch) { @released.push((job, Set.of([watch]))) }
+}
+
+pub fn Watches.forget(edit self, job: JobId) {
+  @release(job)
+  @seating.unseat(job)
+}
+
 pub fn Watches.collect(edit self) -> News {
-  // Every event reaches the job that owned its watch, and an overflow is never missed.
+  // Every event reaches the job that owned its watch, and an overflow every job that had a watch in
+  // that queue. No other job is stirred.
   claim Inotify.collect called
   claim every Inotify.collect returned reports {
-    every report in reports {
-      (if (old @owners).get(report.watch) is some(job) { result.stirred.has(job) })
-        and (if (report.mask & 0x4000) != 0 { result.were_events_lost })
+    every job: JobId {
+      result.stirred.has(job) == reports.any(report => (old self).is_about(report, job))
     }
   }
 
-  var news = News {}
-  for report in Inotify.collect() {
-    if (report.mask & in_queue_overflow) != 0 { news.were_events_lost = true }
-    if @owners.get(report.watch) is some(job) { news.stirred[job] = activity_of(report.mask) }
+  reports = Inotify.collect()
+  stirred = @activity_in(reports)
+
+  // A queue was most likely filled by the jobs whose own events were seen.
+  var has_shared_queue_overflowed = false
+  for report in reports {
+    if not is_overflow(report.mask) { continue }
+    jobs = @jobs_in(report.watch.queue)
+    if jobs.size > 1 { has_shared_queue_overflowed = true }
+    for job in jobs {
+      if stirred[job] is not :events_lost { @seating.weigh(job, queues.flooding_weight) }
+    }
   }
 
+  @remove_released()
+  News { stirred, has_shared_queue_overflowed }
+}
+
+spec fn Watches.is_about(self, report: Report, job: JobId) -> Bool {
+  @owners.get(report.watch)?.job == job
+    or ((report.mask & 0x4000) != 0 and @has_watch_in(report.watch.queue, job))
+}
+
+spec fn Watches.has_watch_in(self, queue: QueueId, job: JobId) -> Bool {
+  any watch, owner in @owners { watch.queue == queue and owner.job == job }
+}
+
+fn Watches.activity_in(self, reports: [Report]) -> Map<JobId, Activity> {
+  claim every job: JobId {
+    result.has(job) == reports.any(report => @is_about(report, job))
+  }
+
+  var stirred = Map<JobId, Activity>()
+  for at, report in reports {
+    invariant every job: JobId {
+      stirred.has(job) == reports[..at].any(done => @is_about(done, job))
+    }
+
+    if @owners.get(report.watch) is some(owner) { stirred[owner.job] = activity_of(report.mask) }
+    if is_overflow(report.mask) { add_losses(edit stirred, @jobs_in(report.watch.queue)) }
+  }
+
+  stirred
+}
+
+// A job's own activity is the better reason.
+fn add_losses(edit stirred: Map<JobId, Activity>, jobs: Set<JobId>) {
+  claim every job: JobId {
+    stirred.has(job) == ((old stirred).has(job) or jobs.has(job))
+  }
+
+  for job in jobs {
+    if not stirred.has(job) { stirred[job] = :events_lost }
+  }
+}
+
+fn Watches.jobs_in(self, queue: QueueId) -> Set<JobId> {
+  claim every job: JobId { result.has(job) == @has_watch_in(queue, job) }
+
+  var jobs = Set<JobId>()
+  for watch, owner in @owners {
+    if watch.queue == queue { jobs.add(owner.job) }
+  }
+
+  jobs
+}
+
+fn Watches.remove_released(edit self) {
   for (job, watches) in replace(edit @released, []) {
     for watch in watches {
       is_wanted = @by_job.get(job) is some(wanted) and wanted.has(watch)
-      if is_wanted or @owners.get(watch) != job { continue }
+      if is_wanted or @owners.get(watch)?.job != job { continue }
+      inode = @owners[watch].inode
+      if @by_inode.get(inode) == watch { _ = @by_inode.swap_remove(inode) }
       _ = @owners.swap_remove(watch)
       Inotify.remove(watch)
     }
   }
-
-  news
 }

@@ -25,8 +25,8 @@ test "an event in any of a job's folders stirs that job alone" {
   Inotify.emit(inode_of("b"), :opened)
   expect watches.collect() == News { stirred: Map.of_pairs([(1, Activity.opened)]) }
   expect watches.collect() == News {}
-  Inotify.overflow()
-  expect watches.collect().were_events_lost
+  Inotify.flood(inode_of("c"), none)
+  expect watches.collect() == News { stirred: Map.of_pairs([(2, Activity.events_lost)]) }
 }
 
 test "a released watch reports its last events, and ends unless it was added again" {
@@ -36,13 +36,14 @@ test "a released watch reports its last events, and ends unless it was added aga
   watches.release(1)
   watch(edit watches, 1, "kept")
   expect watches.collect().stirred.has(1)
-  expect Inotify.watched.keys() == [inode_of("kept")]
+  expect Inotify.watched.map(left => left.number) == [inode_of("kept")]
 }
 
-test "a folder that has moved to another job stays watched when its old job goes" {
+test "a folder that has moved to another job only stirs that, whether or not its old job goes" {
+  Inotify.max_queues = each(1, 2)
   var watches = Watches()
   for job in [1, 2] { watch(edit watches, job, "moved") }
-  watches.release(1)
+  if each(false, true) { watches.release(1) }
   _ = watches.collect()
   Inotify.emit(inode_of("moved"), :opened)
   expect watches.collect().stirred.keys() == [2]

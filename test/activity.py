@@ -52,8 +52,10 @@ with Janitor("scratch", min_free=0) as janitor:
     janitor.wait_for_row("job", "its files show use", AGING)
     assert "first seen" in janitor.row("bystander"), janitor.row("bystander")
 
-    # Overflow the kernel's queue while the janitor is stopped.
+    # Overflow the job's queue with listings while the janitor is stopped, so that a use is lost.
     with janitor.paused():
         for _ in range(int(Path("/proc/sys/fs/inotify/max_queued_events").read_text())):
-            file.read_bytes()
-    janitor.wait_for_row("bystander", "the kernel dropped events")
+            os.listdir(file.parent)
+        file.open().close()
+    janitor.wait_for_row("job", "the kernel dropped events")
+    assert "first seen" in janitor.row("bystander"), janitor.row("bystander")
