@@ -1,0 +1,39 @@
+#!/usr/bin/env python3
+"""Which ledgers are believed, and who may write what the janitor makes."""
+import os
+from pathlib import Path
+
+from harness import SECOND_EACH, Janitor, keep, make_job, wait_until
+
+HELD_FOR_LONG = SECOND_EACH | {"delete_after": "1h"}
+
+
+def mode_of(path):
+    return path.stat().st_mode & 0o777
+
+
+def test_umask(umask, ledger_mode):
+    scratch = f"umask-{umask:03o}"
+    ledger = Path(scratch, ".janitor", "ledger")
+    for name in "jk":
+        make_job(f"{scratch}/{name}")
+    usual_umask = os.umask(umask)
+    keep(scratch, "k", "1h")
+    with Janitor(scratch, **HELD_FOR_LONG) as janitor:
+        janitor.wait_for("held j")
+    patterns = ["j.held", ".janitor", ".janitor/*", "k/.*"]
+    made = [path for pattern in patterns for path in Path(scratch).glob(pattern)]
+    assert len(made) == 7 and not any(mode_of(path) & 0o022 for path in made), made
+    assert mode_of(ledger) == ledger_mode
+
+    ledger.chmod(0o664)
+    with Janitor(scratch, **HELD_FOR_LONG) as janitor:
+        janitor.wait_for("so every clock starts again")
+        janitor.wait_for("moved j back")
+        wait_until(lambda: mode_of(ledger) == 0o644, "the ledger is safe")
+    os.umask(usual_umask)
+
+
+test_umask(0o000, 0o644)
+test_umask(0o002, 0o644)
+test_umask(0o077, 0o600)
