@@ -22,6 +22,7 @@ None.
 16. Leaving or removing a note never replaces, changes or removes anything but a note.
 17. Once `keep` has said yes without a warning, my job stays until that keep is over, whichever files are removed from it.
 18. Ordinary work in another job doesn't restart my job's clock, and never hides my own use of it. Where jobs have to share the kernel's queues, README.md gives the limit of the first half.
+19. No job is deleted on the word of records that others could have written.
 
 ## Other rules
 - Loose files, links, hidden folders, lost+found and other disks at the top of the scratch area aren't jobs, and are left alone, apart from the janitor's own notes. So is a name that can't be looked up, such as another user's FUSE mount, and if that was a job, its clock starts again.
@@ -42,7 +43,7 @@ None.
   - So a job that's only used in these ways is deleted if its three waits together fit between two such changes. With the default options, that can happen to a job that's read through a link all day, if space is short. The link keeps its file.
 - A job doesn't age from when a walk finds an unreadable folder or a mount in it, until one doesn't. Either also restarts its clock, and brings it back if it was held or about to be erased, with the reason `part of it can't be read` or `something is mounted in it`. A walk that fails in another way only stops the clock.
 - If the kernel drops events, every job that's watched through that queue starts again, with the reason `the kernel dropped events` unless its own use was seen. The janitor only says so on standard error if the queue was shared.
-- If the ledger in .janitor is lost or damaged, every clock starts again and every held job comes back. A crash just after a job was held brings that job back too.
+- If the ledger in .janitor is lost or damaged, every clock starts again and every held job comes back. One that its group or others may write, or that doesn't belong to the owner of .janitor, counts as damaged. The next save replaces it with one that has the same readers. A crash just after a job was held brings that job back too.
 - A revived job normally comes back within a second, or after the walk or the deletion that's under way. If its name has been taken, it comes back as NAME~NUMBER. Two held jobs of one name are told apart in the same way.
 - A job's size is the space that deleting it would free, so it leaves out files that have hard links elsewhere. Those links come and go unseen, so a shortage measures such jobs again before it takes a step, and chooses afresh if a job turns out to be smaller. A shortage is about bytes, and not inodes.
 - Jobs that share files are ranked one by one. So two large jobs that are hard links of each other, as after `cp -al`, rank last.
@@ -55,7 +56,7 @@ None.
 - A pin that's made inside a job after its erasure has begun is too late, and so is a process that enters it then.
 - A deletion stops at a mount, even one that appears meanwhile, and what's left comes back as a job. A folder that a process moves out of the trash just as it's being emptied still loses its own files, and, if it's 32 or more levels down, perhaps all that's below it.
 - One janitor runs on an area at a time. It exits with 1 if .janitor belongs to someone else, is writable by others, or is moved away. SIGINT, SIGTERM and SIGHUP stop it with 0.
-- The holding area follows the umask, so run the janitor with 022 if other users should be able to reach their held jobs.
+- Whatever the umask, only its owner may write anything that the janitor or `keep` makes. Who may read the holding area follows the umask, so run the janitor with 022 if other users should be able to reach their held jobs.
 - A keep is an empty file in the job's top folder, whose name starts with `.janitor-keep.`, so it needs no free block. The command removes the earlier one, unless the folder is sticky and that's another user's. The folder's extended attribute `user.jan.keep` has a copy of its latest keep, and either will do. Copying another folder's attributes over it, as `cp -a other/. j` may, leaves only the file.
 - The janitor takes a keep up in its next round, and the time runs from then. One that's replaced before that is never printed, and one that `keep` warned of is lost if its file is removed before that. A keep or a release is saved before it's printed, so a kill may lose its line instead of repeating it. A job is released in the first round after its time is up. As with the clocks, the janitor's own working time isn't counted, so that comes a little late, never early.
 - A job that a kept one was moved into is kept for that keep's whole time, from the next round, unless its own keep has longer to run. The janitor prints `kept` for it then. A kept folder that's moved out again is also kept for its whole time. Both need the keep's file or its attribute, as does starting again after the records are lost.
@@ -67,8 +68,8 @@ None.
 - A job is too far into its deletion to be kept once it's in .janitor/trash. If it goes there while `keep` is at work, the command waits up to 10 s to learn whether the janitor brings it back.
 - If `status` shows two odd names alike, `keep` needs the real one. `explain` always does.
 - `explain` looks on the disk for the jobs that exist, so its table leaves out one that has gone since the records were saved, and shows one that they lack as `not seen yet`.
-- The history is in .janitor/history.NUMBER, with the ledger's permissions. Lines that a full disk refused wait in memory, so they're lost if the janitor stops before there's room. A power cut may lose the lines of the last half minute.
-- A note is known by itself, so it goes even if all of .janitor was lost. It's a file NAME.held that belongs to the janitor's user or the ledger's owner, and has just a `held` line and the second line for NAME. It has the ledger's permissions.
+- The history is in .janitor/history.NUMBER, with the ledger's readers. Lines that a full disk refused wait in memory, so they're lost if the janitor stops before there's room. A power cut may lose the lines of the last half minute.
+- A note is known by itself, so it goes even if all of .janitor was lost. It's a file NAME.held that belongs to the janitor's user or the ledger's owner, and has just a `held` line and the second line for NAME. It has the ledger's readers.
 - A note that someone has written in is no longer one, so it stays when its job goes, like any loose file. Rule 16 outranks rule 14 there.
 - A held job named `j.held` gets its name back even if the note of j has it. That note is removed, and isn't written again.
 - If anything else has a note's name, that stays, and the note can't be left. A note that can't be left isn't tried again, and one that can't be removed is tried in each round, which is said once.

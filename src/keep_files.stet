@@ -14,7 +14,7 @@ pub fn make(top: io.Folder, time: Wait, earlier: [KeepFile]) -> KeepFile {
   serial = max(next, Clock.now().micros())
   keep = Keep { serial, time, token: Random.below(1 << 32), folder: surveys.stamp_of(top) }
   path = keep.file_name()
-  top.create_new(path, replacing: none).sync()
+  top.create_new(path, replacing: none, mode: 0o644).sync()
   top.sync()
   KeepFile { path, keep }
 }

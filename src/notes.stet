@@ -9,13 +9,10 @@ import tasks
 import unix { Metadata, Process }
 import ./area { Area }
 import ./jobs { Location }
-import ./ledger
+import ./ledger { draft_name }
 import ./status
 
 const suffix = ".held"
-
-// A note is written in .janitor under this name, so that nobody ever finds part of one.
-const draft_name = "draft"
 
 // This is over twice the size of a note whose job has 255 bytes to escape in its name.
 const max_bytes = 8192
@@ -46,7 +43,7 @@ pub fn Notes.leave(edit self, within: Area, name: Str, held_line: Str) {
   claim never uses files except [
     files.read,
     Notes.remove,
-    write_draft,
+    ledger.write_draft,
     io.Folder.rename_new,
     io.Folder.remove,
   ]
@@ -55,7 +52,8 @@ pub fn Notes.leave(edit self, within: Area, name: Str, held_line: Str) {
   (scratch, file) = (within.folder(:scratch), "{name}{suffix}")
   @sizes[name] = tasks.uncanceled(forever, () => {
     {
-      draft = write_draft(within.home, "{held_line}{ending_of(name)}")
+      // This syncs. A note that a power cut had emptied would never be known for one.
+      draft = ledger.write_draft(within.home, "{held_line}{ending_of(name)}")
       within.home.rename_new(draft_name, file, durable: false, into: scratch)
       draft.blocks * 512
     } catch e {
@@ -63,15 +61,6 @@ pub fn Notes.leave(edit self, within: Area, name: Str, held_line: Str) {
       fail scratch.error(file, e.reason)
     }
   })
-}
-
-fn write_draft(home: io.Folder, words: Str) -> Metadata {
-  home.remove(draft_name, durable: false)
-  draft = home.create_new(draft_name, replacing: none, mode: 0o644)
-  ledger.share_with_its_readers(home, draft)
-  draft.add(words)
-  draft.sync()  // A note that a power cut had emptied would never be known for one.
-  file_details.metadata_of(draft)
 }
 
 // Removes the note for this name in the holding area, if there is one.
@@ -114,7 +103,7 @@ fn find(within: Area, name: Str) -> Metadata? {
   {
     found = try file_details.metadata_in(scratch, file)
 
-    // A note gets the ledger's owner along with its permissions.
+    // Earlier versions gave a note the ledger's owner along with its permissions.
     if found.user != Process.user() and found.user != ledger.owner(within.home) { return none }
 
     // It opens no more than it must, since a loose file may be a hard link to one in a job.

@@ -301,14 +301,15 @@ test "whoever may read the ledger may read a note, whatever the umask" {
   expect note.mode == mode and note.group == 50
 }
 
-test "a note goes even if the ledger, and so the note, has been given to another user" {
+test "a note goes even if the ledger and the note have been given to another user" {
   make_jobs(["j"])
-  run_for(0s)
-  file_details.chown("scratch/.janitor/ledger", 1000, none)
   run_for(2s)
-  expect file_details.metadata("scratch/j.held", false)?.user == 1000
-  run_for(1s)
-  expect at_top() == ""
+  for path in [".janitor/ledger", "j.held"] {
+    file_details.chown(system.any_path("scratch/{path}"), 1000, none)
+  }
+
+  run_for(0s)
+  expect at_top() == "j"
 }
 
 type Impostor =
