@@ -1,9 +1,10 @@
 #!/usr/bin/env python3
 """Which ledgers are believed, and who may write what the janitor makes."""
 import os
+import time
 from pathlib import Path
 
-from harness import SECOND_EACH, Janitor, keep, make_job, wait_until
+from harness import SECOND_EACH, Janitor, command, keep, make_job, wait_until
 
 HELD_FOR_LONG = SECOND_EACH | {"delete_after": "1h"}
 
@@ -34,6 +35,30 @@ def test_umask(umask, ledger_mode):
     os.umask(usual_umask)
 
 
+def test_each_bit():
+    make_job("flipped/j")
+    keep("flipped", "j", "14d")
+    with Janitor("flipped", **SECOND_EACH) as janitor:
+        janitor.wait_for("kept j")
+        time.sleep(1)
+
+    ledger = Path("flipped/.janitor/ledger")
+    sound = ledger.read_bytes()
+    for bit in range(len(sound) * 8):
+        damaged = bytearray(sound)
+        damaged[bit // 8] ^= 1 << bit % 8
+        ledger.write_bytes(damaged)
+        code, output = command("status", "flipped")
+        assert code == 1 and "the ledger is damaged" in output, (bit, output)
+
+    with Janitor("flipped", **SECOND_EACH) as janitor:
+        janitor.wait_for("so every clock starts again")
+        janitor.wait_for("kept j: for 14d0h\n")
+        time.sleep(5)
+    assert janitor.steps_of("j") == ["kept"]
+
+
+test_each_bit()
 test_umask(0o000, 0o644)
 test_umask(0o002, 0o644)
 test_umask(0o077, 0o600)
