@@ -1,0 +1,73 @@
+import codec
+import system { FakeDisk }
+
+with Fs, Disk, FileInfo, FileControl = FakeDisk.new()
+
+fn home() -> io.Folder { io.Folder.open_or_create("home") }
+
+fn load_from(contents: [u8]) -> Ledger? {
+  home().save("ledger", contents, durable: false)
+  load(home())
+}
+
+fn saved_form(records: Ledger) -> List<u8> {
+  save(home(), records)
+  home().read("ledger")
+}
+
+// The janitor wrote this before it had checksums, with h held and k kept for 14d.
+const earlier_hex = """
+  843114bf345cce7af41ee82e73367c6406856b13402c904c408a85921b00e9a4351a40420f1b00a493d61a40420f1c00
+  d875070540a20b920c7712582edf30d85d085e057c53a220d774d7c1da1a80b92ac00fa0843603ed5f2c7b3afee06082
+  050756451a3340981f87aa78fe3385f818e041681a3340981e827145367c64068793174a2bba3cfaafb5b5f7fe6bff00
+  0000401900101f2b34285162f43b8a83aa0aed5f2c7b606082050756451a3340981f87aa78fe3385f81882df302afa41
+  68c0516a1a00350cc04344c0601f1a80b92ac05a40843603ed5f2c7b3afe84b416b36c4b7ed8c61ea15c45367c640682
+  050756451a3640981f87aa78fe3385f8181b1bea2c151d0040c7a119016082050756451a3640981f87aa78fe3385f818
+  1d80869ca11901416b1a3640981eaa7145367c64068793174a2bba3cfaafb5b5f7fe6bff00001fe2aa17578184a06a40
+  1900101f1ffed5fdcef4cf1683aa0aed5f2c7ba102337ab1c984b416b36c4b7ed8c61ea15c45367c640682050756451a
+  3640981f87aa78fe3385f8181b1bea2c151d0040c7a1190158522e6a616e69746f722d6b6565702e3137393933333435
+  30393530313630312e313230393630303030303030302e3335353236353035312e393937373931302e31373939333334
+  3530393439333636303239356082050756451a3640981f87aa78fe3385f81882df302afa416bc077651a80b92ac04344
+  c038af
+  """
+
+fn earlier_form() -> List<u8> {
+  codec.from_hex(earlier_hex.replace("\n", "")) else panic("it's hex")
+}
+
+fn sample() -> Ledger { load_from(earlier_form()) else panic("it's there") }
+
+test "a ledger from before checksums opens, with its clocks and keeps" {
+  expect sample().jobs.map(job => (job.name, job.stage.name, job.idle, job.keeping.left))
+    == [("h", "held", 2.8s, none), ("k", "active", 2.8s, 14 * 24h - 2.8s)]
+}
+
+test "any change of one bit is noticed, and so is any cut" {
+  set_time_limit(120s)
+  sound = saved_form(sample())
+  for at in 0..sound.size {
+    expect load_from(sound[..at]) fails Damaged(_)
+    for bit in 0..8 {
+      var damaged = copy sound
+      damaged[at] ^= u8(1) << bit
+      expect load_from(damaged) fails Damaged(_)
+    }
+  }
+}
+
+test "whatever bytes are replaced, added or lost, a ledger is refused unless it's the same" (
+  start: u16,
+  lost: u8,
+  added: List<u8>,
+  job_count: u8,
+) {
+  records = Ledger { ..sample(), jobs: copy sample().jobs.first_items(job_count % 3) }
+  sound = saved_form(records)
+  at = Int(start) % (sound.size + 1)
+  changed = concat([sound[..at], added, sound[min(at + lost, sound.size)..]])
+  if changed == sound {
+    expect load_from(changed) == records
+  } else {
+    expect load_from(changed) fails Damaged(_)
+  }
+}
