@@ -22,7 +22,7 @@ None.
 16. Leaving or removing a note never replaces, changes or removes anything but a note.
 17. Once `keep` has said yes without a warning, my job stays until that keep is over, whichever files are removed from it.
 18. Ordinary work in another job doesn't restart my job's clock, and never hides my own use of it. Where jobs have to share the kernel's queues, README.md gives the limit of the first half.
-19. No job is deleted on the word of records that others could have written.
+19. No job is deleted on the word of records that are damaged, or that others could have written.
 
 ## Other rules
 - Loose files, links, hidden folders, lost+found and other disks at the top of the scratch area aren't jobs, and are left alone, apart from the janitor's own notes. So is a name that can't be looked up, such as another user's FUSE mount, and if that was a job, its clock starts again.
@@ -44,6 +44,7 @@ None.
 - A job doesn't age from when a walk finds an unreadable folder or a mount in it, until one doesn't. Either also restarts its clock, and brings it back if it was held or about to be erased, with the reason `part of it can't be read` or `something is mounted in it`. A walk that fails in another way only stops the clock.
 - If the kernel drops events, every job that's watched through that queue starts again, with the reason `the kernel dropped events` unless its own use was seen. The janitor only says so on standard error if the queue was shared.
 - If the ledger in .janitor is lost or damaged, every clock starts again and every held job comes back. One that its group or others may write, or that doesn't belong to the owner of .janitor, counts as damaged. The next save replaces it with one that has the same readers. A crash just after a job was held brings that job back too.
+- The ledger has a checksum. One that an earlier version wrote has none, so until its first save, damage to it is only noticed if it no longer makes sense. An earlier version takes today's ledger for a damaged one.
 - A revived job normally comes back within a second, or after the walk or the deletion that's under way. If its name has been taken, it comes back as NAME~NUMBER. Two held jobs of one name are told apart in the same way.
 - A job's size is the space that deleting it would free, so it leaves out files that have hard links elsewhere. Those links come and go unseen, so a shortage measures such jobs again before it takes a step, and chooses afresh if a job turns out to be smaller. A shortage is about bytes, and not inodes.
 - Jobs that share files are ranked one by one. So two large jobs that are hard links of each other, as after `cp -al`, rank last.

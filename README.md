@@ -61,6 +61,8 @@ A burst of work, such as several `grep -r` at once, can send more events than th
 
 It looks through the processes once in each round, and again before each deletion. With 200 small processes running, a look took about 25 ms. Marking and holding 2,000 jobs took 1.8 to 2.5 s of work, much as without looks, and deleting them 54 s in place of 6. Their notes add 1.5 to 3 s.
 
+Its records are in `.janitor/ledger`. If that's damaged, or others could have written it, the janitor says so and starts every clock again, and `status` exits with 1 until it has been replaced. A ledger from before there were checksums still opens, but damage to it may go unnoticed on that one start.
+
 ## What use stays unseen
 
 Pin a job that's only used in one of these ways. A process that's unseen still restarts the clock whenever it opens, reads or writes a file there.
@@ -74,7 +76,7 @@ Pin a job that's only used in one of these ways. A process that's unseen still r
 
 ## What's proved
 
-The proofs are about the janitor's records of its jobs, and about the order in which it acts. That the records match the disk is only tested, and so are saving and loading them. A saved record that's damaged may be believed (see REVIEWS.md). Nor is it proved that a step is ever taken, that a walk is really made before it, that the right folder is moved or erased, or that a clock or a keep runs at the right speed.
+The proofs are about the janitor's records of its jobs, and about the order in which it acts. That the records match the disk is only tested, and so are saving and loading them. It isn't proved that a step is ever taken, that a walk is really made before it, that the right folder is moved or erased, or that a clock or a keep runs at the right speed.
 
 Below, a *step* is marking, holding or condemning a job, and a *condemned* job is past saving. A *walk* goes through a job's files, and a *look* goes through the processes.
 

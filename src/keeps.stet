@@ -55,6 +55,8 @@ pub type Keeping {
   latest: Keep? = none,
   moved_in: Set<Keep> = Set(),
 }
+  // A ledger that breaks this is refused, even if it's too old to have a checksum.
+  claim if @left is some(time) { time >= 0s }
 
 pub Keeping is Bytes
 

@@ -1,5 +1,9 @@
 // The janitor's records as they're saved, for its next run and for `status`.
+//
+// The file has a heading, the records, and a checksum of both. Earlier versions saved the records
+// alone. No records start like the heading, so damage can't make one form pass for the other.
 import bytes { Bytes }
+import crc
 import file_details
 import io
 import unix { Metadata }
@@ -7,6 +11,8 @@ import ./jobs { Job, JobId }
 import ./policy { Policy }
 
 const file_name = "ledger"
+const heading = "janitor ledger\n"
+const checksum_bytes = 8
 
 // A file is written in .janitor under this name, so that nobody ever finds part of it.
 pub const draft_name = "draft"
@@ -37,7 +43,22 @@ pub fn load(home: io.Folder) -> Ledger? {
 
   file = home.open(file_name) catch io.Error { reason: :missing, .. } { return none }
   if is_exposed(home, file_details.metadata_of(file)) { fail Damaged.exposed }
-  bytes.try_decode<Ledger>(file.read_all()) else fail Damaged.unreadable
+  decode(file.read_all()) else fail Damaged.unreadable
+}
+
+fn encode(ledger: Ledger) -> List<u8> {
+  var saved = copy heading.bytes
+  bytes.encode_to(ledger, edit saved)
+  saved.put_le64(crc.crc64(0, saved))
+  saved
+}
+
+fn decode(saved: [u8]) -> Ledger? {
+  if not saved.starts_with(heading) { return bytes.try_decode<Ledger>(saved) }
+
+  end = saved.size - checksum_bytes
+  if saved.le64(end) != crc.crc64(0, saved[..end]) { return none }
+  bytes.try_decode<Ledger>(try saved.slice(heading.size, end))
 }
 
 // Whoever can write the ledger can have any job deleted. The janitor's user is the one who owns
@@ -47,7 +68,7 @@ fn is_exposed(home: io.Folder, found: Metadata) -> Bool {
 }
 
 pub fn save(home: io.Folder, ledger: Ledger) {
-  contents = bytes.encode(ledger)
+  contents = encode(ledger)
 
   // A plain save would keep its permissions. To mend those first would vouch for what's in it.
   if file_details.metadata_in(home, file_name) is some(found) and is_exposed(home, found) {

@@ -35,6 +35,12 @@ fn earlier_form() -> List<u8> {
   codec.from_hex(earlier_hex.replace("\n", "")) else panic("it's hex")
 }
 
+fn with_bit_changed(sound: [u8], bit: Size) -> List<u8> {
+  var damaged = copy sound
+  damaged[bit / 8] ^= u8(1) << (bit % 8)
+  damaged
+}
+
 fn sample() -> Ledger { load_from(earlier_form()) else panic("it's there") }
 
 test "a ledger from before checksums opens, with its clocks and keeps" {
@@ -42,16 +48,21 @@ test "a ledger from before checksums opens, with its clocks and keeps" {
     == [("h", "held", 2.8s, none), ("k", "active", 2.8s, 14 * 24h - 2.8s)]
 }
 
+test "no change of one bit in that one ends its keep unnoticed" {
+  set_time_limit(120s)
+  sound = earlier_form()
+  for bit in 0..sound.size * 8 {
+    records = load_from(with_bit_changed(sound, bit)) catch Damaged(_) { continue }
+    expect records?.jobs.last()?.keeping.left is some(left) and left > 24h
+  }
+}
+
 test "any change of one bit is noticed, and so is any cut" {
   set_time_limit(120s)
   sound = saved_form(sample())
-  for at in 0..sound.size {
-    expect load_from(sound[..at]) fails Damaged(_)
-    for bit in 0..8 {
-      var damaged = copy sound
-      damaged[at] ^= u8(1) << bit
-      expect load_from(damaged) fails Damaged(_)
-    }
+  for at in 0..sound.size { expect load_from(sound[..at]) fails Damaged(_) }
+  for bit in 0..sound.size * 8 {
+    expect load_from(with_bit_changed(sound, bit)) fails Damaged(_)
   }
 }
 

@@ -1,12 +1,14 @@
 // Who may write what the janitor makes, and which ledgers it believes, on a fake disk.
+import bytes
 import file_details
 import io
 import system { FakeDisk, FakeLog, FakeStdout }
 import tasks
 import unix { FakeProcess, Metadata }
-import ./fakes { FakeInotify, FakeProcfs }
+import ./fakes { FakeInotify, FakeProcfs, announcements }
 import ./inotify { Inotify }
 import ./keeper
+import ./ledger
 import ./policy { Policy }
 import ./procfs { Procfs }
 import ./scenes { run_for, run_janitor, second_each, wait, while_running }
@@ -91,4 +93,20 @@ test "whenever the power fails, a ledger that others could write never comes to 
   _ = tasks.race(() => wait(50ms), () => run_janitor(rules) catch _ {})
   Disk.restart(each(0..3))
   expect io.read(ledger_path) != forged or metadata_at(ledger_path).mode == 0o666
+}
+
+fn saved_records() -> ledger.Ledger {
+  ledger.load(io.Folder.open_to_read("scratch/.janitor")) else panic("it was saved")
+}
+
+test "a janitor goes on from an earlier version's ledger, and from its keep that has only a file" {
+  FileControl.set_attribute.answer_next(:failed(:unsupported))
+  _ = keeper.keep("scratch", "kept", 1h)
+  run_for(1s, rules)
+  io.save(ledger_path, bytes.encode(saved_records()))
+  lines = announcements().size
+  run_for(1s, rules)
+  expect announcements().size == lines + 1 and Log.lines == [] and io.exists("scratch/held.held")
+  expect saved_records().jobs.map(job => (job.idle, job.keeping.left))
+    == [(2s, none), (2s, 1h - 2s)]
 }
