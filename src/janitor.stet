@@ -631,7 +631,7 @@ fn Janitor.take_up(edit self, id: JobId, found: Findings) -> Bool {
   // A keep that's over would start again from its file if the records were lost.
   files = found.own + (found.moved_in else @jobs[id].survey?.keeps.moved_in else [])
   if not files.is_empty() and (not @jobs[id].is_kept() or @jobs[id].keeping.is_over()) {
-    keep_files.remove(@open_top(id), files) catch e {
+    keep_files.end(@open_top(id), files) catch e {
       @complain("can't remove a keep that's over: {e}")
     }
   }

@@ -1,4 +1,4 @@
-// Makes and removes the files of keeps, in a job's open top folder.
+// Makes keeps' files and ends keeps, in a job's open top folder.
 import io
 import ./keep_attributes
 import ./keeps { Keep, KeepFile }
@@ -19,14 +19,24 @@ pub fn make(top: io.Folder, time: Wait, earlier: [KeepFile]) -> KeepFile {
   KeepFile { path, keep }
 }
 
-// Removes all that it can, from the attributes too, and then fails if any is left.
+// Removes all that it can, and then fails if any is left.
 pub fn remove(top: io.Folder, files: [KeepFile]) {
   var failure: io.Error? = none
   for file in files {
     top.remove(file.path, durable: false) catch e { failure = e }
+  }
+
+  if failure is some(e) { fail e }
+}
+
+// Like `remove`, but it also ends their attributes.
+pub fn end(top: io.Folder, files: [KeepFile]) {
+  var failure: io.Error? = none
+  for file in files {
     end_attribute(top, file) catch e { failure = e }
   }
 
+  remove(top, files)
   if failure is some(e) { fail e }
 }
 

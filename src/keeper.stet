@@ -86,15 +86,21 @@ fn keep_folder(top: io.Folder, time: Wait) -> io.Error? {
   keep_attributes.set(top, made.keep) catch e { problem = e }
   confirm(top, made)
 
-  // One that stays, such as another user's in a sticky folder, is outranked anyway.
-  keep_files.remove(top, earlier) catch _ {}
+  // One that stays, such as another user's in a sticky folder, is outranked anyway. If it was made
+  // just now, its attribute may have replaced this one's, and then has to stand for both.
+  (if problem is none {
+    keep_files.remove(top, earlier)
+  } else {
+    keep_files.end(top, earlier)
+  }) catch _ {}
+
   problem
 }
 
 // Takes the keep back and fails, unless the janitor is sure to hear of it in time.
 fn confirm(top: io.Folder, made: KeepFile) {
   if await_verdict(top) is :safe { return }
-  keep_files.remove(top, [made]) catch _ {}  // The deletion takes it otherwise.
+  keep_files.end(top, [made]) catch _ {}  // The deletion takes it otherwise.
   fail Refusal.too_late
 }
 

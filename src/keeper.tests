@@ -76,7 +76,7 @@ test "ending a keep, at any point, doesn't undo a later one" {
   top = io.Folder.open_to_edit("scratch/j")
   over = surveys.list_keeps(top)
   was_kept = meddle_at_each_operation(
-    () => keep_files.remove(top, over),
+    () => keep_files.end(top, over),
     () => {
       _ = keep_folder(top, 1h) catch Refusal(e) { panic("it was refused: {e}") }
     },
@@ -222,4 +222,18 @@ test "of several keeps at the same time, one holds if any said yes, whatever fai
   if exit_codes.has(0) {
     expect keeps.Keeping().new_time(found) is some(time) and times.has(time)
   }
+}
+
+test "however two keeps interleave, one of them outlasts the files" {
+  set_time_limit(120s)
+  top = io.Folder.open_to_edit("scratch/j")
+
+  // The first has made its file, and sets its attribute at any point of the second.
+  first = keep_files.make(top, 1h, [])
+  _ = meddle_at_each_operation(
+    () => { _ = keep_folder(top, 2h) },
+    () => keep_attributes.set(top, first.keep),
+  )
+  for name in top.list_names() { top.remove_tree(name) }
+  expect times_in("j") == [1h] or times_in("j") == [2h]
 }

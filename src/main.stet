@@ -129,6 +129,7 @@ claim never uses files except [
   Notes.leave,
   Notes.remove,
   keep_attributes.set,
+  keep_files.end,
   keep_files.make,
   keep_files.remove,
   ledger.save,
