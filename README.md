@@ -93,15 +93,16 @@ Below, a *step* is marking, holding or condemning a job, and a *condemned* job i
   - A kept job stays active, takes no step, and isn't ranked in a shortage. Nor does a step follow a walk that found a keep which gives the job new time.
   - When the janitor first finds a job's latest keep, or one that was moved into the job, the job gets at least that keep's whole time. Finding keeps only shortens that time if the job has a different keep of its own, or has turned out to be another folder.
   - A job is only released when it has no time left. However a keep ends, the job's clock is then at zero.
-  - `keep` only says yes if it made its file and then found the job outside the trash. Until then it removes no earlier keep.
-  - That the file has the time you asked for, finding keeps and the job's place, and that the janitor hears of a keep before it condemns the job, are only tested.
+  - `keep` only says yes if it made its file and then found the job outside the trash. Until then it removes no earlier keep's file. It only has no warning to give if it also set that keep's attribute, and found the job outside the trash after that.
+  - That the file and the attribute have the time you asked for, that the attribute stays until the keep is over, finding keeps and the job's place, that the janitor hears of a keep before it condemns the job, and what `keep` prints, are only tested.
+- **Records.** A ledger is only loaded after a check has found that nobody else may write it. That check itself, noticing damage, and the modes of what the janitor makes are only tested.
 - **Notes.** The janitor tries to leave a note each time that it holds a job, and at no other time. Each round starts a search for notes whose jobs have gone. Leaving or removing a note changes no job's record, even if it fails. Removing one only removes a file that was just taken for that note. The rest is only tested: telling a note from another file, that leaving one harms no other file, its name, words, readers and size, and that it goes when its job does.
 - **Asking.** `explain` only reads files. That its reading isn't taken for use is only tested.
 
 ## What's only tested
 
-- **On a simulated disk.** Drawn histories check each round against a model: the clocks, the order of the stages, the time in each, the jobs that a shortage chooses, what `status` foretells, where every folder is, and which jobs have notes. Jobs are opened, pinned, kept, renamed, made again, split and merged, while processes, hard links, shortages and the janitor come and go. Drawn mounts and unreadable folders check that a job gets its whole life again once one is found. A keep is made at each file operation of a deletion, and has to save the whole job or be refused. The power is cut at each change to the disk in a note's life. The history is damaged at each byte, and refused by the disk at each byte. Other tests swap a folder for a link before each file operation of a walk or an erasure, or for a mount in an erasure, and check that nothing outside is followed or changed. Those swaps, mounts, unreadable folders, jobs that can't be written, power cuts, a full or failing disk, files that can't be looked up or removed, running out of watches, and processes that can't be listed are only simulated.
-- **On the real kernel too,** by the scripts in test/: noticing activity, finding a process that's in a job in each way, at any depth and under odd names, walking a job again before a step, finding pins, ranking by size, explaining a choice, printing again after the output was full, moving folders, deleting without following links that stay still, keeps over restarts and against 100 deletions, `explain` with a history that's full, and notes under odd names, beside other files of their names and over a kill. Writing, reading or mapping through an outside hard link is tested to revive a job exactly when the kernel changes a date for it. How often the kernel does that is up to Linux, and isn't tested.
+- **On a simulated disk.** Drawn histories check each round against a model: the clocks, the order of the stages, the time in each, the jobs that a shortage chooses, what `status` foretells, where every folder is, and which jobs have notes. Jobs are opened, pinned, kept, renamed, made again, split and merged, while processes, hard links, shortages and the janitor come and go. Drawn mounts and unreadable folders check that a job gets its whole life again once one is found. A keep is made at each file operation of a deletion, and has to save the whole job or be refused. Files are removed from kept jobs as they're moved and the records are lost. Drawn bursts overflow the queues, with enough of them and with too few. Umasks, and the ledger's modes and owners, are drawn, and the ledger is damaged at each bit, cut at each byte and spliced. The power is cut at each change to the disk in a note's life. The history is damaged at each byte, and refused by the disk at each byte. Other tests swap a folder for a link before each file operation of a walk or an erasure, or for a mount in an erasure, and check that nothing outside is followed or changed. Those swaps, mounts, unreadable folders, jobs that can't be written, power cuts, a full or failing disk, files that can't be looked up or removed, running out of watches, a shared queue that overflows, a disk without attributes, a ledger with another owner, and processes that can't be listed are only simulated.
+- **On the real kernel too,** by the scripts in test/: noticing activity, finding a process that's in a job in each way, at any depth and under odd names, walking a job again before a step, finding pins, ranking by size, explaining a choice, printing again after the output was full, moving folders, deleting without following links that stay still, keeps over restarts, after `git clean` and against 100 deletions, bursts of `grep` and `du` beside 20 and 300 held jobs, three umasks, each changed bit of a ledger, `explain` with a history that's full, and notes under odd names, beside other files of their names and over a kill. Writing, reading or mapping through an outside hard link is tested to revive a job exactly when the kernel changes a date for it. How often the kernel does that is up to Linux, and isn't tested.
 
 What's said above of other users and of containers follows from how /proc and permissions work, and isn't tested.
 
