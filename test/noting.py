@@ -52,7 +52,8 @@ def test_coming_back():
         janitor.wait_for(" held ", times=2)
         Path("back/.janitor/holding/a/src/deep/file").touch()
         keep("back", "b", "1h")
-        janitor.wait_for(" back\n", times=2)
+        for name in "ab":
+            janitor.wait_for(f"moved {name} back\n")
         assert jobs_in("back") == ["a", "b"]
         janitor.wait_for("held a", times=2)
         assert jobs_in("back") == ["a.held", "b"]
