@@ -21,7 +21,7 @@ None.
 15. A note never delays or hurries a job's retirement.
 16. Leaving or removing a note never replaces, changes or removes anything but a note.
 17. Once `keep` has said yes without a warning, my job stays until that keep is over, whichever files are removed from it.
-18. Ordinary work in another job doesn't restart my job's clock, and never hides my own use of it. Where jobs have to share the kernel's queues, README.md gives the limit of the first half.
+18. Ordinary work in another job doesn't restart my job's clock, and never hides my own use of it. The one exception is that a burst can restart the jobs that have to share its queue, as README.md describes.
 19. No job is deleted on the word of records that are damaged, or that others could have written.
 
 ## Other rules
