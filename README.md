@@ -74,6 +74,17 @@ Pin a job that's only used in one of these ways. A process that's unseen still r
 - **A mount that comes and goes between two walks.** A walk that finds one, or is refused a folder, restarts the job's clock, but an idle job is only walked before each step.
 - **Other machines,** so use it on a local disk.
 
+## Known limits
+
+These faults are known, and haven't been mended.
+
+- One job that can't be erased slows every later deletion.
+- A job that's 20,000 folders deep stalls all of the janitor's work for a minute or more.
+- A job doesn't age while a folder that was moved out of it is used in every round.
+- On tmpfs, a shortage doesn't hurry jobs that are hard links of each other.
+- A note stays if a link takes its job's place in the holding area.
+- A new job that gets the inode number of a held one that was removed by hand is wrongly called `revived`.
+
 ## What's proved
 
 The proofs are about the janitor's records of its jobs, and about the order in which it acts. That the records match the disk is only tested, and so are saving and loading them. It isn't proved that a step is ever taken, that a walk is really made before it, that the right folder is moved or erased, or that a clock or a keep runs at the right speed.
