@@ -11,7 +11,9 @@ from harness import SECOND_EACH, Janitor, command, jobs_in, keep, make_job, wait
 
 
 def explained(scratch, name):
-    return command("explain", scratch, name)[1].splitlines()
+    """Any complaint comes last, so that it spoils a comparison."""
+    answer = command("explain", scratch, name)
+    return (answer.stdout + answer.stderr).splitlines()
 
 
 def test_shortage():

@@ -6,6 +6,7 @@ import socket
 import subprocess
 import time
 from pathlib import Path
+from typing import NamedTuple
 
 PROGRAM = os.environ["PROGRAM"]
 SECOND_EACH = {"mark_after": "1s", "hold_after": "1s", "delete_after": "1s", "min_free": 0}
@@ -40,17 +41,23 @@ def wait_until(condition, what, seconds=60):
         time.sleep(0.02)
 
 
+class Answer(NamedTuple):
+    code: int
+    stdout: str
+    stderr: str
+
+
 def command(*arguments):
-    """Runs one of the janitor's other commands, and returns its exit code and all that it printed."""
-    done = subprocess.run([PROGRAM, *arguments], stdout=subprocess.PIPE, stderr=subprocess.STDOUT)
-    return done.returncode, done.stdout.decode()
+    """Runs the program to its end."""
+    done = subprocess.run([PROGRAM, *arguments], capture_output=True)
+    return Answer(done.returncode, done.stdout.decode(), done.stderr.decode())
 
 
 def keep(scratch, job, span):
     """Returns a time from just before the job was kept."""
     began = time.monotonic()
-    code, output = command("keep", scratch, job, span)
-    assert code == 0, output
+    answer = command("keep", scratch, job, span)
+    assert answer.code == 0, answer
     return began
 
 
@@ -81,14 +88,14 @@ class Janitor:
 
     def __init__(self, scratch, inherits=(), **options):
         self.scratch = scratch
-        self.output = Path(f"{scratch}.out")
+        self.stdout, self.stderr = Path(f"{scratch}.out"), Path(f"{scratch}.err")
         options = {"interval": "100ms"} | options
         words = [f"--{name.replace('_', '-')}={value}" for name, value in options.items()]
-        with self.output.open("w") as output:
+        with self.stdout.open("w") as stdout, self.stderr.open("w") as stderr:
             self.process = subprocess.Popen(
                 [PROGRAM, "run", scratch, *words],
-                stdout=output,
-                stderr=output,
+                stdout=stdout,
+                stderr=stderr,
                 pass_fds=inherits,
             )
 
@@ -112,7 +119,8 @@ class Janitor:
         self.process.send_signal(signal.SIGCONT)
 
     def log(self):
-        return self.output.read_text()
+        """Returns all of its standard output, and then all of its standard error."""
+        return self.stdout.read_text() + self.stderr.read_text()
 
     def wait_for(self, text, times=1):
         wait_until(lambda: self.log().count(text) >= times, f"the log says {text!r}")
@@ -129,8 +137,8 @@ class Janitor:
 
     def row(self, job):
         """Returns a job's line in the status, or "" if it has none."""
-        status = subprocess.run([PROGRAM, "status", self.scratch], capture_output=True, text=True)
-        return next((row for row in status.stdout.splitlines() if row.startswith(f"{job} ")), "")
+        rows = command("status", self.scratch).stdout.splitlines()
+        return next((row for row in rows if row.startswith(f"{job} ")), "")
 
     def wait_for_row(self, job, *texts):
         wait_until(lambda: all(text in self.row(job) for text in texts), f"{job} shows {texts}")

@@ -8,7 +8,7 @@ import time
 from concurrent.futures import ProcessPoolExecutor
 from pathlib import Path
 
-from harness import PROGRAM, SECOND_EACH, Janitor, command, jobs_in, keep, make_deep_tree, make_job
+from harness import SECOND_EACH, Janitor, command, jobs_in, keep, make_deep_tree, make_job
 from occupants import Occupant, works_in
 
 LIFE = ["marked", "held", "deleted"]
@@ -24,7 +24,7 @@ def expect_no_sooner(janitor, words, since, seconds):
 def test_before_any_janitor():
     make_job("first/a")
     make_job("first/b")
-    assert command("keep", "first", "a", "5s") == (0, "kept a for 5s\n")
+    assert command("keep", "first", "a", "5s") == (0, "kept a for 5s\n", "")
     started = time.monotonic()
     with Janitor("first", **SECOND_EACH) as janitor:
         janitor.wait_for("kept a: for 5s\n")
@@ -45,8 +45,8 @@ def test_held_jobs():
     with Janitor("held", **SECOND_EACH | {"delete_after": "9s"}) as janitor:
         janitor.wait_for(" held ", times=2)
         os.mkdir("held/j")
-        assert command("keep", "held", "i/", "1h") == (0, "kept i for 1h0m\n")
-        assert command("keep", "held", ".janitor/holding/j", "1h") == (0, "kept j for 1h0m\n")
+        assert command("keep", "held", "i/", "1h") == (0, "kept i for 1h0m\n", "")
+        assert command("keep", "held", ".janitor/holding/j", "1h") == (0, "kept j for 1h0m\n", "")
         janitor.wait_for(" kept ", times=2)
         janitor.wait_for("held j", times=2)
     assert jobs_in("held") == ["i", "j.held", back_as] and janitor.log().count(" marked ") == 3
@@ -54,15 +54,10 @@ def test_held_jobs():
         assert Path(f"held/{name}/src/deep/file").read_bytes() == b"x"
     [moved] = [line for line in janitor.lines_about("j") if "moved j back as" in line]
     for name in ["j", back_as]:
-        assert moved in command("explain", "held", name)[1].splitlines()
+        assert moved in command("explain", "held", name).stdout.splitlines()
 
 
 def test_following_a_note():
-    def answer_to(job):
-        done = subprocess.run([PROGRAM, "keep", "noted", job, "1h"], capture_output=True, text=True)
-        assert done.returncode == 0
-        return done.stdout, done.stderr
-
     for name in "ij":
         make_job(f"noted/{name}")
     back_as = f"j~{os.stat('noted/j').st_ino}"
@@ -70,11 +65,11 @@ def test_following_a_note():
         janitor.wait_for(" held ", times=2)
         os.mkdir("noted/j")
         advice = "janitor: to keep the held job of that name, use .janitor/holding/j\n"
-        assert answer_to("j") == ("kept j for 1h0m\n", advice)
+        assert command("keep", "noted", "j", "1h") == (0, "kept j for 1h0m\n", advice)
         janitor.wait_for("kept j: for 1h0m")
         assert jobs_in("noted") == ["i.held", "j", "j.held"]
-        assert answer_to(".janitor/holding/j") == ("kept j for 1h0m\n", "")
-        assert answer_to("i") == ("kept i for 1h0m\n", "")
+        assert command("keep", "noted", ".janitor/holding/j", "1h") == (0, "kept j for 1h0m\n", "")
+        assert command("keep", "noted", "i", "1h") == (0, "kept i for 1h0m\n", "")
         janitor.wait_for(" kept ", times=3)
     assert jobs_in("noted") == ["i", "j", back_as]
 
@@ -127,7 +122,7 @@ def test_git_clean():
     with Janitor("cleaning", **SECOND_EACH, interval="2s") as janitor:
         janitor.wait_for_row("j", "first seen")
         with janitor.paused():
-            assert command("keep", "cleaning", "j", "14d") == (0, "kept j for 14d0h\n")
+            assert command("keep", "cleaning", "j", "14d") == (0, "kept j for 14d0h\n", "")
             subprocess.run(["git", "-C", "cleaning/j", "clean", "-fdxq"], check=True)
         assert sorted(os.listdir("cleaning/j")) == [".git", "src"]
         time.sleep(12)
@@ -158,9 +153,9 @@ def test_no_room_for_the_attribute():
     except OSError:
         pass
 
-    code, output = command("keep", "crammed", "j", "1h")
-    answer, warning = sorted(output.splitlines(), reverse=True)
-    assert (code, answer) == (0, "kept j for 1h0m")
+    answer = command("keep", "crammed", "j", "1h")
+    [warning] = answer.stderr.splitlines()
+    assert (answer.code, answer.stdout) == (0, "kept j for 1h0m\n")
     assert warning.startswith("janitor: this keep is lost if its file is removed before")
     with Janitor("crammed", **SECOND_EACH) as janitor:
         janitor.wait_for("kept j: for 1h0m")
@@ -218,13 +213,13 @@ def test_refusals():
     before = everything()
     for job in ["nosuch", "j/sub", "..", ".janitor", "out"]:
         answer = command("keep", "refusing/scratch", job, "1h")
-        assert answer == (1, f"janitor: can't keep {job}: it isn't a job\n"), answer
+        assert answer == (1, "", f"janitor: can't keep {job}: it isn't a job\n"), answer
     for span in ["soon", "0s"]:
-        assert command("keep", "refusing/scratch", "j", span)[0] == 2
+        assert command("keep", "refusing/scratch", "j", span).code == 2
     answer = command("explain", "refusing/scratch", "nosuch")
-    assert answer == (1, "janitor: nothing is known of nosuch\n"), answer
+    assert answer == (1, "", "janitor: nothing is known of nosuch\n"), answer
     assert everything() == before
-    assert command("keep", "refusing/scratch", "j", "14d") == (0, "kept j for 14d0h\n")
+    assert command("keep", "refusing/scratch", "j", "14d") == (0, "kept j for 14d0h\n", "")
 
 
 if __name__ == "__main__":

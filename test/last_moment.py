@@ -31,7 +31,7 @@ def time_the_deletions():
 
 def keep_at(job, moment):
     time.sleep(max(moment - time.monotonic(), 0))
-    return command("keep", "scratch", job, "1h")[0]
+    return command("keep", "scratch", job, "1h").code
 
 
 first, last = time_the_deletions()

@@ -28,7 +28,7 @@ def expect_note(janitor, name, held_line):
 
 
 def paths_in_status(scratch):
-    return [row.split("  ")[0] for row in command("status", scratch)[1].splitlines()[2:]]
+    return [row.split("  ")[0] for row in command("status", scratch).stdout.splitlines()[2:]]
 
 
 def test_one_job():

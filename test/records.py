@@ -48,8 +48,8 @@ def test_each_bit():
         damaged = bytearray(sound)
         damaged[bit // 8] ^= 1 << bit % 8
         ledger.write_bytes(damaged)
-        code, output = command("status", "flipped")
-        assert code == 1 and "the ledger is damaged" in output, (bit, output)
+        answer = command("status", "flipped")
+        assert answer.code == 1 and "the ledger is damaged" in answer.stderr, (bit, answer)
 
     with Janitor("flipped", **SECOND_EACH) as janitor:
         janitor.wait_for("so every clock starts again")

@@ -3,10 +3,9 @@
 import os
 import re
 import resource
-import subprocess
 from pathlib import Path
 
-from harness import PROGRAM, Janitor, Unseen, jobs_in, make_deep_tree, make_job, wait_until
+from harness import Janitor, Unseen, command, jobs_in, make_deep_tree, make_job, wait_until
 
 AT_ONCE = {"mark_after": "200ms", "hold_after": "200ms", "min_free": 0}
 
@@ -53,8 +52,8 @@ def test_deleting():
     with Janitor("deleting", delete_after="200ms", **AT_ONCE) as janitor:
         janitor.wait_for(" deleted ", times=4)
         wait_until(lambda: not os.listdir("deleting/.janitor/trash"), "the trash is empty")
-        second = subprocess.run([PROGRAM, "run", "deleting"], capture_output=True, text=True)
-        assert second.returncode == 1 and "another janitor" in second.stderr, second
+        second = command("run", "deleting")
+        assert second.code == 1 and "another janitor" in second.stderr, second
 
     assert re.findall(r"(\w+) job:", janitor.log()) == ["marked", "held", "deleted"]
     assert re.findall(r"janitor: [^:]*", janitor.log()) == [
@@ -118,7 +117,7 @@ def test_mistakes():
         (["run", "missing", "--min-free=lots"], 2),
         (["run", "missing", "--mark-after=0s"], 2),
     ]:
-        assert subprocess.run([PROGRAM, *arguments], capture_output=True).returncode == code
+        assert command(*arguments).code == code
 
 
 test_reviving()
