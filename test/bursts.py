@@ -7,9 +7,9 @@ import threading
 import time
 from pathlib import Path
 
-from harness import SECOND_EACH, Janitor, jobs_in, make_job
+from harness import HELD_FOR_LONG, Janitor, make_job, names_in
 
-OPTIONS = SECOND_EACH | {"delete_after": "1h", "interval": "1s"}
+OPTIONS = HELD_FOR_LONG | {"interval": "1s"}
 GREP, DU = ["grep", "-r", "zzz"], ["du", "-s"]
 
 
@@ -47,7 +47,7 @@ def expect_only_revived(janitor, job, count):
     janitor.wait_for(f"moved {job} back")
     time.sleep(1.5)
     assert janitor.log().count(" revived ") == 1 and "janitor:" not in janitor.log()
-    assert len(set(jobs_in(f"{janitor.scratch}/.janitor/holding")) - {job}) == count - 1
+    assert len(set(names_in(f"{janitor.scratch}/.janitor/holding")) - {job}) == count - 1
 
 
 def test_bursts(scratch, is_pinned):

@@ -4,7 +4,7 @@ import multiprocessing
 import os
 from pathlib import Path
 
-from harness import Janitor, make_job, wait_until
+from harness import Janitor, make_job
 
 
 def build(file, stop):
@@ -36,7 +36,7 @@ if __name__ == "__main__":
     waits = {"mark_after": "2s", "hold_after": "2s", "delete_after": "200ms"}
     with Janitor("scratch", min_free=0, **waits) as janitor:
         janitor.wait_for(" deleted ", times=201)
-        wait_until(lambda: not os.listdir("scratch/.janitor/trash"), "the trash is empty")
+        janitor.wait_for_empty_trash()
 
     stop.set()
     for process in builds:

@@ -1,13 +1,12 @@
 #!/usr/bin/env python3
 """What `explain` prints, and the history behind it."""
 import os
-import resource
 import threading
 import time
 import zlib
 from pathlib import Path
 
-from harness import SECOND_EACH, Janitor, command, jobs_in, keep, make_job, wait_until
+from harness import SECOND_EACH, Janitor, command, keep, make_job, names_in, wait_until
 
 
 def explained(scratch, name):
@@ -61,15 +60,11 @@ def test_full_disk():
     os.mkdir("full")
     with Janitor("full", **SECOND_EACH) as janitor:
         janitor.wait_for("watching")
-
-        # No file can grow now, which is how a full disk looks to the history.
-        pid, file_size = janitor.process.pid, resource.RLIMIT_FSIZE
-        usual = resource.prlimit(pid, file_size, (0, resource.getrlimit(file_size)[1]))
-        make_job("job")
-        os.rename("job", "full/job")
-        places = ["full", "full/.janitor/holding", "full/.janitor/trash"]
-        wait_until(lambda: not any(jobs_in(place) for place in places), "the job is deleted")
-        resource.prlimit(pid, file_size, usual)
+        with janitor.full_disk():
+            make_job("job")
+            os.rename("job", "full/job")
+            places = ["full", "full/.janitor/holding", "full/.janitor/trash"]
+            wait_until(lambda: not any(names_in(place) for place in places), "the job is deleted")
         wait_until(lambda: " deleted " in "".join(explained("full", "job")), "the lines are added")
     assert [line.split()[1] for line in explained("full", "job")] == ["marked", "held", "deleted"]
 
@@ -89,7 +84,7 @@ def test_largest_history():
     make_job("largest/j")
     with Janitor("largest", **SECOND_EACH) as janitor:
         janitor.wait_for("deleted j")
-        wait_until(lambda: not os.listdir("largest/.janitor/trash"), "the trash is empty")
+        janitor.wait_for_empty_trash()
     assert sum(path.stat().st_blocks * 512 for path in Path("largest/.janitor").iterdir()) < 32 << 20
     assert explained("largest", "j") == lines[4096:-1] + janitor.lines_about("j")
     assert len(lines[4096:-1]) > 50_000

@@ -1,6 +1,7 @@
 """Shared by the scripts here, which run the built janitor against the real kernel."""
 import contextlib
 import os
+import resource
 import signal
 import socket
 import subprocess
@@ -10,9 +11,11 @@ from typing import NamedTuple
 
 PROGRAM = os.environ["PROGRAM"]
 SECOND_EACH = {"mark_after": "1s", "hold_after": "1s", "delete_after": "1s", "min_free": 0}
+HELD_FOR_LONG = SECOND_EACH | {"delete_after": "1h"}
 
 
-def jobs_in(folder):
+def names_in(folder):
+    """Lists all but .janitor: the jobs, and any notes and loose files too."""
     return sorted(name for name in os.listdir(folder) if name != ".janitor")
 
 
@@ -118,12 +121,23 @@ class Janitor:
         yield
         self.process.send_signal(signal.SIGCONT)
 
+    @contextlib.contextmanager
+    def full_disk(self):
+        """No file of the janitor's can grow in this block, which is how a full disk looks to it."""
+        pid, file_size = self.process.pid, resource.RLIMIT_FSIZE
+        usual = resource.prlimit(pid, file_size, (0, resource.getrlimit(file_size)[1]))
+        yield
+        resource.prlimit(pid, file_size, usual)
+
     def log(self):
         """Returns all of its standard output, and then all of its standard error."""
         return self.stdout.read_text() + self.stderr.read_text()
 
     def wait_for(self, text, times=1):
         wait_until(lambda: self.log().count(text) >= times, f"the log says {text!r}")
+
+    def wait_for_empty_trash(self):
+        wait_until(lambda: not os.listdir(f"{self.scratch}/.janitor/trash"), "the trash is empty")
 
     def lines_about(self, job):
         return [line for line in self.log().splitlines() if line.split()[2].rstrip(":") == job]

@@ -8,7 +8,9 @@ import time
 from concurrent.futures import ProcessPoolExecutor
 from pathlib import Path
 
-from harness import SECOND_EACH, Janitor, command, jobs_in, keep, make_deep_tree, make_job
+from harness import (
+    HELD_FOR_LONG, SECOND_EACH, Janitor, command, keep, make_deep_tree, make_job, names_in,
+)
 from occupants import Occupant, works_in
 
 LIFE = ["marked", "held", "deleted"]
@@ -49,7 +51,7 @@ def test_held_jobs():
         assert command("keep", "held", ".janitor/holding/j", "1h") == (0, "kept j for 1h0m\n", "")
         janitor.wait_for(" kept ", times=2)
         janitor.wait_for("held j", times=2)
-    assert jobs_in("held") == ["i", "j.held", back_as] and janitor.log().count(" marked ") == 3
+    assert names_in("held") == ["i", "j.held", back_as] and janitor.log().count(" marked ") == 3
     for name in ["i", back_as]:
         assert Path(f"held/{name}/src/deep/file").read_bytes() == b"x"
     [moved] = [line for line in janitor.lines_about("j") if "moved j back as" in line]
@@ -61,17 +63,17 @@ def test_following_a_note():
     for name in "ij":
         make_job(f"noted/{name}")
     back_as = f"j~{os.stat('noted/j').st_ino}"
-    with Janitor("noted", **SECOND_EACH | {"delete_after": "1h"}) as janitor:
+    with Janitor("noted", **HELD_FOR_LONG) as janitor:
         janitor.wait_for(" held ", times=2)
         os.mkdir("noted/j")
         advice = "janitor: to keep the held job of that name, use .janitor/holding/j\n"
         assert command("keep", "noted", "j", "1h") == (0, "kept j for 1h0m\n", advice)
         janitor.wait_for("kept j: for 1h0m")
-        assert jobs_in("noted") == ["i.held", "j", "j.held"]
+        assert names_in("noted") == ["i.held", "j", "j.held"]
         assert command("keep", "noted", ".janitor/holding/j", "1h") == (0, "kept j for 1h0m\n", "")
         assert command("keep", "noted", "i", "1h") == (0, "kept i for 1h0m\n", "")
         janitor.wait_for(" kept ", times=3)
-    assert jobs_in("noted") == ["i", "j", back_as]
+    assert names_in("noted") == ["i", "j", back_as]
 
 
 def test_restart(scratch="restart", loses_records=False):
@@ -180,7 +182,7 @@ def test_namesakes():
     file.unlink()
     with Janitor("namesakes", **SECOND_EACH) as janitor:
         janitor.wait_for(" deleted ", times=2)
-    assert jobs_in("namesakes") == [names[2]] and " kept " not in janitor.log()
+    assert names_in("namesakes") == [names[2]] and " kept " not in janitor.log()
 
 
 def test_moving_into_another():

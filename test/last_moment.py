@@ -6,7 +6,7 @@ import time
 from concurrent.futures import ThreadPoolExecutor
 from pathlib import Path
 
-from harness import SECOND_EACH, Janitor, command, jobs_in, wait_until
+from harness import SECOND_EACH, Janitor, command, names_in, wait_until
 
 JOBS = [f"job-{number:02}" for number in range(100)]
 
@@ -46,7 +46,7 @@ with Janitor("scratch", **SECOND_EACH) as janitor, ThreadPoolExecutor(len(JOBS))
         wait_until(lambda: not os.listdir(f"scratch/.janitor/{place}"), f"the {place} is empty")
 
 print(len(kept), "jobs were kept")
-assert set(codes) <= {0, 1} and jobs_in("scratch") == kept
+assert set(codes) <= {0, 1} and names_in("scratch") == kept
 for job in JOBS:
     assert janitor.steps_of(job).count("deleted") == (job not in kept)
 for job in kept:

@@ -7,10 +7,11 @@ import time
 from concurrent.futures import ProcessPoolExecutor
 from pathlib import Path
 
-from harness import SECOND_EACH, Janitor, command, jobs_in, keep, make_job, wait_until
+from harness import (
+    HELD_FOR_LONG, SECOND_EACH, Janitor, command, keep, make_job, names_in, wait_until,
+)
 
 USUAL = SECOND_EACH | {"delete_after": "3s"}
-HELD_FOR_LONG = SECOND_EACH | {"delete_after": "1h"}
 
 
 def held_lines(janitor):
@@ -35,14 +36,14 @@ def test_one_job():
     make_job("one/j")
     with Janitor("one", **USUAL) as janitor:
         janitor.wait_for("marked j")
-        assert jobs_in("one") == ["j"]
+        assert names_in("one") == ["j"]
         janitor.wait_for("held j")
-        assert jobs_in("one") == ["j.held"]
+        assert names_in("one") == ["j.held"]
         expect_note(janitor, "j", held_lines(janitor)[0])
         janitor.wait_for_row(".janitor/holding/j", " held ")
         assert paths_in_status("one") == [".janitor/holding/j"]
         janitor.wait_for("deleted j")
-        assert jobs_in("one") == []
+        assert names_in("one") == []
 
 
 def test_coming_back():
@@ -54,9 +55,9 @@ def test_coming_back():
         keep("back", "b", "1h")
         for name in "ab":
             janitor.wait_for(f"moved {name} back\n")
-        assert jobs_in("back") == ["a", "b"]
+        assert names_in("back") == ["a", "b"]
         janitor.wait_for("held a", times=2)
-        assert jobs_in("back") == ["a.held", "b"]
+        assert names_in("back") == ["a.held", "b"]
         expect_note(janitor, "a", held_lines(janitor)[2])
 
 
@@ -70,7 +71,7 @@ def test_namesakes():
         for name, line in zip(["j", second], held_lines(janitor)):
             expect_note(janitor, name, line)
         janitor.wait_for("deleted j")
-        assert jobs_in("twins") == [f"{second}.held"]
+        assert names_in("twins") == [f"{second}.held"]
 
 
 def test_reading_and_removing():
@@ -106,11 +107,11 @@ def test_a_kill():
     shutil.rmtree("killed/.janitor/holding/b")
     with Janitor("killed", **HELD_FOR_LONG) as janitor:
         janitor.wait_for("moved a back")
-        assert jobs_in("killed") == ["a", "c.held"]
+        assert names_in("killed") == ["a", "c.held"]
         expect_note(janitor, "c", line)
         os.rename("killed/.janitor/holding/c", "c")
         moved_at = time.monotonic()
-        wait_until(lambda: jobs_in("killed") == ["a"], "the note has gone")
+        wait_until(lambda: names_in("killed") == ["a"], "the note has gone")
         print(f"killed: the note went {time.monotonic() - moved_at:.1f} s after its job")
 
 
@@ -120,11 +121,11 @@ def test_longest_names():
         make_job(f"long/{'n' * size}")
     with Janitor("long", **USUAL) as janitor:
         janitor.wait_for(" held ", times=2)
-        assert jobs_in("long") == [f"{'n' * 250}.held"]
+        assert names_in("long") == [f"{'n' * 250}.held"]
         janitor.wait_for("idle for 5s", times=2)
     [complaint] = re.findall(r"janitor: .*", janitor.log())
     assert complaint.startswith(f"janitor: can't leave a note for {'n' * 255}: ")
-    assert jobs_in("long") == []
+    assert names_in("long") == []
 
 
 def test_shortage():
@@ -136,7 +137,7 @@ def test_shortage():
         assert line.endswith("ranks 1 of 1 eligible by size times idleness")
         expect_note(janitor, "mid", line)
         janitor.wait_for("deleted mid")
-        assert jobs_in("short") == []
+        assert names_in("short") == []
 
 
 def test_odd_names():
@@ -161,7 +162,7 @@ def test_odd_names():
 
     shutil.rmtree("odd/.janitor")
     with Janitor("odd", min_free=0):
-        wait_until(lambda: jobs_in("odd") == [], "the notes have gone")
+        wait_until(lambda: names_in("odd") == [], "the notes have gone")
 
 
 def test_other_files():
@@ -176,7 +177,7 @@ def test_other_files():
         os.remove("others/replaced.held")  # So the next file may get its inode number.
         Path("others/replaced.held").write_text("mine")
         janitor.wait_for("idle for 5s", times=4)
-    assert jobs_in("others") == ["file.held", "link.held", "pipe.held", "replaced.held"]
+    assert names_in("others") == ["file.held", "link.held", "pipe.held", "replaced.held"]
     for name in ["file", "link", "replaced"]:
         assert Path(f"others/{name}.held").read_text() == "mine"
     complaints = re.findall(r"janitor: can't leave a note for (\w+)", janitor.log())

@@ -7,7 +7,7 @@ import subprocess
 import time
 from pathlib import Path
 
-from harness import SECOND_EACH, Janitor, jobs_in, make_job, wait_until
+from harness import SECOND_EACH, Janitor, make_job, names_in, wait_until
 from occupants import Occupant, make_nest, maps_file, opens_file, runs_program, works_in
 
 
@@ -43,7 +43,7 @@ def test_leaving():
         janitor.wait_for("deleted a: ")
         assert time.monotonic() - ended_at >= 3
         assert re.findall(r"Z (\w+ \w+): .* (\S+)", janitor.log()) == life_of("a2") + life_of("a")
-        assert jobs_in("leaving") == ["b", "c", "d"]
+        assert names_in("leaving") == ["b", "c", "d"]
 
 
 def life_of(job):
@@ -106,7 +106,7 @@ def test_who_counts():
         with Janitor("who", inherits=[own], **SECOND_EACH) as janitor:
             os.close(own)
             janitor.wait_for(" deleted ", times=2)
-            assert jobs_in("who") == ["odd", "pruned", "shared", "unlinked"]
+            assert names_in("who") == ["odd", "pruned", "shared", "unlinked"]
             janitor.wait_for_row("pruned", in_pruned.reason())
             janitor.wait_for_row("unlinked", in_unlinked.reason())
             janitor.wait_for_row("shared", min(first, second, key=lambda each: each.pid).reason())

@@ -4,9 +4,7 @@ import os
 import time
 from pathlib import Path
 
-from harness import SECOND_EACH, Janitor, command, keep, make_job, wait_until
-
-HELD_FOR_LONG = SECOND_EACH | {"delete_after": "1h"}
+from harness import HELD_FOR_LONG, SECOND_EACH, Janitor, command, keep, make_job, wait_until
 
 
 def mode_of(path):

@@ -2,10 +2,9 @@
 """Marking, holding, reviving and deleting, and what must survive them."""
 import os
 import re
-import resource
 from pathlib import Path
 
-from harness import Janitor, Unseen, command, jobs_in, make_deep_tree, make_job, wait_until
+from harness import Janitor, Unseen, command, make_deep_tree, make_job, names_in, wait_until
 
 AT_ONCE = {"mark_after": "200ms", "hold_after": "200ms", "min_free": 0}
 
@@ -16,7 +15,7 @@ def test_reviving():
     held = Path("reviving/.janitor/holding/job")
     with Janitor("reviving", **AT_ONCE) as janitor:
         janitor.wait_for("held job")
-        assert jobs_in("reviving") == ["job.held"]
+        assert names_in("reviving") == ["job.held"]
         with janitor.paused():
             (held / "src/deep/file").open().close()
         janitor.wait_for("revived job: a file was opened")
@@ -31,7 +30,7 @@ def test_reviving():
         janitor.wait_for("held job", times=3)
         (held / ".janitor-pin").touch()
         janitor.wait_for_row("job", "pinned")
-    assert jobs_in("reviving") == ["job"]
+    assert names_in("reviving") == ["job"]
 
 
 def test_deleting():
@@ -51,7 +50,7 @@ def test_deleting():
 
     with Janitor("deleting", delete_after="200ms", **AT_ONCE) as janitor:
         janitor.wait_for(" deleted ", times=4)
-        wait_until(lambda: not os.listdir("deleting/.janitor/trash"), "the trash is empty")
+        janitor.wait_for_empty_trash()
         second = command("run", "deleting")
         assert second.code == 1 and "another janitor" in second.stderr, second
 
@@ -59,7 +58,7 @@ def test_deleting():
     assert re.findall(r"janitor: [^:]*", janitor.log()) == [
         f"janitor: can't leave a note for {'n' * 255}"
     ], janitor.log()
-    assert jobs_in("deleting") == ["link", "loose-file", "pinned"]
+    assert names_in("deleting") == ["link", "loose-file", "pinned"]
     assert precious.read_bytes() == b"x" and pinned.read_bytes() == b"x"
 
 
@@ -68,8 +67,8 @@ def test_runaway_nesting():
     os.chmod("nested/.janitor", 0o755)
     os.chmod("nested/.janitor/trash", 0o700)
     os.close(make_deep_tree("nested/.janitor/trash/.job", 4000, "confdir3"))
-    with Janitor("nested", min_free=0):
-        wait_until(lambda: not os.listdir("nested/.janitor/trash"), "the trash is empty")
+    with Janitor("nested", min_free=0) as janitor:
+        janitor.wait_for_empty_trash()
 
 
 def test_shortage():
@@ -87,15 +86,10 @@ def test_output_after_a_full_disk():
     os.mkdir("full")
     with Janitor("full", delete_after="200ms", **AT_ONCE) as janitor:
         janitor.wait_for("watching")
-
-        # No file can grow now, which is how a full disk looks to the output.
-        pid, file_size = janitor.process.pid, resource.RLIMIT_FSIZE
-        usual = resource.prlimit(pid, file_size, (0, resource.getrlimit(file_size)[1]))
-        make_job("full/meanwhile")
-        wait_until(
-            lambda: jobs_in("full") == jobs_in("full/.janitor/holding") == [], "the job is deleted"
-        )
-        resource.prlimit(pid, file_size, usual)
+        with janitor.full_disk():
+            make_job("full/meanwhile")
+            places = ["full", "full/.janitor/holding"]
+            wait_until(lambda: not any(names_in(place) for place in places), "the job is deleted")
 
         make_job("full/later")
         janitor.wait_for("deleted later")

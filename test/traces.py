@@ -65,7 +65,7 @@ with Janitor("scratch", min_free=0, **waits) as janitor:
         assert (revived in janitor.log()) == use.was_dated, use.job
         print(use.job, "was revived" if use.was_dated else "was deleted")
 
-    wait_until(lambda: not os.listdir("scratch/.janitor/trash"), "the trash is empty")
+    janitor.wait_for_empty_trash()
 
 # A file that has a name elsewhere outlives its job.
 assert all(use.link.read_bytes() == b"x" * 4096 for use in uses)

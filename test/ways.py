@@ -4,7 +4,7 @@ import contextlib
 import itertools
 import os
 
-from harness import SECOND_EACH, Janitor, jobs_in
+from harness import SECOND_EACH, Janitor, names_in
 from occupants import WAYS, Occupant, make_nest
 
 
@@ -34,7 +34,7 @@ def test_every_way_depth_and_name():
 
         with Janitor("linked", **SECOND_EACH) as janitor:
             janitor.wait_for("Z deleted ", times=len(idle))
-        assert jobs_in("linked") == sorted(kept), kept ^ set(jobs_in("linked"))
+        assert names_in("linked") == sorted(kept), kept ^ set(names_in("linked"))
         assert janitor.log().count("Z marked ") == len(idle) and "janitor:" not in janitor.log()
 
     with Janitor("linked", **SECOND_EACH) as janitor:
