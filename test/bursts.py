@@ -1,19 +1,22 @@
 #!/usr/bin/env python3
 """A burst of work in one job, beside held ones."""
 import contextlib
+import functools
 import os
 import subprocess
 import threading
 import time
 from pathlib import Path
 
-from harness import HELD_FOR_LONG, Janitor, make_job, names_in
+from harness import HELD_FOR_LONG, Janitor, make_job, names_in, run_tests
 
 OPTIONS = HELD_FOR_LONG | {"interval": "1s"}
 GREP, DU = ["grep", "-r", "zzz"], ["du", "-s"]
 
 
+@functools.cache
 def make_work():
+    """This is slow, so each test borrows the same folder, and puts it back as it was."""
     for number in range(2000):
         os.makedirs(f"work/{number}")
         for file in range(10):
@@ -22,8 +25,8 @@ def make_work():
 
 @contextlib.contextmanager
 def burst(words, scratch):
-    command = [*words, f"{scratch}/work"]
-    processes = [subprocess.Popen(command, stdout=subprocess.DEVNULL) for _ in range(8)]
+    arguments = [*words, f"{scratch}/work"]
+    processes = [subprocess.Popen(arguments, stdout=subprocess.DEVNULL) for _ in range(8)]
     yield
     for process in processes:
         process.wait()
@@ -50,7 +53,8 @@ def expect_only_revived(janitor, job, count):
     assert len(set(names_in(f"{janitor.scratch}/.janitor/holding")) - {job}) == count - 1
 
 
-def test_bursts(scratch, is_pinned):
+def check_bursts(scratch, is_pinned):
+    make_work()
     for number in range(20):
         make_job(f"{scratch}/idle-{number}")
     os.rename("work", f"{scratch}/work")
@@ -71,8 +75,17 @@ def test_bursts(scratch, is_pinned):
     os.rename(f"{scratch}/work", "work")
 
 
+def test_bursts_in_a_pinned_job():
+    check_bursts("pinned", is_pinned=True)
+
+
+def test_bursts_in_a_job_that_is_touched():
+    check_bursts("touched", is_pinned=False)
+
+
 def test_a_crowd_and_a_janitor_that_falls_behind():
     """The work arrives when the others are already held."""
+    make_work()
     for number in range(300):
         make_job(f"crowd/idle-{number}")
     with Janitor("crowd", **OPTIONS) as janitor:
@@ -85,10 +98,9 @@ def test_a_crowd_and_a_janitor_that_falls_behind():
                 pass
             open("crowd/.janitor/holding/idle-7/src/deep/file").close()
         expect_only_revived(janitor, "idle-7", 300)
+    os.remove("crowd/work/.janitor-pin")
+    os.rename("crowd/work", "work")
 
 
 if __name__ == "__main__":
-    make_work()
-    test_bursts("pinned", is_pinned=True)
-    test_bursts("touched", is_pinned=False)
-    test_a_crowd_and_a_janitor_that_falls_behind()
+    run_tests(globals())

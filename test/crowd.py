@@ -4,7 +4,7 @@ import multiprocessing
 import os
 from pathlib import Path
 
-from harness import Janitor, make_job
+from harness import Janitor, make_job, run_tests
 
 
 def build(file, stop):
@@ -16,7 +16,7 @@ def build(file, stop):
             output.unlink()
 
 
-if __name__ == "__main__":
+def test_idle_jobs_go_and_busy_ones_stay():
     # Walking these makes more events than the kernel's queue holds.
     for number in range(10_000):
         folder = Path(f"scratch/large/{number % 100}/{number}")
@@ -44,3 +44,7 @@ if __name__ == "__main__":
         assert process.exitcode == 0
     assert sorted(os.listdir("scratch")) == [".janitor", "busy-0", "busy-1", "busy-2"]
     assert "dropped events" not in janitor.log()
+
+
+if __name__ == "__main__":
+    run_tests(globals())

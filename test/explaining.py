@@ -6,7 +6,7 @@ import time
 import zlib
 from pathlib import Path
 
-from harness import SECOND_EACH, Janitor, command, keep, make_job, names_in, wait_until
+from harness import SECOND_EACH, Janitor, command, keep, make_job, names_in, run_tests, wait_until
 
 
 def explained(scratch, name):
@@ -90,7 +90,5 @@ def test_largest_history():
     assert len(lines[4096:-1]) > 50_000
 
 
-test_shortage()
-test_asking_throughout()
-test_full_disk()
-test_largest_history()
+if __name__ == "__main__":
+    run_tests(globals())

@@ -1,4 +1,7 @@
-"""Shared by the scripts here, which run the built janitor against the real kernel."""
+"""Shared by the scripts here, which run the built janitor against the real kernel.
+
+Each script has its tests as functions named test_..., and ends by calling `run_tests`.
+"""
 import contextlib
 import os
 import resource
@@ -6,12 +9,27 @@ import signal
 import socket
 import subprocess
 import time
+from concurrent.futures import ProcessPoolExecutor
 from pathlib import Path
 from typing import NamedTuple
 
 PROGRAM = os.environ["PROGRAM"]
 SECOND_EACH = {"mark_after": "1s", "hold_after": "1s", "delete_after": "1s", "min_free": 0}
 HELD_FOR_LONG = SECOND_EACH | {"delete_after": "1h"}
+
+
+def run_tests(script, at_once=1):
+    """Runs the tests among a script's globals, in order. Those that mostly wait may overlap."""
+    tests = [test for name, test in script.items() if name.startswith("test_")]
+    assert tests, "the script has no tests"
+    if at_once == 1:
+        for test in tests:
+            test()
+        return
+
+    with ProcessPoolExecutor(at_once) as pool:
+        for running in [pool.submit(test) for test in tests]:
+            running.result()
 
 
 def names_in(folder):

@@ -5,11 +5,11 @@ import re
 import shutil
 import subprocess
 import time
-from concurrent.futures import ProcessPoolExecutor
 from pathlib import Path
 
 from harness import (
     HELD_FOR_LONG, SECOND_EACH, Janitor, command, keep, make_deep_tree, make_job, names_in,
+    run_tests,
 )
 from occupants import Occupant, works_in
 
@@ -225,7 +225,4 @@ def test_refusals():
 
 
 if __name__ == "__main__":
-    tests = [test for name, test in globals().items() if name.startswith("test_")]
-    with ProcessPoolExecutor(3) as pool:  # They mostly wait.
-        for running in [pool.submit(test) for test in tests]:
-            running.result()
+    run_tests(globals(), at_once=3)

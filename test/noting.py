@@ -4,11 +4,10 @@ import os
 import re
 import shutil
 import time
-from concurrent.futures import ProcessPoolExecutor
 from pathlib import Path
 
 from harness import (
-    HELD_FOR_LONG, SECOND_EACH, Janitor, command, keep, make_job, names_in, wait_until,
+    HELD_FOR_LONG, SECOND_EACH, Janitor, command, keep, make_job, names_in, run_tests, wait_until,
 )
 
 USUAL = SECOND_EACH | {"delete_after": "3s"}
@@ -185,7 +184,4 @@ def test_other_files():
 
 
 if __name__ == "__main__":
-    tests = [test for name, test in globals().items() if name.startswith("test_")]
-    with ProcessPoolExecutor(3) as pool:  # They mostly wait.
-        for running in [pool.submit(test) for test in tests]:
-            running.result()
+    run_tests(globals(), at_once=3)

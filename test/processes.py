@@ -7,7 +7,7 @@ import subprocess
 import time
 from pathlib import Path
 
-from harness import SECOND_EACH, Janitor, make_job, names_in, wait_until
+from harness import SECOND_EACH, Janitor, make_job, names_in, run_tests, wait_until
 from occupants import Occupant, make_nest, maps_file, opens_file, runs_program, works_in
 
 
@@ -113,8 +113,5 @@ def test_who_counts():
             janitor.wait_for_row("odd", rf"process {odd.pid} (a) b\x0a\x{{ff}}) is in it")
 
 
-test_running_build()
-test_leaving()
-test_entering_a_held_job()
-test_entering_during_a_round()
-test_who_counts()
+if __name__ == "__main__":
+    run_tests(globals())

@@ -4,14 +4,16 @@ import os
 import time
 from pathlib import Path
 
-from harness import HELD_FOR_LONG, SECOND_EACH, Janitor, command, keep, make_job, wait_until
+from harness import (
+    HELD_FOR_LONG, SECOND_EACH, Janitor, command, keep, make_job, run_tests, wait_until,
+)
 
 
 def mode_of(path):
     return path.stat().st_mode & 0o777
 
 
-def test_umask(umask, ledger_mode):
+def check_umask(umask, ledger_mode):
     scratch = f"umask-{umask:03o}"
     ledger = Path(scratch, ".janitor", "ledger")
     for name in "jk":
@@ -31,6 +33,12 @@ def test_umask(umask, ledger_mode):
         janitor.wait_for("moved j back")
         wait_until(lambda: mode_of(ledger) == 0o644, "the ledger is safe")
     os.umask(usual_umask)
+
+
+def test_umasks():
+    check_umask(0o000, 0o644)
+    check_umask(0o002, 0o644)
+    check_umask(0o077, 0o600)
 
 
 def test_each_bit():
@@ -56,7 +64,5 @@ def test_each_bit():
     assert janitor.steps_of("j") == ["kept"]
 
 
-test_each_bit()
-test_umask(0o000, 0o644)
-test_umask(0o002, 0o644)
-test_umask(0o077, 0o600)
+if __name__ == "__main__":
+    run_tests(globals())

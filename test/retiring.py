@@ -4,7 +4,9 @@ import os
 import re
 from pathlib import Path
 
-from harness import Janitor, Unseen, command, make_deep_tree, make_job, names_in, wait_until
+from harness import (
+    Janitor, Unseen, command, make_deep_tree, make_job, names_in, run_tests, wait_until,
+)
 
 AT_ONCE = {"mark_after": "200ms", "hold_after": "200ms", "min_free": 0}
 
@@ -114,10 +116,5 @@ def test_mistakes():
         assert command(*arguments).code == code
 
 
-test_reviving()
-test_deleting()
-test_runaway_nesting()
-test_shortage()
-test_output_after_a_full_disk()
-test_losing_its_folder()
-test_mistakes()
+if __name__ == "__main__":
+    run_tests(globals())

@@ -4,7 +4,7 @@ import contextlib
 import itertools
 import os
 
-from harness import SECOND_EACH, Janitor, names_in
+from harness import SECOND_EACH, Janitor, names_in, run_tests
 from occupants import WAYS, Occupant, make_nest
 
 
@@ -41,4 +41,5 @@ def test_every_way_depth_and_name():
         janitor.wait_for("Z deleted ", times=len(kept))
 
 
-test_every_way_depth_and_name()
+if __name__ == "__main__":
+    run_tests(globals())
