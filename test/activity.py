@@ -4,7 +4,7 @@ import os
 import subprocess
 from pathlib import Path
 
-from harness import Janitor, Unseen, make_job, run_tests
+from harness import MAX_QUEUED_EVENTS, Janitor, Unseen, make_job, run_tests
 
 AGING = "marked in"
 
@@ -56,7 +56,7 @@ def test_each_kind_of_use_beside_a_bystander():
 
         # Listings overflow the job's queue while the janitor is paused, so that a use is lost.
         with janitor.paused():
-            for _ in range(int(Path("/proc/sys/fs/inotify/max_queued_events").read_text())):
+            for _ in range(MAX_QUEUED_EVENTS):
                 os.listdir(file.parent)
             file.open().close()
         janitor.wait_for_row("job", "the kernel dropped events")

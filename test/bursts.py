@@ -3,12 +3,13 @@
 import contextlib
 import functools
 import os
+import re
 import subprocess
 import threading
 import time
 from pathlib import Path
 
-from harness import HELD_FOR_LONG, Janitor, make_job, names_in, run_tests
+from harness import HELD_FOR_LONG, MAX_QUEUED_EVENTS, Janitor, make_job, names_in, run_tests
 
 OPTIONS = HELD_FOR_LONG | {"interval": "1s"}
 GREP, DU = ["grep", "-r", "zzz"], ["du", "-s"]
@@ -100,6 +101,29 @@ def test_a_crowd_and_a_janitor_that_falls_behind():
         expect_only_revived(janitor, "idle-7", 300)
     os.remove("crowd/work/.janitor-pin")
     os.rename("crowd/work", "work")
+
+
+def test_a_shared_queue():
+    """With 64 descriptors it takes 8 queues, so each job shares with one other."""
+    for number in range(16):
+        make_job(f"sharing/j{number}")
+    file = Path("sharing/.janitor/holding/j7/src/deep/file")
+    with Janitor("sharing", max_open_files=64, **HELD_FOR_LONG) as janitor:
+        janitor.wait_for(" held ", times=16)
+        with janitor.paused():
+            for _ in range(MAX_QUEUED_EVENTS):
+                file.read_bytes()
+                file.touch()
+        janitor.wait_for(" back\n", times=2)
+        time.sleep(0.5)
+    reasons = dict(re.findall(r" revived (\w+): (.*)", janitor.log()))
+    assert len(reasons) == 2 and reasons.pop("j7") != "the kernel dropped events"
+    assert list(reasons.values()) == ["the kernel dropped events"]
+    assert janitor.log().count(" back\n") == 2
+    assert janitor.stderr.read_text() == (
+        "janitor: the kernel dropped events, "
+        "so the clocks of all the jobs in that queue start again\n"
+    )
 
 
 if __name__ == "__main__":

@@ -16,6 +16,7 @@ from typing import NamedTuple
 PROGRAM = os.environ["PROGRAM"]
 SECOND_EACH = {"mark_after": "1s", "hold_after": "1s", "delete_after": "1s", "min_free": 0}
 HELD_FOR_LONG = SECOND_EACH | {"delete_after": "1h"}
+MAX_QUEUED_EVENTS = int(Path("/proc/sys/fs/inotify/max_queued_events").read_text())
 
 
 def run_tests(script, at_once=1):
@@ -68,9 +69,9 @@ class Answer(NamedTuple):
     stderr: str
 
 
-def command(*arguments):
+def command(*arguments, program=PROGRAM):
     """Runs the program to its end."""
-    done = subprocess.run([PROGRAM, *arguments], capture_output=True)
+    done = subprocess.run([program, *arguments], capture_output=True)
     return Answer(done.returncode, done.stdout.decode(), done.stderr.decode())
 
 
@@ -105,16 +106,17 @@ class Unseen:
 
 
 class Janitor:
-    """Runs a janitor for the length of a `with` block. Keywords become options."""
+    """Runs a janitor for the length of a `with` block. Other keywords become options."""
 
-    def __init__(self, scratch, inherits=(), **options):
+    def __init__(self, scratch, inherits=(), max_open_files=None, program=PROGRAM, **options):
         self.scratch = scratch
         self.stdout, self.stderr = Path(f"{scratch}.out"), Path(f"{scratch}.err")
         options = {"interval": "100ms"} | options
         words = [f"--{name.replace('_', '-')}={value}" for name, value in options.items()]
+        shell = ["sh", "-c", f'ulimit -n {max_open_files} && exec "$@"', "sh"]
         with self.stdout.open("w") as stdout, self.stderr.open("w") as stderr:
             self.process = subprocess.Popen(
-                [PROGRAM, "run", scratch, *words],
+                [*(shell if max_open_files else []), program, "run", scratch, *words],
                 stdout=stdout,
                 stderr=stderr,
                 pass_fds=inherits,
@@ -128,8 +130,11 @@ class Janitor:
             self.process.kill()
             print(self.log()[-4000:])
         elif self.process.poll() is None:
-            self.process.send_signal(signal.SIGTERM)
-            assert self.process.wait(30) == 0, self.log()
+            self.stop()
+
+    def stop(self, by=signal.SIGTERM):
+        self.process.send_signal(by)
+        assert self.process.wait(30) == 0, self.log()
 
     @contextlib.contextmanager
     def paused(self):
@@ -156,6 +161,9 @@ class Janitor:
 
     def wait_for_empty_trash(self):
         wait_until(lambda: not os.listdir(f"{self.scratch}/.janitor/trash"), "the trash is empty")
+
+    def undated_lines(self):
+        return [line.split(" ", 1)[1] for line in self.log().splitlines()]
 
     def lines_about(self, job):
         return [line for line in self.log().splitlines() if line.split()[2].rstrip(":") == job]

@@ -76,6 +76,22 @@ def test_following_a_note():
     assert names_in("noted") == ["i", "j", back_as]
 
 
+def test_two_held_namesakes():
+    make_job("triplets/j")
+    with Janitor("triplets", **HELD_FOR_LONG) as janitor:
+        janitor.wait_for("held j")
+        make_job("triplets/j")
+        second = f"j~{os.stat('triplets/j').st_ino}"
+        janitor.wait_for("held j", times=2)
+        janitor.wait_for_row(f".janitor/holding/{second}", " held ")
+        with janitor.paused():
+            make_job("triplets/j")
+            answer = command("keep", "triplets", "j", "1h")
+    advice = "janitor: to keep the held job of that name, use .janitor/holding/"
+    assert (answer.code, answer.stdout) == (0, "kept j for 1h0m\n")
+    assert sorted(answer.stderr.splitlines()) == [advice + "j", advice + second]
+
+
 def test_restart(scratch="restart", loses_records=False):
     make_job(f"{scratch}/j")
     keep(scratch, "j", "6s")
@@ -183,6 +199,18 @@ def test_namesakes():
     with Janitor("namesakes", **SECOND_EACH) as janitor:
         janitor.wait_for(" deleted ", times=2)
     assert names_in("namesakes") == [names[2]] and " kept " not in janitor.log()
+
+
+def test_a_copy_with_the_file_and_the_attribute():
+    make_job("copying/j")
+    keep("copying", "j", "14d")
+    subprocess.run(["cp", "-a", "copying/j", "copying/copy"], check=True)
+    assert "user.jan.keep" in os.listxattr("copying/copy") and len(os.listdir("copying/copy")) == 2
+    started = time.monotonic()
+    with Janitor("copying", **SECOND_EACH) as janitor:
+        expect_no_sooner(janitor, "deleted copy", started, 3)
+    assert "kept j: for 14d0h" in janitor.undated_lines()
+    assert janitor.steps_of("j") == ["kept"] and janitor.steps_of("copy") == LIFE
 
 
 def test_moving_into_another():

@@ -61,8 +61,7 @@ def test_entering_a_held_job():
             reason = f"process {sleep.pid} (sleep) is in it"
             janitor.wait_for("moved j back")
             time.sleep(5)
-            lines = [line.split(" ", 1)[1] for line in janitor.log().splitlines()]
-            assert lines[3:] == [f"revived j: {reason}", "moved j back"]
+            assert janitor.undated_lines()[3:] == [f"revived j: {reason}", "moved j back"]
             assert re.fullmatch(rf"j +active .* 0s .*Z {re.escape(reason)} +in use", janitor.row("j"))
         finally:
             sleep.kill()

@@ -64,5 +64,35 @@ def test_each_bit():
     assert janitor.steps_of("j") == ["kept"]
 
 
+def hold_and_stop(scratch):
+    """Returns the janitor that held the job j."""
+    make_job(f"{scratch}/j")
+    with Janitor(scratch, **HELD_FOR_LONG) as janitor:
+        janitor.wait_for("held j")
+    return janitor
+
+
+def test_status_without_a_ledger():
+    hold_and_stop("lost")
+    os.remove("lost/.janitor/ledger")
+    assert command("status", "lost") == (1, "", "janitor: there are no records for lost yet\n")
+
+
+def test_commands_beside_a_ledger_that_others_may_write():
+    janitor = hold_and_stop("open")
+    ledger = Path("open/.janitor/ledger")
+    ledger.chmod(0o664)
+    complaint = "janitor: the ledger is damaged, or may be, since others can write it\n"
+    assert command("status", "open") == (1, "", complaint)
+
+    answer = command("explain", "open", "j/")
+    *lines, _as_of, _heading, row = answer.stdout.splitlines()
+    assert answer.code == 0 and lines == janitor.lines_about("j") and len(lines) == 2
+    assert row.startswith(".janitor/holding/j ") and row.endswith(" not seen yet")
+
+    assert command("keep", "open", "j", "1h") == (0, "kept j for 1h0m\n", "")
+    assert mode_of(ledger) == 0o664
+
+
 if __name__ == "__main__":
     run_tests(globals())
