@@ -18,6 +18,9 @@ import ./space { MinFree }
 import ./surveys
 import ./watches { Watches }
 
+part janitor/steps
+part janitor/shortages
+
 // How often events are read between rounds.
 const beat = 1s
 
@@ -130,134 +133,6 @@ fn Janitor.do_round(edit self) {
   @return_undeleted()
 }
 
-fn Janitor.relieve_shortage(edit self) {
-  shortfall = @measure_shortfall()
-  if shortfall == 0 { return }
-
-  // Walks are slow, so they're left out while the plan is only waiting.
-  if not @is_waiting(@plan(shortfall)) { @resize_sharers() }
-
-  plan = @plan(shortfall)
-  @hurried = plan.ranked[..plan.chosen].map(candidate => candidate.id)
-  if plan.uncovered > 0 {
-    @complain("space is short by more than the eligible folders hold")
-  }
-
-  for rank, candidate in plan.ranked[..plan.chosen] {
-    if not @policy.allows(@jobs[candidate.id], :shortage) { continue }
-
-    // Sizes are estimates, and a deletion takes time, in which others may free space too.
-    if @measure_shortfall() == 0 { return }
-    @advance(candidate.id, :shortage, report.explain_choice(plan, rank, shortfall))
-  }
-}
-
-fn Janitor.plan(self, shortfall: Int) -> Plan {
-  // No job is left out of the ranking.
-  claim before shortage.candidates(all_jobs, rules, stuck) {
-    all_jobs == @jobs.values() and rules == @policy and identical(stuck, @stuck)
-  }
-
-  shortage.plan(shortage.candidates(@jobs.values(), @policy, @stuck), shortfall)
-}
-
-// Whether a plan covers its shortfall, and has no step to take yet.
-fn Janitor.is_waiting(self, plan: Plan) -> Bool {
-  chosen = plan.ranked[..plan.chosen]
-  plan.uncovered == 0 and not chosen.any(candidate => @policy.may_hurry(@jobs[candidate.id]))
-}
-
-// A job that has grown unseen would be passed over. One that has shrunk is found out by the last
-// look before its step.
-fn Janitor.resize_sharers(edit self) {
-  for id in @jobs.keys() {
-    if @policy.is_eligible(@jobs[id]) and @jobs[id].may_have_grown() { @survey(id) }
-  }
-}
-
-fn Janitor.measure_shortfall(edit self) -> Int {
-  // Otherwise the notes of the jobs that a shortage holds would have it choose more.
-  disk = @area.space().with_freed(@notes.bytes())
-  shortfall = @min_free.shortfall(disk)
-  if @is_short != (shortfall > 0) { announce(report.space_news(disk.available, shortfall)) }
-  @is_short = shortfall > 0
-  if not @is_short { @hurried.clear() }
-  shortfall
-}
-
-// Takes a job to its next stage, if a last look at it doesn't show any use.
-fn Janitor.advance(edit self, id: JobId, reason: Reason, explanation: LogLine) {
-  // Each step follows a last look at this very job, in the stage before, and the policy allows it
-  // for the given reason. The claims in main.stet rest on these.
-  claim before Job.mark(job) {
-    Janitor.survey(_, id) returned _
-      and last Policy.allows(_, judged, _) returned true
-      and judged == job
-      and job.id == id
-      and job.stage is :active
-      and (old @policy).allows(job, reason)
-  }
-
-  claim before Job.hold(job) {
-    Janitor.survey(_, id) returned _
-      and last Policy.allows(_, judged, _) returned true
-      and judged.id == id
-      and judged.stage is :marked
-      and job.id == id
-      and job.stage is :marked
-      and job.location.place is :holding
-      and (old @policy).allows(job, reason)
-  }
-
-  claim before Area.condemn(_, condemned, _) {
-    Janitor.survey(_, id) returned _ and condemned == id and may_condemn(id, old @policy, reason)
-  }
-
-  // A note is tried for each job that's held, and only then.
-  claim after Job.hold returned _ { Notes.leave called }
-  claim before Notes.leave(_, _, _, _) { Job.hold returned _ }
-
-  // A round of many steps can be long, and activity shouldn't go unsaved until its end.
-  if @is_ledger_unsafe {
-    @bring_back_revived()
-    @save()
-  }
-
-  planned_bytes = @jobs[id].bytes()
-  @survey(id)
-  job = copy @jobs[id]
-
-  // If a new hard link elsewhere would keep some of its space, the next round has to choose again.
-  if reason is :shortage and job.bytes() < planned_bytes { return }
-  if tasks.is_canceled() or not @policy.allows(job, reason) { return }
-
-  step = report.next_step(job.stage)
-  _ = @stuck.swap_remove(id)
-  {
-    match job.stage {
-      :active => @jobs[id].mark()
-      :marked => {
-        @move(id, :holding)
-        @jobs[id].hold()
-      }
-      :held => if not @condemn(id, reason) {
-        if @jobs[id].stage is not :held { @remove_note(job.location) }
-        return
-      }
-    }
-  } catch e {
-    @stuck.add(id)
-    return @complain("{job.name} can't be {step}: {e}")
-  }
-
-  // Whoever sees the line can already find the note, or that it has gone.
-  line = report.dated("{step} {job.name}: {report.summary(job)}{explanation}")
-  if job.stage is :marked { @leave_note(@jobs[id].location.name, line) }
-  if job.stage is :held { @remove_note(job.location) }
-  @tell_dated([job.name], line)
-  if job.stage is :held { @empty_trash() }
-}
-
 // It's only tried once, so a failure is news each time.
 fn Janitor.leave_note(edit self, name: Str, held_line: LogLine) {
   claim identical(@jobs, old @jobs)
@@ -281,77 +156,6 @@ fn Janitor.remove_stray_notes(edit self) {
 
   names = @notes.take_stock(@area) catch e { return @complain("can't list the notes: {e}") }
   for name in names { @remove_note(Location { place: :holding, name }) }
-}
-
-// Nobody else can reach into the trash by a path. So once the folder is there, a look and the
-// events so far tell of everyone who got in. Returns false if someone did.
-fn Janitor.condemn(edit self, id: JobId, reason: Reason) -> Bool {
-  claim before Area.condemn(_, condemned, _) {
-    condemned == id and may_condemn(id, old @policy, reason)
-  }
-
-  // No activity or pin is recorded between the judging and the condemning. The judged record is the
-  // one that the latest events left, and it's still the janitor's own.
-  claim before Janitor.seal(sealer, _) {
-    last Policy.allows(_, judged, _) returned true
-      and sealer.jobs.get(id) == judged
-      and last Janitor.notice(noticer) returned _
-      and noticer.jobs.get(id) == judged
-  }
-
-  claim before Area.condemn(_, _, from) {
-    last Policy.allows(_, judged, _) returned true
-      and judged.location == from
-      and from.place is :trash
-  }
-
-  // The events are read once the folder is out of reach.
-  claim before Area.condemn(_, _, _) {
-    Janitor.move(_, id, :trash) returned _
-      and after Janitor.move returned _ { Janitor.notice returned _ }
-  }
-
-  // So are the processes, and none of those that were found is in this job.
-  claim before Area.condemn(_, _, _) {
-    after Janitor.move returned _ { occupants.find returned _ }
-      and last occupants.find returned found
-      and last Policy.allows(_, judged, _) returned true
-      and found.first_in(judged) is none
-  }
-
-  @move(id, :trash)
-  @look()
-  @notice()
-  job = copy @jobs[id]
-  if job.stage is not :held or not @policy.allows(job, reason) { return false }
-
-  @seal(id)
-  @forget(id)
-  @notice()  // This ends its watches, or the deletion would flood the queue.
-  true
-}
-
-// The point of no return. It can't edit the janitor, so a claim about the records as it's called
-// still holds when the folder is condemned.
-fn Janitor.seal(self, id: JobId) { @area.condemn(id, @jobs[id].location) }
-
-spec fn may_condemn(id: JobId, rules: Policy, reason: Reason) -> Bool {
-  last Policy.allows(_, judged, _) returned true
-    and judged.id == id
-    and judged.stage is :held
-    and rules.allows(judged, reason)
-}
-
-// What can't be erased stays in the trash, and is tried again in each round.
-fn Janitor.empty_trash(edit self) {
-  names = @area.list_condemned() catch e { return @complain("can't read the trash: {e}") }
-  for name in names {
-    {
-      @area.erase(name) catch surveys.HasMount(_) { @area.reprieve(name) }
-    } catch e {
-      @complain("can't empty the trash: {e}")
-    }
-  }
 }
 
 fn Janitor.move(edit self, id: JobId, place: Place) {
