@@ -20,6 +20,8 @@ import ./watches { Watches }
 
 part janitor/steps
 part janitor/shortages
+part janitor/activity
+part janitor/walks
 
 // How often events are read between rounds.
 const beat = 1s
@@ -241,162 +243,6 @@ fn Janitor.forget(edit self, id: JobId) {
   _ = @stuck.swap_remove(id)
   _ = @unlisted.swap_remove(id)
   @watches.forget(id)
-}
-
-// Applies all the events so far.
-fn Janitor.notice(edit self) {
-  claim Watches.collect called
-  claim every Watches.collect returned news {
-    every id, job in @jobs {
-      if news.stirred.has(id) { job.is_fresh() }
-    }
-  }
-
-  // Every other job is left just as it was.
-  claim every Watches.collect returned news {
-    every id, job in @jobs {
-      if not news.stirred.has(id) { (old @jobs).get(id) == job }
-    }
-  }
-
-  // It loses no record, and only changes one by restarting its clock.
-  claim every id: JobId { @jobs.has(id) == (old @jobs).has(id) }
-  claim every id, job in @jobs {
-    (old @jobs).get(id) == job or (job.is_fresh() and job.sight is not :watched)
-  }
-
-  news = @watches.collect()
-  if news.has_shared_queue_overflowed {
-    @complain("the kernel dropped events, so the clocks of all the jobs in that queue start again")
-  }
-
-  for id, activity in news.stirred {
-    invariant every other, job in @jobs {
-      if news.stirred.has(other) and not _rest.has(other) { job.is_fresh() }
-    }
-
-    if not @jobs.has(id) { continue }
-    @stir(id, activity)
-    @unlisted.add(id)
-    @busy.add(id)
-  }
-}
-
-// Restarts the clock of each job that a process is in. Being busy keeps a job from being walked, so
-// its clock stays stopped until a look finds nobody.
-fn Janitor.look(edit self) {
-  // No job can take a step if a process was found in it, or if none could have been.
-  claim every _, job in @jobs {
-    if job.may_retire() {
-      last occupants.find returned found and found.first_in(job) is none
-    }
-  }
-
-  // A job that a process was found in starts again, and every other is left just as it was.
-  claim every id: JobId { @jobs.has(id) == (old @jobs).has(id) }
-  claim every occupants.find returned found {
-    every id, before in old @jobs { is_after_look(@jobs[id], before, found.first_in(before)) }
-  }
-
-  ids = @jobs.keys()
-  found = occupants.find(@area.folder(:scratch)) catch e {
-    @complain("can't list the processes, so no job will age or take a step: {e}")
-    for at, id in ids {
-      invariant every done in ids[..at] { @jobs.get(done) is some(job) and job.sight is :blind(_) }
-
-      @jobs[id].lose_sight(:blind("the processes can't be listed"))
-      @busy.add(id)
-    }
-
-    return
-  }
-
-  for at, id in ids {
-    invariant every left in ids[at..] { @jobs.get(left) == (old @jobs).get(left) }
-    invariant every done in ids[..at] {
-      @jobs.get(done) is some(job)
-        and (old @jobs).get(done) is some(before)
-        and is_after_look(job, before, found.first_in(before))
-    }
-
-    occupant = found.first_in(@jobs[id]) else continue
-    @stir(id, :occupied(occupant))
-    @busy.add(id)
-  }
-}
-
-spec fn is_after_look(job: Job, before: Job, occupant: Occupant?) -> Bool {
-  if occupant is some(process) {
-    job.is_fresh() and job.sight is not :watched and job.last_activity == :occupied(process)
-  } else {
-    job == before
-  }
-}
-
-fn Janitor.stir(edit self, id: JobId, activity: Activity) {
-  if @jobs[id].survey is not none { @is_ledger_unsafe = true }
-  if @jobs[id].stage is not :active {
-    name = copy @jobs[id].name
-    @tell([name], "revived {name}: {activity.description()}")
-  }
-
-  @jobs[id].stir(activity, Clock.now())
-}
-
-// Puts a watch on every folder of the job, and then applies the events that came meanwhile.
-fn Janitor.survey(edit self, id: JobId) {
-  // A job can't take a step after a walk that failed or found a pin.
-  claim if surveys.survey failed _ { not @jobs[id].may_retire() }
-  claim every surveys.survey returned found {
-    if found.is_pinned { not @jobs[id].may_retire() }
-  }
-
-  // Nor after one that found a keep which is new to its record.
-  claim every surveys.survey returned found {
-    if (old @jobs)[id].keeping.new_time(found.keeps) is not none { not @jobs[id].may_retire() }
-  }
-
-  // No walk keeps a job that has already stirred from coming back.
-  claim before surveys.survey(_, _, _) {
-    if old @is_ledger_unsafe { Janitor.bring_back_revived returned _ }
-  }
-
-  if tasks.is_canceled() { return }
-
-  // A round of many walks can be long, and a job that has stirred shouldn't wait for its end.
-  if @is_ledger_unsafe { @bring_back_revived() }
-
-  location = @jobs[id].location
-  prefix = area.prefix_of(location.place)
-  @watches.release(id)
-  {
-    parent = @area.folder(location.place)
-    if parent.stat(location.name)?.inode != id { fail parent.error(location.name, :changed) }
-    survey = surveys.survey(parent, location.name, (path, folder) => {
-      @watches.add(id, "{prefix}{path}", folder)
-    })
-
-    // Another folder's walk would seem to show that this one's keep was a namesake's.
-    if survey.keeps.top.inode != id { fail parent.error(location.name, :changed) }
-    @watches.weigh(id, survey.entries)
-    if @jobs[id].is_contradicted_by(survey) { @stir(id, :left_traces) }
-    @jobs[id].record_survey(survey, Clock.now())
-    if @take_up(id, survey.keeps) { @tell_of_keeps([id]) }
-  } catch e {
-    // A mount sends no event, so it may have hidden use since the last walk. One that the janitor
-    // may not look at, such as another user's FUSE mount, seems to be an unreadable folder.
-    if e is surveys.HasMount(_) { @stir(id, :mounted) }
-    if e is io.Error(problem) and problem.reason is :denied { @stir(id, :unreadable) }
-
-    // Half a job's watches prove nothing, and other jobs may need them.
-    @watches.release(id)
-    @jobs[id].lose_sight(if tasks.is_canceled() { :awaiting_survey } else { :blind("{e}") })
-  }
-
-  @notice()
-  if @jobs[id].sight is :blind(reason) {
-    @complain("can't watch {@jobs[id].name}, so it won't age: {reason}")
-  }
 }
 
 // Takes up the new keeps, and releases the jobs whose keeps are over. This can't wait for a walk,

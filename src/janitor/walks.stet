@@ -1,0 +1,58 @@
+// Walks a job's folders to watch them, and records what that shows.
+part of janitor
+
+// Puts a watch on every folder of the job, and then applies the events that came meanwhile.
+fn Janitor.survey(edit self, id: JobId) {
+  // A job can't take a step after a walk that failed or found a pin.
+  claim if surveys.survey failed _ { not @jobs[id].may_retire() }
+  claim every surveys.survey returned found {
+    if found.is_pinned { not @jobs[id].may_retire() }
+  }
+
+  // Nor after one that found a keep which is new to its record.
+  claim every surveys.survey returned found {
+    if (old @jobs)[id].keeping.new_time(found.keeps) is not none { not @jobs[id].may_retire() }
+  }
+
+  // No walk keeps a job that has already stirred from coming back.
+  claim before surveys.survey(_, _, _) {
+    if old @is_ledger_unsafe { Janitor.bring_back_revived returned _ }
+  }
+
+  if tasks.is_canceled() { return }
+
+  // A round of many walks can be long, and a job that has stirred shouldn't wait for its end.
+  if @is_ledger_unsafe { @bring_back_revived() }
+
+  location = @jobs[id].location
+  prefix = area.prefix_of(location.place)
+  @watches.release(id)
+  {
+    parent = @area.folder(location.place)
+    if parent.stat(location.name)?.inode != id { fail parent.error(location.name, :changed) }
+    survey = surveys.survey(parent, location.name, (path, folder) => {
+      @watches.add(id, "{prefix}{path}", folder)
+    })
+
+    // Another folder's walk would seem to show that this one's keep was a namesake's.
+    if survey.keeps.top.inode != id { fail parent.error(location.name, :changed) }
+    @watches.weigh(id, survey.entries)
+    if @jobs[id].is_contradicted_by(survey) { @stir(id, :left_traces) }
+    @jobs[id].record_survey(survey, Clock.now())
+    if @take_up(id, survey.keeps) { @tell_of_keeps([id]) }
+  } catch e {
+    // A mount sends no event, so it may have hidden use since the last walk. One that the janitor
+    // may not look at, such as another user's FUSE mount, seems to be an unreadable folder.
+    if e is surveys.HasMount(_) { @stir(id, :mounted) }
+    if e is io.Error(problem) and problem.reason is :denied { @stir(id, :unreadable) }
+
+    // Half a job's watches prove nothing, and other jobs may need them.
+    @watches.release(id)
+    @jobs[id].lose_sight(if tasks.is_canceled() { :awaiting_survey } else { :blind("{e}") })
+  }
+
+  @notice()
+  if @jobs[id].sight is :blind(reason) {
+    @complain("can't watch {@jobs[id].name}, so it won't age: {reason}")
+  }
+}
