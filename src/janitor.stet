@@ -22,6 +22,9 @@ part janitor/steps
 part janitor/shortages
 part janitor/activity
 part janitor/walks
+part janitor/places
+part janitor/kept_jobs
+part janitor/held_notes
 
 // How often events are read between rounds.
 const beat = 1s
@@ -133,178 +136,6 @@ fn Janitor.do_round(edit self) {
   @relieve_shortage()
   @bring_back_revived()
   @return_undeleted()
-}
-
-// It's only tried once, so a failure is news each time.
-fn Janitor.leave_note(edit self, name: Str, held_line: LogLine) {
-  claim identical(@jobs, old @jobs)
-
-  @notes.leave(@area, name, "{held_line}") catch e {
-    report.log_problem("can't leave a note for {name}: {e}")
-  }
-}
-
-// A job's name anywhere else may be that of another in the holding area.
-fn Janitor.remove_note(edit self, former: Location) {
-  claim identical(@jobs, old @jobs)
-
-  if former.place is not :holding { return }
-  @notes.remove(@area, former.name) catch e { @complain("can't remove a note: {e}") }
-}
-
-// For the jobs that were moved or removed by hand, and the removals that failed or were cut short.
-fn Janitor.remove_stray_notes(edit self) {
-  claim identical(@jobs, old @jobs)
-
-  names = @notes.take_stock(@area) catch e { return @complain("can't list the notes: {e}") }
-  for name in names { @remove_note(Location { place: :holding, name }) }
-}
-
-fn Janitor.move(edit self, id: JobId, place: Place) {
-  claim if succeeds { @jobs[id].location.place == place }
-
-  edit job = @jobs[id]
-  if job.location.place != place { job.relocate(@area.move(id, job.location, place, job.name)) }
-}
-
-// Only a held job belongs outside the scratch area.
-fn Janitor.bring_back_revived(edit self) {
-  claim every id, before in old @jobs { @jobs.get(id) is some(job) and is_only_moved(job, before) }
-
-  for id in @jobs.keys() {
-    if @jobs[id].stage is :held or @jobs[id].location.place is :scratch { continue }
-    name = copy @jobs[id].name
-    from = copy @jobs[id].location
-
-    // A job that's named like a note has the better right to that name.
-    if notes.subject_of(name) is some(other) {
-      @remove_note(Location { place: :holding, name: other })
-    }
-
-    @move(id, :scratch) catch e {
-      @complain("can't move {name} back: {e}")
-      continue
-    }
-
-    @remove_note(from)
-    new_name = copy @jobs[id].name
-    if new_name == name {
-      @tell([name], "moved {name} back")
-    } else {
-      @tell([name, new_name], "moved {name} back as {new_name}, because its name was taken")
-    }
-  }
-}
-
-spec fn is_only_moved(job: Job, before: Job) -> Bool {
-  job.sight == before.sight and job.survey == before.survey and job.keeping == before.keeping
-}
-
-// A held job that couldn't be condemned mustn't wait in the trash, where its owner can't reach it.
-fn Janitor.return_undeleted(edit self) {
-  for id in @jobs.keys() {
-    if @jobs[id].stage is not :held { continue }
-    @move(id, :holding) catch e {
-      @complain("can't move {@jobs[id].name} out of the trash: {e}")
-    }
-  }
-}
-
-// Brings the records into line with the folders that exist.
-fn Janitor.find_jobs(edit self) {
-  var found = @list_folders()
-
-  // A listing can miss a folder that's renamed meanwhile, and a keep has to follow it.
-  if @jobs.any((id, job) => job.is_kept() and not found.has(id)) { found = @list_folders() }
-
-  for id in @jobs.keys() {
-    if found.has(id) { continue }
-
-    // It may have been moved into a job that's in use, and only a walk of that finds its keep.
-    if @jobs[id].is_kept() { @busy.clear() }
-    @forget(id)
-  }
-
-  for id, location in found {
-    edit job = @jobs.get_or_insert(id, Job(id, location, Clock.now()))
-    if job.location != location {
-      job.relocate(location)
-      @stir(id, :moved)
-    }
-  }
-}
-
-fn Janitor.list_folders(edit self) -> Map<JobId, Location> {
-  @area.list(e => @complaints.add("can't tell whether this is a job: {e}"))
-}
-
-fn Janitor.forget(edit self, id: JobId) {
-  _ = @jobs.swap_remove(id)
-  _ = @stuck.swap_remove(id)
-  _ = @unlisted.swap_remove(id)
-  @watches.forget(id)
-}
-
-// Takes up the new keeps, and releases the jobs whose keeps are over. This can't wait for a walk,
-// which a job that's in use never gets.
-fn Janitor.update_keeps(edit self) {
-  var changed = List<JobId>()
-  for id in @jobs.keys() {
-    may_have_news = @unlisted.has(id) or not @watches.has(id)
-    if not may_have_news and not @jobs[id].keeping.is_over() { continue }
-
-    // If its top can't be listed, the walk before any step fails too, and says why.
-    found = surveys.find_own_keeps(@open_top(id)) catch _ { none }
-    if found is not none { _ = @unlisted.swap_remove(id) }
-    if found is some(findings) and @take_up(id, findings) {
-      changed.push(id)
-    } else if @jobs[id].keeping.is_over() {
-      @notice()  // Or the removal of the keep's file would seem to be later use.
-      @jobs[id].release(Clock.now())
-      changed.push(id)
-    }
-  }
-
-  @tell_of_keeps(changed)
-}
-
-// Returns true if the job has a new keep.
-fn Janitor.take_up(edit self, id: JobId, found: Findings) -> Bool {
-  claim result == ((old @jobs)[id].keeping.new_time(found) is not none)
-  claim @jobs.get(id) is some(job)
-    and if job.may_retire() { (old @jobs)[id].may_retire() and not result }
-
-  is_new = @jobs[id].keeping.new_time(found) is not none
-  if is_new { @stir(id, :kept) }
-  @jobs[id].take_up(found, Clock.now())
-
-  // A keep that's over would start again from its file if the records were lost.
-  files = found.own + (found.moved_in else @jobs[id].survey?.keeps.moved_in else [])
-  if not files.is_empty() and (not @jobs[id].is_kept() or @jobs[id].keeping.is_over()) {
-    keep_files.end(@open_top(id), files) catch e {
-      @complain("can't remove a keep that's over: {e}")
-    }
-  }
-
-  is_new
-}
-
-fn Janitor.open_top(self, id: JobId) -> io.Folder {
-  location = @jobs[id].location
-  area.open_job(@area.folder(location.place), location.name, id)
-}
-
-// Announces that these jobs are kept or released. That's saved first, or a kill could repeat it.
-fn Janitor.tell_of_keeps(edit self, ids: [JobId]) {
-  claim every id, before in old @jobs { @jobs.get(id) is some(job) and is_only_moved(job, before) }
-
-  if ids.is_empty() { return }
-  @bring_back_revived()
-  @save()
-  for id in ids {
-    name = copy @jobs[id].name
-    @tell([name], report.keep_news(name, @jobs[id].keeping.left))
-  }
 }
 
 // A failure doesn't stop the janitor, which is needed most when the disk is full.
