@@ -48,30 +48,45 @@ fn Janitor.advance(edit self, id: JobId, reason: Reason, explanation: LogLine) {
   if tasks.is_canceled() or not @policy.allows(job, reason) { return }
 
   step = report.next_step(job.stage)
+  news: LogLine = "{step} {job.name}: {report.summary(job)}{explanation}"
   _ = @stuck.swap_remove(id)
-  {
-    match job.stage {
-      :active => @jobs[id].mark()
-      :marked => {
-        @move(id, :holding)
-        @jobs[id].hold()
-      }
-      :held => if not @condemn(id, reason) {
-        if @jobs[id].stage is not :held { @remove_note(job.location) }
-        return
-      }
-    }
+  match job.stage {
+    :active => @mark(id, news)
+    :marked => @hold(id, news)
+    :held => @delete(id, reason, news)
   } catch e {
     @stuck.add(id)
-    return @complain("{job.name} can't be {step}: {e}")
+    @complain("{job.name} can't be {step}: {e}")
+  }
+}
+
+fn Janitor.mark(edit self, id: JobId, news: LogLine) {
+  @jobs[id].mark()
+  @tell([@jobs[id].name], news)
+}
+
+// Whoever sees the line can already find the note.
+fn Janitor.hold(edit self, id: JobId, news: LogLine) {
+  @move(id, :holding)
+  @jobs[id].hold()
+  line = report.dated(news)
+  @leave_note(@jobs[id].location.name, line)
+  @tell_dated([@jobs[id].name], line)
+}
+
+// Whoever sees the line can already find that the note has gone.
+fn Janitor.delete(edit self, id: JobId, reason: Reason, news: LogLine) {
+  job = copy @jobs[id]
+  if not @condemn(id, reason) {
+    // It's in the trash now, so moving it back won't find its note.
+    if @jobs[id].stage is not :held { @remove_note(job.location) }
+    return
   }
 
-  // Whoever sees the line can already find the note, or that it has gone.
-  line = report.dated("{step} {job.name}: {report.summary(job)}{explanation}")
-  if job.stage is :marked { @leave_note(@jobs[id].location.name, line) }
-  if job.stage is :held { @remove_note(job.location) }
+  line = report.dated(news)
+  @remove_note(job.location)
   @tell_dated([job.name], line)
-  if job.stage is :held { @empty_trash() }
+  @empty_trash()
 }
 
 // Nobody else can reach into the trash by a path. So once the folder is there, a look and the
