@@ -5,7 +5,7 @@ import tasks
 import ./area { Area, AreaError }
 import ./history { History }
 import ./inotify { Inotify }
-import ./jobs { Activity, Job, JobId, Location, Occupant, Place }
+import ./jobs { Activity, Job, JobId, Location, Occupant, Place, Survey }
 import ./keep_files
 import ./keeps { Findings }
 import ./ledger { Ledger }

@@ -11,8 +11,14 @@ fn Janitor.update_keeps(edit self) {
 
     // If its top can't be listed, the walk before any step fails too, and says why.
     found = surveys.find_own_keeps(@open_top(id)) catch _ { none }
-    if found is not none { _ = @unlisted.swap_remove(id) }
-    if found is some(findings) and @take_up(id, findings) {
+    var has_new_keep = false
+    if found is some(findings) {
+      _ = @unlisted.swap_remove(id)
+      has_new_keep = @take_up(id, findings)
+      @clear_ended_keeps(id, findings)
+    }
+
+    if has_new_keep {
       changed.push(id)
     } else if @jobs[id].keeping.is_over() {
       @notice()  // Or the removal of the keep's file would seem to be later use.
@@ -33,16 +39,18 @@ fn Janitor.take_up(edit self, id: JobId, found: Findings) -> Bool {
   is_new = @jobs[id].keeping.new_time(found) is not none
   if is_new { @stir(id, :kept) }
   @jobs[id].take_up(found, Clock.now())
-
-  // A keep that's over would start again from its file if the records were lost.
-  files = found.own + (found.moved_in else @jobs[id].survey?.keeps.moved_in else [])
-  if not files.is_empty() and (not @jobs[id].is_kept() or @jobs[id].keeping.is_over()) {
-    keep_files.end(@open_top(id), files) catch e {
-      @complain("can't remove a keep that's over: {e}")
-    }
-  }
-
   is_new
+}
+
+// Once a job has no time left, this takes the keeps that were found in it off the disk. They would
+// start again from there if the records were lost.
+fn Janitor.clear_ended_keeps(edit self, id: JobId, found: Findings) {
+  claim identical(@jobs, old @jobs)
+
+  if @jobs[id].is_kept() and not @jobs[id].keeping.is_over() { return }
+  files = found.own + (found.moved_in else @jobs[id].survey?.keeps.moved_in else [])
+  if files.is_empty() { return }
+  keep_files.end(@open_top(id), files) catch e { @complain("can't remove a keep that's over: {e}") }
 }
 
 fn Janitor.open_top(self, id: JobId) -> io.Folder {

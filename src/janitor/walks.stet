@@ -24,35 +24,54 @@ fn Janitor.survey(edit self, id: JobId) {
   // A round of many walks can be long, and a job that has stirred shouldn't wait for its end.
   if @is_ledger_unsafe { @bring_back_revived() }
 
-  location = @jobs[id].location
-  prefix = area.prefix_of(location.place)
-  @watches.release(id)
-  {
-    parent = @area.folder(location.place)
-    if parent.stat(location.name)?.inode != id { fail parent.error(location.name, :changed) }
-    survey = surveys.survey(parent, location.name, (path, folder) => {
-      @watches.add(id, "{prefix}{path}", folder)
-    })
-
-    // Another folder's walk would seem to show that this one's keep was a namesake's.
-    if survey.keeps.top.inode != id { fail parent.error(location.name, :changed) }
-    @watches.weigh(id, survey.entries)
-    if @jobs[id].is_contradicted_by(survey) { @stir(id, :left_traces) }
-    @jobs[id].record_survey(survey, Clock.now())
-    if @take_up(id, survey.keeps) { @tell_of_keeps([id]) }
-  } catch e {
+  @record_walk(id, @walk(id)) catch e {
     // A mount sends no event, so it may have hidden use since the last walk. One that the janitor
     // may not look at, such as another user's FUSE mount, seems to be an unreadable folder.
-    if e is surveys.HasMount(_) { @stir(id, :mounted) }
-    if e is io.Error(problem) and problem.reason is :denied { @stir(id, :unreadable) }
+    hidden_use: Activity? = match e {
+      surveys.HasMount(_) => :mounted
+      io.Error { reason: :denied, .. } => :unreadable
+      else => none
+    }
 
-    // Half a job's watches prove nothing, and other jobs may need them.
-    @watches.release(id)
-    @jobs[id].lose_sight(if tasks.is_canceled() { :awaiting_survey } else { :blind("{e}") })
+    @record_failed_walk(id, "{e}", hidden_use)
   }
 
   @notice()
   if @jobs[id].sight is :blind(reason) {
     @complain("can't watch {@jobs[id].name}, so it won't age: {reason}")
   }
+}
+
+// Replaces the job's watches with one on each folder that it has now.
+fn Janitor.walk(edit self, id: JobId) -> Survey {
+  location = @jobs[id].location
+  prefix = area.prefix_of(location.place)
+  @watches.release(id)
+  parent = @area.folder(location.place)
+  if parent.stat(location.name)?.inode != id { fail parent.error(location.name, :changed) }
+  survey = surveys.survey(parent, location.name, (path, folder) => {
+    @watches.add(id, "{prefix}{path}", folder)
+  })
+
+  // Another folder's walk would seem to show that this one's keep was a namesake's.
+  if survey.keeps.top.inode != id { fail parent.error(location.name, :changed) }
+  @watches.weigh(id, survey.entries)
+  survey
+}
+
+fn Janitor.record_walk(edit self, id: JobId, survey: Survey) {
+  if @jobs[id].is_contradicted_by(survey) { @stir(id, :left_traces) }
+  @jobs[id].record_survey(survey, Clock.now())
+  has_new_keep = @take_up(id, survey.keeps)
+  @clear_ended_keeps(id, survey.keeps)
+  if has_new_keep { @tell_of_keeps([id]) }
+}
+
+// Stops the job's clock, and also restarts it if the problem may have hidden use.
+fn Janitor.record_failed_walk(edit self, id: JobId, problem: Str, hidden_use: Activity?) {
+  if hidden_use is some(activity) { @stir(id, activity) }
+
+  // Half a job's watches prove nothing, and other jobs may need them.
+  @watches.release(id)
+  @jobs[id].lose_sight(if tasks.is_canceled() { :awaiting_survey } else { :blind(problem) })
 }
