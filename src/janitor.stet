@@ -43,7 +43,7 @@ pub type Janitor {
   stuck: Set<JobId> = Set(),     // the jobs whose last step failed
   hurried: List<JobId> = [],     // the jobs that the latest plan chose, while space is short
   is_short: Bool = false,
-  is_ledger_unsafe: Bool = false,  // The saved one gives idle time to a job that has stirred.
+  has_unsaved_activity: Bool = false,  // A job has stirred, and the saved ledger calls it idle.
 }
   claim every id, job in @jobs { job.id == id }
   claim every method { @policy == old @policy and @min_free == old @min_free }
@@ -99,7 +99,7 @@ fn Janitor.listen(edit self, interval: Duration) -> Bool {
 
     @notice()
     @bring_back_revived()
-    if @is_ledger_unsafe { @save() }
+    @save_new_activity()
   }
 
   true
@@ -138,6 +138,12 @@ fn Janitor.do_round(edit self) {
   @return_undeleted()
 }
 
+// After a crash, the saved ledger would give a job that has been used its idle time back. So that
+// doesn't wait for the end of the round.
+fn Janitor.save_new_activity(edit self) {
+  if @has_unsaved_activity { @save() }
+}
+
 // A failure doesn't stop the janitor, which is needed most when the disk is full.
 fn Janitor.save(edit self) {
   if tasks.is_canceled() { return }  // It would only be refused, and `run` saves as it ends.
@@ -152,12 +158,12 @@ fn Janitor.save(edit self) {
   ledger.save(@area.home, records) catch e {
     if tasks.is_canceled() { return }
     @complain("can't save the ledger: {e}")
-    if @is_ledger_unsafe {
+    if @has_unsaved_activity {
       ledger.discard(@area.home) catch other { return @complain("can't remove it either: {other}") }
     }
   }
 
-  @is_ledger_unsafe = false
+  @has_unsaved_activity = false
 }
 
 // Announces what has happened to a job. Whoever sees the line can already find it in the history.

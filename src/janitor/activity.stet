@@ -92,7 +92,7 @@ spec fn is_after_look(job: Job, before: Job, occupant: Occupant?) -> Bool {
 }
 
 fn Janitor.stir(edit self, id: JobId, activity: Activity) {
-  if @jobs[id].survey is not none { @is_ledger_unsafe = true }
+  if @jobs[id].survey is not none { @has_unsaved_activity = true }
   if @jobs[id].stage is not :active {
     name = copy @jobs[id].name
     @tell([name], "revived {name}: {activity.description()}")

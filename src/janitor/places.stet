@@ -72,6 +72,12 @@ fn Janitor.bring_back_revived(edit self) {
   }
 }
 
+// For use before each of many walks or steps, where going through all the jobs would be slow. Only
+// activity revives a job, and it's moved back before that activity is saved.
+fn Janitor.bring_back_newly_revived(edit self) {
+  if @has_unsaved_activity { @bring_back_revived() }
+}
+
 spec fn is_only_moved(job: Job, before: Job) -> Bool {
   job.sight == before.sight and job.survey == before.survey and job.keeping == before.keeping
 }

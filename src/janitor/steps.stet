@@ -34,10 +34,8 @@ fn Janitor.advance(edit self, id: JobId, reason: Reason, explanation: LogLine) {
   claim before Notes.leave(_, _, _, _) { Job.hold returned _ }
 
   // A round of many steps can be long, and activity shouldn't go unsaved until its end.
-  if @is_ledger_unsafe {
-    @bring_back_revived()
-    @save()
-  }
+  @bring_back_newly_revived()
+  @save_new_activity()
 
   planned_bytes = @jobs[id].bytes()
   @survey(id)

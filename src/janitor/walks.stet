@@ -16,13 +16,13 @@ fn Janitor.survey(edit self, id: JobId) {
 
   // No walk keeps a job that has already stirred from coming back.
   claim before surveys.survey(_, _, _) {
-    if old @is_ledger_unsafe { Janitor.bring_back_revived returned _ }
+    if old @has_unsaved_activity { Janitor.bring_back_revived returned _ }
   }
 
   if tasks.is_canceled() { return }
 
   // A round of many walks can be long, and a job that has stirred shouldn't wait for its end.
-  if @is_ledger_unsafe { @bring_back_revived() }
+  @bring_back_newly_revived()
 
   @record_walk(id, @walk(id)) catch e {
     // A mount sends no event, so it may have hidden use since the last walk. One that the janitor
