@@ -10,9 +10,10 @@ import file_details
 import io
 import tasks
 import unix { FileInfo, Process }
+import ./folder_facts { Mount }
 import ./jobs { JobId, Location, Place }
 import ./space { Space }
-import ./surveys { Mount }
+import ./surveys
 
 pub const home_name = ".janitor"
 
@@ -198,7 +199,7 @@ pub fn Area.erase(self, name: Str) {
   if is_pinned { return @reprieve(name) }
 
   // Going a folder at a time, from the bottom, lets a signal stop a long deletion.
-  mount = surveys.mount_of(@trash.handle, @trash.name)
+  mount = folder_facts.mount_of(@trash.handle, @trash.name)
   var landings = List<Landing>(), first_failure: io.Error? = none
   for path in reverse folders {
     if not tasks.yield_now() { fail @trash.error(path, :canceled) }

@@ -1,6 +1,7 @@
 import system { FakeDisk }
 import unix { FakeProcess }
 import ./fakes { inode_of }
+import ./folder_facts { HasMount }
 import ./races { describe_tree, make_read_only_tree, meddle_at_each_operation, swap_folder }
 
 fn disk_with_job() -> FakeDisk {
@@ -106,7 +107,7 @@ test "nothing is erased from a folder that has a mount in it" {
   io.make_folders("scratch/.janitor/trash/.job/mounted")
   Fs.mount("scratch/.janitor/trash/.job/mounted")
   io.save("scratch/.janitor/trash/.job/mounted/precious", "")
-  expect area.erase(".job") fails surveys.HasMount { .. }
+  expect area.erase(".job") fails HasMount { .. }
   expect io.exists("scratch/.janitor/trash/.job/mounted/precious")
 }
 

@@ -3,6 +3,7 @@ import io
 import system
 import tasks
 import ./area { Area, AreaError }
+import ./folder_facts { HasMount }
 import ./history { History }
 import ./inotify { Inotify }
 import ./jobs { Activity, Job, JobId, Location, Occupant, Place, Survey }

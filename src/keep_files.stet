@@ -1,9 +1,9 @@
 // Makes keeps' files and ends keeps, in a job's open top folder.
 import io
+import ./folder_facts
 import ./keep_attributes
 import ./keeps { Keep, KeepFile }
 import ./policy { Wait }
-import ./surveys
 
 // Makes a keep that's later than all those in the folder. It's durable when this returns.
 pub fn make(top: io.Folder, time: Wait, earlier: [KeepFile]) -> KeepFile {
@@ -12,7 +12,7 @@ pub fn make(top: io.Folder, time: Wait, earlier: [KeepFile]) -> KeepFile {
 
   // The date orders it after one whose file has been taken away, and may be put back.
   serial = max(next, Clock.now().micros())
-  keep = Keep { serial, time, token: Random.below(1 << 32), folder: surveys.stamp_of(top) }
+  keep = Keep { serial, time, token: Random.below(1 << 32), folder: folder_facts.stamp_of(top) }
   path = keep.file_name()
   top.create_new(path, replacing: none, mode: 0o644).sync()
   top.sync()

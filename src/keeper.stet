@@ -3,6 +3,7 @@ import io
 import tasks
 import ./area
 import ./census { Census, Found }
+import ./folder_facts
 import ./keep_attributes
 import ./keep_files
 import ./keeps { KeepFile }
@@ -173,7 +174,10 @@ fn await_verdict(top: io.Folder) -> Fate {
 }
 
 fn fate_of(top: io.Folder) -> Fate {
-  path = surveys.real_path_of(top) catch io.Error { reason: :missing, .. } { return :condemned }
+  path = folder_facts.real_path_of(top) catch io.Error { reason: :missing, .. } {
+    return :condemned
+  }
+
   (parent, some(name)) = path.cut_last('/') else panic("a real path starts with a slash")
   if not concat([parent, "/"]).ends_with("/{area.prefix_of(:trash)}") { return :safe }
   if name.starts_with(".") { :condemned } else { :undecided }

@@ -3,6 +3,7 @@ import sim
 import system { FakeDisk, FakeLog, FakeStdout }
 import unix { FakeProcess }
 import ./fakes { FakeInotify, FakeProcfs, inode_of }
+import ./folder_facts
 import ./inotify { Inotify }
 import ./keeps
 import ./policy { Policy }
@@ -45,7 +46,7 @@ test "it leaves one hidden file, which outlasts a power cut, and nothing else" {
 
 test "a later keep outranks one that it can't remove, even if the date has been set back" {
   top = io.Folder.open_to_edit("scratch/j")
-  future = keeps.Keep { serial: 1 << 62, time: 9h, token: 1, folder: surveys.stamp_of(top) }
+  future = keeps.Keep { serial: 1 << 62, time: 9h, token: 1, folder: folder_facts.stamp_of(top) }
   top.save(future.file_name(), "")
   FileControl.remove_in.answer_next(:failed(:denied))
   _ = keep("scratch", "j", 1h)
@@ -54,7 +55,7 @@ test "a later keep outranks one that it can't remove, even if the date has been 
 
 test "a keep outlasts its file and a power cut, even if the earlier one's date is ahead" {
   top = io.Folder.open_to_edit("scratch/j")
-  future = keeps.Keep { serial: 1 << 62, time: 9h, token: 1, folder: surveys.stamp_of(top) }
+  future = keeps.Keep { serial: 1 << 62, time: 9h, token: 1, folder: folder_facts.stamp_of(top) }
   keep_attributes.set(top, future)
   io.sync_tree(".")
   expect keep("scratch", "j", 1h) == Kept { name: "j" }

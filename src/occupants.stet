@@ -3,9 +3,9 @@ import file_details
 import io
 import system
 import ./area
+import ./folder_facts
 import ./jobs { Job, Occupant }
 import ./procfs { Procfs }
-import ./surveys
 
 // What one look found. Of several processes in one spot, it has the one with the lowest id.
 pub type Occupants {
@@ -14,7 +14,8 @@ pub type Occupants {
 }
 
 pub fn find(scratch: io.Folder) -> Occupants {
-  processes = Procfs.list(surveys.real_path_of(scratch), file_details.metadata_of(scratch).device)
+  processes =
+    Procfs.list(folder_facts.real_path_of(scratch), file_details.metadata_of(scratch).device)
   var found = Occupants { by_path: Map(), by_inode: Map() }
   for process in reverse processes.sorted_by(each_process => each_process.id) {
     occupant = Occupant { id: process.id, name: system.decode_file_name(process.name) }

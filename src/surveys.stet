@@ -1,11 +1,12 @@
 // Walks a job folder, to watch it, size it and look for pins and keeps.
 import file_details
-import file_trees { WalkEntry }
+import file_trees
 import fnv
 import io
 import system
 import tasks
-import unix { FileIdentity, FileInfo, Metadata }
+import unix { FileInfo, Metadata }
+import ./folder_facts { HasMount }
 import ./jobs { Survey }
 import ./keep_attributes
 import ./keeps { Findings, KeepFile, Stamp }
@@ -16,39 +17,6 @@ pub const pin_name = ".janitor-pin"
 // PATH_MAX, less what a move to the holding area or the trash can add to a job's path.
 const max_path_bytes = 4096 - 64
 
-pub data HasMount { path: Text }
-
-HasMount is Shown {
-  fn text(self) -> LogLine { "something is mounted at {@path}" }
-}
-
-// The id tells two mounts of one disk apart, as with a bind mount. Linux gives it from 5.8 on.
-pub type Mount { device: Int, id: Int? }
-
-fn identity_of(folder: system.OpenFile, name: Str) -> FileIdentity? {
-  match FileInfo.id_of(folder) {
-    :ok(identity) => identity
-    :unsupported => none
-    :failed(reason) => fail io.Error { path: name, reason }
-  }
-}
-
-pub fn mount_of(folder: system.OpenFile, name: Str) -> Mount {
-  Mount { device: file_details.metadata_of(folder).device, id: identity_of(folder, name)?.mount }
-}
-
-pub fn stamp_of(folder: io.Folder) -> Stamp {
-  created = identity_of(folder.handle, folder.name)?.created
-  Stamp { inode: file_details.metadata_of(folder).inode, created }
-}
-
-// Opens a folder below `parent`, and fails unless it's on this mount.
-pub fn Mount.open(self, parent: io.Folder, path: Str) -> io.Folder {
-  folder = parent.subfolder(path)
-  if mount_of(folder.handle, path) != self { fail HasMount { path } }
-  folder
-}
-
 // Visits the job folder `name` and everything in it, each folder before its names are read. `visit`
 // gets the path from `parent`, and each folder open. It follows no link, and fails at a folder that
 // it can't see into or that's on another mount than `parent`.
@@ -57,7 +25,7 @@ pub fn walk_job<E>(
   name: Str,
   visit: fn(Str, Metadata, read system.OpenFile?) fails E | io.Error,
 ) {
-  mount = mount_of(parent.handle, parent.name)
+  mount = folder_facts.mount_of(parent.handle, parent.name)
   top = mount.open(parent, name)
   visit(name, file_details.metadata_of(top), top.handle)
   file_trees.walk_in(top, entry => {
@@ -69,7 +37,7 @@ pub fn walk_job<E>(
     if metadata.kind is :folder {
       if not tasks.yield_now() { fail file_trees.error_at(entry, :canceled) }
       folder = file_trees.open_entry(entry) else return :skip
-      if mount_of(folder.handle, path) != mount { fail HasMount { path } }
+      if folder_facts.mount_of(folder.handle, path) != mount { fail HasMount { path } }
       visit(path, metadata, folder.handle)
     } else {
       visit(path, metadata, none)
@@ -77,14 +45,6 @@ pub fn walk_job<E>(
 
     :enter
   })
-}
-
-// A folder's path as /proc spells it, which changes if one above it is renamed.
-pub fn real_path_of(folder: io.Folder) -> List<u8> {
-  match FileInfo.real_path_of(folder.handle) {
-    :ok(path) => system.raw_name_bytes(path)
-    :failed(reason) => fail folder.error("", reason)
-  }
 }
 
 pub fn is_pin(path: Str) -> Bool { path.ends_with("/{pin_name}") }
@@ -95,7 +55,7 @@ pub fn survey<E>(parent: io.Folder, name: Str, watch: fn(Str, Metadata) fails E)
   var bytes = 0, entries = 0, fingerprint: u64 = 0, change_times: u64 = 0, is_pinned = false
   var names_unseen = Map<Int, Int>()  // by inode
   var deep_files = List<Int>(), keep_files = List<KeepFile>()
-  room = max_path_bytes - real_path_of(parent).size
+  room = max_path_bytes - folder_facts.real_path_of(parent).size
   walk_job(parent, name, (path, metadata, opened) => {
     entries += 1
     if metadata.kind is :folder { watch(path, metadata) }
@@ -129,7 +89,7 @@ pub fn survey<E>(parent: io.Folder, name: Str, watch: fn(Str, Metadata) fails E)
 
   // A job that's removed and copied in again can get the same inodes and dates.
   top = parent.subfolder(name)
-  stamp = stamp_of(top)
+  stamp = folder_facts.stamp_of(top)
   if stamp.created is some(created) { fingerprint = fnv.hash_64("{created}", fingerprint) }
 
   Survey {
@@ -156,7 +116,7 @@ pub fn list_keeps(top: io.Folder) -> List<KeepFile> {
 
 // Finds a job's own keeps without walking it.
 pub fn find_own_keeps(top: io.Folder) -> Findings {
-  stamp = stamp_of(top)
+  stamp = folder_facts.stamp_of(top)
   Findings { top: stamp, own: list_keeps(top).filter(file => file.keep.folder.matches(stamp)) }
 }
 
@@ -165,7 +125,7 @@ fn sort_keeps(top: io.Folder, stamp: Stamp, files: [KeepFile]) -> Findings {
   if files.is_empty() { return Findings { top: stamp, moved_in: some([]) } }
   moved_in = files.filter(file => {
     file.path.cut_last('/') is (folder, some(_))
-      and file.keep.folder.matches(stamp_of(top.subfolder(folder)))
+      and file.keep.folder.matches(folder_facts.stamp_of(top.subfolder(folder)))
   })
 
   // A keep that was made before these were moved in mustn't be found after them, and replace them.

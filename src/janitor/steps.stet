@@ -151,7 +151,7 @@ fn Janitor.empty_trash(edit self) {
   names = @area.list_condemned() catch e { return @complain("can't read the trash: {e}") }
   for name in names {
     {
-      @area.erase(name) catch surveys.HasMount(_) { @area.reprieve(name) }
+      @area.erase(name) catch HasMount(_) { @area.reprieve(name) }
     } catch e {
       @complain("can't empty the trash: {e}")
     }

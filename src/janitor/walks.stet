@@ -28,7 +28,7 @@ fn Janitor.survey(edit self, id: JobId) {
     // A mount sends no event, so it may have hidden use since the last walk. One that the janitor
     // may not look at, such as another user's FUSE mount, seems to be an unreadable folder.
     hidden_use: Activity? = match e {
-      surveys.HasMount(_) => :mounted
+      HasMount(_) => :mounted
       io.Error { reason: :denied, .. } => :unreadable
       else => none
     }
