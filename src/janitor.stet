@@ -7,7 +7,7 @@ import ./folder_facts { HasMount }
 import ./history { History }
 import ./inotify { Inotify }
 import ./jobs { Activity, Job, JobId, Location, Occupant, Place, Survey }
-import ./keep_files
+import ./keep_store
 import ./keeps { Findings }
 import ./ledger { Ledger }
 import ./notes { Notes }

@@ -1,4 +1,4 @@
-// A second copy of a folder's latest keep, in its extended attributes, which no removal of files
+// The second copy of a folder's latest keep, in its extended attributes, which no removal of files
 // can reach.
 //
 // One attribute has the keep, and another has the token of the last one that ended. To end a keep

@@ -6,10 +6,10 @@ import ./census { Census, Found }
 import ./folder_facts
 import ./keep_attributes
 import ./keep_files
-import ./keeps { KeepFile }
+import ./keep_store
+import ./keeps { FoundKeep }
 import ./policy { Wait }
 import ./status
-import ./surveys
 
 // A janitor decides on a job in the trash within one look, unless it has been stopped.
 const max_verdict_wait = 10s
@@ -69,12 +69,12 @@ fn keep_folder(top: io.Folder, time: Wait) -> io.Error? {
   }
 
   // A keep that's refused leaves the earlier one.
-  claim before keep_files.remove(_, files) {
-    last fate_of returned :safe or (last keep_files.make returned made and files == [made])
+  claim before keep_files.remove_file_copies(_, removed) {
+    last fate_of returned :safe or (last keep_files.make returned made and removed == [made])
   }
 
   (earlier, made) = {
-    listed = surveys.list_keeps(top)
+    listed = keep_store.list(top)
     (listed, keep_files.make(top, time, listed))
   } catch e {
     fail if fate_of(top) is :condemned { Refusal.too_late } else { Refusal.unwritable(e) }
@@ -90,18 +90,18 @@ fn keep_folder(top: io.Folder, time: Wait) -> io.Error? {
   // One that stays, such as another user's in a sticky folder, is outranked anyway. If it was made
   // just now, its attribute may have replaced this one's, and then has to stand for both.
   (if problem is none {
-    keep_files.remove(top, earlier)
+    keep_files.remove_file_copies(top, earlier)
   } else {
-    keep_files.end(top, earlier)
+    keep_store.end_both_copies(top, earlier)
   }) catch _ {}
 
   problem
 }
 
 // Takes the keep back and fails, unless the janitor is sure to hear of it in time.
-fn confirm(top: io.Folder, made: KeepFile) {
+fn confirm(top: io.Folder, made: FoundKeep) {
   if await_verdict(top) is :safe { return }
-  keep_files.end(top, [made]) catch _ {}  // The deletion takes it otherwise.
+  keep_store.end_both_copies(top, [made]) catch _ {}  // The deletion takes it otherwise.
   fail Refusal.too_late
 }
 

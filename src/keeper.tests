@@ -27,7 +27,7 @@ with Fs, Disk, FileInfo, FileControl = disk_with_job(),
 
 fn times_in(path: Str) -> List<Duration> {
   top = io.Folder.open_to_read(system.any_path("scratch/{path}"))
-  surveys.find_own_keeps(top).own.map(file => file.keep.time)
+  keep_store.find_own(top).own.map(file => file.keep.time)
 }
 
 fn hold_all() { run_for(2s, Policy { ..second_each, delete_after: 1h }) }
@@ -47,10 +47,10 @@ test "it leaves one hidden file, which outlasts a power cut, and nothing else" {
 test "a later keep outranks one that it can't remove, even if the date has been set back" {
   top = io.Folder.open_to_edit("scratch/j")
   future = keeps.Keep { serial: 1 << 62, time: 9h, token: 1, folder: folder_facts.stamp_of(top) }
-  top.save(future.file_name(), "")
+  top.save(keep_files.name_of(future), "")
   FileControl.remove_in.answer_next(:failed(:denied))
   _ = keep("scratch", "j", 1h)
-  expect times_in("j").size == 2 and keeps.Keeping().new_time(surveys.find_own_keeps(top)) == 1h
+  expect times_in("j").size == 2 and keeps.Keeping().new_time(keep_store.find_own(top)) == 1h
 }
 
 test "a keep outlasts its file and a power cut, even if the earlier one's date is ahead" {
@@ -61,7 +61,7 @@ test "a keep outlasts its file and a power cut, even if the earlier one's date i
   expect keep("scratch", "j", 1h) == Kept { name: "j" }
   Disk.restart(each(0..5))
   io.remove("scratch/j/{io.list_names("scratch/j")[0]}")
-  [file] = surveys.list_keeps(io.Folder.open_to_read("scratch/j")) else panic("there's one")
+  [file] = keep_store.list(io.Folder.open_to_read("scratch/j")) else panic("there's one")
   expect file.keep.time == 1h and file.keep.serial > future.serial
 }
 
@@ -75,9 +75,9 @@ test "a keep that can't have its attribute still replaces the earlier one, and s
 test "ending a keep, at any point, doesn't undo a later one" {
   _ = keep("scratch", "j", 1s)
   top = io.Folder.open_to_edit("scratch/j")
-  over = surveys.list_keeps(top)
+  over = keep_store.list(top)
   was_kept = meddle_at_each_operation(
-    () => keep_files.end(top, over),
+    () => keep_store.end_both_copies(top, over),
     () => {
       _ = keep_folder(top, 1h) catch Refusal(e) { panic("it was refused: {e}") }
     },
@@ -219,7 +219,7 @@ test "of several keeps at the same time, one holds if any said yes, whatever fai
     0
   })))
 
-  found = surveys.find_own_keeps(io.Folder.open_to_read("scratch/j"))
+  found = keep_store.find_own(io.Folder.open_to_read("scratch/j"))
   if exit_codes.has(0) {
     expect keeps.Keeping().new_time(found) is some(time) and times.has(time)
   }

@@ -1,12 +1,10 @@
 // Keeps: what one says, and how long those in a job spare it.
 //
-// A keep is an empty file whose name says everything. So it's made in one step, even on a full
-// disk. The janitor never opens it, which would be use, and can't remove a later one by mistake.
-// Where the disk allows, keep_attributes.stet has a copy that outlasts the file.
+// A keep spares the folder that it was made for, and so the job that has that folder, for a time.
+// This module has only the rules. keep_store.stet says how a keep is stored on the disk, and
+// keeper.stet is the command that makes one.
 import bytes { Bytes }
 import ./policy { Wait }
-
-const name_prefix = ".janitor-keep."
 
 // Tells a folder from a copy, and from a later one that has its inode number.
 pub data Stamp { inode: Int = 0, created: Int? = none }
@@ -23,32 +21,27 @@ pub data Keep {
   folder: Stamp,  // the top of the job that it was made for
 }
 
-pub fn Keep.file_name(self) -> Text {
-  created = if @folder.created is some(nanos) { "{nanos}" } else { "" }
-  "{name_prefix}{@serial}.{@time.micros()}.{@token}.{@folder.inode}.{created}"
-}
+// A keep, and where it is in a job. The path is from the job's top to the keep's folder, and ends
+// with the keep's file name, whichever of its copies was found. The ledger has it in this form.
+pub data FoundKeep { path: Text, keep: Keep }
 
-pub fn parse(file_name: Str) -> Keep? {
-  fields = (try file_name.strip_prefix(name_prefix)).split('.').map(field => field.to_int())
-  [some(serial), some(micros), some(token), some(inode), created] = fields else return none
-  time = try Wait.of(try Duration.checked_from_micros(micros))
-  Keep { serial, time, token, folder: Stamp { inode, created } }
+// The path of the folder that it's in, or none if that's the job's top.
+pub fn FoundKeep.subfolder(self) -> Str? {
+  (folder, some(_)) = @path.cut_last('/') else return none
+  folder
 }
-
-// The path is from the job's top. If the keep was found in an attribute, the file may have gone.
-pub data KeepFile { path: Text, keep: Keep }
 
 // The keeps that were found in a job, each in the folder that it was made for.
 pub data Findings {
   top: Stamp = Stamp {},
-  own: List<KeepFile> = [],
-  moved_in: List<KeepFile>? = none,  // those below its top, or none if only that was listed
+  own: List<FoundKeep> = [],
+  moved_in: List<FoundKeep>? = none,  // those below its top, or none if only that was listed
 }
 
-fn Findings.latest(self) -> Keep? { @own.max_by(file => file.keep.serial)?.keep }
+fn Findings.latest(self) -> Keep? { @own.max_by(stored => stored.keep.serial)?.keep }
 
-// A job's keep, and which files have been taken up, so that none counts twice. It doesn't depend on
-// their staying there.
+// A job's keep, and which keeps have been taken up, so that none counts twice. It doesn't depend on
+// their staying on the disk.
 pub type Keeping {
   pub readonly left: Duration? = none,  // none unless the job is kept
   top: Stamp = Stamp {},
@@ -74,8 +67,8 @@ fn Keeping.for_folder(self, top: Stamp) -> Keeping {
 pub fn Keeping.new_time(self, found: Findings) -> Duration? {
   known = @for_folder(found.top)
   var longest = 0s
-  for file in found.moved_in else [] {
-    if not known.moved_in.has(file.keep) { longest = max(longest, file.keep.time) }
+  for stored in found.moved_in else [] {
+    if not known.moved_in.has(stored.keep) { longest = max(longest, stored.keep.time) }
   }
 
   if found.latest() is some(keep) and keep != known.latest {
@@ -90,14 +83,14 @@ pub fn Keeping.new_time(self, found: Findings) -> Duration? {
 
 pub fn Keeping.take_up(edit self, found: Findings) {
   // Only a new keep of the job's own, or its being another folder, takes any time away.
-  claim if (old self).is_for(found.top) and found.own.all(file => file.keep == old @latest) {
+  claim if (old self).is_for(found.top) and found.own.all(stored => stored.keep == old @latest) {
     if old @left is some(had) { @left is some(now) and now >= had }
   }
 
   // The latest of its own, and each that was moved in, gives its whole time when it's first found.
   claim if found.latest() is some(keep) and keep != old @latest { @lasts(keep.time) }
-  claim every file in found.moved_in else [] {
-    if not (old @moved_in).has(file.keep) { @lasts(file.keep.time) }
+  claim every stored in found.moved_in else [] {
+    if not (old @moved_in).has(stored.keep) { @lasts(stored.keep.time) }
   }
 
   claim if (old self).new_time(found) is some(time) {
@@ -110,7 +103,7 @@ pub fn Keeping.take_up(edit self, found: Findings) {
   self = @for_folder(found.top)
   if time is not none { @left = time }
   if found.latest() is some(keep) { @latest = keep }
-  if found.moved_in is some(files) { @moved_in = Set.of(files.map(file => file.keep)) }
+  if found.moved_in is some(below) { @moved_in = Set.of(below.map(stored => stored.keep)) }
 }
 
 pub fn Keeping.elapse(edit self, span: Duration) {

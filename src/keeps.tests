@@ -1,11 +1,13 @@
+import ./keep_files
+
 const top = Stamp { inode: 7, created: 100 }
 
-fn file(serial: Int, time: Wait, folder: Stamp = top) -> KeepFile {
+fn file(serial: Int, time: Wait, folder: Stamp = top) -> FoundKeep {
   keep = Keep { serial, time, token: 1, folder }
-  KeepFile { path: keep.file_name(), keep }
+  FoundKeep { path: keep_files.name_of(keep), keep }
 }
 
-fn nested(time: Wait) -> List<KeepFile> { [file(1, time, Stamp { inode: 8 })] }
+fn nested(time: Wait) -> List<FoundKeep> { [file(1, time, Stamp { inode: 8 })] }
 
 // It was kept for an hour, ten minutes ago.
 fn kept() -> Keeping {
@@ -15,21 +17,9 @@ fn kept() -> Keeping {
   keeping
 }
 
-test "a keep's name says all of it, and fits in a folder" (keep: Keep) {
-  expect parse(keep.file_name()) == keep and keep.file_name().size <= 255
-}
-
-test "no other name is a keep" {
-  expect parse(".janitor-keep.1.2.3.4.5") is not none
-  expect parse(each("1.2.3.4.5", ".janitor-keep", ".janitor-pin")) is none
-  expect parse(
-    ".janitor-keep.{each("1.0.3.4.5", "1.-2.3.4.5", "1.2.3", "1.2.3.4.5.6", "x.2.3.4.5")}"
-  ) is none
-}
-
 test "a keep counts once, and goes on without its file" {
   var keeping = kept()
-  found = Findings { top, own: each<List<KeepFile>>([], [file(5, 1h)]), moved_in: some([]) }
+  found = Findings { top, own: each<List<FoundKeep>>([], [file(5, 1h)]), moved_in: some([]) }
   expect keeping.new_time(found) is none
   keeping.take_up(found)
   keeping.elapse(50m - 1us)
@@ -42,12 +32,12 @@ test "a keep counts once, and goes on without its file" {
 
 test "a later keep replaces the earlier, whether or not that one's file has gone" {
   later = file(6, each(1s, 1h, 9h))
-  own = each<List<KeepFile>>([later], [later, file(5, 1h)], [file(5, 1h), later])
+  own = each<List<FoundKeep>>([later], [later, file(5, 1h)], [file(5, 1h), later])
   expect kept().new_time(Findings { top, own }) == later.keep.time
 }
 
 test "an earlier keep's file that's put back doesn't shorten a later keep" {
-  own = each<List<KeepFile>>([file(4, 1s)], [file(4, 1s), file(5, 1h)])
+  own = each<List<FoundKeep>>([file(4, 1s)], [file(4, 1s), file(5, 1h)])
   expect kept().new_time(Findings { top, own }) is none
 }
 

@@ -10,6 +10,7 @@ import ./janitor { Janitor }
 import ./jobs { Job }
 import ./keep_attributes
 import ./keep_files
+import ./keep_store
 import ./keeper
 import ./ledger
 import ./notes { Notes }
@@ -129,9 +130,9 @@ claim never uses files except [
   Notes.leave,
   Notes.remove,
   keep_attributes.set,
-  keep_files.end,
+  keep_store.end_both_copies,
   keep_files.make,
-  keep_files.remove,
+  keep_files.remove_file_copies,
   ledger.save,
   ledger.discard,
 ]

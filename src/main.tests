@@ -21,7 +21,7 @@ table Name | spelling: Str {
 type Names = List<Name> where it.size <= 4
 
 fn is_kept(path: Str) -> Bool {
-  surveys.find_own_keeps(io.Folder.open_to_read(system.any_path("scratch/{path}"))).own != []
+  keep_store.find_own(io.Folder.open_to_read(system.any_path("scratch/{path}"))).own != []
 }
 
 test "no held job that a name may mean goes both unkept and unmentioned" (

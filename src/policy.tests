@@ -1,5 +1,6 @@
 import ./jobs { Location, Survey }
-import ./keeps { Findings, Keep, KeepFile, Stamp }
+import ./keep_files
+import ./keeps { Findings, FoundKeep, Keep, Stamp }
 
 const policy = Policy {
   mark_after: 72h,
@@ -75,7 +76,10 @@ test "a kept job is active, never advances, and has its whole life when it's rel
   job.mark()
   job.hold()
   keep = Keep { serial: 1, time: 10_000h, token: 1, folder: Stamp {} }
-  job.take_up(Findings { own: [KeepFile { path: keep.file_name(), keep }] }, Moment.epoch())
+  job.take_up(
+    Findings { own: [FoundKeep { path: keep_files.name_of(keep), keep }] },
+    Moment.epoch(),
+  )
   survey = Survey { bytes: 4096, fingerprint: 1, is_pinned: false }
   job.record_survey(survey, Moment.epoch())
   job.elapse(10_000h)

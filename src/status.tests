@@ -1,5 +1,6 @@
 import ./jobs { Survey }
-import ./keeps { Findings, Keep, KeepFile, Stamp }
+import ./keep_files
+import ./keeps { Findings, FoundKeep, Keep, Stamp }
 
 const noon = Moment.from_seconds(1_799_236_800)
 
@@ -35,7 +36,7 @@ test "each job has a row that says what comes next" {
 test "a kept job's row says what's left, whether or not it's in use or pinned" {
   var job = job_named("kept")
   keep = Keep { serial: 1, time: 14 * 24h, token: 1, folder: Stamp {} }
-  job.take_up(Findings { own: [KeepFile { path: keep.file_name(), keep }] }, noon)
+  job.take_up(Findings { own: [FoundKeep { path: keep_files.name_of(keep), keep }] }, noon)
   job.spend_keep(1s)
   rules = Policy { mark_after: 1s, hold_after: 1s, delete_after: 1s, min_idle: 1s, min_stay: 1s }
   expect outlook(job, rules, true) == "kept for 13d23h"

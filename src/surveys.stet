@@ -8,8 +8,7 @@ import tasks
 import unix { FileInfo, Metadata }
 import ./folder_facts { HasMount }
 import ./jobs { Survey }
-import ./keep_attributes
-import ./keeps { Findings, KeepFile, Stamp }
+import ./keep_store
 
 // Anything with this name, at any depth, pins the whole job.
 pub const pin_name = ".janitor-pin"
@@ -54,21 +53,16 @@ pub fn is_pin(path: Str) -> Bool { path.ends_with("/{pin_name}") }
 pub fn survey<E>(parent: io.Folder, name: Str, watch: fn(Str, Metadata) fails E) -> Survey {
   var bytes = 0, entries = 0, fingerprint: u64 = 0, change_times: u64 = 0, is_pinned = false
   var names_unseen = Map<Int, Int>()  // by inode
-  var deep_files = List<Int>(), keep_files = List<KeepFile>()
+  var deep_files = List<Int>(), keeps_seen = keep_store.Search()
   room = max_path_bytes - folder_facts.real_path_of(parent).size
   walk_job(parent, name, (path, metadata, opened) => {
     entries += 1
     if metadata.kind is :folder { watch(path, metadata) }
     if metadata.kind is not :folder and path.size > room { deep_files.push(metadata.inode) }
     if is_pin(path) { is_pinned = true }
-    if path.cut_last('/').1 is some(last) and keeps.parse(last) is some(keep) {
-      keep_files.push(KeepFile { path: path[name.size + 1..], keep })
-    }
-
-    if opened is some(folder) and keep_attributes.find(folder, path) is some(keep) {
-      keep_files.push(KeepFile { path: "{path}/{keep.file_name()}"[name.size + 1..], keep })
-    }
-
+    from_top = path[name.size..].trim_prefix("/")
+    keeps_seen.try_name(from_top)
+    if opened is some(folder) { keeps_seen.try_folder(from_top, folder, path) }
     fingerprint = add_to_fingerprint(fingerprint, path[name.size..], metadata)
 
     // A file's space only comes back when its last name goes.
@@ -99,37 +93,9 @@ pub fn survey<E>(parent: io.Folder, name: Str, watch: fn(Str, Metadata) fails E)
     shared_files: names_unseen.size,
     change_times,
     deep_files,
-    keeps: sort_keeps(top, stamp, keep_files),
+    keeps: keeps_seen.finish(top, stamp),
     entries,
   }
-}
-
-// All the keeps of a job's top folder, even those that were made for another.
-pub fn list_keeps(top: io.Folder) -> List<KeepFile> {
-  var found = top.list_names().filter_map(path => KeepFile { path, keep: try keeps.parse(path) })
-  if keep_attributes.find(top.handle, top.name) is some(keep) {
-    found.push_unique(KeepFile { path: keep.file_name(), keep })
-  }
-
-  found
-}
-
-// Finds a job's own keeps without walking it.
-pub fn find_own_keeps(top: io.Folder) -> Findings {
-  stamp = folder_facts.stamp_of(top)
-  Findings { top: stamp, own: list_keeps(top).filter(file => file.keep.folder.matches(stamp)) }
-}
-
-// Sorts out the files that a walk has found. Each only counts in the folder that it was made for.
-fn sort_keeps(top: io.Folder, stamp: Stamp, files: [KeepFile]) -> Findings {
-  if files.is_empty() { return Findings { top: stamp, moved_in: some([]) } }
-  moved_in = files.filter(file => {
-    file.path.cut_last('/') is (folder, some(_))
-      and file.keep.folder.matches(folder_facts.stamp_of(top.subfolder(folder)))
-  })
-
-  // A keep that was made before these were moved in mustn't be found after them, and replace them.
-  Findings { ..find_own_keeps(top), moved_in }
 }
 
 // This leaves out what the janitor may change itself: a folder's access time, by listing it, and

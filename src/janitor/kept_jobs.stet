@@ -10,7 +10,7 @@ fn Janitor.update_keeps(edit self) {
     if not may_have_news and not @jobs[id].keeping.is_over() { continue }
 
     // If its top can't be listed, the walk before any step fails too, and says why.
-    found = surveys.find_own_keeps(@open_top(id)) catch _ { none }
+    found = keep_store.find_own(@open_top(id)) catch _ { none }
     var has_new_keep = false
     if found is some(findings) {
       _ = @unlisted.swap_remove(id)
@@ -48,9 +48,11 @@ fn Janitor.clear_ended_keeps(edit self, id: JobId, found: Findings) {
   claim identical(@jobs, old @jobs)
 
   if @jobs[id].is_kept() and not @jobs[id].keeping.is_over() { return }
-  files = found.own + (found.moved_in else @jobs[id].survey?.keeps.moved_in else [])
-  if files.is_empty() { return }
-  keep_files.end(@open_top(id), files) catch e { @complain("can't remove a keep that's over: {e}") }
+  ended = found.own + (found.moved_in else @jobs[id].survey?.keeps.moved_in else [])
+  if ended.is_empty() { return }
+  keep_store.end_both_copies(@open_top(id), ended) catch e {
+    @complain("can't remove a keep that's over: {e}")
+  }
 }
 
 fn Janitor.open_top(self, id: JobId) -> io.Folder {
