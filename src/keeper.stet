@@ -31,20 +31,21 @@ pub Refusal is Shown {
   }
 }
 
+// Which copies a new keep has. With only its file, it's lost if that goes before a janitor sees it.
+pub type Copies = file_and_attribute | file_only(cause: io.Error)
+
 pub data Kept {
   name: Text,
   held_namesakes: List<Text> = [],  // the paths of the held jobs that may have been meant instead
-  unprotected: io.Error? = none,    // why the keep has only its file, if it has
+  copies: Copies = :file_and_attribute,
 }
 
 pub fn keep(path: Path, typed: Str, time: Wait) -> Kept {
-  claim if succeeds {
-    last keep_folder returned problem and problem == result.unprotected
-  }
+  claim if succeeds { last keep_folder returned copies and copies == result.copies }
 
   (job, top, all_jobs) = open_job(io.Folder.open_to_edit(path), typed.trim_suffix("/"))
-  unprotected = keep_folder(top, time)
-  Kept { name: job.name(), held_namesakes: held_namesakes_of(job, all_jobs), unprotected }
+  copies = keep_folder(top, time)
+  Kept { name: job.name(), held_namesakes: held_namesakes_of(job, all_jobs), copies }
 }
 
 // Only a job at the top is chosen over others of its name.
@@ -54,15 +55,14 @@ fn held_namesakes_of(job: Found, all_jobs: [Found]) -> List<Text> {
   held.map(other => area.path_of(other.location))
 }
 
-// Returns the reason if the keep couldn't be put in the folder's attributes too.
-fn keep_folder(top: io.Folder, time: Wait) -> io.Error? {
+fn keep_folder(top: io.Folder, time: Wait) -> Copies {
   // It only says yes if the job was seen out of the trash after its keep was made.
   claim if succeeds {
     keep_files.make returned _ and after keep_files.make returned _ { fate_of returned :safe }
   }
 
   // It has nothing to warn of only if the same goes for that keep's attribute.
-  claim if succeeds and result is none {
+  claim if succeeds and result is :file_and_attribute {
     last keep_files.make returned made
       and keep_attributes.set(_, made.keep) returned _
       and after keep_attributes.set returned _ { fate_of returned :safe }
@@ -83,19 +83,18 @@ fn keep_folder(top: io.Folder, time: Wait) -> io.Error? {
   // The attribute replaces the earlier keep's, so it waits for a verdict. It needs one of its own,
   // since the file may have been removed before any janitor saw it.
   confirm(top, made)
-  var problem: io.Error? = none
-  keep_attributes.set(top, made.keep) catch e { problem = e }
+  var copies = Copies.file_and_attribute
+  keep_attributes.set(top, made.keep) catch e { copies = :file_only(e) }
   confirm(top, made)
 
   // One that stays, such as another user's in a sticky folder, is outranked anyway. If it was made
   // just now, its attribute may have replaced this one's, and then has to stand for both.
-  (if problem is none {
-    keep_files.remove_file_copies(top, earlier)
-  } else {
-    keep_store.end_both_copies(top, earlier)
-  }) catch _ {}
+  match copies {
+    :file_and_attribute => keep_files.remove_file_copies(top, earlier)
+    :file_only(_) => keep_store.end_both_copies(top, earlier)
+  } catch _ {}
 
-  problem
+  copies
 }
 
 // Takes the keep back and fails, unless the janitor is sure to hear of it in time.

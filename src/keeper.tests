@@ -69,7 +69,8 @@ test "a keep that can't have its attribute still replaces the earlier one, and s
   _ = keep("scratch", "j", 9h)
   reason = each(system.FsError.unsupported, :denied, :full)
   FileControl.set_attribute.answer_next(:failed(reason))
-  expect keep("scratch", "j", 1h).unprotected?.reason == reason and times_in("j") == [1h]
+  expect keep("scratch", "j", 1h).copies is :file_only(cause) and cause.reason == reason
+  expect times_in("j") == [1h]
 }
 
 test "ending a keep, at any point, doesn't undo a later one" {

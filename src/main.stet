@@ -191,7 +191,7 @@ fn keep_job(scratch: Path, job: Str, time: Wait) -> u8 {
     report.log_problem("to keep the held job of that name, use {status.as_shown(path)}")
   }
 
-  if kept.unprotected is some(e) {
+  if kept.copies is :file_only(e) {
     report.log_problem(
       "this keep is lost if its file is removed before a janitor has seen it, as by git clean, "
         + "because it can't be put in an extended attribute: {e}"
