@@ -12,6 +12,7 @@ import tasks
 import unix { FileInfo, Process }
 import ./folder_facts { Mount }
 import ./jobs { JobId, Location, Place }
+import ./permissions
 import ./space { Space }
 import ./surveys
 
@@ -66,8 +67,7 @@ pub fn Area.open(path: Path) -> Area {
 fn own_folder(parent: io.Folder, name: Str, mode: Int) -> io.Folder {
   parent.make_folders(name, mode)
   folder = parent.subfolder(name)
-  metadata = file_details.metadata_of(folder)
-  if metadata.user != Process.user() or (metadata.mode & 0o022) != 0 {
+  if not permissions.is_writable_only_by(file_details.metadata_of(folder), Process.user()) {
     fail AreaError.untrusted(folder.name)
   }
 

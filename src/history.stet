@@ -7,6 +7,7 @@
 import crc
 import io
 import ./ledger
+import ./permissions
 
 const part_prefix = "history."
 
@@ -78,7 +79,7 @@ fn make_room(home: io.Folder, entry_bytes: Int, limits: Limits) -> Text {
 fn append(home: io.Folder, part: Str, entry: Str) {
   file = home.open_to_write(part, mode: 0o644, durable: false)
   end = file.size()
-  if end == 0 { ledger.share_with_its_readers(home, file) }
+  if end == 0 { permissions.copy_readers(home, ledger.file_name, file) }
   file.write_at(end, entry) catch e {
     // If all but its last byte was written, trying again would give the line twice.
     file.resize(end)

@@ -6,16 +6,14 @@ import bytes { Bytes }
 import crc
 import file_details
 import io
-import unix { Metadata }
+import ./drafts
 import ./jobs { Job, JobId }
+import ./permissions { is_exposed }
 import ./policy { Policy }
 
-const file_name = "ledger"
+pub const file_name = "ledger"
 const heading = "janitor ledger\n"
 const checksum_bytes = 8
-
-// A file is written in .janitor under this name, so that nobody ever finds part of it.
-pub const draft_name = "draft"
 
 pub data Ledger {
   saved_at: Moment,
@@ -38,6 +36,7 @@ Damaged is Shown {
   }
 }
 
+// Whoever can write the ledger can have any job deleted, so it's refused if others could.
 pub fn load(home: io.Folder) -> Ledger? {
   claim if succeeds and result is not none { last is_exposed returned false }
 
@@ -61,19 +60,13 @@ fn decode(saved: [u8]) -> Ledger? {
   bytes.try_decode<Ledger>(try saved.slice(heading.size, end))
 }
 
-// Whoever can write the ledger can have any job deleted. The janitor's user is the one who owns
-// .janitor, and an ACL that lets anyone else write shows in the group's bits.
-fn is_exposed(home: io.Folder, found: Metadata) -> Bool {
-  (found.mode & 0o022) != 0 or found.user != file_details.metadata_of(home).user
-}
-
 pub fn save(home: io.Folder, ledger: Ledger) {
   contents = encode(ledger)
 
   // A plain save would keep its permissions. To mend those first would vouch for what's in it.
   if file_details.metadata_in(home, file_name) is some(found) and is_exposed(home, found) {
-    _ = write_draft(home, contents)
-    return home.rename(draft_name, file_name)
+    _ = drafts.write(home, contents, file_name)
+    return home.rename(drafts.file_name, file_name)
   }
 
   home.save(file_name, contents, mode: 0o644)
@@ -83,28 +76,3 @@ pub fn save(home: io.Folder, ledger: Ledger) {
 pub fn discard(home: io.Folder) { home.remove(file_name) }
 
 pub fn owner(home: io.Folder) -> Int? { file_details.metadata_in(home, file_name)?.user }
-
-// Writes a new, durable draft for the ledger's readers.
-pub fn write_draft(home: io.Folder, contents: [u8]) -> Metadata {
-  home.remove(draft_name, durable: false)
-  draft = home.create_new(draft_name, replacing: none, mode: 0o644)
-  share_with_its_readers(home, draft)
-  draft.add(contents)
-  draft.sync()
-  file_details.metadata_of(draft)
-}
-
-// Lets whoever may read the ledger read `file`, and nobody else write it. A ledger keeps the
-// readers that it was first saved with, whom the umask may no longer allow.
-pub fn share_with_its_readers(home: io.Folder, file: io.File) {
-  saved = home.open(file_name) catch io.Error { reason: :missing, .. } { return }
-  found = file_details.metadata_of(saved)
-  if not is_exposed(home, found) {
-    _ = file_details.copy_permissions(saved, file, 0o644)
-    return
-  }
-
-  // That would copy its owner and its ACL too. Only root may choose a group that it isn't in.
-  file_details.set_metadata(file, group: found.group) catch io.Error { reason: :denied, .. } {}
-  file_details.set_metadata(file, mode: found.mode & 0o644)
-}

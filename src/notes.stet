@@ -8,8 +8,9 @@ import io
 import tasks
 import unix { Metadata, Process }
 import ./area { Area }
+import ./drafts
 import ./jobs { Location }
-import ./ledger { draft_name }
+import ./ledger
 import ./status
 
 const suffix = ".held"
@@ -43,7 +44,7 @@ pub fn Notes.leave(edit self, within: Area, name: Str, held_line: Str) {
   claim never uses files except [
     files.read,
     Notes.remove,
-    ledger.write_draft,
+    drafts.write,
     io.Folder.rename_new,
     io.Folder.remove,
   ]
@@ -53,11 +54,12 @@ pub fn Notes.leave(edit self, within: Area, name: Str, held_line: Str) {
   @sizes[name] = tasks.uncanceled(forever, () => {
     {
       // This syncs. A note that a power cut had emptied would never be known for one.
-      draft = ledger.write_draft(within.home, "{held_line}{ending_of(name)}")
-      within.home.rename_new(draft_name, file, durable: false, into: scratch)
+      draft = drafts.write(within.home, "{held_line}{ending_of(name)}", ledger.file_name)
+      within.home.rename_new(drafts.file_name, file, durable: false, into: scratch)
       draft.blocks * 512
     } catch e {
-      within.home.remove(draft_name, durable: false) catch _ {}  // The next note tries again.
+      // If this fails too, the next note tries again.
+      within.home.remove(drafts.file_name, durable: false) catch _ {}
       fail scratch.error(file, e.reason)
     }
   })
