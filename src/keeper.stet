@@ -9,7 +9,7 @@ import ./keep_files
 import ./keep_store
 import ./keeps { FoundKeep }
 import ./policy { Wait }
-import ./status
+import ./report
 
 // A janitor decides on a job in the trash within one look, unless it has been stopped.
 const max_verdict_wait = 10s
@@ -123,7 +123,7 @@ fn open_job(scratch: io.Folder, typed: Str) -> (Found, io.Folder, List<Found>) {
 fn find_job(scratch: io.Folder, now: Census, typed: Str) -> Found {
   var meant = jobs_meant(now.jobs, name => name == typed)
   if meant.is_empty() {
-    meant = jobs_meant(now.jobs, name => status.as_shown(name) == typed)
+    meant = jobs_meant(now.jobs, name => report.as_shown(name) == typed)
   }
 
   if meant.size > 1 { fail Refusal.ambiguous }

@@ -188,7 +188,7 @@ fn keep_job(scratch: Path, job: Str, time: Wait) -> u8 {
 
   Console.line(system.unquoted_line("kept {kept.name} for {report.span(time)}"))
   for path in kept.held_namesakes {
-    report.log_problem("to keep the held job of that name, use {status.as_shown(path)}")
+    report.log_problem("to keep the held job of that name, use {report.as_shown(path)}")
   }
 
   if kept.copies is :file_only(e) {

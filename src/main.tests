@@ -47,8 +47,8 @@ test "no held job that a name may mean goes both unkept and unmentioned" (
   expect Log.lines.size == paths.size
   for at, path in paths {
     advice = "janitor: to keep the held job of that name, use "
-    expect Log.lines[at] == advice + status.as_shown(path) and not is_kept(path)
-    expect keep_job("scratch", status.as_shown(path), 1h) == 0 and is_kept(path)
+    expect Log.lines[at] == advice + report.as_shown(path) and not is_kept(path)
+    expect keep_job("scratch", report.as_shown(path), 1h) == 0 and is_kept(path)
   }
 
   expect Log.lines.size == paths.size

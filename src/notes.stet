@@ -11,7 +11,7 @@ import ./area { Area }
 import ./drafts
 import ./jobs { Location }
 import ./ledger
-import ./status
+import ./report
 
 const suffix = ".held"
 
@@ -33,7 +33,7 @@ pub fn subject_of(file: Str) -> Text? { Text(try file.strip_suffix(suffix)) }
 
 // All that follows the `held` line.
 fn ending_of(name: Str) -> Text {
-  path = status.as_shown(area.path_of(Location { place: :holding, name }))
+  path = report.as_shown(area.path_of(Location { place: :holding, name }))
   "\nIt is now in {path}. To save it from deletion, use janitor keep, or touch any file in it.\n"
 }
 

@@ -48,7 +48,6 @@ test top_of {
 pub fn Occupants.first_in(self, job: Job) -> Occupant? {
   inodes = [job.id] + (job.survey?.deep_files else [])
   var found = inodes.filter_map(inode => @by_inode.get(inode))
-  path = "{area.prefix_of(job.location.place)}{job.location.name}"
-  if @by_path.get(path) is some(occupant) { found.push(occupant) }
+  if @by_path.get(area.path_of(job.location)) is some(occupant) { found.push(occupant) }
   found.min_by(occupant => occupant.id)
 }

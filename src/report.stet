@@ -4,6 +4,7 @@ import printf
 import system
 import tasks
 import time
+import unicode
 import ./jobs { Job, Stage }
 import ./shortage { Plan }
 
@@ -23,6 +24,9 @@ test span {
   1h        => "1h0m"
   77h + 59m => "3d5h"
 }
+
+// A name as the table of `status` spells it, with no control characters.
+pub fn as_shown(name: Str) -> Text { unicode.format_table([[Text(name)]], []).trim_suffix("\n") }
 
 pub table next_step(stage: Stage) -> LogLine {
   :active => "marked"

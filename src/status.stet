@@ -19,9 +19,6 @@ pub fn describe_only(jobs: [Found], records: Ledger?) -> Text {
   )
 }
 
-// A name as the table spells it, with no control characters.
-pub fn as_shown(name: Str) -> Text { unicode.format_table([[Text(name)]], []).trim_suffix("\n") }
-
 fn format(as_of: Moment, rows: List<List<Text>>) -> Text {
   heading: List<List<Text>> = [["JOB", "STAGE", "SIZE", "IDLE", "LAST ACTIVITY", "NEXT"]]
   listing = unicode.format_table(heading + rows, [:left, :left, :right, :right])
