@@ -3,7 +3,7 @@ import system
 import unix
 import ./inotify { Inotify, QueueId, Report, WatchId }
 import ./jobs { Activity, JobId }
-import ./queues { Queues }
+import ./queues { Queues, flooding_traffic }
 
 // These are from <sys/inotify.h>.
 const in_access: u32 = 0x1
@@ -29,7 +29,7 @@ pub type Watches {
   by_job: Map<JobId, Set<WatchId>> = Map(),
   by_inode: Map<Int, WatchId> = Map(),  // each folder's latest watch
   released: List<(JobId, Set<WatchId>)> = [],
-  seating: Queues = Queues(),
+  queues: Queues = Queues(),
 }
 
 pub data News {
@@ -41,8 +41,8 @@ pub fn Watches.new() -> Watches { Watches {} }
 
 // Watches one folder of a job. One that was moved from another job changes its owner.
 pub fn Watches.add(edit self, job: JobId, path: Str, folder: unix.Metadata) {
-  if not @by_job.has(job) { @seating.seat(job) }
-  queue = @seating.queue_of(job)
+  if not @by_job.has(job) { @queues.assign(job) }
+  queue = @queues.queue_of(job)
   watch = Inotify.add(queue, system.raw_name_bytes(path), folder.device, folder.inode)
   if @by_inode.get(folder.inode) is some(earlier) and earlier != watch { @release_watch(earlier) }
   @by_inode[folder.inode] = watch
@@ -52,11 +52,13 @@ pub fn Watches.add(edit self, job: JobId, path: Str, folder: unix.Metadata) {
 
 pub fn Watches.has(self, job: JobId) -> Bool { @by_job.has(job) }
 
-// Takes account of how many files and folders a walk has found in a job.
-pub fn Watches.weigh(edit self, job: JobId, entries: Int) { @seating.weigh(job, entries) }
+// A burst of work may send an event for each file and folder that a walk has found in a job.
+pub fn Watches.record_entries(edit self, job: JobId, entries: Int) {
+  @queues.raise_traffic(job, entries)
+}
 
 // Whether releasing a job's watches and adding them again would move them to a safer queue.
-pub fn Watches.is_crowded(self, job: JobId) -> Bool { @seating.is_crowded(job) }
+pub fn Watches.is_crowded(self, job: JobId) -> Bool { @queues.is_crowded(job) }
 
 // Gives up a job's watches, apart from any that are added again before the next `collect`. They
 // last until then, so that no event is lost.
@@ -72,7 +74,7 @@ fn Watches.release_watch(edit self, watch: WatchId) {
 
 pub fn Watches.forget(edit self, job: JobId) {
   @release(job)
-  @seating.unseat(job)
+  @queues.forget(job)
 }
 
 pub fn Watches.collect(edit self) -> News {
@@ -95,7 +97,7 @@ pub fn Watches.collect(edit self) -> News {
     jobs = @jobs_in(report.watch.queue)
     if jobs.size > 1 { has_shared_queue_overflowed = true }
     for job in jobs {
-      if stirred[job] is not :events_lost { @seating.weigh(job, queues.flooding_weight) }
+      if stirred[job] is not :events_lost { @queues.raise_traffic(job, flooding_traffic) }
     }
   }
 

@@ -55,7 +55,7 @@ fn Janitor.walk(edit self, id: JobId) -> Survey {
 
   // Another folder's walk would seem to show that this one's keep was a namesake's.
   if survey.keeps.top.inode != id { fail parent.error(location.name, :changed) }
-  @watches.weigh(id, survey.entries)
+  @watches.record_entries(id, survey.entries)
   survey
 }
 
