@@ -48,3 +48,36 @@ test "a folder that has moved to another job only stirs that, whether or not its
   Inotify.emit(inode_of("moved"), :opened)
   expect watches.collect().stirred.keys() == [2]
 }
+
+type Owner = Int where 1 <= it <= 3
+type Name = a | b | c
+type Step = add(Owner, Name) | release(Owner) | forget(Owner) | flood(Name) | collect
+type Steps = List<Step> where it.size <= 30
+
+fn Watches.expect_fields_to_agree(self) {
+  expect Set.of(@owners.keys()) == Inotify.watched
+  for id, owner in @owners {
+    is_released = @released.any(((job, ids)) => job == owner.job and ids.has(id))
+    expect is_released or (@wanted.get(owner.job) is some(ids) and ids.has(id))
+  }
+
+  for inode, id in @by_inode { expect @owners.get(id)?.inode == inode }
+  for job, _ in @wanted { expect @queues.queue_of(job) < Inotify.queue_count }
+}
+
+test "the fields agree, however folders and jobs come and go" (steps: Steps) {
+  Inotify.max_queues = 2
+  for name in Name.all { io.make_folders("./{name}") }
+  var watches = Watches()
+  for step in steps {
+    match step {
+      :add(job, name) => watch(edit watches, job, name.name)
+      :release(job) => watches.release(job)
+      :forget(job) => watches.forget(job)
+      :flood(name) => Inotify.flood(inode_of("./{name}"), :opened)
+      :collect => _ = watches.collect()
+    }
+
+    watches.expect_fields_to_agree()
+  }
+}
