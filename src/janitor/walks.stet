@@ -60,6 +60,11 @@ fn Janitor.walk(edit self, id: JobId) -> Survey {
 }
 
 fn Janitor.record_walk(edit self, id: JobId, survey: Survey) {
+  claim @jobs.get(id) is some(job)
+    and if job.may_retire() {
+      not survey.is_pinned and (old @jobs)[id].keeping.new_time(survey.keeps) is none
+    }
+
   if @jobs[id].is_contradicted_by(survey) { @stir(id, :left_traces) }
   @jobs[id].record_survey(survey, Clock.now())
   has_new_keep = @take_up(id, survey.keeps)
