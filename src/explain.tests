@@ -4,7 +4,7 @@ import ./fakes { FakeInotify, FakeProcfs, announcements, inode_of }
 import ./inotify { Inotify }
 import ./policy { Policy }
 import ./procfs { Procfs }
-import ./scenes { run_for, second_each, wait, while_running }
+import ./scenes { Setup, run_for, second_each, wait, while_running }
 
 fn disk_with_jobs() -> FakeDisk {
   var disk = FakeDisk.new()
@@ -78,11 +78,11 @@ test "its table has the jobs that exist now, whatever the records say" {
 }
 
 test "every job of a name has a row, held or not" {
-  rules = Policy { ..second_each, delete_after: 9s }
-  run_for(2s, rules)
+  setup = Setup { rules: Policy { ..second_each, delete_after: 9s } }
+  run_for(2s, setup)
   io.make_folders("scratch/j")
   second = inode_of("scratch/j")
-  run_for(2s, rules)
+  run_for(2s, setup)
   io.make_folders("scratch/j")
   expect rows_of("j") == [
     ".janitor/holding/j: deleted in 7s",

@@ -6,7 +6,7 @@ import ./fakes { Event, FakeInotify, FakeProcfs, inode_of }
 import ./inotify { Inotify }
 import ./policy { Policy }
 import ./procfs { Procfs }
-import ./scenes { second_each, wait, while_running }
+import ./scenes { Setup, second_each, wait, while_running }
 
 with Fs, Disk, FileInfo, FileControl = FakeDisk.new(),
   Inotify = FakeInotify {},
@@ -15,7 +15,9 @@ with Fs, Disk, FileInfo, FileControl = FakeDisk.new(),
   Log = FakeLog.new(),
   Stdout, Console = FakeStdout.new()
 
-const rules = Policy { ..second_each, mark_after: 100ms, hold_after: 100ms, delete_after: 1h }
+const quick = Setup {
+  rules: Policy { ..second_each, mark_after: 100ms, hold_after: 100ms, delete_after: 1h },
+}
 
 // Returns the inode number of the folder that its files are in.
 fn make_job(name: Str, files: Int) -> Int {
@@ -50,7 +52,7 @@ test "a burst of any work brings back the jobs that it's in, and no others" (bur
       wait(100ms)
       expect revived() == Name.all.filter(name => burst.any(((used, _)) => used == name))
     },
-    rules,
+    quick,
   )
 
   expect Log.lines == []
@@ -68,7 +70,7 @@ test "however few queues there are, no burst hides the use of any job" (bursts: 
       wait(100ms)
       expect burst.all(((used, _)) => revived().has(used))
     },
-    rules,
+    quick,
   )
 }
 
@@ -89,7 +91,7 @@ test "a job that's far larger than the rest has its own queue, from the round th
     work_in(large, work)
     wait(100ms)
     expect revived() == [] and io.exists("scratch/0") and Log.lines == []
-  }, rules)
+  }, quick)
 }
 
 test "a small job that has filled a shared queue then has its own, and the rest settle" {
@@ -107,5 +109,5 @@ test "a small job that has filled a shared queue then has its own, and the rest 
     watches_added = Inotify.add.calls.size
     wait(1s)
     expect Inotify.add.calls.size == watches_added
-  }, rules)
+  }, quick)
 }

@@ -2,21 +2,19 @@
 // rules. The model shares no code with the policy or the plan.
 import file_details
 import io
-import sim
 import system { FakeDisk, FakeLog, FakeStdout }
-import tasks
 import unix { FakeProcess, FileInfo }
 import ./creations { note_creation, record_creations_of }
 import ./fakes {
   BindMounts, Event, FakeInotify, FakeProcfs, announcements, inode_of, space_in_notes,
 }
 import ./inotify { Inotify }
-import ./janitor { Janitor }
 import ./jobs { Job }
 import ./keeper
 import ./ledger { Ledger }
 import ./policy { Policy }
 import ./procfs { Procfs }
+import ./scenes { Setup, wait, while_running }
 import ./status
 
 with Fs, Disk, FileInfo, FileControl = FakeDisk.new(),
@@ -449,25 +447,19 @@ type Steps = List<Step> where it.size <= 10
 data Run { while_stopped: Step, steps: Steps }
 type Runs = List<Run> where 1 <= it.size <= 3
 
-// The model runs half a round behind the janitor, so that their steps never tie.
+// This starts half a round behind the janitor.
 fn World.follow(edit self, steps: [Step]) {
-  _ = tasks.sleep(round / 2)
   for edit job in @jobs { job.unused = max(job.unused, round) }
   @check_round(0s)
   for step in steps {
     for _ in 0..@take_step(step, true) {
       @set_free_space()
-      _ = tasks.sleep(round)
+      wait(round)
       @check_round(round)
     }
 
     @check_disk()
   }
-}
-
-fn run_janitor() {
-  var running = Janitor.start("scratch", rules, :bytes(min_free))
-  running.run(round)
 }
 
 // Returns the steps that were announced, without their times or the details of a shortage.
@@ -476,18 +468,13 @@ fn check_history(runs: [Run]) -> List<Text> {
 }
 
 fn follow_history(runs: [Run]) -> List<Text> {
-  sim.set_max_delay(0ms)  // Otherwise the janitor drifts behind the model in a long history.
   var world = World {}
   for (name, file_blocks) in [("a", 1), ("b", 9), ("c", 4)] { world.add_job(name, file_blocks) }
   for run in runs {
-    Inotify.reset()
     _ = world.take_step(run.while_stopped, false)
     world.set_free_space()
-    _ = tasks.race(
-      () => world.follow(run.steps) catch e { panic("the model failed: {e}") },
-      () => run_janitor() catch e { panic("the janitor stopped: {e}") },
-    )
-    _ = tasks.sleep(1000h)
+    while_running(() => world.follow(run.steps), Setup { rules, min_free, interval: round })
+    wait(1000h)
   }
 
   lines = announcements().filter_map(announced => {

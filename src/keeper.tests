@@ -6,10 +6,9 @@ import ./fakes { FakeInotify, FakeProcfs, inode_of }
 import ./folder_facts
 import ./inotify { Inotify }
 import ./keeps
-import ./policy { Policy }
 import ./procfs { Procfs }
 import ./races { describe_tree, meddle_at_each_operation }
-import ./scenes { run_for, run_janitor, second_each, wait }
+import ./scenes { held_for_long, run_for, run_janitor, wait }
 
 fn disk_with_job() -> FakeDisk {
   var disk = FakeDisk.new()
@@ -30,7 +29,7 @@ fn times_in(path: Str) -> List<Duration> {
   keep_store.find_own(top).own.map(file => file.keep.time)
 }
 
-fn hold_all() { run_for(2s, Policy { ..second_each, delete_after: 1h }) }
+fn hold_all() { run_for(2s, held_for_long) }
 
 test "it leaves one hidden file, which outlasts a power cut, and nothing else" {
   io.sync_tree(".")

@@ -11,7 +11,7 @@ import ./keeper
 import ./ledger
 import ./policy { Policy, Wait }
 import ./procfs { Procfs }
-import ./scenes { run_for, run_janitor, second_each, wait, while_running }
+import ./scenes { Setup, run_for, run_janitor, second_each, wait, while_running }
 import ./status
 
 fn disk_with_jobs() -> FakeDisk {
@@ -183,7 +183,7 @@ test "a keep follows its job through a rename, and passes to no namesake or copy
 test "a job that a kept one is moved into is kept for at least what was left" {
   keep("a", 5s)
   if each(false, true) { keep("b", 3s) }
-  run_for(each(0s, 2s), Policy { ..second_each, mark_after: 1h })
+  run_for(each(0s, 2s), Setup { rules: Policy { ..second_each, mark_after: 1h } })
   io.rename("scratch/a", each<Path>("scratch/b/a", "scratch/b/sub/a"))
   while_running(() => {
     expect has_said("kept b: for 5s")
@@ -203,7 +203,7 @@ test "a shortage passes over a kept job" {
   io.rename("scratch/big", "scratch/large")
   Fs.free_bytes = (1 << 20) - 30 * 4096
   rules = Policy { mark_after: 72h, hold_after: 48h, delete_after: 48h, min_idle: 1s, min_stay: 1s }
-  while_running(() => wait(10s), rules, min_free: 1 << 20)
+  while_running(() => wait(10s), Setup { rules, min_free: 1 << 20 })
   expect steps_of("mid") == "marked held deleted" and steps_of("large") == "kept"
   expect steps_of("small") == "" and steps_of("a") == ""
 }

@@ -2,7 +2,7 @@
 import system { FakeDisk, FakeLog, FakeStdout }
 import unix { FakeProcess }
 import ./fakes { FakeInotify, FakeProcfs, inode_of }
-import ./scenes { run_for, second_each }
+import ./scenes { held_for_long, run_for }
 
 with Fs, Disk, FileInfo, FileControl = FakeDisk.new(),
   Inotify = FakeInotify {},
@@ -34,7 +34,7 @@ test "no held job that a name may mean goes both unkept and unmentioned" (
   for name in held {
     io.make_folders("scratch/{name.spelling}")
     if name == typed { meant.push(inode_of("scratch/{name.spelling}")) }
-    run_for(2s, Policy { ..second_each, delete_after: 1h })
+    run_for(2s, held_for_long)
   }
 
   paths = io.list_names("scratch/.janitor/holding")

@@ -1,16 +1,14 @@
 // Mounts and unreadable folders that come and go in a job, on a fake disk. They send no event.
 import file_details
 import io
-import sim
 import system { FakeDisk, FakeLog, FakeStdout }
-import tasks
 import unix { FakeProcess }
 import ./fakes { BindMounts, FakeInotify, FakeProcfs, announcements, inode_of }
 import ./inotify { Inotify }
-import ./janitor { Janitor }
 import ./ledger
 import ./policy { Policy }
 import ./procfs { Procfs }
+import ./scenes { Setup, second_each, wait, while_running }
 import ./status
 
 with Fs, Disk, FileInfo, FileControl = FakeDisk.new(),
@@ -20,49 +18,26 @@ with Fs, Disk, FileInfo, FileControl = FakeDisk.new(),
   Log = FakeLog.new(),
   Stdout, Console = FakeStdout.new()
 
-const rules = Policy {
-  mark_after: 10s,
-  hold_after: 1s,
-  delete_after: 1s,
-  min_idle: 6h,
-  min_stay: 15m,
-}
-
-fn wait(span: Duration) { _ = tasks.sleep(span) }
-
-// The scene is half a round behind the janitor, so that their steps never tie.
-fn while_running(interval: Duration, scene: fn() fails io.Error) {
-  sim.set_max_delay(0ms)
-  Inotify.reset()
-  _ = tasks.race(
-    () => {
-      wait(interval / 2)
-      scene() catch e { panic("the scene failed: {e}") }
-    },
-    () => run_janitor(interval) catch e { panic("the janitor stopped: {e}") },
-  )
-}
-
-fn run_janitor(interval: Duration) {
-  var running = Janitor.start("scratch", rules, :bytes(0))
-  running.run(interval)
-}
+const usual = Setup { rules: Policy { ..second_each, mark_after: 10s }, interval: 1s }
 
 fn has_said(words: Str) -> Bool { announcements().any(line => line.contains(words)) }
 
 test "the time before a mount was found isn't idle" with FileInfo = BindMounts {} {
   io.make_folders("scratch/m/inner")
   inner = inode_of("scratch/m/inner")
-  while_running(100ms, () => {
-    wait(2s)
-    FileInfo.mounted.add(inner)
-    wait(13s)
-    FileInfo.mounted.clear()
-    wait(10s)
-    expect not has_said("marked m")
-    wait(1.9s)
-    expect has_said("marked m")
-  })
+  while_running(
+    () => {
+      wait(2s)
+      FileInfo.mounted.add(inner)
+      wait(13s)
+      FileInfo.mounted.clear()
+      wait(10s)
+      expect not has_said("marked m")
+      wait(1.9s)
+      expect has_said("marked m")
+    },
+    Setup { ..usual, interval: 100ms },
+  )
 }
 
 type Depth = Int where 0 <= it <= 2
@@ -78,7 +53,7 @@ test "whenever a mount is found, its job is back in place and gets a whole new l
   io.make_folders("scratch/m/d/d")
   folder = inode_of(system.any_path("scratch/m{"/d".repeat(depth)}"))
   var was_found = false
-  while_running(1s, () => {
+  while_running(() => {
     wait(1s * mounted_at)
     FileInfo.mounted.add(folder)
     wait(1s * lasts)
@@ -89,10 +64,10 @@ test "whenever a mount is found, its job is back in place and gets a whole new l
     FileInfo.mounted.clear()
     wait(1s)
     if was_found { expect_whole_life() }
-  })
+  }, usual)
 
   FileInfo.mounted.clear()
-  if was_found and goes_while_stopped { while_running(1s, expect_whole_life) }
+  if was_found and goes_while_stopped { while_running(expect_whole_life, usual) }
 }
 
 // This begins half a second after the walk that starts the job's clock.
@@ -110,12 +85,12 @@ test "a mount that's only found by the walk before an erasure saves its job too"
     with FileInfo = BindMounts {} {
   io.make_folders("scratch/.janitor/trash/.m/inner")
   FileInfo.mounted.add(inode_of("scratch/.janitor/trash/.m/inner"))
-  while_running(1s, () => {
+  while_running(() => {
     expect io.exists("scratch/m/inner")
     FileInfo.mounted.clear()
     wait(1s)
     expect_whole_life()
-  })
+  }, usual)
 }
 
 test "whenever a walk is refused a folder, its job is back in place and gets a whole new life" (
@@ -124,7 +99,7 @@ test "whenever a walk is refused a folder, its job is back in place and gets a w
 ) {
   io.make_folders("scratch/m/d/d")
   folder = io.Folder.open_to_edit(system.any_path("scratch/m{"/d".repeat(depth)}"))
-  while_running(1s, () => {
+  while_running(() => {
     wait(1s * refused_at)
     file_details.set_metadata(folder, mode: 0o300)  // As with a mount, no event tells of it.
     wait(14s)
@@ -134,7 +109,7 @@ test "whenever a walk is refused a folder, its job is back in place and gets a w
     file_details.set_metadata(folder, mode: 0o755)
     wait(1s)
     expect_whole_life()
-  })
+  }, usual)
 }
 
 fn status_of_jobs() -> Text {
@@ -146,11 +121,11 @@ test "a folder that's only refused to the walk before an erasure saves its job t
   io.make_folders("scratch/.janitor/trash/.m/inner")
   below = each("", "/inner")
   file_details.chmod(system.any_path("scratch/.janitor/trash/.m{below}"), 0o300)
-  while_running(1s, () => {
+  while_running(() => {
     expect io.exists("scratch/m")
     file_details.chmod(system.any_path("scratch/m{below}"), 0o755)
     wait(1s)
     expect io.exists("scratch/m/inner")
     expect_whole_life()
-  })
+  }, usual)
 }

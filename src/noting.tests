@@ -2,14 +2,15 @@
 import file_details
 import io
 import system { FakeDisk, FakeLog, FakeStdout }
-import tasks
 import unix { FakeProcess }
 import ./fakes { FakeInotify, FakeProcfs, announcements, inode_of, space_in_notes }
 import ./inotify { Inotify }
 import ./keeper
 import ./policy { Policy }
 import ./procfs { Procfs }
-import ./scenes { run_for, run_janitor, second_each, wait, while_running }
+import ./scenes {
+  Setup, held_for_long, run_for, run_until_power_fails, second_each, wait, while_running,
+}
 
 with Fs, Disk, FileInfo, FileControl = FakeDisk.new(),
   Inotify = FakeInotify {},
@@ -19,7 +20,7 @@ with Fs, Disk, FileInfo, FileControl = FakeDisk.new(),
   Stdout, Console = FakeStdout.new()
 
 // A job is marked after 1 s, held after 2 s and deleted after 5 s.
-const usual = Policy { ..second_each, delete_after: 3s }
+const usual = Setup { rules: Policy { ..second_each, delete_after: 3s } }
 
 fn make_jobs(names: [Str]) {
   for name in names { Fs.files["scratch/{name}/file"] = [] }
@@ -82,16 +83,19 @@ test "a job that's saved in the trash takes its own note back, and not its names
   run_for(2s, usual)
   Fs.files["scratch/j/large"] = List.filled(1 << 16, 'x')
   second = inode_of("scratch/j")
-  slow = Policy { ..usual, delete_after: 1h, min_idle: 1s, min_stay: 1s }
-  while_running(() => {
-    wait(3s)
-    expect at_top() == "j.held j~{second}.held"
-    Fs.free_bytes = 90 * 4096  // So the larger one is due.
-    Procfs.list.answer_next([])
-    Procfs.enter(4242, io.Folder.open_to_read("scratch/.janitor/holding/j~{second}"))
-    wait(100ms)
-    expect has_said("moved j back") and at_top() == "j j.held"
-  }, slow, 100 * 4096)
+  rules = Policy { ..second_each, delete_after: 1h, min_idle: 1s, min_stay: 1s }
+  while_running(
+    () => {
+      wait(3s)
+      expect at_top() == "j.held j~{second}.held"
+      Fs.free_bytes = 90 * 4096  // So the larger one is due.
+      Procfs.list.answer_next([])
+      Procfs.enter(4242, io.Folder.open_to_read("scratch/.janitor/holding/j~{second}"))
+      wait(100ms)
+      expect has_said("moved j back") and at_top() == "j j.held"
+    },
+    Setup { rules, min_free: 100 * 4096 },
+  )
 }
 
 test "two held jobs of one name each have their own note" {
@@ -109,13 +113,13 @@ test "two held jobs of one name each have their own note" {
       wait(2.1s)
       expect at_top() == ""
     },
-    Policy { ..usual, delete_after: 6s },
+    Setup { rules: Policy { ..second_each, delete_after: 6s } },
   )
 }
 
 test "a note doesn't keep a job from getting its name back" {
   make_jobs(["j.held"])
-  (first, slow) = (inode_of("scratch/j.held"), Policy { ..usual, delete_after: 1h })
+  first = inode_of("scratch/j.held")
   while_running(() => {
     wait(2s)
     make_jobs(["j"])
@@ -124,7 +128,7 @@ test "a note doesn't keep a job from getting its name back" {
     Inotify.emit(first, :opened)
     wait(100ms)
     expect at_top() == "j.held" and inode_of("scratch/j.held") == first
-  }, slow)
+  }, held_for_long)
 
   expect announcements().last_items(1)[0].ends_with("Z moved j.held back") and Log.lines == []
 }
@@ -148,8 +152,7 @@ test "reading or removing a note isn't use of its job" {
 
 test "the notes of jobs that went while the janitor was stopped go, and the others stay" {
   make_jobs(["a", "b", "c"])
-  slow = Policy { ..usual, delete_after: 1h }
-  run_for(4s, slow)
+  run_for(4s, held_for_long)
   keep("a")
   io.remove_tree("scratch/.janitor/holding/b")
   while_running(() => {
@@ -157,7 +160,7 @@ test "the notes of jobs that went while the janitor was stopped go, and the othe
     io.rename("scratch/.janitor/holding/c", "elsewhere")
     wait(100ms)
     expect at_top() == "a"
-  }, slow)
+  }, held_for_long)
 }
 
 test "a note goes even if the janitor's records were lost" {
@@ -192,8 +195,7 @@ test "whenever the power fails, a note is whole, and goes once the janitor runs 
   run_for(1.8s)
   before = Disk.changes_tried
   Disk.power_loss_after = each(0..max_changes)
-  _ = tasks.race(() => wait(1.35s), () => run_janitor() catch _ {})  // It stops with the disk.
-  Inotify.reset()
+  run_until_power_fails(1.35s)
   expect Disk.changes_tried - before < max_changes  // So none was left out.
   Disk.restart(each(0..3))
   if io.exists("scratch/j.held") { expect note_of("j").ends_with(words_of("idle for 2s", "j")) }
@@ -210,38 +212,44 @@ test "a note in a shortage has the whole line, with its reasons" {
 
   Fs.free_bytes = 70 * 4096
   rules = Policy { mark_after: 72h, hold_after: 48h, delete_after: 48h, min_idle: 1s, min_stay: 3s }
-  while_running(() => {
-    wait(4s)
-    expect held_lines("mid")[0].ends_with("ranks 1 of 2 eligible by size times idleness")
-    expect note_of("mid") == words_of(held_lines("mid")[0], "mid")
-    wait(3s)
-    expect has_said("deleted mid") and at_top() == "small"
-  }, rules, 100 * 4096)
+  while_running(
+    () => {
+      wait(4s)
+      expect held_lines("mid")[0].ends_with("ranks 1 of 2 eligible by size times idleness")
+      expect note_of("mid") == words_of(held_lines("mid")[0], "mid")
+      wait(3s)
+      expect has_said("deleted mid") and at_top() == "small"
+    },
+    Setup { rules, min_free: 100 * 4096 },
+  )
 }
 
 type Upset = nothing | restart | removal
 
 test "notes neither add to a shortage nor hide one" {
   make_jobs(["a", "b", "c"])
-  rules = Policy { ..usual, mark_after: 1h, min_idle: 1s, min_stay: 1s }
+  rules = Policy { ..usual.rules, mark_after: 1h, min_idle: 1s, min_stay: 1s }
   (upset, is_just_covered) = (each(Upset.all), each(false, true))
 
   // Each job would free one block.
   min_free = 100 * 4096
   free_without_notes = min_free - 2 * 4096 - if is_just_covered { 0 } else { 1 }
-  while_running(() => {
-    hold_free_space(min_free - 4096 - 2048, 2s)
-    expect announcements().count(line => line.contains("Z held ")) == 2 and space_in_notes() > 0
-    if upset is :removal {
-      for name in ["a", "b", "c"] { remove_note(name) }
-    }
+  while_running(
+    () => {
+      hold_free_space(min_free - 4096 - 2048, 2s)
+      expect announcements().count(line => line.contains("Z held ")) == 2 and space_in_notes() > 0
+      if upset is :removal {
+        for name in ["a", "b", "c"] { remove_note(name) }
+      }
 
-    if upset is not :restart { hold_free_space(free_without_notes, 500ms) }
-  }, rules, min_free)
+      if upset is not :restart { hold_free_space(free_without_notes, 500ms) }
+    },
+    Setup { rules, min_free },
+  )
 
   if upset is :restart {
     Fs.free_bytes = free_without_notes - space_in_notes()
-    while_running(() => hold_free_space(free_without_notes, 500ms), rules, min_free)
+    while_running(() => hold_free_space(free_without_notes, 500ms), Setup { rules, min_free })
   }
 
   expect announcements().count(line => line.contains("Z marked "))
