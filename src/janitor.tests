@@ -6,6 +6,7 @@ import unix { FakeProcess }
 import ./fakes { Event, FakeInotify, FakeProcfs, announcements, inode_of, space_in_notes }
 import ./inotify { Report, WatchId }
 import ./procfs { Procfs }
+import ./scenes { Setup, run_for, run_until_power_fails, wait, while_running }
 import ./status
 
 fn disk_with_jobs() -> FakeDisk {
@@ -26,35 +27,18 @@ with Fs, Disk, FileInfo, FileControl = disk_with_jobs(),
 
 const min_free = 1 << 20
 
-const usual = Policy {
-  mark_after: 100s,
-  hold_after: 50s,
-  delete_after: 50s,
-  min_idle: 30s,
-  min_stay: 20s,
+const usual = Setup {
+  rules: Policy {
+    mark_after: 100s,
+    hold_after: 50s,
+    delete_after: 50s,
+    min_idle: 30s,
+    min_stay: 20s,
+  },
+  min_free,
+  interval: 10s,
+  may_run_late: true,
 }
-
-fn wait(span: Duration) { _ = tasks.sleep(span) }
-
-// Runs the janitor for as long as `scene` takes, with a round every 10 s. The scene is half a beat
-// behind, so that their steps never tie.
-fn while_running(scene: fn() fails io.Error | ledger.Damaged) {
-  Inotify.reset()
-  _ = tasks.race(
-    () => {
-      wait(500ms)
-      scene() catch e { panic("the scene failed: {e}") }
-    },
-    () => run_janitor() catch e { Log.line("the janitor stopped: {e}") },
-  )
-}
-
-fn run_janitor() {
-  var running = Janitor.start("scratch", usual, :bytes(min_free))
-  running.run(10s)
-}
-
-fn run_for(span: Duration) { while_running(() => wait(span)) }
 
 fn saved(name: Str) -> Job {
   records = ledger.load(io.Folder.open_to_read("scratch/.janitor")) else panic("it was saved")
@@ -67,7 +51,7 @@ test "old file dates give a folder no idle time" {
     file_details.set_times(system.any_path("scratch/{path}"), long_ago, long_ago)
   }
 
-  run_for(25s)
+  run_for(25s, usual)
   expect saved("a").idle == 25s
 }
 
@@ -77,7 +61,7 @@ test "activity deep in one job restarts its clock alone, and is saved at once" {
     Inotify.emit(inode_of("scratch/a/src"), each(Event.all))
     wait(1s)
     expect saved("a").idle == 0s and saved("b").idle == 33s
-  })
+  }, usual)
 }
 
 test "a new subfolder is watched before the clock runs again" {
@@ -86,22 +70,22 @@ test "a new subfolder is watched before the clock runs again" {
     Inotify.emit(inode_of("scratch/a"), :created)
     wait(35s)
     expect Inotify.watches_of(inode_of("scratch/a/new")) != []
-  })
+  }, usual)
 
   expect saved("a").idle == 15s
 }
 
 test "time between runs doesn't count, and a change in that time restarts the clock" {
-  run_for(20s)
+  run_for(20s, usual)
   wait(1000h)
   io.save("scratch/b/src/file", "new")
-  run_for(5s)
+  run_for(5s, usual)
   expect saved("a").idle == 25s and saved("b").idle == 5s
 }
 
 test "a job that can't be wholly watched doesn't age, and that's said once" {
   Inotify.max_watches = 3
-  run_for(45s)
+  run_for(45s, usual)
   expect saved("a").idle == 45s and saved("b").idle == 0s and Inotify.watched.size == 2
   expect Log.lines == ["janitor: can't watch b, so it won't age: out of watches"]
 }
@@ -115,7 +99,7 @@ test "lost events restart the clock of every job in their queue" {
     if is_stopped { return }  // The janitor reads its events once more as it stops.
     wait(1s)
     expect Log.lines.size == 1 and Log.lines[0].contains("the kernel dropped events")
-  })
+  }, usual)
 
   expect saved("a").idle == 0s and saved("b").last_activity == :events_lost
 }
@@ -126,15 +110,15 @@ test "a job that's renamed has been used, and one that's removed is forgotten" {
     io.rename("scratch/a", "scratch/c")
     io.remove_tree("scratch/b")
     wait(14s)
-  })
+  }, usual)
 
   expect saved("c").idle == 5s and Inotify.watched.size == 2
 }
 
 test "a damaged ledger restarts every clock" {
-  run_for(20s)
+  run_for(20s, usual)
   io.save("scratch/.janitor/ledger", "junk")
-  run_for(5s)
+  run_for(5s, usual)
   expect saved("a").idle == 5s and Log.lines.size == 1
 }
 
@@ -143,10 +127,10 @@ test "activity that can't be saved takes the outdated ledger with it" {
     wait(21s)
     Fs.free_bytes = 0
     Inotify.emit(inode_of("scratch/a"), :opened)
-  })
+  }, usual)
 
   Fs.free_bytes = 1 << 30
-  run_for(5s)
+  run_for(5s, usual)
   expect saved("a").idle == 5s
 }
 
@@ -174,7 +158,7 @@ test "an idle job is marked, and later held" {
     expect in_scratch() == "a b"
     wait(1s)
     expect in_scratch() == "" and in_holding() == "a b"
-  })
+  }, usual)
 
   expect said_of("a") == ["marked a: 16.0 KiB, idle for 1m40s", "held a: 16.0 KiB, idle for 2m30s"]
 }
@@ -187,7 +171,7 @@ test "a marked or held job that stirs is active and in place within a beat" {
     wait(1s)
     expect saved("a").stage == :active and saved("a").idle == 0s and io.exists("scratch/a/src/file")
     expect saved("b").stage != :active
-  })
+  }, usual)
 
   expect said_of("a").has("revived a: a file was opened")
 }
@@ -200,7 +184,7 @@ test "a revived job leaves a newer one of its name alone" {
     Inotify.emit(folder, :opened)
     wait(1s)
     expect in_scratch() == "a a~{top}" and io.list_names("scratch/a") == []
-  })
+  }, usual)
 }
 
 test "a write that no event reported is found before the next step" {
@@ -209,7 +193,7 @@ test "a write that no event reported is found before the next step" {
     io.save("scratch/a/src/file", "as through a memory map")
     wait(10s)
     expect in_scratch() == "a" and saved("a").last_activity == :left_traces
-  })
+  }, usual)
 }
 
 test "a pinned job stays, and starts from zero when it's unpinned" {
@@ -223,23 +207,23 @@ test "a pinned job stays, and starts from zero when it's unpinned" {
     expect saved("a").stage == :active
     wait(200s)
     expect in_scratch() == ""
-  })
+  }, usual)
 }
 
 test "held jobs stay held over a restart, and come back if the ledger is lost" {
-  run_for(160s)
-  run_for(5s)
+  run_for(160s, usual)
+  run_for(5s, usual)
   expect in_holding() == "a b"
   io.remove("scratch/.janitor/ledger")
-  run_for(5s)
+  run_for(5s, usual)
   expect in_scratch() == "a b" and saved("a").stage == :active
 }
 
 test "touching a file while the janitor is stopped saves a held job" {
-  run_for(199s)
+  run_for(199s, usual)
   now = system.FileTime.from_seconds(Clock.now().seconds())
   file_details.set_times("scratch/.janitor/holding/a/src/file", now, now)
-  run_for(15s)
+  run_for(15s, usual)
   expect in_scratch() == "a" and in_holding() == ""
 }
 
@@ -251,7 +235,7 @@ test "a held job is deleted when its time is up" {
     expect in_holding() == "a b"
     wait(1s)
     expect in_scratch() == "" and in_holding() == "" and in_trash() == ""
-  })
+  }, usual)
 
   expect said_of("a").last() == "deleted a: 16.0 KiB, idle for 3m20s"
   expect Inotify.watched.is_empty() and Log.lines == []
@@ -267,17 +251,17 @@ test "an open just as a job goes into the trash saves it" {
     Inotify.emit(folder, :opened)
     wait(1s)
     expect in_scratch() == "a" and in_holding() == "" and in_trash() == ""
-  })
+  }, usual)
 
   expect FileControl.rename_new_in.calls.count(call => call.args.from == "a".bytes) == 3
 }
 
 test "whenever the power fails, a job is either whole or deleted, and no trash is left" {
-  run_for(145s)
+  run_for(145s, usual)
   Disk.power_loss_after = each(0..70)
-  run_for(65s)
+  run_until_power_fails(65.5s, usual)
   Disk.restart(each(0..3))
-  run_for(1s)
+  run_for(1s, usual)
   expect in_trash() == ""
   for name in ["a", "b"] {
     if whereabouts(name) is some(top) {
@@ -303,7 +287,7 @@ test "whichever disk change fails, a job is deleted or back within reach a round
 
     wait(220s)
     expect in_scratch() == "" and in_holding() == "" and in_trash() == ""
-  })
+  }, usual)
 }
 
 fn enlarge_b() { io.save("scratch/b/large", List.filled(1 << 16, 'x')) }
@@ -319,7 +303,7 @@ test "a shortage hurries the heaviest job through every stage, says why, and spa
     }
 
     wait(25s)
-  })
+  }, usual)
 
   why = "space is short by 29.3 KiB, and it ranks 1 of 2 eligible by size times idleness"
   expect said_of("b") == [
@@ -337,7 +321,8 @@ test "a shortage that nothing can cover still spares pinned and busy jobs" {
     () => for _ in 0..20 {
       Inotify.emit(inode_of("scratch/a/src"), :opened)
       wait(25s)
-    }
+    },
+    usual,
   )
   expect in_scratch() == "a b" and said_of("a") == [] and said_of("b") == []
   expect Log.lines == ["janitor: space is short by more than the eligible folders hold"]
@@ -353,7 +338,7 @@ test "a shortage that ends during a round hurries no more jobs" {
     // Space is measured for the plan, and then before each job's step.
     for answer in [short, short, plenty] { FileInfo.disk_space.answer_next(answer) }
     wait(1s)
-  })
+  }, usual)
 
   expect saved("a").stage == :marked and saved("b").stage == :active
 }
@@ -362,7 +347,7 @@ test "a disk with no room even for the ledger is still cleaned" {
   while_running(() => {
     Fs.free_bytes = 0
     wait(70s)
-  })
+  }, usual)
 
   expect in_scratch() == "" and in_holding() == "" and in_trash() == ""
 }
@@ -374,7 +359,7 @@ test "a job that can't be moved doesn't keep a shortage from being relieved" {
     wait(45s)
     for _ in 0..2 { FileControl.rename_new_in.answer_next(:failed(:denied)) }
     wait(20s)
-  })
+  }, usual)
 
   expect saved("a").stage == :marked
   expect Log.lines == [
@@ -393,7 +378,7 @@ test "a job that stirs during a round comes back before the next step of another
     Inotify.collect.answer_next([])  // The event is first seen while `a` is being deleted.
     Inotify.emit(folder, :opened)
     wait(1s)
-  })
+  }, usual)
 
   lines = announcements()
   expect lines[lines.size - 2].ends_with("moved b back")
@@ -404,7 +389,7 @@ test "a job that's stranded in the trash isn't erased, even if the ledger is los
   io.make_folders("scratch/.janitor/trash")
   io.rename("scratch/a", "scratch/.janitor/trash/a")
   for _ in 0..5 { FileControl.rename_new_in.answer_next(:failed(:full)) }
-  run_for(15s)
+  run_for(15s, usual)
   expect io.exists("scratch/a/src/file") and Log.lines.size == 1
 }
 
@@ -463,7 +448,8 @@ test "no mix of use, pins, shortages and restarts retires a job early or never" 
           job.idle += span
           expect_fair(job, was_short)
         }
-      }
+      },
+      usual,
     )
     wait(1000h)
   }
@@ -472,7 +458,7 @@ test "no mix of use, pins, shortages and restarts retires a job early or never" 
 test "a mount that root can't look at doesn't stop the cleaning" {
   io.make_folders("scratch/sshfs")
   Fs.denied = ["scratch/sshfs"]
-  run_for(205s)
+  run_for(205s, usual)
   expect in_scratch() == "sshfs" and in_holding() == "" and in_trash() == ""
   expect Log.lines
     == [`janitor: can't tell whether this is a job: "scratch/sshfs": access is denied`]
@@ -492,7 +478,7 @@ test "no bad entry, wherever it is, delays the other jobs or is deleted" {
     :mount => Fs.mount(bad)
   }
 
-  run_for(200s)
+  run_for(200s, usual)
   for name in ["a", "b"] {
     expect said_of(name).last() == "deleted {name}: 16.0 KiB, idle for 3m20s"
     expect whereabouts(name) is none and not io.exists("scratch/.janitor/trash/.{name}")
@@ -505,7 +491,7 @@ test "a line that can't be printed goes to the log, and the next is printed" {
   while_running(() => {
     Stdout.write_unbuffered.answer_next(:failed(:full))
     wait(100s)
-  })
+  }, usual)
 
   expect Log.lines == ["2027-03-01T09:01:40Z marked a: 16.0 KiB, idle for 1m40s"]
   expect "{Stdout.out.utf8_lossy()}".lines() == [
@@ -522,7 +508,7 @@ test "a job whose other hard link has gone is ranked by its whole size" {
     io.remove("elsewhere")  // This sends the job no event.
     Fs.free_bytes = min_free - 4000
     wait(90s)
-  })
+  }, usual)
 
   expect in_scratch() == "a" and in_holding() == "" and said_of("a") == []
 }
@@ -535,7 +521,7 @@ test "a job isn't hurried for space that a new hard link would keep" {
     wait(55s)
     file_details.make_hard_link("scratch/.janitor/holding/b/large", "elsewhere")
     wait(80s)
-  })
+  }, usual)
 
   expect in_scratch() == "" and in_holding() == "b"
 }
@@ -549,17 +535,17 @@ test "a shortage only walks a job that shares files in the rounds that take a st
     watches_added = Inotify.add.calls.size
     wait(19s)
     expect saved("b").stage == :marked and Inotify.add.calls.size == watches_added
-  })
+  }, usual)
 }
 
 test "a job that's unpacked over itself between runs has been used" {
   file: Path = "scratch/a/src/file"
   archived = system.FileTime.from_seconds(1)
   file_details.set_times(file, archived, archived)
-  run_for(20s)
+  run_for(20s, usual)
   io.open_to_write(file).write_at(0, List.filled(8192, 'x'))
   file_details.set_times(file, archived, archived)
-  run_for(5s)
+  run_for(5s, usual)
   expect saved("a").idle == 5s and saved("b").idle == 25s
 }
 
@@ -571,7 +557,7 @@ test "any change between runs restarts a clock, even if all that can be put back
   file_details.make_hard_link("scratch/a/src/linked", "scratch/a/twin")
   io.save("scratch/a/src/shared", "x")
   file_details.make_hard_link("scratch/a/src/shared", "elsewhere")
-  run_for(20s)
+  run_for(20s, usual)
 
   names = ["a", "a/top-file", "a/twin", "a/src", "a/src/file"]
   paths = names.map(name => system.any_path("scratch/{name}"))
@@ -599,20 +585,20 @@ test "any change between runs restarts a clock, even if all that can be put back
     }
   }
 
-  run_for(5s)
+  run_for(5s, usual)
   expect saved("a").idle == 5s and saved("b").idle == 25s
 }
 
 test "deleting a job doesn't restart the clock of one that shared its files" {
   file_details.make_hard_link("scratch/a/src/file", "scratch/b/src/twin")
-  run_for(205s)
+  run_for(205s, usual)
   expect said_of("b").last() == "deleted b: 24.0 KiB, idle for 3m20s"
 }
 
 test "the status tells the owner of a hurried job how little time is left" {
   enlarge_b()
   Fs.free_bytes = min_free - 4000
-  run_for(55s)
+  run_for(55s, usual)
   records = ledger.load(io.Folder.open_to_read("scratch/.janitor")) else panic("it was saved")
   listing = status.describe(records)
   expect listing.lines()[2].ends_with(" marked in 45s")
@@ -621,11 +607,11 @@ test "the status tells the owner of a hurried job how little time is left" {
 
 test "a job that stirs during a round comes back before the walk of another" {
   folder = inode_of("scratch/a/src")
-  run_for(160s)
+  run_for(160s, usual)
   io.save("scratch/.janitor/holding/b/src/file", "Its walk will find this, and say so.")
   watch = WatchId { queue: 0, number: folder }
   Inotify.collect.answer_next([Report { watch, mask: Event.opened.mask }])
-  run_for(1s)
+  run_for(1s, usual)
   lines = announcements().map(line => Text(line.cut(' ').1 else panic("it has a time")))
   expect lines.last_items(4) == [
     "revived a: a file was opened",
@@ -637,10 +623,10 @@ test "a job that stirs during a round comes back before the walk of another" {
 
 test "many jobs that were used between runs don't each cost a save of the ledger" {
   for number in 0..20 { io.make_folders("scratch/{number}") }
-  run_for(1s)
+  run_for(1s, usual)
   for number in 0..20 { io.save("scratch/{number}/file", "") }
   saves = Disk.publish.calls.size
-  run_for(1s)
+  run_for(1s, usual)
   expect 1 <= Disk.publish.calls.size - saves <= 3
 }
 
@@ -661,7 +647,7 @@ test "a process brings a held job back, and is named once" {
     Procfs.end(4242)
     wait(10s)
     expect saved("a").last_activity.description() == "process 4243 (sleep) is in it"
-  })
+  }, usual)
 }
 
 test "a file that's too deep to have a path keeps its job, and only while it's open" {
@@ -684,7 +670,7 @@ test "a file that's too deep to have a path keeps its job, and only while it's o
     Procfs.nameless.clear()
     wait(220s)
     expect whereabouts("a") is none
-  })
+  }, usual)
 }
 
 test "a shortage passes over a job that a process is in" {
@@ -694,7 +680,7 @@ test "a shortage passes over a job that a process is in" {
 
   enter(4242, "scratch/big")
   Fs.free_bytes = min_free - 30 * 4096
-  run_for(95s)
+  run_for(95s, usual)
   expect in_scratch() == "a b big small" and whereabouts("mid") is none
   expect said_of("mid").size == 3 and said_of("big") == [] and said_of("small") == []
 }
@@ -710,7 +696,7 @@ test "while the processes can't be listed, no job ages or takes a step, and that
     (Procfs.is_broken, Fs.free_bytes) = (false, 1 << 30)
     wait(210s - stopped_at)
     expect said_of("a").last() == "deleted a: 16.0 KiB, idle for 3m20s"
-  })
+  }, usual)
 
   expect Log.lines.filter(line => not line.contains("space is short"))
     == ["janitor: can't list the processes, so no job will age or take a step: no /proc"]
@@ -730,7 +716,7 @@ test "a process that enters a held job after the round's look saves it" {
     enter(4242, "scratch/.janitor/holding/b/src")
     wait(1s)
     expect io.read("scratch/b/src/file").size == 8192 and whereabouts("a") is none
-  })
+  }, usual)
 
   expect said_of("b")[2..] == ["revived b: process 4242 (sleep) is in it", "moved b back"]
 }
@@ -742,11 +728,11 @@ test "no job is deleted if the processes can't be listed just before" {
     Procfs.is_broken = true
     wait(1s)
     expect in_holding() == "a b" and in_trash() == ""
-  })
+  }, usual)
 }
 
 test "marking and holding cost no more than one look in each round" {
-  run_for(155s)
+  run_for(155s, usual)
   expect in_holding() == "a b" and Procfs.list.calls.size == 16
 }
 
@@ -761,9 +747,9 @@ test "the history has every line about a job as it was printed, over several run
     io.make_folders("scratch/a")
     Inotify.emit(folder, :opened)
     wait(1s)
-  })
+  }, usual)
 
-  run_for(300s)
+  run_for(300s, usual)
   expect history_of("b").size == 3
   for (name, shown) in [("a", " a"), ("b", " b"), ("a~{top}", ` "a~` + "{top}\"")] {
     expect history_of(name) == announcements().filter(line => {
@@ -784,7 +770,7 @@ test "lines that a full disk refused reach the history within a round, or at a s
     if each(false, true) { return }
     wait(10s)
     expect history_of("a").size == 2
-  })
+  }, usual)
 
   expect history_of("a") == announcements().filter(line => line.contains(" a: "))
   expect Log.lines.count(line => line.contains("can't add to the history")) == 1
