@@ -1,7 +1,8 @@
 import system { FakeDisk, FakeLog, FakeStdout }
 import unix { FakeProcess }
-import ./fakes { FakeInotify, FakeProcfs, announcements, inode_of }
+import ./fakes { FakeInotify, FakeProcfs, inode_of }
 import ./inotify { Inotify }
+import ./outcomes { announcements }
 import ./policy { Policy }
 import ./procfs { Procfs }
 import ./scenes { Setup, run_for, second_each, wait, while_running }

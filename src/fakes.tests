@@ -2,7 +2,7 @@
 import file_details
 import glue
 import io
-import system { Stdout }
+import system
 import unix { FileIdentity, FileInfo }
 import ./inotify { Inotify, QueueId, Report, WatchId }
 import ./procfs { Procfs, Whereabouts }
@@ -121,11 +121,6 @@ pub FakeProcfs is Procfs {
 pub fn FakeProcfs.new() -> FakeProcfs { FakeProcfs {} }
 pub fn FakeProcfs.enter(edit self, id: Int, take folder: io.Folder) { @folders[id] = folder }
 pub fn FakeProcfs.end(edit self, id: Int) { _ = @folders.swap_remove(id) }
-
-// The lines that the janitor has printed.
-pub fn announcements() -> List<Text> {
-  Stdout.write_unbuffered.calls.map(call => Text(call.args.data.utf8_lossy().trim_suffix("\n")))
-}
 
 // Goes over a fake disk, whose own mounts can't be undone. A folder in `mounted` is on a bind
 // mount, which leaves no trace when it goes. Only one in `created` has a time of creation.

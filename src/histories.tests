@@ -5,13 +5,12 @@ import io
 import system { FakeDisk, FakeLog, FakeStdout }
 import unix { FakeProcess, FileInfo }
 import ./creations { note_creation, record_creations_of }
-import ./fakes {
-  BindMounts, Event, FakeInotify, FakeProcfs, announcements, inode_of, space_in_notes,
-}
+import ./fakes { BindMounts, Event, FakeInotify, FakeProcfs, inode_of, space_in_notes }
 import ./inotify { Inotify }
 import ./jobs { Job }
 import ./keeper
 import ./ledger { Ledger }
+import ./outcomes { announcements, saved_ledger }
 import ./policy { Policy }
 import ./procfs { Procfs }
 import ./scenes { Setup, wait, while_running }
@@ -309,10 +308,6 @@ fn World.is_chosen(self, job: Modeled) -> Bool? {
   tied = rivals.filter(other => other.weight() == job.weight()).sum(other => other.blocks())
   if not job.is_eligible() or heavier >= @missing_blocks { return false }
   if heavier + tied < @missing_blocks { true } else { none }
-}
-
-fn saved_ledger() -> Ledger {
-  ledger.load(io.Folder.open_to_read("scratch/.janitor")) else panic("it was saved")
 }
 
 fn saved_jobs() -> Map<Int, Job> { Map.of(saved_ledger().jobs, job => (job.id, job)) }

@@ -3,11 +3,11 @@ import file_details
 import sim
 import system { FakeDisk, FakeLog, FakeStdout }
 import unix { FakeProcess }
-import ./fakes { Event, FakeInotify, FakeProcfs, announcements, inode_of, space_in_notes }
+import ./fakes { Event, FakeInotify, FakeProcfs, inode_of, space_in_notes }
 import ./inotify { Report, WatchId }
+import ./outcomes { all_said, announcements, said_of, saved, saved_status }
 import ./procfs { Procfs }
 import ./scenes { Setup, run_for, run_until_power_fails, wait, while_running }
-import ./status
 
 fn disk_with_jobs() -> FakeDisk {
   var disk = FakeDisk.new()
@@ -38,11 +38,6 @@ const usual = Setup {
   min_free,
   interval: 10s,
   may_run_late: true,
-}
-
-fn saved(name: Str) -> Job {
-  records = ledger.load(io.Folder.open_to_read("scratch/.janitor")) else panic("it was saved")
-  records.jobs.first_where(job => job.name == name) else panic("{name} is known")
 }
 
 test "old file dates give a folder no idle time" {
@@ -141,12 +136,6 @@ fn in_scratch() -> Text {
 }
 
 fn in_holding() -> Text { io.list_names("scratch/.janitor/holding").join(" ") }
-
-// What the janitor has announced about a job, without the timestamps.
-fn said_of(name: Str) -> List<Text> {
-  lines = announcements().map(line => Text(line.cut(' ').1 else panic("it has a time")))
-  lines.filter(line => line.words().get(1)?.trim_suffix(":") == name)
-}
 
 test "an idle job is marked, and later held" {
   while_running(() => {
@@ -599,8 +588,7 @@ test "the status tells the owner of a hurried job how little time is left" {
   enlarge_b()
   Fs.free_bytes = min_free - 4000
   run_for(55s, usual)
-  records = ledger.load(io.Folder.open_to_read("scratch/.janitor")) else panic("it was saved")
-  listing = status.describe(records)
+  listing = saved_status()
   expect listing.lines()[2].ends_with(" marked in 45s")
   expect listing.lines()[3].ends_with(" deleted in 15s, as space is short")
 }
@@ -612,8 +600,7 @@ test "a job that stirs during a round comes back before the walk of another" {
   watch = WatchId { queue: 0, number: folder }
   Inotify.collect.answer_next([Report { watch, mask: Event.opened.mask }])
   run_for(1s, usual)
-  lines = announcements().map(line => Text(line.cut(' ').1 else panic("it has a time")))
-  expect lines.last_items(4) == [
+  expect all_said().last_items(4) == [
     "revived a: a file was opened",
     "moved a back",
     "revived b: its files show use that wasn't reported",

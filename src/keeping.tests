@@ -5,14 +5,13 @@ import sim
 import system { FakeDisk, FakeLog, FakeStdout }
 import tasks
 import unix { FakeProcess }
-import ./fakes { FakeInotify, FakeProcfs, announcements, inode_of }
+import ./fakes { FakeInotify, FakeProcfs, inode_of }
 import ./inotify { Inotify }
 import ./keeper
-import ./ledger
+import ./outcomes { announcements, said_of, saved_status, steps_of }
 import ./policy { Policy, Wait }
 import ./procfs { Procfs }
 import ./scenes { Setup, run_for, run_janitor, second_each, wait, while_running }
-import ./status
 
 fn disk_with_jobs() -> FakeDisk {
   var disk = FakeDisk.new()
@@ -32,18 +31,8 @@ fn keep(name: Str, time: Wait) {
   Inotify.emit(inode_of(system.any_path("scratch/{name}")), :written)
 }
 
-// The first words of the lines about a job.
-fn steps_of(name: Str) -> Text {
-  lines = announcements().filter(line => line.words().get(2)?.trim_suffix(":") == name)
-  lines.map(line => Text(line.words().get(1) else panic("it has three words"))).join(" ")
-}
-
-fn has_said(words: Str) -> Bool { announcements().any(line => line.ends_with("Z {words}")) }
-
 fn row_of(name: Str) -> Text {
-  saved = ledger.load(io.Folder.open_to_read("scratch/.janitor")) catch _ { none }
-  listing = status.describe(saved else panic("it was saved"))
-  Text(listing.lines().first_where(row => row.starts_with("{name} ")) else "")
+  Text(saved_status().lines().first_where(row => row.starts_with("{name} ")) else "")
 }
 
 // Checks that a job's next line is `step`, and comes in just this long.
@@ -57,7 +46,7 @@ fn expect_step(name: Str, span: Duration, step: Str) {
 
 fn expect_release_and_whole_life(name: Str, span: Duration) {
   expect_step(name, span, "released")
-  expect has_said("released {name}: its keep is over")
+  expect said_of(name).has("released {name}: its keep is over")
   expect_step(name, 1s, "marked")
   expect_step(name, 1s, "held")
   expect_step(name, 1s, "deleted")
@@ -67,7 +56,7 @@ test "a job that's kept before any janitor has run is spared, and then has its w
   keep("a", 5s)
   wait(1000h)
   while_running(() => {
-    expect has_said("kept a: for 5s")
+    expect said_of("a").has("kept a: for 5s")
     wait(2s)
     expect row_of("a").contains(" active ") and row_of("a").ends_with("  kept for 3s")
     expect_release_and_whole_life("a", 3s)
@@ -160,7 +149,7 @@ test "a keep holds even if its file goes before any janitor has seen it" {
   keep("a", 5s)
   io.remove("scratch/a/{io.list_names("scratch/a")[0]}")
   while_running(() => {
-    expect has_said("kept a: for 5s")
+    expect said_of("a").has("kept a: for 5s")
     expect_release_and_whole_life("a", 5s)
   })
 }
@@ -186,7 +175,7 @@ test "a job that a kept one is moved into is kept for at least what was left" {
   run_for(each(0s, 2s), Setup { rules: Policy { ..second_each, mark_after: 1h } })
   io.rename("scratch/a", each<Path>("scratch/b/a", "scratch/b/sub/a"))
   while_running(() => {
-    expect has_said("kept b: for 5s")
+    expect said_of("b").has("kept b: for 5s")
     expect_step("b", 5s, "released")
     wait(3s)
   })

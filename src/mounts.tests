@@ -3,13 +3,12 @@ import file_details
 import io
 import system { FakeDisk, FakeLog, FakeStdout }
 import unix { FakeProcess }
-import ./fakes { BindMounts, FakeInotify, FakeProcfs, announcements, inode_of }
+import ./fakes { BindMounts, FakeInotify, FakeProcfs, inode_of }
 import ./inotify { Inotify }
-import ./ledger
+import ./outcomes { announcements, has_said, saved_status }
 import ./policy { Policy }
 import ./procfs { Procfs }
 import ./scenes { Setup, second_each, wait, while_running }
-import ./status
 
 with Fs, Disk, FileInfo, FileControl = FakeDisk.new(),
   Inotify = FakeInotify {},
@@ -19,8 +18,6 @@ with Fs, Disk, FileInfo, FileControl = FakeDisk.new(),
   Stdout, Console = FakeStdout.new()
 
 const usual = Setup { rules: Policy { ..second_each, mark_after: 10s }, interval: 1s }
-
-fn has_said(words: Str) -> Bool { announcements().any(line => line.contains(words)) }
 
 test "the time before a mount was found isn't idle" with FileInfo = BindMounts {} {
   io.make_folders("scratch/m/inner")
@@ -105,16 +102,11 @@ test "whenever a walk is refused a folder, its job is back in place and gets a w
     wait(14s)
     expect io.exists("scratch/m")
     expect has_said("revived m: part of it can't be read") == (refused_at >= 10)
-    expect status_of_jobs().contains("  0s  ") and status_of_jobs().contains("can't be read")
+    expect saved_status().contains("  0s  ") and saved_status().contains("can't be read")
     file_details.set_metadata(folder, mode: 0o755)
     wait(1s)
     expect_whole_life()
   }, usual)
-}
-
-fn status_of_jobs() -> Text {
-  saved = ledger.load(io.Folder.open_to_read("scratch/.janitor")) catch _ { none }
-  status.describe(saved else panic("it was saved"))
 }
 
 test "a folder that's only refused to the walk before an erasure saves its job too" {

@@ -3,9 +3,10 @@ import file_details
 import io
 import system { FakeDisk, FakeLog, FakeStdout }
 import unix { FakeProcess }
-import ./fakes { FakeInotify, FakeProcfs, announcements, inode_of, space_in_notes }
+import ./fakes { FakeInotify, FakeProcfs, inode_of, space_in_notes }
 import ./inotify { Inotify }
 import ./keeper
+import ./outcomes { announcements, has_said, saved }
 import ./policy { Policy }
 import ./procfs { Procfs }
 import ./scenes {
@@ -33,8 +34,6 @@ fn at_top() -> Text {
 fn held_lines(name: Str) -> List<Text> {
   announcements().filter(line => line.contains("Z held {name}: "))
 }
-
-fn has_said(words: Str) -> Bool { announcements().any(line => line.contains("Z {words}")) }
 
 fn note_of(name: Str) -> Text { io.read_text("scratch/{name}.held") }
 

@@ -4,10 +4,10 @@ import file_details
 import io
 import system { FakeDisk, FakeLog, FakeStdout }
 import unix { FakeProcess, Metadata }
-import ./fakes { FakeInotify, FakeProcfs, announcements }
+import ./fakes { FakeInotify, FakeProcfs }
 import ./inotify { Inotify }
 import ./keeper
-import ./ledger
+import ./outcomes { announcements, saved_ledger }
 import ./policy { Policy }
 import ./procfs { Procfs }
 import ./scenes { Setup, run_for, run_until_power_fails, second_each, wait, while_running }
@@ -97,18 +97,13 @@ test "whenever the power fails, a ledger that others could write never comes to 
   expect io.read(ledger_path) != forged or metadata_at(ledger_path).mode == 0o666
 }
 
-fn saved_records() -> ledger.Ledger {
-  ledger.load(io.Folder.open_to_read("scratch/.janitor")) else panic("it was saved")
-}
-
 test "a janitor goes on from an earlier version's ledger, and from its keep that has only a file" {
   FileControl.set_attribute.answer_next(:failed(:unsupported))
   _ = keeper.keep("scratch", "kept", 1h)
   run_for(1s, quick)
-  io.save(ledger_path, bytes.encode(saved_records()))
+  io.save(ledger_path, bytes.encode(saved_ledger()))
   lines = announcements().size
   run_for(1s, quick)
   expect announcements().size == lines + 1 and Log.lines == [] and io.exists("scratch/held.held")
-  expect saved_records().jobs.map(job => (job.idle, job.keeping.left))
-    == [(2s, none), (2s, 1h - 2s)]
+  expect saved_ledger().jobs.map(job => (job.idle, job.keeping.left)) == [(2s, none), (2s, 1h - 2s)]
 }
