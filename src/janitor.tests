@@ -1,22 +1,14 @@
 // These run the janitor's loop on a fake disk, with fake events and simulated time.
 import file_details
 import sim
-import system { FakeDisk, FakeLog, FakeStdout }
+import system { FakeLog, FakeStdout }
 import unix { FakeProcess }
-import ./fakes { Event, FakeInotify, FakeProcfs, inode_of, space_in_notes }
+import ./fakes { Event, FakeInotify, FakeProcfs, inode_of }
 import ./inotify { Report, WatchId }
-import ./outcomes { all_said, announcements, said_of, saved, saved_status }
+import ./outcomes { all_said, announcements, said_of, saved }
 import ./procfs { Procfs }
-import ./scenes { Setup, run_for, run_until_power_fails, wait, while_running }
-
-fn disk_with_jobs() -> FakeDisk {
-  var disk = FakeDisk.new()
-  for name in ["a", "b"] {
-    disk.files["scratch/{name}/src/file"] = List.filled(8192, 'x')
-  }
-
-  disk
-}
+import ./scenes { run_for, run_until_power_fails, wait, while_running }
+import ./two_jobs { disk_with_jobs, in_holding, in_scratch, in_trash, usual, whereabouts }
 
 with Fs, Disk, FileInfo, FileControl = disk_with_jobs(),
   Inotify = FakeInotify {},
@@ -24,21 +16,6 @@ with Fs, Disk, FileInfo, FileControl = disk_with_jobs(),
   Process = FakeProcess.new(),
   Log = FakeLog.new(),
   Stdout, Console = FakeStdout.new()
-
-const min_free = 1 << 20
-
-const usual = Setup {
-  rules: Policy {
-    mark_after: 100s,
-    hold_after: 50s,
-    delete_after: 50s,
-    min_idle: 30s,
-    min_stay: 20s,
-  },
-  min_free,
-  interval: 10s,
-  may_run_late: true,
-}
 
 test "old file dates give a folder no idle time" {
   long_ago = system.FileTime.from_seconds(0)
@@ -129,14 +106,6 @@ test "activity that can't be saved takes the outdated ledger with it" {
   expect saved("a").idle == 5s
 }
 
-// This leaves out a note, but only while its job is in the holding area.
-fn in_scratch() -> Text {
-  held_notes = io.list_names("scratch/.janitor/holding").map(name => "{name}.held")
-  io.list_names("scratch").filter(name => name != ".janitor" and not held_notes.has(name)).join(" ")
-}
-
-fn in_holding() -> Text { io.list_names("scratch/.janitor/holding").join(" ") }
-
 test "an idle job is marked, and later held" {
   while_running(() => {
     wait(99s)
@@ -216,8 +185,6 @@ test "touching a file while the janitor is stopped saves a held job" {
   expect in_scratch() == "a" and in_holding() == ""
 }
 
-fn in_trash() -> Text { io.list_names("scratch/.janitor/trash").join(" ") }
-
 test "a held job is deleted when its time is up" {
   while_running(() => {
     wait(199s)
@@ -279,86 +246,6 @@ test "whichever disk change fails, a job is deleted or back within reach a round
   }, usual)
 }
 
-fn enlarge_b() { io.save("scratch/b/large", List.filled(1 << 16, 'x')) }
-
-test "a shortage hurries the heaviest job through every stage, says why, and spares the rest" {
-  enlarge_b()
-  Fs.free_bytes = min_free - 30_000
-  while_running(() => {
-    for _ in 0..7 {
-      // This keeps the ledger and the history from adding to it.
-      Fs.free_bytes = min_free - 30_000 - space_in_notes()
-      wait(10s)
-    }
-
-    wait(25s)
-  }, usual)
-
-  why = "space is short by 29.3 KiB, and it ranks 1 of 2 eligible by size times idleness"
-  expect said_of("b") == [
-    "marked b: 80.0 KiB, idle for 30s; {why}",
-    "held b: 80.0 KiB, idle for 50s; {why}",
-    "deleted b: 80.0 KiB, idle for 1m10s; {why}",
-  ]
-  expect in_scratch() == "a" and said_of("a") == [] and said_of("is").size == 2
-}
-
-test "a shortage that nothing can cover still spares pinned and busy jobs" {
-  io.save("scratch/b/.janitor-pin", "")
-  Fs.free_bytes = 100_000
-  while_running(
-    () => for _ in 0..20 {
-      Inotify.emit(inode_of("scratch/a/src"), :opened)
-      wait(25s)
-    },
-    usual,
-  )
-  expect in_scratch() == "a b" and said_of("a") == [] and said_of("b") == []
-  expect Log.lines == ["janitor: space is short by more than the eligible folders hold"]
-}
-
-test "a shortage that ends during a round hurries no more jobs" {
-  plenty = FileInfo.disk_space("scratch")
-  Fs.free_bytes = 100_000
-  short = FileInfo.disk_space("scratch")
-  while_running(() => {
-    wait(29s)
-
-    // Space is measured for the plan, and then before each job's step.
-    for answer in [short, short, plenty] { FileInfo.disk_space.answer_next(answer) }
-    wait(1s)
-  }, usual)
-
-  expect saved("a").stage == :marked and saved("b").stage == :active
-}
-
-test "a disk with no room even for the ledger is still cleaned" {
-  while_running(() => {
-    Fs.free_bytes = 0
-    wait(70s)
-  }, usual)
-
-  expect in_scratch() == "" and in_holding() == "" and in_trash() == ""
-}
-
-test "a job that can't be moved doesn't keep a shortage from being relieved" {
-  enlarge_b()
-  Fs.free_bytes = min_free - 4000
-  while_running(() => {
-    wait(45s)
-    for _ in 0..2 { FileControl.rename_new_in.answer_next(:failed(:denied)) }
-    wait(20s)
-  }, usual)
-
-  expect saved("a").stage == :marked
-  expect Log.lines == [
-    "janitor: space is short by more than the eligible folders hold",  // None is eligible at first.
-    `janitor: b can't be held: "scratch/b": access is denied`,
-  ]
-  expect said_of("a")[0]
-    .ends_with("ranks 2 of 2 eligible by size times idleness, and those above it free only 0 B")
-}
-
 test "a job that stirs during a round comes back before the next step of another" {
   io.make_folders("scratch/c")
   folder = inode_of("scratch/b/src")
@@ -389,11 +276,6 @@ type Which = first | second
 type Step = pause | long_pause | touch(Which) | toggle_pin(Which) | fill_disk
 type Steps = List<Step> where it.size <= 8
 type Runs = List<Steps> where it.size <= 3
-
-fn whereabouts(name: Str) -> Path? {
-  tops: List<Path> = ["scratch/{name}", "scratch/.janitor/holding/{name}"]
-  tops.first_where(top => io.exists(top))
-}
 
 fn use_job(edit job: Modeled, toggles_pin: Bool) {
   top = whereabouts(job.name) else return
@@ -489,44 +371,6 @@ test "a line that can't be printed goes to the log, and the next is printed" {
   ]
 }
 
-test "a job whose other hard link has gone is ranked by its whole size" {
-  enlarge_b()
-  file_details.make_hard_link("scratch/b/large", "elsewhere")
-  while_running(() => {
-    wait(5s)
-    io.remove("elsewhere")  // This sends the job no event.
-    Fs.free_bytes = min_free - 4000
-    wait(90s)
-  }, usual)
-
-  expect in_scratch() == "a" and in_holding() == "" and said_of("a") == []
-}
-
-test "a job isn't hurried for space that a new hard link would keep" {
-  enlarge_b()
-  io.save("scratch/a/medium", List.filled(1 << 14, 'x'))
-  Fs.free_bytes = min_free - 4000
-  while_running(() => {
-    wait(55s)
-    file_details.make_hard_link("scratch/.janitor/holding/b/large", "elsewhere")
-    wait(80s)
-  }, usual)
-
-  expect in_scratch() == "" and in_holding() == "b"
-}
-
-test "a shortage only walks a job that shares files in the rounds that take a step" {
-  enlarge_b()
-  file_details.make_hard_link("scratch/a/src/file", "elsewhere")
-  Fs.free_bytes = min_free - 4000
-  while_running(() => {
-    wait(30s)
-    watches_added = Inotify.add.calls.size
-    wait(19s)
-    expect saved("b").stage == :marked and Inotify.add.calls.size == watches_added
-  }, usual)
-}
-
 test "a job that's unpacked over itself between runs has been used" {
   file: Path = "scratch/a/src/file"
   archived = system.FileTime.from_seconds(1)
@@ -582,15 +426,6 @@ test "deleting a job doesn't restart the clock of one that shared its files" {
   file_details.make_hard_link("scratch/a/src/file", "scratch/b/src/twin")
   run_for(205s, usual)
   expect said_of("b").last() == "deleted b: 24.0 KiB, idle for 3m20s"
-}
-
-test "the status tells the owner of a hurried job how little time is left" {
-  enlarge_b()
-  Fs.free_bytes = min_free - 4000
-  run_for(55s, usual)
-  listing = saved_status()
-  expect listing.lines()[2].ends_with(" marked in 45s")
-  expect listing.lines()[3].ends_with(" deleted in 15s, as space is short")
 }
 
 test "a job that stirs during a round comes back before the walk of another" {
@@ -658,18 +493,6 @@ test "a file that's too deep to have a path keeps its job, and only while it's o
     wait(220s)
     expect whereabouts("a") is none
   }, usual)
-}
-
-test "a shortage passes over a job that a process is in" {
-  for (name, blocks) in [("big", 100), ("mid", 40), ("small", 10)] {
-    Fs.files["scratch/{name}/file"] = List.filled(blocks * 4096, 'x')
-  }
-
-  enter(4242, "scratch/big")
-  Fs.free_bytes = min_free - 30 * 4096
-  run_for(95s, usual)
-  expect in_scratch() == "a b big small" and whereabouts("mid") is none
-  expect said_of("mid").size == 3 and said_of("big") == [] and said_of("small") == []
 }
 
 test "while the processes can't be listed, no job ages or takes a step, and that's said once" {
