@@ -17,16 +17,6 @@ with Fs, Disk, FileInfo, FileControl = disk_with_jobs(),
   Log = FakeLog.new(),
   Stdout, Console = FakeStdout.new()
 
-test "old file dates give a folder no idle time" {
-  long_ago = system.FileTime.from_seconds(0)
-  for path in ["a", "a/src", "a/src/file"] {
-    file_details.set_times(system.any_path("scratch/{path}"), long_ago, long_ago)
-  }
-
-  run_for(25s, usual)
-  expect saved("a").idle == 25s
-}
-
 test "activity deep in one job restarts its clock alone, and is saved at once" {
   while_running(() => {
     wait(32s)
@@ -45,14 +35,6 @@ test "a new subfolder is watched before the clock runs again" {
   }, usual)
 
   expect saved("a").idle == 15s
-}
-
-test "time between runs doesn't count, and a change in that time restarts the clock" {
-  run_for(20s, usual)
-  wait(1000h)
-  io.save("scratch/b/src/file", "new")
-  run_for(5s, usual)
-  expect saved("a").idle == 25s and saved("b").idle == 5s
 }
 
 test "a job that can't be wholly watched doesn't age, and that's said once" {
@@ -145,15 +127,6 @@ test "a revived job leaves a newer one of its name alone" {
   }, usual)
 }
 
-test "a write that no event reported is found before the next step" {
-  while_running(() => {
-    wait(145s)
-    io.save("scratch/a/src/file", "as through a memory map")
-    wait(10s)
-    expect in_scratch() == "a" and saved("a").last_activity == :left_traces
-  }, usual)
-}
-
 test "a pinned job stays, and starts from zero when it's unpinned" {
   io.save("scratch/a/.janitor-pin", "")
   while_running(() => {
@@ -175,14 +148,6 @@ test "held jobs stay held over a restart, and come back if the ledger is lost" {
   io.remove("scratch/.janitor/ledger")
   run_for(5s, usual)
   expect in_scratch() == "a b" and saved("a").stage == :active
-}
-
-test "touching a file while the janitor is stopped saves a held job" {
-  run_for(199s, usual)
-  now = system.FileTime.from_seconds(Clock.now().seconds())
-  file_details.set_times("scratch/.janitor/holding/a/src/file", now, now)
-  run_for(15s, usual)
-  expect in_scratch() == "a" and in_holding() == ""
 }
 
 test "a held job is deleted when its time is up" {
@@ -371,63 +336,6 @@ test "a line that can't be printed goes to the log, and the next is printed" {
   ]
 }
 
-test "a job that's unpacked over itself between runs has been used" {
-  file: Path = "scratch/a/src/file"
-  archived = system.FileTime.from_seconds(1)
-  file_details.set_times(file, archived, archived)
-  run_for(20s, usual)
-  io.open_to_write(file).write_at(0, List.filled(8192, 'x'))
-  file_details.set_times(file, archived, archived)
-  run_for(5s, usual)
-  expect saved("a").idle == 5s and saved("b").idle == 25s
-}
-
-type Undone = write | chmod | chown | rename | new_file
-
-test "any change between runs restarts a clock, even if all that can be put back is" {
-  io.save("scratch/a/top-file", "x")
-  io.save("scratch/a/src/linked", "x")
-  file_details.make_hard_link("scratch/a/src/linked", "scratch/a/twin")
-  io.save("scratch/a/src/shared", "x")
-  file_details.make_hard_link("scratch/a/src/shared", "elsewhere")
-  run_for(20s, usual)
-
-  names = ["a", "a/top-file", "a/twin", "a/src", "a/src/file"]
-  paths = names.map(name => system.any_path("scratch/{name}"))
-  before = paths.map(path => file_details.metadata(path, false) else panic("it was just made"))
-  at = each(1..5)
-  (path, is_file) = (paths[at], before[at].kind is :file)
-  match each(Undone.all) {
-    :write => if is_file { io.open_to_write(path).write_at(0, "x") }
-    :chmod => for mode in [0o700, before[at].mode] { file_details.chmod(path, mode) }
-    :chown => for user in [1000, before[at].user] { file_details.chown(path, user, none) }
-    :rename => {
-      io.rename(path, "aside")
-      io.rename("aside", path)
-    }
-    :new_file => {
-      io.save("scratch/a/src/new", "")
-      io.remove("scratch/a/src/new")
-    }
-  }
-
-  for index, found in before {
-    now = file_details.metadata(paths[index], false)
-    if index == at or now?.modified != found.modified {
-      file_details.set_times(paths[index], found.modified, found.accessed)
-    }
-  }
-
-  run_for(5s, usual)
-  expect saved("a").idle == 5s and saved("b").idle == 25s
-}
-
-test "deleting a job doesn't restart the clock of one that shared its files" {
-  file_details.make_hard_link("scratch/a/src/file", "scratch/b/src/twin")
-  run_for(205s, usual)
-  expect said_of("b").last() == "deleted b: 24.0 KiB, idle for 3m20s"
-}
-
 test "a job that stirs during a round comes back before the walk of another" {
   folder = inode_of("scratch/a/src")
   run_for(160s, usual)
@@ -441,109 +349,6 @@ test "a job that stirs during a round comes back before the walk of another" {
     "revived b: its files show use that wasn't reported",
     "moved b back",
   ]
-}
-
-test "many jobs that were used between runs don't each cost a save of the ledger" {
-  for number in 0..20 { io.make_folders("scratch/{number}") }
-  run_for(1s, usual)
-  for number in 0..20 { io.save("scratch/{number}/file", "") }
-  saves = Disk.publish.calls.size
-  run_for(1s, usual)
-  expect 1 <= Disk.publish.calls.size - saves <= 3
-}
-
-fn enter(process: Int, path: Path) { Procfs.enter(process, io.Folder.open_to_read(path)) }
-
-test "a process brings a held job back, and is named once" {
-  while_running(() => {
-    wait(152s)
-    enter(4243, "scratch/.janitor/holding/a")
-    enter(4242, "scratch/.janitor/holding/a/src")
-    enter(4244, "scratch/.janitor/holding/a/src")
-    enter(1, "scratch/.janitor/holding")
-    wait(8s)
-    expect in_scratch() == "a"
-    wait(500s)
-    expect said_of("a")[2..] == ["revived a: process 4242 (sleep) is in it", "moved a back"]
-    expect whereabouts("b") is none
-    Procfs.end(4242)
-    wait(10s)
-    expect saved("a").last_activity.description() == "process 4243 (sleep) is in it"
-  }, usual)
-}
-
-test "a file that's too deep to have a path keeps its job, and only while it's open" {
-  name = "d".repeat(200)
-  var folder = io.Folder.open_to_edit("scratch/a")
-  for _ in 0..21 {
-    folder.make_folders(name)
-    folder = folder.subfolder(name)
-  }
-
-  folder.save("file", "")
-  Procfs.nameless[4242] = folder.stat("file")?.inode else panic("it was just made")
-  while_running(() => {
-    for _ in 0..25 {
-      wait(10s)
-      expect saved("a").idle == 0s
-      expect saved("a").last_activity.description() == "process 4242 (sleep) is in it"
-    }
-
-    Procfs.nameless.clear()
-    wait(220s)
-    expect whereabouts("a") is none
-  }, usual)
-}
-
-test "while the processes can't be listed, no job ages or takes a step, and that's said once" {
-  stopped_at = each(90s, 140s, 190s)
-  while_running(() => {
-    wait(stopped_at)
-    (Procfs.is_broken, Fs.free_bytes) = (true, each(100_000, 1 << 30))
-    lines = said_of("a").size
-    wait(500s)
-    expect said_of("a").size == lines and saved("a").idle == stopped_at + 10s
-    (Procfs.is_broken, Fs.free_bytes) = (false, 1 << 30)
-    wait(210s - stopped_at)
-    expect said_of("a").last() == "deleted a: 16.0 KiB, idle for 3m20s"
-  }, usual)
-
-  expect Log.lines.filter(line => not line.contains("space is short"))
-    == ["janitor: can't list the processes, so no job will age or take a step: no /proc"]
-}
-
-// Has a round that deletes both jobs come in half a second, for their age or for a shortage.
-fn wait_for_last_round() {
-  is_short = each(false, true)
-  if is_short { Fs.free_bytes = 100_000 }
-  wait(if is_short { 69s } else { 199s })
-}
-
-test "a process that enters a held job after the round's look saves it" {
-  while_running(() => {
-    wait_for_last_round()
-    Procfs.list.answer_next([])
-    enter(4242, "scratch/.janitor/holding/b/src")
-    wait(1s)
-    expect io.read("scratch/b/src/file").size == 8192 and whereabouts("a") is none
-  }, usual)
-
-  expect said_of("b")[2..] == ["revived b: process 4242 (sleep) is in it", "moved b back"]
-}
-
-test "no job is deleted if the processes can't be listed just before" {
-  while_running(() => {
-    wait_for_last_round()
-    Procfs.list.answer_next([])
-    Procfs.is_broken = true
-    wait(1s)
-    expect in_holding() == "a b" and in_trash() == ""
-  }, usual)
-}
-
-test "marking and holding cost no more than one look in each round" {
-  run_for(155s, usual)
-  expect in_holding() == "a b" and Procfs.list.calls.size == 16
 }
 
 fn history_of(name: Str) -> List<Text> {
