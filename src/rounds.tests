@@ -1,5 +1,5 @@
-// Draws histories of a scratch area, and checks every round of the janitor against a model of the
-// rules. The model shares no code with the policy or the plan.
+// Draws what happens in a scratch area, and checks every round of the janitor against a model of
+// the rules. The model shares no code with the policy or the plan.
 import file_details
 import io
 import system { FakeDisk, FakeLog, FakeStdout }
@@ -458,11 +458,11 @@ fn World.follow(edit self, steps: [Step]) {
 }
 
 // Returns the steps that were announced, without their times or the details of a shortage.
-fn check_history(runs: [Run]) -> List<Text> {
-  with FileInfo = BindMounts {} { follow_history(runs) }
+fn check_runs(runs: [Run]) -> List<Text> {
+  with FileInfo = BindMounts {} { follow_runs(runs) }
 }
 
-fn follow_history(runs: [Run]) -> List<Text> {
+fn follow_runs(runs: [Run]) -> List<Text> {
   var world = World {}
   for (name, file_blocks) in [("a", 1), ("b", 9), ("c", 4)] { world.add_job(name, file_blocks) }
   for run in runs {
@@ -489,10 +489,10 @@ table Start | long_pauses: Int {
   held      | 2
 }
 
-test "every round of any history follows the rules" (start: Start, runs: Runs) {
+test "every round of any drawn runs follows the rules" (start: Start, runs: Runs) {
   set_time_limit(120s)
   aging = Run { while_stopped: :pause, steps: List.filled(start.long_pauses, :long_pause) }
-  _ = check_history([aging] + runs)
+  _ = check_runs([aging] + runs)
 }
 
 type LinkStep = pause | toggle_link(Which) | set_shortfall(Amount)
@@ -511,7 +511,7 @@ test "a shortage goes by what jobs would free now, as hard links come and go" (
     :set_shortfall(amount) => Step.set_shortfall(amount)
   })
 
-  _ = check_history([
+  _ = check_runs([
     Run { while_stopped: :change(linked_at_first, :toggle_link), steps: opening + drawn },
   ])
 }
@@ -532,7 +532,7 @@ test "a job's clock is at zero while a process is in it, and only then" (
     :set_shortfall(amount) => Step.set_shortfall(amount)
   })
 
-  _ = check_history([
+  _ = check_runs([
     Run { while_stopped: :pause, steps: List.filled(start.long_pauses, :long_pause) },
     Run { while_stopped: :change(while_stopped, :toggle_process), steps: drawn },
   ])
@@ -571,7 +571,7 @@ test "no job takes a step during a keep, wherever that goes, and each has its wh
 
   // Only a job that's just its top can be moved whole.
   strip = Step.change(:first, :move_folder_into(:second))
-  _ = check_history([
+  _ = check_runs([
     Run { while_stopped: :pause, steps: [] },
     Run { while_stopped: strip, steps: List.filled(start.long_pauses, :long_pause) },
     Run { while_stopped: :change(:first, :keep(:long)), steps: first.map(step => as_step(step)) },
@@ -581,7 +581,7 @@ test "no job takes a step during a keep, wherever that goes, and each has its wh
 
 test "a shortage that ends leaves the job that it hurried its whole life" {
   steps: Steps = [:pause, :pause, :set_shortfall(:nothing), :long_pause, :long_pause]
-  lines = check_history([Run { while_stopped: :set_shortfall(:medium), steps }])
+  lines = check_runs([Run { while_stopped: :set_shortfall(:medium), steps }])
   expect lines.filter(line => line.contains(" b:") or line.contains("short")) == [
     "marked b: 48.0 KiB, idle for 3s; space is short",
     "held b: 48.0 KiB, idle for 5s; space is short",
@@ -592,7 +592,7 @@ test "a shortage that ends leaves the job that it hurried its whole life" {
 test "a folder that's moved between jobs keeps its new job alive, and not its old one" {
   (move, open) = (Step.change(:first, :move_folder_into(:second)), Step.change(:second, :open))
   steps: Steps = [move, :long_pause, open, :long_pause, open, :long_pause, open]
-  lines = check_history([Run { while_stopped: :pause, steps }])
+  lines = check_runs([Run { while_stopped: :pause, steps }])
   expect lines.has("deleted a: 8.0 KiB, idle for 21s")
     and not lines.any(line => line.contains(" b:"))
 }
@@ -606,7 +606,7 @@ test "a job that's made under a held one's name has a life of its own" {
     :long_pause,
     :long_pause,
   ]
-  lines = check_history([Run { while_stopped: :pause, steps }])
+  lines = check_runs([Run { while_stopped: :pause, steps }])
   expect lines.filter(line => line.starts_with("deleted a"))
     == ["deleted a: 16.0 KiB, idle for 21s", "deleted a: 40.0 KiB, idle for 21s"]
 }
@@ -620,5 +620,5 @@ test "a keep doesn't pass to a namesake that gets its job's inode number" {
     [Run { while_stopped: keep, steps: [] }, Run { while_stopped: remake, steps: aging }]
   }
 
-  expect check_history(runs).has("deleted c: 72.0 KiB, idle for 21s")
+  expect check_runs(runs).has("deleted c: 72.0 KiB, idle for 21s")
 }
